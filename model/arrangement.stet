@@ -1,0 +1,77 @@
+// What the caller wants to see: up to three monitors on one desktop, and a stack of layers.
+
+pub const monitor_count = 3
+
+pub type MonitorId = Int where 0 <= it < monitor_count
+
+// The chip's registers hold a size in 16 bits, and a position from a monitor's corner in 16 more.
+pub type Extent = Int where 1 <= it <= 16_384
+pub type Coordinate = Int where -(1 << 31) <= it < 1 << 31
+
+// A rectangle of pixels, given by its top left corner and its size.
+pub data Area { x: Coordinate, y: Coordinate, width: Extent, height: Extent }
+
+pub table Format | bytes_per_pixel: u8 | is_yuv: Bool {
+  argb8888       | 4                   | false
+  rgb565         | 2                   | false
+  yuyv           | 2                   | true
+}
+
+// Pixels in memory, with no gap between rows.
+pub data Image { address: u32, width: Extent, height: Extent, format: Format = :argb8888 }
+
+// How often a layer moves or changes. `moving` holds the number of times a second.
+pub type Motion = still | moving(u16) | cursor
+
+// A window, a video or a cursor. Its image is scaled to fill its area of the desktop.
+pub data Layer { image: Image, area: Area, motion: Motion = :still }
+
+pub type Total = Int where 1 <= it < 1 << 16
+pub type Kilohertz = Int where 1 <= it < 1 << 24
+
+// A monitor's timing. The totals include the blanking, in which no pixels are shown.
+pub data Mode {
+  width: Extent,
+  height: Extent,
+  total_width: Total,
+  total_height: Total,
+  pixel_clock: Kilohertz,
+} where width <= total_width and height <= total_height
+
+// `background` is the address of an argb8888 image of the mode's size. The caller draws every layer
+// that gets no overlay there.
+pub data Monitor { mode: Mode, background: u32, x: Coordinate = 0, y: Coordinate = 0 }
+
+// A monitor that's none is switched off. The layers are listed from the bottom to the top.
+pub data Arrangement { monitors: [Monitor?; monitor_count], layers: List<Layer> = [] }
+
+pub fn Monitor.area(self) -> Area {
+  Area { x: @x, y: @y, width: @mode.width, height: @mode.height }
+}
+
+pub spec fn Area.has(self, x: Int, y: Int) -> Bool {
+  @x <= x < @x + @width and @y <= y < @y + @height
+}
+
+// Whether the two share a pixel.
+pub fn Area.overlaps(self, other: Area) -> Bool {
+  (@x < other.x + other.width)
+    & (other.x < @x + @width)
+    & (@y < other.y + other.height)
+    & (other.y < @y + @height)
+}
+
+// The pixels that are in both, if there are any.
+pub fn Area.intersection(self, other: Area) -> Area? {
+  claim (result is not none) == @overlaps(other)
+  claim every x: Int, y: Int {
+    (@has(x, y) and other.has(x, y)) == (result is some(both) and both.has(x, y))
+  }
+
+  if not @overlaps(other) { return none }
+  x = max(@x, other.x)
+  y = max(@y, other.y)
+  width = min(@x + @width, other.x + other.width) - x
+  height = min(@y + @height, other.y + other.height) - y
+  Area { x, y, width, height }
+}

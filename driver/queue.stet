@@ -1,0 +1,47 @@
+// How fast a stream drains its queue, and how much queue it needs to outlast a pause.
+
+import ../model/arrangement { Area, Extent, Image, Mode }
+import ../model/chip { Chip }
+
+// Bytes per microsecond. The limit is more than any image and mode can come to.
+pub type Rate = Int where 0 <= it < 1 << 45
+
+// What a stream needs. The chip starts to refill a queue that holds less than `threshold` bytes.
+pub data Demand { drain: Rate, threshold: Int, blocks: Int }
+
+// The fastest that the chip reads an image that's scaled to `area`, if only `visible` is on the
+// monitor. It reads the visible columns of the rows that a line needs, evenly over that line's
+// time.
+pub fn drain_rate(mode: Mode, image: Image, area: Area, visible: Area) -> Rate {
+  require area.x <= visible.x, visible.x + visible.width <= area.x + area.width
+
+  left = visible.x - area.x
+  first_column = left * image.width / area.width
+  end_column = ((left + visible.width) * image.width).ceil_div(area.width)
+  columns: Extent = end_column - first_column
+
+  // An image that's shrunk to two thirds takes two rows on every other line, and those set the
+  // rate.
+  rows: Extent = image.height.ceil_div(area.height)
+  line_bytes = columns * rows * image.format.bytes_per_pixel
+  (line_bytes * mode.pixel_clock).ceil_div(mode.total_width * 1000)
+}
+
+pub fn demand(chip: Chip, drain: Rate) -> Demand {
+  claim result.drain == drain and result.threshold >= drain * (chip.pause + 1)
+  claim result.blocks * chip.block_bytes >= result.threshold + chip.block_bytes
+  claim (result.blocks - 2) * chip.block_bytes < result.threshold
+
+  // A queue may have been under its threshold for a microsecond when the pause begins.
+  threshold = drain * (chip.pause + 1)
+
+  // The block above the threshold lets the chip refill in bursts of a block or more.
+  Demand { drain, threshold, blocks: threshold.ceil_div(chip.block_bytes) + 1 }
+}
+
+// Queues start each frame empty, so the blank lines have to last long enough to sit out a pause and
+// then fill them to their thresholds.
+pub fn has_time_to_prefill(chip: Chip, mode: Mode) -> Bool {
+  blank_pixels = (mode.total_height - mode.height) * mode.total_width
+  blank_pixels * 1000 >= 2 * (chip.pause + 1) * mode.pixel_clock
+}

@@ -1,0 +1,124 @@
+// All that the chip is told about one monitor, and what that takes from the resources they share.
+
+import ../model/arrangement { Area, Image, Mode, MonitorId, monitor_count }
+import ../model/chip { Chip, max_overlays }
+import ./queue { Demand }
+
+// The overlays come first, and then there's one plane for each monitor's background.
+pub const plane_count = max_overlays + monitor_count
+pub type PlaneId = Int where 0 <= it < plane_count
+
+pub fn background_plane(monitor: MonitorId) -> PlaneId { max_overlays + monitor }
+
+// A plane at work. `area` is measured from the monitor's corner, and `share` has a bit for each
+// block.
+pub data Stream { plane: PlaneId, image: Image, area: Area, drain: u32, threshold: u32, share: u64 }
+
+// `blocks` and `planes` have a bit for each one that's in use.
+pub data Footprint { blocks: u64 = 0, planes: u16 = 0, bandwidth: u32 = 0 }
+
+const max_streams = 1 + max_overlays
+
+const unused = Stream {
+  plane: 0,
+  image: Image { address: 0, width: 1, height: 1 },
+  area: Area { x: 0, y: 0, width: 1, height: 1 },
+  drain: 0,
+  threshold: 0,
+  share: 0,
+}
+
+pub type Setup {
+  pub readonly mode: Mode?,
+  pub readonly footprint: Footprint = Footprint {},
+  slots: [Stream; max_streams] = [unused; max_streams],
+  count: Size = 0,
+} where count <= max_streams
+  // No two of a monitor's streams have the same block or plane.
+  claim every i in 0..@count {
+    every j in 0..i {
+      @slots[i].share & @slots[j].share == 0 and @slots[i].plane != @slots[j].plane
+    }
+  }
+
+  // The footprint leaves nothing out.
+  claim every i in 0..@count {
+    @slots[i].share & ~@footprint.blocks == 0
+      and @footprint.planes & plane_bit(@slots[i].plane) != 0
+  }
+
+  claim @footprint.bandwidth == @slots[..@count].sum(stream => Int(stream.drain))
+
+pub Setup is Equal
+
+// With no mode, the monitor is off.
+pub fn Setup.new(mode: Mode?) -> Setup {
+  claim result.footprint == Footprint {}
+
+  Setup { mode }
+}
+
+// The background, and then the overlays from the bottom to the top.
+pub fn Setup.streams(self) -> [Stream] { @slots[..@count] }
+
+// Puts a stream on top, and gives it the lowest blocks in `pool` that no other stream has.
+pub fn Setup.add(edit self, plane: PlaneId, image: Image, area: Area, demand: Demand, pool: u64) {
+  require @streams().size < max_streams, @footprint.planes & plane_bit(plane) == 0
+  require demand.blocks >= 0, (pool & ~@footprint.blocks).count_ones() >= demand.blocks
+  claim @streams().last() is some(top)
+    and top.share.count_ones() == demand.blocks
+    and top.threshold == demand.threshold
+    and top.drain == demand.drain
+
+  share = lowest_bits(pool & ~@footprint.blocks, demand.blocks)
+  drain = u32(demand.drain)
+  @slots[@count] = Stream { plane, image, area, drain, threshold: u32(demand.threshold), share }
+  @count += 1
+  @footprint = Footprint {
+    blocks: @footprint.blocks | share,
+    planes: @footprint.planes | plane_bit(plane),
+    bandwidth: @footprint.bandwidth + drain,
+  }
+}
+
+pub fn plane_bit(plane: PlaneId) -> u16 { 1 << plane }
+
+// The lowest `count` of a mask's bits, or all of them if it has fewer.
+pub fn lowest_bits(mask: u64, count: Size) -> u64 {
+  claim result & ~mask == 0
+  claim result.count_ones() == min(count, mask.count_ones())
+
+  var rest = mask
+  for taken in 0..min(count, mask.count_ones()) {
+    invariant rest & ~mask == 0 and rest.count_ones() == mask.count_ones() - taken
+
+    rest &= rest - 1
+  }
+
+  mask ^ rest
+}
+
+// Has a bit for each block of the queue memory.
+pub fn all_blocks(chip: Chip) -> u64 {
+  claim every block in 0..64 { ((result >> block) & 1 == 1) == (block < chip.blocks) }
+
+  if chip.blocks == 64 { u64.max_value() } else { (1 << chip.blocks) - 1 }
+}
+
+// What a monitor needs set aside while it could be showing either of two setups.
+pub fn Footprint.either(self, other: Footprint) -> Footprint {
+  Footprint {
+    blocks: @blocks | other.blocks,
+    planes: @planes | other.planes,
+    bandwidth: max(@bandwidth, other.bandwidth),
+  }
+}
+
+// Whether the three monitors can have these at the same time.
+pub fn can_coexist(chip: Chip, footprints: [Footprint; monitor_count]) -> Bool {
+  [a, b, c] = footprints
+  (a.blocks & b.blocks) | (a.blocks & c.blocks) | (b.blocks & c.blocks) == 0
+    and (a.planes & b.planes) | (a.planes & c.planes) | (b.planes & c.planes) == 0
+    and (a.blocks | b.blocks | c.blocks) & ~all_blocks(chip) == 0
+    and Int(a.bandwidth) + b.bandwidth + c.bandwidth <= chip.budget
+}

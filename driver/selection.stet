@@ -1,0 +1,102 @@
+// Chooses the layers that get overlays. Every overlay is shown above the background, so a layer can
+// only be lifted out of it together with all the layers that cover it.
+
+import ../model/arrangement { Area, Arrangement, MonitorId }
+import ../model/chip { Chip, max_overlays }
+import ./changeover { Changeover, Footprints, Needs, Request }
+import ./queue { Demand }
+import ./shortlist { Shortlist }
+
+// A layer that has an overlay on one monitor, and the part of the desktop where that shows it.
+pub data Pick { monitor: MonitorId, layer: Size, visible: Area, demand: Demand }
+
+const unused = Pick {
+  monitor: 0,
+  layer: 0,
+  visible: Area { x: 0, y: 0, width: 1, height: 1 },
+  demand: Demand { drain: 0, threshold: 0, blocks: 0 },
+}
+
+// The picks, the requests and the changeover's overlays are all in the same order.
+pub type Selection {
+  slots: [Pick; max_overlays] = [unused; max_overlays],
+  requests: [Request; max_overlays] = [Request { monitor: 0, able: 0 }; max_overlays],
+  count: Size = 0,
+  pub readonly needs: Needs,
+  pub readonly changeover: Changeover,
+} where count <= max_overlays
+
+// Goes down the shortlist, and lifts each layer that still fits. `needs` are those of the
+// backgrounds, which have to fit the chip.
+pub fn select(chip: Chip, before: Footprints, wanted: Arrangement, needs: Needs) -> Selection {
+  // There's always an order for backgrounds alone. One that needs less bandwidth than its monitor
+  // had needs no more blocks either, so those go first, and then the others that free blocks.
+  bare = changeover.find(chip, before, needs, []) else panic("the backgrounds have no changeover")
+
+  var selection = Selection { needs, changeover: bare }
+  shortlist = Shortlist(chip, wanted)
+  for candidate in shortlist.best_first() {
+    if selection.count == chip.overlays.size { break }
+    if selection.find(candidate.monitor, candidate.layer) is not none { continue }
+    var trial = selection
+    if trial.lift(chip, before, wanted, candidate.monitor, candidate.layer) { selection = trial }
+  }
+
+  selection
+}
+
+pub fn Selection.picks(self) -> [Pick] { @slots[..@count] }
+
+// A layer's position among the picks.
+pub fn Selection.find(self, monitor: MonitorId, layer: Size) -> Size? {
+  @picks().find_where(pick => pick.monitor == monitor and pick.layer == layer)
+}
+
+// Adds a layer, those that cover it, those that cover them, and so on. If they don't all fit, it
+// returns false, and the selection is only good for throwing away.
+fn Selection.lift(
+  edit self,
+  chip: Chip,
+  before: Footprints,
+  wanted: Arrangement,
+  monitor: MonitorId,
+  bottom: Size,
+) -> Bool {
+  // The earlier picks already have all that covers them.
+  first_new = @count
+  if not @add(chip, before, wanted, monitor, bottom) { return false }
+  for at in bottom + 1..wanted.layers.size {
+    area = wanted.layers[at].area
+    if @slots[first_new..@count].any(pick => pick.visible.overlaps(area))
+        and @find(monitor, at) is none
+        and not @add(chip, before, wanted, monitor, at) {
+      return false
+    }
+  }
+
+  true
+}
+
+// Adds one layer that's visible on the monitor, and returns whether the selection still fits.
+fn Selection.add(
+  edit self,
+  chip: Chip,
+  before: Footprints,
+  wanted: Arrangement,
+  monitor: MonitorId,
+  at: Size,
+) -> Bool {
+  if @count == chip.overlays.size { return false }
+  layer = wanted.layers[at]
+  screen = wanted.monitors[monitor] else panic("a lifted layer's monitor is on")
+  visible = layer.area.intersection(screen.area()) else panic("a lifted layer is visible")
+  demand = queue.demand(chip, queue.drain_rate(screen.mode, layer.image, layer.area, visible))
+
+  @slots[@count] = Pick { monitor, layer: at, visible, demand }
+  @requests[@count] = Request { monitor, able: chip.overlays_for(layer) }
+  @count += 1
+  @needs[monitor].blocks += demand.blocks
+  @needs[monitor].bandwidth += demand.drain
+  @changeover = changeover.find(chip, before, @needs, @requests[..@count]) else return false
+  true
+}

@@ -52,6 +52,19 @@ pub fn Selection.find(self, monitor: MonitorId, layer: Size) -> Size? {
   @picks().find_where(pick => pick.monitor == monitor and pick.layer == layer)
 }
 
+// The position among the picks of a monitor's lowest layer that's at `from` or above it.
+pub fn Selection.lowest_from(self, monitor: MonitorId, from: Size) -> Size? {
+  var lowest: Size? = none, bound = Int.max_value()
+  for at, pick in @picks() {
+    if pick.monitor == monitor and from <= pick.layer < bound {
+      lowest = at
+      bound = pick.layer
+    }
+  }
+
+  lowest
+}
+
 // Adds a layer, those that cover it, those that cover them, and so on. If they don't all fit, it
 // returns false, and the selection is only good for throwing away.
 fn Selection.lift(

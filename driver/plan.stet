@@ -1,0 +1,127 @@
+// Tests a whole arrangement, and works out all that committing it would write.
+
+import arrays
+import ../model/arrangement { Area, Arrangement, Image, Monitor, MonitorId, monitor_count }
+import ../model/chip { Chip, OverlayId }
+import ./changeover { Footprints, Need, Needs, Order }
+import ./queue { Demand }
+import ./selection { Selection }
+import ./setup { Setup, Stream, background_plane }
+
+// The first two give what the backgrounds need with no overlay at all.
+pub type Refusal =
+  | over_budget(Int)      // In bytes per microsecond.
+  | queue_too_small(Int)  // In blocks.
+  | blanking_too_short(MonitorId)
+
+pub Refusal is Shown {
+  fn text(self) -> Text {
+    match self {
+      :over_budget(bytes) =>
+        "the monitors need {bytes} bytes a microsecond, which is over the budget"
+      :queue_too_small(blocks) => "the monitors need {blocks} blocks, and the queue has fewer"
+      :blanking_too_short(id) =>
+        "monitor {id} has too few blank lines to fill its queue after a pause"
+    }
+  }
+}
+
+pub type Setups = [Setup; monitor_count]
+
+// An arrangement that has passed its test. It's only good for the chip and the footprints that it
+// was tested against.
+pub type Plan { chip: Frozen<Chip>, before: Footprints, selection: Selection, setups: Setups }
+
+pub fn make(chip: Frozen<Chip>, before: Footprints, wanted: Arrangement) -> Plan fails Refusal {
+  chosen = selection.select(chip, before, wanted, background_needs(chip, wanted))
+  pools = changeover.divide_blocks(chip, before, chosen.needs, chosen.changeover.order)
+  setups: Setups = arrays.filled_by(id => build_setup(chip, wanted, chosen, id, pools[id]))
+  Plan { chip, before, selection: chosen, setups }
+}
+
+// The overlay that shows a layer on a monitor. If there's none, then whatever part of the layer is
+// on that monitor belongs in its background. `layer` is a position in the arrangement's layers.
+pub fn Plan.overlay_of(self, monitor: MonitorId, layer: Size) -> OverlayId? {
+  @selection.changeover.overlays[try @selection.find(monitor, layer)]
+}
+
+// A monitor's background and then its overlays from the bottom up, with their shares of the queue.
+pub fn Plan.streams(self, monitor: MonitorId) -> [Stream] { @setups[monitor].streams() }
+
+// These are for the driver. They aren't methods, since the package's users would see those.
+pub fn setups_of(plan: Plan) -> read Setups { plan.setups }
+pub fn order_of(plan: Plan) -> Order { plan.selection.changeover.order }
+
+pub fn starts_from(plan: Plan, chip: Frozen<Chip>, footprints: Footprints) -> Bool {
+  plan.before == footprints and plan.chip == chip
+}
+
+fn background_needs(chip: Chip, wanted: Arrangement) -> Needs fails Refusal {
+  var needs = [Need {}; monitor_count]
+  for id, slot in wanted.monitors {
+    monitor = slot else continue
+    demand = background_demand(chip, monitor)
+    needs[id] = Need { blocks: demand.blocks, bandwidth: demand.drain }
+  }
+
+  bandwidth = needs.sum(need => need.bandwidth)
+  if bandwidth > chip.budget { fail :over_budget(bandwidth) }
+  blocks = needs.sum(need => need.blocks)
+  if blocks > chip.blocks { fail :queue_too_small(blocks) }
+  for id, slot in wanted.monitors {
+    if slot is some(monitor) and not queue.has_time_to_prefill(chip, monitor.mode) {
+      fail :blanking_too_short(id)
+    }
+  }
+
+  needs
+}
+
+fn background_image(monitor: Monitor) -> Image {
+  Image { address: monitor.background, width: monitor.mode.width, height: monitor.mode.height }
+}
+
+fn background_demand(chip: Chip, monitor: Monitor) -> Demand {
+  area = monitor.area()
+  queue.demand(chip, queue.drain_rate(monitor.mode, background_image(monitor), area, area))
+}
+
+fn build_setup(
+  chip: Chip,
+  wanted: Arrangement,
+  chosen: Selection,
+  id: MonitorId,
+  pool: u64,
+) -> Setup {
+  monitor = wanted.monitors[id] else return Setup(none)
+  var built = Setup(monitor.mode)
+  screen = from_corner(monitor, monitor.area())
+  built.add(
+    background_plane(id),
+    background_image(monitor),
+    screen,
+    background_demand(chip, monitor),
+    pool,
+  )
+
+  // The picks are in order of rank, and the overlays have to be in the order of the layers.
+  var from = 0
+  while chosen.lowest_from(id, from) is some(at) {
+    pick = chosen.picks()[at]
+    layer = wanted.layers[pick.layer]
+    built.add(
+      chosen.changeover.overlays[at],
+      layer.image,
+      from_corner(monitor, layer.area),
+      pick.demand,
+      pool,
+    )
+    from = pick.layer + 1
+  }
+
+  built
+}
+
+fn from_corner(monitor: Monitor, area: Area) -> Area {
+  Area { ..area, x: area.x - monitor.x, y: area.y - monitor.y }
+}

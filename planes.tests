@@ -1,0 +1,88 @@
+import ./helpers { cursor, desk, video, window }
+import ./model/samples { quad_hd_144, sample_chip, ultra_hd_60 }
+import ./simulator/simulator { Simulator }
+
+type Rig { driver: Driver, simulator: Simulator }
+
+fn Rig.commit(edit self, next: Plan) {
+  with Registers = edit @simulator { @driver.commit(next) }
+}
+
+fn Rig.show(edit self, wanted: Arrangement) { @commit(@driver.check(wanted)) }
+
+fn Rig.run(edit self, milliseconds: Size) {
+  for _ in 0..milliseconds {
+    @simulator.run(1000)
+    with Registers = edit @simulator { @driver.advance() }
+  }
+
+  expect @simulator.fault is none
+}
+
+fn Rig.showing(self) -> List<Bool> { [0, 1, 2].map(monitor => @driver.is_showing(monitor)) }
+
+fn started(wanted: Arrangement) -> Rig {
+  var rig = Rig { driver: Driver(sample_chip), simulator: Simulator(sample_chip) }
+  rig.show(wanted)
+  rig.run(1)
+  expect rig.showing() == [true, true, true]
+  rig
+}
+
+test "three 4K monitors play a video through the longest pauses" {
+  var rig = started(desk([window(0, 0), video(50, 50, 1600), cursor(99, 99)], ultra_hd_60))
+  rig.run(35)
+  expect rig.simulator.images_at(0, 100, 100) == [1000, 2, 1]
+}
+
+test "moving the cursor writes its position and one update, and standing still writes nothing" {
+  var rig = started(desk([video(2000, 0), cursor(0, 0)]))
+  earlier = rig.simulator.writes
+  moved = desk([video(2000, 0), cursor(5, 5)])
+  rig.show(moved)
+  expect rig.showing() == [false, true, true]
+  rig.run(17)
+  rig.show(moved)
+  expect rig.simulator.writes == earlier + 2 and rig.showing() == [true, true, true]
+}
+
+test "an arrangement that's over the budget is refused without touching a register" {
+  var rig = started(desk([]))
+  earlier = rig.simulator.writes
+  too_fast = Mode { ..ultra_hd_60, pixel_clock: 2 * ultra_hd_60.pixel_clock }
+  expect rig.show(desk([], too_fast)) fails :over_budget(12_288)
+  expect rig.simulator.writes == earlier
+}
+
+test "an overlay only moves to another monitor once the first has let go of it" {
+  var rig = started(desk([video(2000, 0, 1000)]))
+  rig.show(desk([video(0, 0, 1000)]))
+  expect rig.show(desk([])) fails :busy
+  rig.run(17)
+  expect rig.showing() == [false, true, true]
+  expect rig.simulator.images_at(0, 0, 0) == [1000] and rig.simulator.images_at(1, 80, 0) == [1001]
+  rig.run(17)
+  expect rig.simulator.images_at(0, 0, 0) == [1000, 2]
+}
+
+test "a fast monitor doesn't wait for a slow one" {
+  var wanted = desk([video(0, 0), cursor(4000, 0)])
+  wanted.monitors[2] = Monitor { mode: quad_hd_144, background: 1002, x: 3840 }
+  var rig = started(wanted)
+  for step in 1..=2 {
+    wanted.layers = [video(step, 0), cursor(4000 + step, 0)]
+    rig.show(wanted)
+    rig.run(7)
+    expect rig.showing() == [false, true, true]
+  }
+}
+
+test "a plan is refused after a commit that it didn't know of, or on another chip" {
+  var rig = started(desk([]))
+  outdated = rig.driver.check(desk([cursor(0, 0)]))
+  rig.show(desk([cursor(2000, 0)]))
+  expect rig.commit(outdated) fails :stale
+
+  var other = Driver(Chip { ..sample_chip, pause: 21 })
+  expect other.commit(Driver(sample_chip).check(desk([]))) fails :stale
+}

@@ -1,0 +1,138 @@
+// Commits random arrangements at random moments to a simulated chip whose memory pauses at random.
+
+import random { Rng }
+import ../driver/registers { Registers }
+import ../planes { Area, Arrangement, Chip, Driver, MonitorId, Plan }
+import ../simulator/simulator { Simulator }
+import ./worlds { any_chip, any_successor, pixels }
+
+// The images on overlays at each pixel of a monitor, above its background.
+type Picture = List<List<u32>>
+
+// No random monitor is larger, and none takes longer over a frame.
+const widest = 10
+const tallest = 8
+const longest_frame = 160
+
+type Session {
+  hardware: Chip,
+  rng: Rng,
+  driver: Driver,
+  simulator: Simulator,
+  paused: Int = 0,
+  served: Int = 0,
+
+  // For each monitor, what it last showed and then what has been committed since.
+  pictures: [List<Picture>; 3],
+}
+
+// What a monitor has to show. On the way, it checks that the layers left in the background, with
+// those on overlays above them, come out in the arrangement's order.
+fn picture_for(wanted: Arrangement, plan: Plan, id: MonitorId) -> Picture {
+  var picture: Picture = List.filled(widest * tallest, [])
+  monitor = wanted.monitors[id] else return picture
+  for (x, y) in pixels(monitor, Area {
+    x: monitor.x,
+    y: monitor.y,
+    width: widest,
+    height: tallest,
+  }) {
+    picture[(y - monitor.y) * widest + x - monitor.x].push(monitor.background)
+  }
+
+  for at, layer in wanted.layers {
+    for (x, y) in pixels(monitor, layer.area) {
+      edit stack = picture[(y - monitor.y) * widest + x - monitor.x]
+      if plan.overlay_of(id, at) is none {
+        expect stack.size == 1
+      } else {
+        stack.push(layer.image.address)
+      }
+    }
+  }
+
+  picture
+}
+
+fn Session.shown(self, id: MonitorId) -> Picture {
+  List.filled_by(widest * tallest, at => @simulator.images_at(id, at % widest, at / widest))
+}
+
+// Runs for a while, and then lets the driver go on, as a late interrupt would.
+fn Session.run(edit self, microseconds: Size) {
+  for _ in 0..microseconds {
+    if @served >= @hardware.recovery { @paused = 0 }
+    may_pause = @served >= @hardware.recovery or @paused > 0 and @served == 0
+    is_paused = may_pause and @paused < @hardware.pause and @rng.chance(0.9)
+    @paused += Int(is_paused)
+    @served = if is_paused { 0 } else { @served + 1 }
+    @simulator.tick(is_paused)
+  }
+
+  with Registers = edit @simulator { @driver.advance() }
+  expect @simulator.fault is none
+  for id in 0..3 {
+    shown = @shown(id)
+    at = @pictures[id].find(shown) else panic("monitor {id} shows something that wasn't committed")
+    @pictures[id].remove_range(0, at)
+    if @driver.is_showing(id) { expect @pictures[id].last() == shown }
+  }
+}
+
+fn Session.commit(edit self, plan: Plan) {
+  with Registers = edit @simulator { @driver.commit(plan) }
+}
+
+// Returns whether the arrangement was accepted.
+fn Session.offer(edit self, wanted: Arrangement) -> Bool {
+  plan = @driver.check(wanted) catch _ { return false }
+
+  // The chip carries on while the caller draws its backgrounds.
+  @run(@rng.below(40))
+  earlier = @simulator.writes
+  @commit(plan) catch e {
+    expect e is :busy and @simulator.writes == earlier
+    return false
+  }
+
+  for id in 0..3 { @pictures[id].push(picture_for(wanted, plan, id)) }
+  true
+}
+
+// Returns the number of arrangements that were accepted.
+fn play(seed: u64) -> Int {
+  var rng = random.new(seed)
+  hardware = any_chip(edit rng)
+  dark: Picture = List.filled(widest * tallest, [])
+  var session = Session {
+    hardware,
+    rng,
+    driver: Driver(hardware),
+    simulator: Simulator(hardware),
+    pictures: [[dark], [dark], [dark]],
+  }
+
+  var wanted = Arrangement { monitors: [none, none, none] }, accepted = 0
+  for _ in 0..20 {
+    wanted = any_successor(edit session.rng, wanted)
+    accepted += Int(session.offer(wanted))
+    session.run(session.rng.below(100))
+    if session.rng.chance(0.3) {
+      // One frame for what was already written, and one for each monitor's turn.
+      for _ in 0..4 { session.run(longest_frame) }
+      for id in 0..3 { expect session.driver.is_showing(id) }
+    }
+  }
+
+  accepted
+}
+
+test "the chip only ever shows committed pictures, breaks no rule, and catches up" (seed: u64) {
+  _ = play(seed)
+}
+
+test "most random arrangements are accepted, so the sessions do test something" {
+  var accepted = 0
+  for seed in 0..50 { accepted += play(u64(seed)) }
+  expect 500 < accepted < 950
+}

@@ -6,10 +6,10 @@ import ../planes { Area, Arrangement, Chip, Format, Image, Layer, Mode, Monitor,
 
 pub fn any_chip(edit rng: Rng) -> Chip {
   var overlays = List<Overlay>()
-  for _ in 0..rng.between(0, 8) {
+  for _ in 0..min(rng.between(0, 10), 8) {
     overlays.push(Overlay {
-      max_width: rng.between(4, 16),
-      max_height: rng.between(4, 16),
+      max_width: rng.between(5, 16),
+      max_height: rng.between(5, 16),
       min_scale: u16([100, 50, 30][rng.below(3)]),
       max_scale: u16([100, 200, 800][rng.below(3)]),
       reads_yuv: rng.chance(0.6),
@@ -19,9 +19,9 @@ pub fn any_chip(edit rng: Rng) -> Chip {
   pause = rng.between(0, 6)
   Chip {
     overlays,
-    blocks: if rng.chance(0.2) { 64 } else { rng.between(10, 30) },
+    blocks: if rng.chance(0.2) { 64 } else { rng.between(12, 36) },
     block_bytes: rng.between(3, 9) * (pause + 1),
-    budget: u32(rng.between(30, 110)),
+    budget: u32(rng.between(35, 120)),
     pause,
     recovery: rng.between(1, 20),
   }
@@ -43,9 +43,9 @@ fn any_monitor(edit rng: Rng, id: Int) -> Monitor? {
 }
 
 fn any_layer(edit rng: Rng, address: u32) -> Layer {
-  x = rng.between(-4, 25)
-  area = Area { x, y: rng.between(-4, 7), width: rng.between(1, 7), height: rng.between(1, 7) }
-  is_scaled = rng.chance(0.35)
+  x = rng.between(-3, 24)
+  area = Area { x, y: rng.between(-3, 6), width: rng.between(1, 7), height: rng.between(1, 7) }
+  is_scaled = rng.chance(0.25)
   width = if is_scaled { rng.between(1, 9) } else { area.width }
   height = if is_scaled { rng.between(1, 9) } else { area.height }
   motion: Motion = match rng.below(6) {
@@ -65,7 +65,7 @@ pub fn any_successor(edit rng: Rng, last: Arrangement) -> Arrangement {
     if monitor is none or rng.chance(churn / 2.0) { monitor = any_monitor(edit rng, id) }
   }
 
-  for at in 0..rng.between(0, 9) {
+  for at in 0..rng.between(0, 12) {
     is_kept = at < last.layers.size and not rng.chance(churn)
     layers.push(if is_kept { last.layers[at] } else { any_layer(edit rng, u32(at)) })
   }

@@ -21,8 +21,8 @@ fn Rig.run(edit self, milliseconds: Size) {
 
 fn Rig.showing(self) -> List<Bool> { [0, 1, 2].map(monitor => @driver.is_showing(monitor)) }
 
-fn started(wanted: Arrangement) -> Rig {
-  var rig = Rig { driver: Driver(sample_chip), simulator: Simulator(sample_chip) }
+fn started(wanted: Arrangement, hardware: Chip = sample_chip) -> Rig {
+  var rig = Rig { driver: Driver(hardware), simulator: Simulator(hardware) }
   rig.show(wanted)
   rig.run(1)
   expect rig.showing() == [true, true, true]
@@ -75,6 +75,23 @@ test "a fast monitor doesn't wait for a slow one" {
     rig.run(7)
     expect rig.showing() == [false, true, true]
   }
+}
+
+// The second monitor can't free its bandwidth until the first gives it an overlay. If the third
+// took the spare bandwidth while the first was still latching, all would wait for good.
+test "a monitor doesn't take the bandwidth that an earlier one is counting on" {
+  large = window(2000, 0, 1000, :moving(60))
+  var rig = started(desk([video(0, 0, 1000), large]), Chip { ..sample_chip, budget: 1935 })
+  rig.show(desk([video(1, 0, 1000), large]))
+  rig.show(desk([
+    window(0, 0, 400, :moving(60)),
+    video(2000, 0, 1000),
+    window(4000, 0, 256, :moving(60)),
+  ]))
+  rig.run(4 * 17)
+  expect rig.showing() == [true, true, true]
+  expect rig.simulator.images_at(1, 80, 0) == [1001, 2]
+    and rig.simulator.images_at(2, 160, 0) == [1002, 1]
 }
 
 test "a plan is refused after a commit that it didn't know of, or on another chip" {

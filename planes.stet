@@ -74,6 +74,7 @@ pub unique type Driver {
   held: Footprints,
 }
   claim can_coexist(@chip, @held)
+  claim every monitor in 0..monitor_count { @held[monitor].covers(@written[monitor]) }
 
 // The chip has to be as it is after a reset, with every register 0.
 pub fn Driver.new(take hardware: Chip) -> Driver {
@@ -92,11 +93,14 @@ pub fn Driver.new(take hardware: Chip) -> Driver {
 // Tests an arrangement as the successor of the last commit. Draw the backgrounds as the plan says,
 // and then commit it.
 pub fn Driver.check(self, wanted: Arrangement) -> Plan fails Refusal uses nothing {
+  claim never allocates
+  claim if succeeds { plan.keeps_order(result, wanted) }
+
   plan.make(@chip, @target_footprints(), wanted)
 }
 
 // Starts the changeover to a plan. It doesn't wait, so call `advance` until `is_showing` is true.
-pub fn Driver.commit(edit self, next: Plan) fails CommitError uses registers.Registers {
+pub fn Driver.commit(edit self, next: Plan) fails CommitError uses Registers {
   claim if fails { identical(self, old self) and Registers.write never called }
 
   if not plan.starts_from(next, @chip, @target_footprints()) { fail :stale }
@@ -110,13 +114,8 @@ pub fn Driver.commit(edit self, next: Plan) fails CommitError uses registers.Reg
 
 // Takes back what the monitors have finished with, and writes the setups that were waiting for it.
 // Call it whenever a monitor starts a frame. It's harmless at any other time.
-pub fn Driver.advance(edit self) uses registers.Registers {
-  for monitor in 0..monitor_count {
-    if @is_unlatched[monitor] and registers.has_latched(monitor) {
-      @is_unlatched[monitor] = false
-      @held[monitor] = @written[monitor]
-    }
-  }
+pub fn Driver.advance(edit self) uses Registers {
+  for monitor in 0..monitor_count { @release_if_latched(monitor) }
 
   // A monitor may go before its turn, so that a slow one doesn't hold up a fast one. But it mustn't
   // take bandwidth then, as an earlier monitor may be counting on it.
@@ -135,8 +134,29 @@ pub fn Driver.is_showing(self, monitor: MonitorId) -> Bool {
   not @is_unwritten[monitor] and not @is_unlatched[monitor]
 }
 
+fn Driver.release_if_latched(edit self, monitor: MonitorId) {
+  claim identical(self, old self) or registers.has_latched(monitor) returned true
+  claim every other in 0..monitor_count { other == monitor or @held[other] == old @held[other] }
+
+  if not @is_unlatched[monitor] or not registers.has_latched(monitor) { return }
+  proof setup.less_still_fits(@chip, @held, monitor, @written[monitor])
+  @is_unlatched[monitor] = false
+  @held[monitor] = @written[monitor]
+}
+
 // The only place that writes to the chip.
 fn Driver.write_if_free(edit self, monitor: MonitorId) {
+  claim before Writer.load(_, loaded, next) {
+    loaded == monitor
+      and not old @is_unlatched[monitor]
+      and setup.is_safe(old @chip, (old @held).with_item_at(monitor, next.footprint))
+  }
+
+  claim every other in 0..monitor_count { @held[other].covers(old @held[other]) }
+  claim if Writer.load called {
+    @is_unlatched[monitor] and @written[monitor] == @target[monitor].footprint
+  }
+
   next = @target[monitor]
   var held = @held
   held[monitor] = held[monitor].either(next.footprint)

@@ -35,6 +35,10 @@ pub fn Matching.extend(edit self, choices: Choices, count: Size) -> Bool {
 
 // Finds an overlay for a layer, by a chain of moves through overlays that aren't in `seen`.
 fn Matching.augment(edit self, choices: Choices, layer: OverlayId, edit seen: u8) -> Bool {
+  claim terminates
+  claim seen >= old seen
+  decreases 255 - seen
+
   free = choices[layer] & ~@taken
   if free != 0 {
     @assign(layer, free.trailing_zeros())
@@ -44,6 +48,8 @@ fn Matching.augment(edit self, choices: Choices, layer: OverlayId, edit seen: u8
   for overlay in 0..max_overlays {
     if (choices[layer] & ~seen) & (1 << overlay) == 0 { continue }
     seen |= 1 << overlay
+
+    // allow(deep-input): each level adds an overlay to `seen`, and there are only eight.
     if @augment(choices, @owners[overlay], edit seen) {
       @assign(layer, overlay)
       return true

@@ -125,3 +125,17 @@ fn build_setup(
 fn from_corner(monitor: Monitor, area: Area) -> Area {
   Area { ..area, x: area.x - monitor.x, y: area.y - monitor.y }
 }
+
+// Whatever covers a layer that has an overlay has one too, so the background never hides under it.
+pub spec fn keeps_order(plan: Plan, wanted: Arrangement) -> Bool {
+  every id in 0..monitor_count {
+    every upper in 0..wanted.layers.size {
+      every lower in 0..upper {
+        if plan.overlay_of(id, lower) is not none
+            and selection.meet_on(wanted, id, lower, wanted.layers[upper].area) {
+          plan.overlay_of(id, upper) is not none
+        }
+      }
+    }
+  }
+}

@@ -29,6 +29,8 @@ pub type Selection {
 // Goes down the shortlist, and lifts each layer that still fits. `needs` are those of the
 // backgrounds, which have to fit the chip.
 pub fn select(chip: Chip, before: Footprints, wanted: Arrangement, needs: Needs) -> Selection {
+  claim result.is_closed(wanted)
+
   // There's always an order for backgrounds alone. One that needs less bandwidth than its monitor
   // had needs no more blocks either, so those go first, and then the others that free blocks.
   bare = changeover.find(chip, before, needs, []) else panic("the backgrounds have no changeover")
@@ -36,6 +38,8 @@ pub fn select(chip: Chip, before: Footprints, wanted: Arrangement, needs: Needs)
   var selection = Selection { needs, changeover: bare }
   shortlist = Shortlist(chip, wanted)
   for candidate in shortlist.best_first() {
+    invariant selection.is_closed(wanted)
+
     if selection.count == chip.overlays.size { break }
     if selection.find(candidate.monitor, candidate.layer) is not none { continue }
     var trial = selection
@@ -75,10 +79,20 @@ fn Selection.lift(
   monitor: MonitorId,
   bottom: Size,
 ) -> Bool {
+  claim if result and (old self).is_closed(wanted) { @is_closed(wanted) }
+
   // The earlier picks already have all that covers them.
   first_new = @count
   if not @add(chip, before, wanted, monitor, bottom) { return false }
   for at in bottom + 1..wanted.layers.size {
+    invariant first_new < @count
+    invariant every i in first_new..@count { @slots[i].monitor == monitor and @slots[i].layer < at }
+    invariant if (old self).is_closed(wanted) {
+      every i in 0..@count {
+        @has_covers(wanted, @slots[i], if i < first_new { wanted.layers.size } else { at })
+      }
+    }
+
     area = wanted.layers[at].area
     if @slots[first_new..@count].any(pick => pick.visible.overlaps(area))
         and @find(monitor, at) is none
@@ -99,6 +113,14 @@ fn Selection.add(
   monitor: MonitorId,
   at: Size,
 ) -> Bool {
+  claim if result {
+    @count == old @count + 1
+      and @slots[old @count].monitor == monitor
+      and @slots[old @count].layer == at
+      and shown_part(wanted, monitor, at) == @slots[old @count].visible
+      and every i in 0..old @count { @slots[i] == old @slots[i] }
+  }
+
   if @count == chip.overlays.size { return false }
   layer = wanted.layers[at]
   screen = wanted.monitors[monitor] else panic("a lifted layer's monitor is on")
@@ -112,4 +134,29 @@ fn Selection.add(
   @needs[monitor].bandwidth += demand.drain
   @changeover = changeover.find(chip, before, @needs, @requests[..@count]) else return false
   true
+}
+
+// Every layer that covers a pick has been picked too.
+pub spec fn Selection.is_closed(self, wanted: Arrangement) -> Bool {
+  every i in 0..@count { @has_covers(wanted, @slots[i], wanted.layers.size) }
+}
+
+// The same for one pick, and only for the layers below `end`.
+spec fn Selection.has_covers(self, wanted: Arrangement, pick: Pick, end: Int) -> Bool {
+  shown_part(wanted, pick.monitor, pick.layer) == pick.visible
+    and every upper in pick.layer + 1..min(end, wanted.layers.size) {
+      if pick.visible.overlaps(wanted.layers[upper].area) {
+        any i in 0..@count {
+          @slots[i].monitor == pick.monitor and @slots[i].layer == upper
+        }
+      }
+    }
+}
+
+spec fn shown_part(wanted: Arrangement, monitor: MonitorId, layer: Size) -> Area? {
+  (try wanted.layers.get(layer)).area.intersection((try wanted.monitors[monitor]).area())
+}
+
+pub spec fn meet_on(wanted: Arrangement, monitor: MonitorId, layer: Size, other: Area) -> Bool {
+  shown_part(wanted, monitor, layer) is some(visible) and visible.overlaps(other)
 }

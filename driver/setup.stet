@@ -116,9 +116,34 @@ pub fn Footprint.either(self, other: Footprint) -> Footprint {
 
 // Whether the three monitors can have these at the same time.
 pub fn can_coexist(chip: Chip, footprints: [Footprint; monitor_count]) -> Bool {
+  claim result == is_safe(chip, footprints)
+
   [a, b, c] = footprints
   (a.blocks & b.blocks) | (a.blocks & c.blocks) | (b.blocks & c.blocks) == 0
     and (a.planes & b.planes) | (a.planes & c.planes) | (b.planes & c.planes) == 0
     and (a.blocks | b.blocks | c.blocks) & ~all_blocks(chip) == 0
     and Int(a.bandwidth) + b.bandwidth + c.bandwidth <= chip.budget
+}
+
+pub spec fn Footprint.covers(self, other: Footprint) -> Bool {
+  other.blocks & ~@blocks == 0 and other.planes & ~@planes == 0 and other.bandwidth <= @bandwidth
+}
+
+// No block or plane has two users, no block is past the memory's end, and the budget is kept.
+pub spec fn is_safe(chip: Chip, users: [Footprint]) -> Bool {
+  users.sum(user => Int(user.bandwidth)) <= chip.budget and every i, user in users {
+    (chip.blocks == 64 or user.blocks >> chip.blocks == 0) and every other in users[..i] {
+      user.blocks & other.blocks == 0 and user.planes & other.planes == 0
+    }
+  }
+}
+
+pub proof fn less_still_fits(
+  chip: Chip,
+  footprints: [Footprint; monitor_count],
+  monitor: MonitorId,
+  less: Footprint,
+) {
+  require can_coexist(chip, footprints), footprints[monitor].covers(less)
+  claim is_safe(chip, footprints.with_item_at(monitor, less)) by { cases monitor }
 }

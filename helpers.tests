@@ -1,5 +1,5 @@
 import ./model/arrangement { Area, Arrangement, Image, Layer, Mode, Monitor, Motion }
-import ./model/samples { full_hd_60 }
+import ./samples { full_hd_60 }
 
 // Three monitors side by side.
 pub fn desk(take layers: List<Layer>, mode: Mode = full_hd_60) -> Arrangement {

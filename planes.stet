@@ -7,10 +7,11 @@ pub module
 import arrays
 import ./driver/changeover { Footprints, Order }
 import ./driver/plan { Setups }
-import ./driver/registers { Registers, Writer }
 import ./driver/setup { Footprint, Setup, can_coexist }
+import ./driver/writer { Writer, has_latched }
 import ./model/arrangement { monitor_count }
 import ./model/chip
+import ./registers { Registers }
 
 // What the chip can do.
 pub type Chip = chip.Chip
@@ -135,10 +136,10 @@ pub fn Driver.is_showing(self, monitor: MonitorId) -> Bool {
 }
 
 fn Driver.release_if_latched(edit self, monitor: MonitorId) {
-  claim identical(self, old self) or registers.has_latched(monitor) returned true
+  claim identical(self, old self) or has_latched(monitor) returned true
   claim every other in 0..monitor_count { other == monitor or @held[other] == old @held[other] }
 
-  if not @is_unlatched[monitor] or not registers.has_latched(monitor) { return }
+  if not @is_unlatched[monitor] or not has_latched(monitor) { return }
   proof setup.less_still_fits(@chip, @held, monitor, @written[monitor])
   @is_unlatched[monitor] = false
   @held[monitor] = @written[monitor]
@@ -162,6 +163,7 @@ fn Driver.write_if_free(edit self, monitor: MonitorId) {
   held[monitor] = held[monitor].either(next.footprint)
   if @is_unlatched[monitor] or not can_coexist(@chip, held) { return }
 
+  proof setup.less_still_fits(@chip, held, monitor, next.footprint)
   @writer.load(monitor, next)
   @held = held
   @written[monitor] = next.footprint

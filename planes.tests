@@ -1,6 +1,6 @@
 import ./helpers { cursor, desk, video, window }
-import ./model/samples { quad_hd_144, sample_chip, ultra_hd_60 }
-import ./simulator/simulator { Simulator }
+import ./samples { quad_hd_144, sample_chip, ultra_hd_60 }
+import ./simulator { Simulator }
 
 type Rig { driver: Driver, simulator: Simulator }
 

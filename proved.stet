@@ -1,8 +1,8 @@
 // This file is only here for its proofs.
 
 import ./driver/queue
+import ./hardware/fifo { Fifo, refill_rate }
 import ./model/chip { Chip }
-import ./simulator/fifo { Fifo, refill_rate }
 
 // One microsecond: whether memory would like to pause, and how many bytes the monitor takes.
 pub data Tick { wants_pause: Bool, needed: u32 }

@@ -1,4 +1,4 @@
-import ../model/samples { sample_chip }
+import ../samples { sample_chip }
 
 const small = Chip { ..sample_chip, blocks: 12, budget: 300 }
 

@@ -1,6 +1,6 @@
 import ../helpers { cursor, desk, video, window }
 import ../model/arrangement { Mode }
-import ../model/samples { full_hd_60, sample_chip }
+import ../samples { full_hd_60, sample_chip }
 import ./setup { Footprint }
 
 fn from_idle(wanted: Arrangement, hardware: Chip = sample_chip) -> Plan {

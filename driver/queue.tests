@@ -1,4 +1,4 @@
-import ../model/samples { full_hd_60, sample_chip, ultra_hd_60 }
+import ../samples { full_hd_60, sample_chip, ultra_hd_60 }
 
 // A line takes ten microseconds.
 const mode = Mode {

@@ -1,6 +1,6 @@
 import ../helpers { cursor, desk, video, window }
 import ../model/arrangement { Layer }
-import ../model/samples { sample_chip }
+import ../samples { sample_chip }
 import ./changeover { Need }
 import ./setup { Footprint }
 

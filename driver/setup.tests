@@ -1,4 +1,4 @@
-import ../model/samples { full_hd_60, sample_chip }
+import ../samples { full_hd_60, sample_chip }
 
 test lowest_bits {
   0b1011_0100, 0            => 0

@@ -1,6 +1,6 @@
 import ../helpers { cursor, desk, video, window }
 import ../model/arrangement { Layer }
-import ../model/samples { sample_chip }
+import ../samples { sample_chip }
 
 fn ranking(layers: List<Layer>) -> List<(MonitorId, Size)> {
   Shortlist(sample_chip, desk(layers)).best_first().map(each => (each.monitor, each.layer))

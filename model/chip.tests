@@ -1,5 +1,5 @@
+import ../samples { sample_chip }
 import ./arrangement { Area, Format, Image }
-import ./samples { sample_chip }
 
 fn able(format: Format, from: (Extent, Extent), to: (Extent, Extent)) -> u8 {
   image = Image { address: 0, width: from.0, height: from.1, format }

@@ -2,9 +2,9 @@
 // and every way of handing out overlays. The driver has to lift the same layers.
 
 import random
-import ../driver/registers { Registers }
 import ../planes { Area, Arrangement, Chip, Driver, Image, Layer, Monitor, Overlay, Plan }
-import ../simulator/simulator { Simulator }
+import ../registers { Registers }
+import ../simulator { Simulator }
 import ./worlds { any_chip, any_successor, pixels }
 
 data Part { monitor: Int, layer: Int }

@@ -1,9 +1,9 @@
 // Commits random arrangements at random moments to a simulated chip whose memory pauses at random.
 
 import random { Rng }
-import ../driver/registers { Registers }
 import ../planes { Area, Arrangement, Chip, Driver, MonitorId, Plan }
-import ../simulator/simulator { Simulator }
+import ../registers { Registers }
+import ../simulator { Simulator }
 import ./worlds { any_chip, any_successor, pixels }
 
 // The images on overlays at each pixel of a monitor, above its background.

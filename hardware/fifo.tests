@@ -1,5 +1,5 @@
 import ../driver/queue
-import ../model/samples { sample_chip }
+import ../samples { sample_chip }
 
 test "a queue refills from its threshold until it's full" {
   var fifo = Fifo { capacity: 10, threshold: 6, level: 8 }, levels = List<Int>()

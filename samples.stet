@@ -1,10 +1,11 @@
 // A chip and some modes to start from.
 
-import ./arrangement { Mode }
-import ./chip { Chip, Overlay }
+pub module
+
+import ./planes { Chip, Mode, Overlay }
 
 // It has four overlays and 256 KiB of queue. Its budget covers three 4K monitors and one 4K video.
-pub const sample_chip = Chip {
+pub const sample_chip: Chip = Chip {
   overlays: [
     Overlay { max_width: 256, max_height: 256 },
     Overlay { max_width: 4096, max_height: 4096 },
@@ -18,7 +19,7 @@ pub const sample_chip = Chip {
   recovery: 80,
 }
 
-pub const full_hd_60 = Mode {
+pub const full_hd_60: Mode = Mode {
   width: 1920,
   height: 1080,
   total_width: 2200,
@@ -26,7 +27,7 @@ pub const full_hd_60 = Mode {
   pixel_clock: 148_500,
 }
 
-pub const quad_hd_144 = Mode {
+pub const quad_hd_144: Mode = Mode {
   width: 2560,
   height: 1440,
   total_width: 2640,
@@ -34,7 +35,7 @@ pub const quad_hd_144 = Mode {
   pixel_clock: 586_586,
 }
 
-pub const ultra_hd_60 = Mode {
+pub const ultra_hd_60: Mode = Mode {
   width: 3840,
   height: 2160,
   total_width: 4000,

@@ -1,40 +1,8 @@
-// The chip's registers. A write has no effect until its monitor's `update` is set and that monitor
-// starts a frame. The monitor then latches its own registers and those of its planes, all at once.
+// Turns a monitor's setup into register writes.
 
 import ../model/arrangement { MonitorId }
-import ./setup { PlaneId, Setup, Stream }
-
-pub const register_count = 256
-
-// Registers are numbered in words, and all are 0 after a reset.
-pub type Address = Int where 0 <= it < register_count
-
-pub port Registers {
-  read(address: Address) readonly -> u32
-  write(address: Address, value: u32)
-}
-
-// A register with two numbers in it has the horizontal one in its low half.
-pub type MonitorRegister =
-  | pixel_clock  // In kilohertz. 0 switches the monitor off.
-  | size
-  | total_size
-  | stack   // Each overlay's number plus one, in four bits, with the bottom one lowest.
-  | update  // The driver writes 1, and the chip clears it when it has latched.
-
-pub type PlaneRegister =
-  | image_address
-  | format
-  | image_size
-  | position  // Both halves are signed.
-  | size
-  | drain  // The bytes per microsecond that memory sets aside for this stream.
-  | threshold
-  | share_low
-  | share_high
-
-pub fn MonitorRegister.of(self, monitor: MonitorId) -> Address { monitor * 16 + Int(self) }
-pub fn PlaneRegister.of(self, plane: PlaneId) -> Address { 64 + plane * 16 + Int(self) }
+import ../registers { Address, MonitorRegister, PlaneRegister, Registers, register_count }
+import ./setup { Setup, Stream }
 
 // Remembers what each register holds, since a write to a device is slow and most would change
 // nothing.

@@ -1,10 +1,12 @@
 // A simulated display chip, which provides the driver's registers and notices if it breaks a rule.
 
-import ../driver/registers { Address, MonitorRegister, PlaneRegister, Registers, register_count }
-import ../driver/setup { background_plane }
-import ../model/arrangement { Area, Coordinate, Layer, MonitorId, monitor_count }
-import ../model/chip { Chip }
-import ./scanout { Plane, Scanout }
+pub module
+
+import ./driver/setup { background_plane }
+import ./hardware/scanout { Plane, Scanout }
+import ./model/arrangement { monitor_count }
+import ./planes { Area, Chip, Coordinate, Layer, MonitorId }
+import ./registers { Address, MonitorRegister, PlaneRegister, Registers, register_count }
 
 pub type Fault =
   | queue_ran_dry

@@ -1,5 +1,5 @@
 import ../model/arrangement { Area, Image }
-import ../model/samples { full_hd_60 }
+import ../samples { full_hd_60 }
 import ./queue { Demand }
 
 fn video_at(x: Int) -> Setup {

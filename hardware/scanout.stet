@@ -1,10 +1,10 @@
 // One monitor of the simulated chip: what it has latched, where its beam is, and its streams'
 // queues. It works out what it reads from the geometry, and takes no notice of the driver's sums.
 
-import ../driver/registers { MonitorRegister, PlaneRegister }
 import ../driver/setup { PlaneId, background_plane }
 import ../model/arrangement { Area, Extent, Format, Image, Kilohertz, Mode, MonitorId, Total }
 import ../model/chip { Chip }
+import ../registers { MonitorRegister, PlaneRegister }
 import ./fifo { Fifo, refill_rate }
 
 pub data Plane {

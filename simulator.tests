@@ -1,10 +1,10 @@
 // The driver's tests rely on the simulator to notice mistakes, so these make each one on purpose.
 
-import ../driver/queue { Demand }
-import ../driver/registers { Writer }
-import ../driver/setup { PlaneId, Setup }
-import ../model/arrangement { Image }
-import ../model/samples { full_hd_60, sample_chip }
+import ./driver/queue { Demand }
+import ./driver/setup { PlaneId, Setup }
+import ./driver/writer { Writer }
+import ./model/arrangement { Image }
+import ./samples { full_hd_60, sample_chip }
 
 const frame = 16_667
 const screen = Area { x: 0, y: 0, width: 1920, height: 1080 }

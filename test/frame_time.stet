@@ -1,0 +1,77 @@
+// Times the test of an arrangement, and fails if one takes longer than a frame at 60 Hz.
+
+import ../planes { Area, Arrangement, Chip, Driver, Image, Layer, Monitor, Motion, Overlay }
+import ../samples { sample_chip, ultra_hd_60 }
+
+const frame = 16_667us
+
+fn layer(x: Int, y: Int, width: Int, height: Int, motion: Motion = :still) -> Layer {
+  Layer { image: Image { address: 0, width, height }, area: Area { x, y, width, height }, motion }
+}
+
+// Windows strewn over three monitors. Every tenth one plays, and a cursor is on top.
+fn ordinary(count: Size) -> Arrangement {
+  var layers = List.filled_by(count - 1, at => {
+    layer(
+      at * 2713 % 10_500,
+      at * 577 % 1500,
+      900,
+      600,
+      if at % 10 == 9 { :moving(30) } else { :still },
+    )
+  })
+
+  layers.push(layer(500, 500, 64, 64, :cursor))
+  Arrangement { monitors: monitors(3840), layers }
+}
+
+// As slow as we know how to make it. The monitors mirror each other, and each layer outranks those
+// above it. Each of the busiest takes seven more with it, and fails only at the very top.
+fn worst(count: Size) -> Arrangement {
+  var layers = List.filled_by(64, at => layer(at * 50, 0, 40, 40, :moving(60_000)))
+  for at in 0..7 { layers.push(layer(0, at * 2, 3840, 1)) }
+  for at in 72..count {
+    layers.push(layer(at * 7 % 3800, 100, 4, 4, :moving(u16((count - at) / 2 + 1))))
+  }
+
+  layers.push(layer(0, 0, 3840, 50))
+  Arrangement { monitors: monitors(0), layers }
+}
+
+fn monitors(spacing: Int) -> [Monitor?; 3] {
+  first = Monitor { mode: ultra_hd_60, background: 0 }
+  [first, Monitor { ..first, x: spacing }, Monitor { ..first, x: 2 * spacing }]
+}
+
+// It takes the best of several rounds, so that a busy machine doesn't count.
+fn time_check(driver: Driver, wanted: Arrangement) -> Duration {
+  calls = 1 + 1000 / wanted.layers.size
+  var best = 1h, streams = 0
+  for _ in 0..15 {
+    start = Clock.monotonic()
+    for call in 0..calls { streams += driver.check(wanted).streams(call % 3).size }
+    best = min(best, (Clock.monotonic() - start) / calls)
+  }
+
+  if streams < 15 * calls { panic("a monitor has no background") }
+  best
+}
+
+fn main() -> u8 {
+  overlays = List.filled(8, Overlay { max_width: 4096, max_height: 4096 })
+  driver = Driver(Chip { ..sample_chip, overlays, block_bytes: 16_384, budget: 30_000 })
+  var slowest = 0s
+  for (name, wanted) in [
+    ("ordinary", ordinary(30)),
+    ("ordinary", ordinary(1000)),
+    ("worst", worst(100)),
+    ("worst", worst(1000)),
+    ("worst", worst(3000)),
+  ] {
+    time = time_check(driver, wanted)
+    Console.print("{name}, {wanted.layers.size} layers: {time}")
+    slowest = max(slowest, time)
+  }
+
+  if slowest < frame { 0 } else { 1 }
+}

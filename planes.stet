@@ -103,6 +103,7 @@ pub fn Driver.check(self, wanted: Arrangement) -> Plan fails Refusal uses nothin
 // Starts the changeover to a plan. It doesn't wait, so call `advance` until `is_showing` is true.
 pub fn Driver.commit(edit self, next: Plan) fails CommitError uses Registers {
   claim if fails { identical(self, old self) and Registers.write never called }
+  claim never uses Registers.write except [Driver.write_if_free]
 
   if not plan.starts_from(next, @chip, @target_footprints()) { fail :stale }
   if @is_unwritten.has(true) { fail :busy }
@@ -116,6 +117,8 @@ pub fn Driver.commit(edit self, next: Plan) fails CommitError uses Registers {
 // Takes back what the monitors have finished with, and writes the setups that were waiting for it.
 // Call it whenever a monitor starts a frame. It's harmless at any other time.
 pub fn Driver.advance(edit self) uses Registers {
+  claim never uses Registers.write except [Driver.write_if_free]
+
   for monitor in 0..monitor_count { @release_if_latched(monitor) }
 
   // A monitor may go before its turn, so that a slow one doesn't hold up a fast one. But it mustn't

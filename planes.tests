@@ -103,3 +103,52 @@ test "a plan is refused after a commit that it didn't know of, or on another chi
   var other = Driver(Chip { ..sample_chip, pause: 21 })
   expect other.commit(Driver(sample_chip).check(desk([]))) fails :stale
 }
+
+test "the largest monitors and layers work at the far corner of the desktop" {
+  side = 16_384
+  far = (1 << 31) - 1
+  overlays = List.filled(8, Overlay { max_width: side, max_height: side, min_scale: 0 })
+  hardware = Chip { ..sample_chip, overlays, block_bytes: 1 << 20, budget: u32.max_value() }
+  mode = Mode {
+    width: side,
+    height: side,
+    total_width: side,
+    total_height: side + 50,
+    pixel_clock: 16_777_215,
+  }
+
+  layers = List.filled_by(8, at => {
+    corner = if at == 0 { far - side + 1 } else { far }
+    Layer {
+      ..window(corner, corner, side, :moving(65_535)),
+      image: Image { address: u32(at), width: side, height: side },
+    }
+  })
+
+  var rig = started(
+    Arrangement { monitors: [none, none, Monitor { mode, background: 9, x: far, y: far }], layers },
+    hardware,
+  )
+  rig.run(17)
+  expect rig.simulator.images_at(2, 0, 0) == [9, 0, 1, 2, 3, 4, 5, 6, 7]
+  expect rig.simulator.images_at(2, side - 1, side - 1) == [9, 1, 2, 3, 4, 5, 6, 7]
+}
+
+test "any arrangement on any chip is either refused or shown without a fault" (
+  hardware: Chip,
+  wanted: Arrangement,
+) {
+  var rig = Rig { driver: Driver(hardware), simulator: Simulator(hardware) }
+  plan = rig.driver.check(wanted) catch _ { return }
+  rig.commit(plan)
+  rig.run(1)
+  expect rig.showing() == [true, true, true]
+}
+
+test "a monitor that's switched off leaves its blocks and bandwidth to the others" {
+  var rig = started(desk([]), Chip { ..sample_chip, blocks: 12, budget: 2048 })
+  rig.show(Arrangement { monitors: [Monitor { mode: ultra_hd_60, background: 7 }, none, none] })
+  rig.run(2 * 17)
+  expect rig.showing() == [true, true, true]
+  expect [0, 1, 2].map(monitor => rig.simulator.images_at(monitor, 0, 0)) == [[7], [], []]
+}

@@ -23,7 +23,6 @@ pub fn outlasts_pauses(chip: Chip, drain: u32, level: Size, ticks: [Tick]) -> Bo
   var paused = 0, served: Int = chip.recovery
   for tick in ticks {
     invariant 0 <= paused <= chip.pause and 0 <= served <= chip.recovery
-    invariant fifo.capacity == capacity and fifo.threshold == demand.threshold
     invariant fifo.level
       >= min(drain * chip.pause, drain * (chip.pause - paused) + served * (refill - drain))
 

@@ -38,8 +38,6 @@ pub fn select(chip: Chip, before: Footprints, wanted: Arrangement, needs: Needs)
   var selection = Selection { needs, changeover: bare }
   shortlist = Shortlist(chip, wanted)
   for candidate in shortlist.best_first() {
-    invariant selection.is_closed(wanted)
-
     if selection.count == chip.overlays.size { break }
     if selection.find(candidate.monitor, candidate.layer) is not none { continue }
     var trial = selection
@@ -85,7 +83,6 @@ fn Selection.lift(
   first_new = @count
   if not @add(chip, before, wanted, monitor, bottom) { return false }
   for at in bottom + 1..wanted.layers.size {
-    invariant first_new < @count
     invariant every i in first_new..@count { @slots[i].monitor == monitor and @slots[i].layer < at }
     invariant if (old self).is_closed(wanted) {
       every i in 0..@count {

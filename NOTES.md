@@ -21,6 +21,6 @@
 - Only the 64 highest-ranked layers are tried, which keeps the test within a frame. There's no limit on the number of layers.
 - A stream's threshold is what it drains in the longest pause and one more microsecond. Its share is that, rounded up to whole blocks, and one block more. Spare blocks stay idle, so that most changes needn't wait for another monitor.
 - A mode is refused unless its blank lines last for two of the longest pauses and two microseconds more.
-- A monitor that needs another's overlay, blocks or bandwidth switches after that one has. So a layer that takes its overlay to another monitor may be on neither for a frame.
+- A monitor that needs another's overlay, blocks or bandwidth switches after that one has. So a layer that takes its overlay to another monitor may be on neither for a frame or two.
 - Two monitors never trade in one changeover. If each would need what the other holds, the lower-ranked layer stays in the background, and is tried again at the next check.
 - A monitor whose setup doesn't change isn't written to.

@@ -4,7 +4,6 @@
 
 pub module
 
-import arrays
 import ./driver/changeover { Footprints, Order }
 import ./driver/plan { Setups }
 import ./driver/setup { Footprint, Setup, can_coexist }
@@ -174,4 +173,6 @@ fn Driver.write_if_free(edit self, monitor: MonitorId) {
   @is_unlatched[monitor] = true
 }
 
-fn Driver.target_footprints(self) -> Footprints { arrays.map(@target, each => each.footprint) }
+fn Driver.target_footprints(self) -> Footprints {
+  [@target[0].footprint, @target[1].footprint, @target[2].footprint]
+}

@@ -2,7 +2,6 @@
 // runs on a mix of old and new setups for a while, and every such mix has to fit. A monitor may
 // only take the blocks, overlays and bandwidth that are idle, or that one before it has given up.
 
-import arrays
 import ../model/arrangement { MonitorId, monitor_count }
 import ../model/chip { Chip, OverlayId, max_overlays }
 import ./matching { Choices, Matching }
@@ -58,7 +57,9 @@ fn match_overlays(
   order: Order,
 ) -> [OverlayId; max_overlays]? {
   [first, second, third] = order
-  held = arrays.map(before, footprint => u8.wrap(footprint.planes))
+
+  // The overlays are the low eight planes.
+  held = [u8.wrap(before[0].planes), u8.wrap(before[1].planes), u8.wrap(before[2].planes)]
   idle = ~(held[0] | held[1] | held[2])
   var released = [u8(0); monitor_count]
   released[second] = held[first]

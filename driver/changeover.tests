@@ -10,7 +10,9 @@ const thirds: Footprints = [
 ]
 
 fn needs_of(blocks: [Int; 3], bandwidth: [Int; 3] = [100; 3]) -> Needs {
-  arrays.filled_by(at => Need { blocks: blocks[at], bandwidth: bandwidth[at] })
+  var needs = [Need {}; 3]
+  for at, edit need in needs { need = Need { blocks: blocks[at], bandwidth: bandwidth[at] } }
+  needs
 }
 
 test "a monitor that grows goes after the one that shrinks" {

@@ -1,5 +1,3 @@
-import arrays
-
 // Hall's theorem: a matching exists unless some group of layers has too few overlays between them.
 fn has_matching(choices: [u8]) -> Bool {
   for group in 0..1 << choices.size {
@@ -44,5 +42,7 @@ test "every way that four layers can want four overlays" {
 }
 
 test "eight layers are matched whenever they can be" (wide: Choices, first: u8) {
-  check(arrays.map(wide, mask => mask & first), wide, 8)
+  var narrow = wide
+  for edit mask in narrow { mask &= first }
+  check(narrow, wide, 8)
 }

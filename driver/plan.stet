@@ -1,6 +1,5 @@
 // Tests a whole arrangement, and works out all that committing it would write.
 
-import arrays
 import ../model/arrangement { Area, Arrangement, Image, Monitor, MonitorId, monitor_count }
 import ../model/chip { Chip, OverlayId }
 import ./changeover { Footprints, Need, Needs, Order }
@@ -35,7 +34,12 @@ pub type Plan { chip: Frozen<Chip>, before: Footprints, selection: Selection, se
 pub fn make(chip: Frozen<Chip>, before: Footprints, wanted: Arrangement) -> Plan fails Refusal {
   chosen = selection.select(chip, before, wanted, background_needs(chip, wanted))
   pools = changeover.divide_blocks(chip, before, chosen.needs, chosen.changeover.order)
-  setups: Setups = arrays.filled_by(id => build_setup(chip, wanted, chosen, id, pools[id]))
+  setups = [
+    build_setup(chip, wanted, chosen, 0, pools[0]),
+    build_setup(chip, wanted, chosen, 1, pools[1]),
+    build_setup(chip, wanted, chosen, 2, pools[2]),
+  ]
+
   Plan { chip, before, selection: chosen, setups }
 }
 

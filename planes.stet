@@ -94,6 +94,8 @@ pub fn Driver.new(take hardware: Chip) -> Driver {
 // and then commit it.
 pub fn Driver.check(self, wanted: Arrangement) -> Plan fails Refusal uses nothing {
   claim never allocates
+  claim fails == (plan.refusal_of(@chip, wanted) is not none)
+  claim if fails refusal { plan.refusal_of(@chip, wanted) == refusal }
   claim if succeeds { plan.keeps_order(result, wanted) }
 
   plan.make(@chip, @target_footprints(), wanted)

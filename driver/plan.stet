@@ -61,13 +61,25 @@ pub fn starts_from(plan: Plan, chip: Frozen<Chip>, footprints: Footprints) -> Bo
 }
 
 fn background_needs(chip: Chip, wanted: Arrangement) -> Needs fails Refusal {
+  claim fails == (refusal_of(chip, wanted) is not none)
+  claim if fails refusal { refusal_of(chip, wanted) == refusal }
+
   var needs = [Need {}; monitor_count]
   for id, slot in wanted.monitors {
+    invariant every other in 0..monitor_count {
+      if other < id {
+        is_background(chip, wanted.monitors[other], needs[other])
+      } else {
+        needs[other] == Need {}
+      }
+    }
+
     monitor = slot else continue
     demand = background_demand(chip, monitor)
     needs[id] = Need { blocks: demand.blocks, bandwidth: demand.drain }
   }
 
+  prove every id in 0..monitor_count { is_background(chip, wanted.monitors[id], needs[id]) }
   bandwidth = needs.sum(need => need.bandwidth)
   if bandwidth > chip.budget { fail :over_budget(bandwidth) }
   blocks = needs.sum(need => need.blocks)
@@ -86,6 +98,9 @@ fn background_image(monitor: Monitor) -> Image {
 }
 
 fn background_demand(chip: Chip, monitor: Monitor) -> Demand {
+  claim result.drain == background_drain(monitor)
+    and result.blocks == background_blocks(chip, monitor)
+
   area = monitor.area()
   queue.demand(chip, queue.drain_rate(monitor.mode, background_image(monitor), area, area))
 }
@@ -142,4 +157,39 @@ pub spec fn keeps_order(plan: Plan, wanted: Arrangement) -> Bool {
       }
     }
   }
+}
+
+// Why an arrangement has to be refused, if it does. Its layers play no part.
+pub spec fn refusal_of(chip: Chip, wanted: Arrangement) -> Refusal? {
+  [a, b, c] = wanted.monitors
+  bandwidth = background_drain(a) + background_drain(b) + background_drain(c)
+  blocks = background_blocks(chip, a) + background_blocks(chip, b) + background_blocks(chip, c)
+  if bandwidth > chip.budget { return :over_budget(bandwidth) }
+  if blocks > chip.blocks { return :queue_too_small(blocks) }
+  if is_hurried(chip, a) { return :blanking_too_short(0) }
+  if is_hurried(chip, b) { return :blanking_too_short(1) }
+  if is_hurried(chip, c) { return :blanking_too_short(2) }
+  none
+}
+
+// Four bytes for each pixel of a line, in the time that the line takes.
+spec fn background_drain(slot: Monitor?) -> Int {
+  claim 0 <= result < 1 << 27
+
+  mode = slot?.mode else return 0
+  (4 * mode.width * mode.pixel_clock).ceil_div(mode.total_width * 1000)
+}
+
+spec fn background_blocks(chip: Chip, slot: Monitor?) -> Int {
+  claim 0 <= result < 1 << 42
+
+  if slot is none { 0 } else { queue.blocks_for(chip, background_drain(slot)) }
+}
+
+spec fn is_hurried(chip: Chip, slot: Monitor?) -> Bool {
+  slot is some(monitor) and queue.blanking(monitor.mode) < 2 * chip.pause + 2
+}
+
+spec fn is_background(chip: Chip, slot: Monitor?, need: Need) -> Bool {
+  need.bandwidth == background_drain(slot) and need.blocks == background_blocks(chip, slot)
 }

@@ -31,6 +31,7 @@ pub fn demand(chip: Chip, drain: Rate) -> Demand {
   claim result.drain == drain and result.threshold >= drain * (chip.pause + 1)
   claim result.blocks * chip.block_bytes >= result.threshold + chip.block_bytes
   claim (result.blocks - 2) * chip.block_bytes < result.threshold
+  claim result.blocks == blocks_for(chip, drain)
 
   // A queue may have been under its threshold for a microsecond when the pause begins.
   threshold = drain * (chip.pause + 1)
@@ -42,6 +43,18 @@ pub fn demand(chip: Chip, drain: Rate) -> Demand {
 // Queues start each frame empty, so the blank lines have to last long enough to sit out a pause and
 // then fill them to their thresholds.
 pub fn has_time_to_prefill(chip: Chip, mode: Mode) -> Bool {
+  claim result == (blanking(mode) >= 2 * chip.pause + 2)
+
   blank_pixels = (mode.total_height - mode.height) * mode.total_width
   blank_pixels * 1000 >= 2 * (chip.pause + 1) * mode.pixel_clock
+}
+
+// What's drained in a pause and one more microsecond, in whole blocks, and one block more.
+pub spec fn blocks_for(chip: Chip, drain: Int) -> Int {
+  (drain * (chip.pause + 1)).ceil_div(chip.block_bytes) + 1
+}
+
+// The whole microseconds that a mode's blank lines last.
+pub spec fn blanking(mode: Mode) -> Int {
+  (mode.total_height - mode.height) * mode.total_width * 1000 / mode.pixel_clock
 }

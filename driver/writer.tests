@@ -1,5 +1,6 @@
-import ../model/arrangement { Area, Image }
-import ../samples { full_hd_60 }
+import ../hardware/scanout
+import ../model/arrangement { Area, Extent, Image, Mode }
+import ../samples { full_hd_60, sample_chip }
 import ./queue { Demand }
 
 fn video_at(x: Int) -> Setup {
@@ -50,4 +51,83 @@ test "only what changes is written again" {
   earlier = writes().size
   writer.load(1, video_at(5))
   expect writes()[earlier..] == [(99, 0x0003_0005), (20, 1)]
+}
+
+// A layer that's on a monitor starts less than its own size before the monitor's corner.
+type Offset = Int where -16_384 < it < 16_384
+
+// Loads a background and one overlay, and expects the simulated chip to read both back.
+fn read_back(mode: Mode, image: Image, area: Area, demand: Demand, pool: u64) {
+  screen = Area { x: 0, y: 0, width: mode.width, height: mode.height }
+  var setup = Setup(mode), writer = Writer(), registers = [u32(0); register_count]
+  setup.add(10, Image { ..image, address: ~image.address }, screen, demand, pool)
+  setup.add(3, image, area, demand, pool)
+  writer.load(2, setup)
+  for (address, value) in writes() { registers[address] = value }
+
+  latched = scanout.decode(sample_chip, registers, 2) else panic("the registers make no sense")
+  expect latched.mode == mode
+  expect latched.planes.map(found => Stream {
+    plane: found.id,
+    image: found.image,
+    area: found.area,
+    drain: found.drain,
+    threshold: found.fifo.threshold,
+    share: found.share,
+  }) == setup.streams()
+}
+
+test "the chip reads back the largest values, and a layer that's nearly all off a corner" {
+  side = 16_384
+  mode = Mode {
+    width: side,
+    height: side,
+    total_width: 65_535,
+    total_height: 65_535,
+    pixel_clock: 16_777_215,
+  }
+
+  image = Image { address: 0xffff_ffff, width: side, height: side, format: :rgb565 }
+  area = Area {
+    x: each(1 - side, side - 1),
+    y: each(1 - side, side - 1),
+    width: side,
+    height: side,
+  }
+
+  read_back(
+    mode,
+    image,
+    area,
+    Demand { drain: 0x7fff_ffff, threshold: 0xffff_ffff, blocks: 32 },
+    u64.max_value(),
+  )
+}
+
+test "the chip reads back any setup" (
+  mode: Mode,
+  image: Image,
+  x: Offset,
+  y: Offset,
+  size: (Extent, Extent),
+  drain: u32,
+  threshold: u32,
+  pool: u64,
+) {
+  // The layer is moved as little as it takes to have a pixel on the monitor.
+  (width, height) = size
+  area = Area {
+    x: x.clamp(1 - width, mode.width - 1),
+    y: y.clamp(1 - height, mode.height - 1),
+    width,
+    height,
+  }
+
+  read_back(
+    mode,
+    image,
+    area,
+    Demand { drain: drain / 2, threshold, blocks: pool.count_ones() / 2 },
+    pool,
+  )
 }

@@ -76,6 +76,13 @@ pub unique type Driver {
   claim can_coexist(@chip, @held)
   claim every monitor in 0..monitor_count { @held[monitor].covers(@written[monitor]) }
 
+  // Once a monitor's setup is written, its registers hold all of it until the next commit.
+  claim every monitor in 0..monitor_count {
+    @is_unwritten[monitor]
+      or @written[monitor] == @target[monitor].footprint
+        and @writer.holds(monitor, @target[monitor])
+  }
+
 // The chip has to be as it is after a reset, with every register 0.
 pub fn Driver.new(take hardware: Chip) -> Driver {
   Driver {
@@ -104,12 +111,13 @@ pub fn Driver.check(self, wanted: Arrangement) -> Plan fails Refusal uses nothin
 // Starts the changeover to a plan. It doesn't wait, so call `advance` until `is_showing` is true.
 pub fn Driver.commit(edit self, next: Plan) fails CommitError uses Registers {
   claim if fails { identical(self, old self) and Registers.write never called }
+  claim if succeeds { @target == plan.setups_of(next) }
   claim never uses Registers.write except [Driver.write_if_free]
 
   if not plan.starts_from(next, @chip, @target_footprints()) { fail :stale }
   if @is_unwritten.has(true) { fail :busy }
   setups = plan.setups_of(next)
-  for monitor in 0..monitor_count { @is_unwritten[monitor] = setups[monitor] != @target[monitor] }
+  @is_unwritten = [setups[0] != @target[0], setups[1] != @target[1], setups[2] != @target[2]]
   @target = setups
   @order = plan.order_of(next)
   @advance()
@@ -118,6 +126,7 @@ pub fn Driver.commit(edit self, next: Plan) fails CommitError uses Registers {
 // Takes back what the monitors have finished with, and writes the setups that were waiting for it.
 // Call it whenever a monitor starts a frame. It's harmless at any other time.
 pub fn Driver.advance(edit self) uses Registers {
+  claim @target == old @target
   claim never uses Registers.write except [Driver.write_if_free]
 
   for monitor in 0..monitor_count { @release_if_latched(monitor) }
@@ -168,6 +177,12 @@ fn Driver.write_if_free(edit self, monitor: MonitorId) {
   if @is_unlatched[monitor] or not can_coexist(@chip, held) { return }
 
   proof setup.less_still_fits(@chip, held, monitor, next.footprint)
+  prove every other in 0..monitor_count {
+    other == monitor or @written[other].planes & next.footprint.planes == 0
+  } by {
+    cases monitor, other
+  }
+
   @writer.load(monitor, next)
   @held = held
   @written[monitor] = next.footprint

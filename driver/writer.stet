@@ -1,6 +1,6 @@
 // Turns a monitor's setup into register writes.
 
-import ../model/arrangement { MonitorId }
+import ../model/arrangement { MonitorId, monitor_count }
 import ../registers { Address, MonitorRegister, PlaneRegister, Registers, register_count }
 import ../model/chip { OverlayId, max_overlays }
 import ./setup { Setup, Stream, plane_bit, plane_count }
@@ -9,7 +9,11 @@ import ./setup { Setup, Stream, plane_bit, plane_count }
 // nothing.
 pub type Writer { values: [u32; register_count] = [0; register_count] }
 
-pub fn Writer.new() -> Writer { Writer {} }
+pub fn Writer.new() -> Writer {
+  claim every monitor in 0..monitor_count { result.holds(monitor, Setup(none)) }
+
+  Writer {}
+}
 
 // Has a monitor change to a setup at its next frame. Its last update has to have been latched.
 pub fn Writer.load(edit self, monitor: MonitorId, setup: Setup) {
@@ -25,6 +29,14 @@ pub fn Writer.load(edit self, monitor: MonitorId, setup: Setup) {
   // It leaves the other monitors and the other planes alone.
   claim every address in 0..register_count {
     belongs_to(address, monitor, setup.footprint.planes) or @values[address] == old @values[address]
+  }
+
+  claim every other: MonitorId, kept: Setup {
+    if other != monitor
+        and kept.footprint.planes & setup.footprint.planes == 0
+        and (old self).holds(other, kept) {
+      @holds(other, kept)
+    }
   }
 
   // The update comes last, so the chip can't latch half of a setup.
@@ -114,6 +126,7 @@ fn pair(low: Int, high: Int) -> u32 {
 
 // The chip would read all of this setup from the registers, as registers.stet lays them out.
 pub spec fn Writer.holds(self, monitor: MonitorId, setup: Setup) -> Bool {
+  opaque
   clock = @values[MonitorRegister.pixel_clock.of(monitor)]
   has_mode = match setup.mode {
     none => clock == 0

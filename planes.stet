@@ -104,6 +104,9 @@ pub fn Driver.check(self, wanted: Arrangement) -> Plan fails Refusal uses nothin
   claim fails == (plan.refusal_of(@chip, wanted) is not none)
   claim if fails refusal { plan.refusal_of(@chip, wanted) == refusal }
   claim if succeeds { plan.keeps_order(result, wanted) }
+  claim if succeeds {
+    every id in 0..monitor_count { plan.shows(result, wanted, id) }
+  }
 
   plan.make(@chip, @target_footprints(), wanted)
 }

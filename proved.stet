@@ -1,8 +1,33 @@
 // This file is only here for its proofs.
 
+import ./driver/plan { level_of }
 import ./driver/queue
 import ./hardware/fifo { Fifo, refill_rate }
 import ./model/chip { Chip }
+import ./planes { Arrangement, Driver, MonitorId }
+
+// Where two layers share a pixel of a monitor, the upper one is blended later, unless the caller
+// draws both in the background.
+pub proof fn upper_is_on_top(
+  driver: Driver,
+  wanted: Arrangement,
+  id: MonitorId,
+  lower: Size,
+  upper: Size,
+  x: Int,
+  y: Int,
+) {
+  require lower < upper < wanted.layers.size
+  require wanted.layers[lower].area.has(x, y), wanted.layers[upper].area.has(x, y)
+  require wanted.monitors[id] is some(monitor) and monitor.area().has(x, y)
+  claim if driver.check(wanted) returns made {
+    level_of(made, id, lower) is some(below)
+      and level_of(made, id, upper) is some(above)
+      and (below < above or below == above == 0)
+  }
+
+  if driver.check(wanted) returns made { plan.levels_rise(made, wanted, id, lower, upper) }
+}
 
 // One microsecond: whether memory would like to pause, and how many bytes the monitor takes.
 pub data Tick { wants_pause: Bool, needed: u32 }

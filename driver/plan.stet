@@ -1,7 +1,11 @@
 // Tests a whole arrangement, and works out all that committing it would write.
 
-import ../model/arrangement { Area, Arrangement, Image, Monitor, MonitorId, monitor_count }
-import ../model/chip { Chip, OverlayId }
+part plan_rules
+
+import ../model/arrangement {
+  Area, Arrangement, Image, Layer, Mode, Monitor, MonitorId, monitor_count,
+}
+import ../model/chip { Chip, OverlayId, max_overlays }
 import ./changeover { Footprints, Need, Needs, Order }
 import ./queue { Demand }
 import ./selection { Selection }
@@ -32,6 +36,13 @@ pub type Setups = [Setup; monitor_count]
 pub type Plan { chip: Frozen<Chip>, before: Footprints, selection: Selection, setups: Setups }
 
 pub fn make(chip: Frozen<Chip>, before: Footprints, wanted: Arrangement) -> Plan fails Refusal {
+  claim fails == (refusal_of(chip, wanted) is not none)
+  claim if fails refusal { refusal_of(chip, wanted) == refusal }
+  claim if succeeds { keeps_order(result, wanted) }
+  claim if succeeds {
+    every id in 0..monitor_count { shows(result, wanted, id) }
+  }
+
   chosen = selection.select(chip, before, wanted, background_needs(chip, wanted))
   pools = changeover.divide_blocks(chip, before, chosen.needs, chosen.changeover.order)
   setups = [
@@ -46,7 +57,7 @@ pub fn make(chip: Frozen<Chip>, before: Footprints, wanted: Arrangement) -> Plan
 // The overlay that shows a layer on a monitor. If there's none, then whatever part of the layer is
 // on that monitor belongs in its background. `layer` is a position in the arrangement's layers.
 pub fn Plan.overlay_of(self, monitor: MonitorId, layer: Size) -> OverlayId? {
-  @selection.changeover.overlays[try @selection.find(monitor, layer)]
+  @selection.overlay_of(monitor, layer)
 }
 
 // A monitor's background and then its overlays from the bottom up, with their shares of the queue.
@@ -112,6 +123,9 @@ fn build_setup(
   id: MonitorId,
   pool: u64,
 ) -> Setup {
+  proved require chosen.is_closed(wanted)
+  claim is_setup_for(result, chosen, wanted, id)
+
   monitor = wanted.monitors[id] else return Setup(none)
   var built = Setup(monitor.mode)
   screen = from_corner(monitor, monitor.area())
@@ -126,6 +140,10 @@ fn build_setup(
   // The picks are in order of rank, and the overlays have to be in the order of the layers.
   var from = 0
   while chosen.lowest_from(id, from) is some(at) {
+    invariant built.mode == monitor.mode
+      and is_stack_for(built.streams(), chosen, wanted, id, monitor, from)
+    invariant from <= wanted.layers.size
+
     pick = chosen.picks()[at]
     layer = wanted.layers[pick.layer]
     built.add(
@@ -135,61 +153,14 @@ fn build_setup(
       pick.demand,
       pool,
     )
+    proof lifted_is_same(chosen, id, from, pick.layer)
     from = pick.layer + 1
   }
 
+  proof lifted_is_same(chosen, id, from, wanted.layers.size)
   built
 }
 
 fn from_corner(monitor: Monitor, area: Area) -> Area {
   Area { ..area, x: area.x - monitor.x, y: area.y - monitor.y }
-}
-
-// Whatever covers a layer that has an overlay has one too, so the background never hides under it.
-pub spec fn keeps_order(plan: Plan, wanted: Arrangement) -> Bool {
-  every id in 0..monitor_count {
-    every upper in 0..wanted.layers.size {
-      every lower in 0..upper {
-        if plan.overlay_of(id, lower) is not none
-            and selection.meet_on(wanted, id, lower, wanted.layers[upper].area) {
-          plan.overlay_of(id, upper) is not none
-        }
-      }
-    }
-  }
-}
-
-// Why an arrangement has to be refused, if it does. Its layers play no part.
-pub spec fn refusal_of(chip: Chip, wanted: Arrangement) -> Refusal? {
-  [a, b, c] = wanted.monitors
-  bandwidth = background_drain(a) + background_drain(b) + background_drain(c)
-  blocks = background_blocks(chip, a) + background_blocks(chip, b) + background_blocks(chip, c)
-  if bandwidth > chip.budget { return :over_budget(bandwidth) }
-  if blocks > chip.blocks { return :queue_too_small(blocks) }
-  if is_hurried(chip, a) { return :blanking_too_short(0) }
-  if is_hurried(chip, b) { return :blanking_too_short(1) }
-  if is_hurried(chip, c) { return :blanking_too_short(2) }
-  none
-}
-
-// Four bytes for each pixel of a line, in the time that the line takes.
-spec fn background_drain(slot: Monitor?) -> Int {
-  claim 0 <= result < 1 << 27
-
-  mode = slot?.mode else return 0
-  (4 * mode.width * mode.pixel_clock).ceil_div(mode.total_width * 1000)
-}
-
-spec fn background_blocks(chip: Chip, slot: Monitor?) -> Int {
-  claim 0 <= result < 1 << 42
-
-  if slot is none { 0 } else { queue.blocks_for(chip, background_drain(slot)) }
-}
-
-spec fn is_hurried(chip: Chip, slot: Monitor?) -> Bool {
-  slot is some(monitor) and queue.blanking(monitor.mode) < 2 * chip.pause + 2
-}
-
-spec fn is_background(chip: Chip, slot: Monitor?, need: Need) -> Bool {
-  need.bandwidth == background_drain(slot) and need.blocks == background_blocks(chip, slot)
 }

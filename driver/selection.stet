@@ -2,7 +2,7 @@
 // only be lifted out of it together with all the layers that cover it.
 
 import ../model/arrangement { Area, Arrangement, MonitorId }
-import ../model/chip { Chip, max_overlays }
+import ../model/chip { Chip, OverlayId, max_overlays }
 import ./changeover { Changeover, Footprints, Needs, Request }
 import ./queue { Demand }
 import ./shortlist { Shortlist }
@@ -25,6 +25,12 @@ pub type Selection {
   pub readonly needs: Needs,
   pub readonly changeover: Changeover,
 } where count <= max_overlays
+  // No layer is picked twice for one monitor.
+  claim every i in 0..@count {
+    every j in 0..i {
+      @slots[i].monitor != @slots[j].monitor or @slots[i].layer != @slots[j].layer
+    }
+  }
 
 // Goes down the shortlist, and lifts each layer that still fits. `needs` are those of the
 // backgrounds, which have to fit the chip.
@@ -54,10 +60,34 @@ pub fn Selection.find(self, monitor: MonitorId, layer: Size) -> Size? {
   @picks().find_where(pick => pick.monitor == monitor and pick.layer == layer)
 }
 
+pub fn Selection.overlay_of(self, monitor: MonitorId, layer: Size) -> OverlayId? {
+  @changeover.overlays[try @find(monitor, layer)]
+}
+
 // The position among the picks of a monitor's lowest layer that's at `from` or above it.
 pub fn Selection.lowest_from(self, monitor: MonitorId, from: Size) -> Size? {
+  claim if result is some(at) {
+    at < @count and @slots[at].monitor == monitor and @slots[at].layer >= from
+  }
+
+  claim every i in 0..@count {
+    if @slots[i].monitor == monitor and @slots[i].layer >= from {
+      result is some(at) and at < @count and @slots[at].layer <= @slots[i].layer
+    }
+  }
+
   var lowest: Size? = none, bound = Int.max_value()
   for at, pick in @picks() {
+    invariant if lowest is some(i) {
+      i < at and @slots[i].monitor == monitor and from <= @slots[i].layer == bound
+    } else {
+      bound == Int.max_value()
+    }
+
+    invariant every i in 0..at {
+      if @slots[i].monitor == monitor and @slots[i].layer >= from { bound <= @slots[i].layer }
+    }
+
     if pick.monitor == monitor and from <= pick.layer < bound {
       lowest = at
       bound = pick.layer
@@ -77,6 +107,7 @@ fn Selection.lift(
   monitor: MonitorId,
   bottom: Size,
 ) -> Bool {
+  proved require @find(monitor, bottom) is none
   claim if result and (old self).is_closed(wanted) { @is_closed(wanted) }
 
   // The earlier picks already have all that covers them.
@@ -110,6 +141,7 @@ fn Selection.add(
   monitor: MonitorId,
   at: Size,
 ) -> Bool {
+  proved require @find(monitor, at) is none
   claim if result {
     @count == old @count + 1
       and @slots[old @count].monitor == monitor

@@ -65,7 +65,10 @@ pub fn Setup.streams(self) -> [Stream] { @slots[..@count] }
 pub fn Setup.add(edit self, plane: PlaneId, image: Image, area: Area, demand: Demand, pool: u64) {
   require @streams().size < max_streams, @footprint.planes & plane_bit(plane) == 0
   require demand.blocks >= 0, (pool & ~@footprint.blocks).count_ones() >= demand.blocks
+  claim @mode == old @mode and @streams().size == (old self).streams().size + 1
+  claim every level, stream in (old self).streams() { @streams()[level] == stream }
   claim @streams().last() is some(top)
+    and (top.plane, top.image, top.area) == (plane, image, area)
     and top.share.count_ones() == demand.blocks
     and top.threshold == demand.threshold
     and top.drain == demand.drain

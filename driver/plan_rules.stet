@@ -1,0 +1,157 @@
+// The rules that a plan keeps, in the words that its claims use. None of this is built.
+
+part of plan
+
+// Whatever covers a layer that has an overlay has one too, so the background never hides under it.
+pub spec fn keeps_order(plan: Plan, wanted: Arrangement) -> Bool {
+  every id in 0..monitor_count {
+    every upper in 0..wanted.layers.size {
+      every lower in 0..upper {
+        if plan.overlay_of(id, lower) is not none
+            and selection.meet_on(wanted, id, lower, wanted.layers[upper].area) {
+          plan.overlay_of(id, upper) is not none
+        }
+      }
+    }
+  }
+}
+
+// Why an arrangement has to be refused, if it does. Its layers play no part.
+pub spec fn refusal_of(chip: Chip, wanted: Arrangement) -> Refusal? {
+  [a, b, c] = wanted.monitors
+  bandwidth = background_drain(a) + background_drain(b) + background_drain(c)
+  blocks = background_blocks(chip, a) + background_blocks(chip, b) + background_blocks(chip, c)
+  if bandwidth > chip.budget { return :over_budget(bandwidth) }
+  if blocks > chip.blocks { return :queue_too_small(blocks) }
+  if is_hurried(chip, a) { return :blanking_too_short(0) }
+  if is_hurried(chip, b) { return :blanking_too_short(1) }
+  if is_hurried(chip, c) { return :blanking_too_short(2) }
+  none
+}
+
+// Four bytes for each pixel of a line, in the time that the line takes.
+spec fn background_drain(slot: Monitor?) -> Int {
+  claim 0 <= result < 1 << 27
+
+  mode = slot?.mode else return 0
+  (4 * mode.width * mode.pixel_clock).ceil_div(mode.total_width * 1000)
+}
+
+spec fn background_blocks(chip: Chip, slot: Monitor?) -> Int {
+  claim 0 <= result < 1 << 42
+
+  if slot is none { 0 } else { queue.blocks_for(chip, background_drain(slot)) }
+}
+
+spec fn is_hurried(chip: Chip, slot: Monitor?) -> Bool {
+  slot is some(monitor) and queue.blanking(monitor.mode) < 2 * chip.pause + 2
+}
+
+spec fn is_background(chip: Chip, slot: Monitor?, need: Need) -> Bool {
+  need.bandwidth == background_drain(slot) and need.blocks == background_blocks(chip, slot)
+}
+
+// A monitor gets the mode that was asked for, its background, and then just the layers that have
+// overlays, in the order of the arrangement.
+pub spec fn shows(plan: Plan, wanted: Arrangement, id: MonitorId) -> Bool {
+  is_setup_for(plan.setups[id], plan.selection, wanted, id)
+}
+
+spec fn is_setup_for(setup: Setup, chosen: Selection, wanted: Arrangement, id: MonitorId) -> Bool {
+  opaque
+  match wanted.monitors[id] {
+    none => setup.mode is none and setup.streams().size == 0
+    some(monitor) => setup.mode == monitor.mode
+      and is_stack_for(setup.streams(), chosen, wanted, id, monitor, wanted.layers.size)
+  }
+}
+
+// The same for a monitor that's on, and only for the layers below `end`.
+spec fn is_stack_for(
+  streams: [Stream],
+  chosen: Selection,
+  wanted: Arrangement,
+  id: MonitorId,
+  monitor: Monitor,
+  end: Int,
+) -> Bool {
+  layers = lifted(chosen, id, end)
+  streams.size == 1 + layers.size
+    and is_background_of(streams[0], id, monitor)
+    and every level, layer in layers {
+      0 <= layer < wanted.layers.size
+        and chosen.overlay_of(id, layer) == streams[level + 1].plane
+        and is_layer_on(streams[level + 1], wanted.layers[layer], monitor)
+    }
+}
+
+spec fn is_background_of(stream: Stream, id: MonitorId, monitor: Monitor) -> Bool {
+  Mode { width, height, .. } = monitor.mode
+  stream.plane == max_overlays + id
+    and stream.image == Image { address: monitor.background, width, height, format: :argb8888 }
+    and stream.area == Area { x: 0, y: 0, width, height }
+}
+
+spec fn is_layer_on(stream: Stream, layer: Layer, monitor: Monitor) -> Bool {
+  stream.image == layer.image
+    and monitor.x + stream.area.x == layer.area.x
+    and monitor.y + stream.area.y == layer.area.y
+    and stream.area.width == layer.area.width
+    and stream.area.height == layer.area.height
+}
+
+// The layers below `end` that have an overlay on a monitor, from the bottom up.
+spec fn lifted(chosen: Selection, id: MonitorId, end: Int) -> [Int] {
+  claim every layer in result { 0 <= layer < end }
+  claim every i in 0..result.size {
+    every j in 0..i { result[j] < result[i] }
+  }
+
+  claim every pick in chosen.picks() {
+    if pick.monitor == id and pick.layer < end { result.has(pick.layer) }
+  }
+
+  if end <= 0 { return [] }
+  is_lifted = chosen.picks().any(pick => pick.monitor == id and pick.layer == end - 1)
+  lifted(chosen, id, end - 1) + if is_lifted { [end - 1] } else { [] }
+}
+
+proof fn lifted_is_same(chosen: Selection, id: MonitorId, from: Int, to: Int) {
+  require from <= to,
+    every pick in chosen.picks() { pick.monitor != id or not from <= pick.layer < to }
+  claim lifted(chosen, id, to) == lifted(chosen, id, from)
+}
+
+// The position among a monitor's streams of the one that shows a layer. The background is 0.
+pub spec fn level_of(plan: Plan, id: MonitorId, layer: Size) -> Int? {
+  overlay = plan.overlay_of(id, layer) else return 0
+  plan.streams(id).find_where(stream => stream.plane == overlay)
+}
+
+pub proof fn levels_rise(plan: Plan, wanted: Arrangement, id: MonitorId, lower: Size, upper: Size) {
+  require shows(plan, wanted, id),
+    wanted.monitors[id] is not none,
+    lower < upper < wanted.layers.size
+  claim level_of(plan, id, lower) is some(below)
+    and level_of(plan, id, upper) is some(above)
+    and (below == 0) == (plan.overlay_of(id, lower) is none)
+    and (above == 0) == (plan.overlay_of(id, upper) is none)
+    and 0 <= above
+    and (above == 0 or below < above)
+
+  level_is_position(plan, wanted, id, lower)
+  level_is_position(plan, wanted, id, upper)
+}
+
+proof fn level_is_position(plan: Plan, wanted: Arrangement, id: MonitorId, layer: Size) {
+  require shows(plan, wanted, id), wanted.monitors[id] is not none, layer < wanted.layers.size
+  claim if plan.overlay_of(id, layer) is not none {
+    level_of(plan, id, layer) is some(level)
+      and lifted(plan.selection, id, wanted.layers.size).get(level - 1) == layer
+  }
+
+  unfold is_setup_for(plan.setups[id], plan.selection, wanted, id)
+  if lifted(plan.selection, id, wanted.layers.size).find(layer) is some(at) {
+    prove plan.overlay_of(id, layer) == plan.streams(id)[at + 1].plane
+  }
+}

@@ -108,6 +108,10 @@ pub fn Driver.check(self, wanted: Arrangement) -> Plan fails Refusal uses nothin
     every id in 0..monitor_count { plan.shows(result, wanted, id) }
   }
 
+  claim if succeeds {
+    every setup in plan.setups_of(result) { setup.is_provided_for(@chip) }
+  }
+
   plan.make(@chip, @target_footprints(), wanted)
 }
 

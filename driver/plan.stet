@@ -43,6 +43,10 @@ pub fn make(chip: Frozen<Chip>, before: Footprints, wanted: Arrangement) -> Plan
     every id in 0..monitor_count { shows(result, wanted, id) }
   }
 
+  claim if succeeds {
+    every setup in result.setups { setup.is_provided_for(chip) }
+  }
+
   chosen = selection.select(chip, before, wanted, background_needs(chip, wanted))
   pools = changeover.divide_blocks(chip, before, chosen.needs, chosen.changeover.order)
   setups = [
@@ -109,6 +113,9 @@ fn background_image(monitor: Monitor) -> Image {
 }
 
 fn background_demand(chip: Chip, monitor: Monitor) -> Demand {
+  spec mode = monitor.mode
+  claim result.suits(chip)
+    and result.drain == queue.rate_on(mode, background_image(monitor), 0, mode.width, mode.height)
   claim result.drain == background_drain(monitor)
     and result.blocks == background_blocks(chip, monitor)
 
@@ -123,7 +130,9 @@ fn build_setup(
   id: MonitorId,
   pool: u64,
 ) -> Setup {
-  proved require chosen.is_closed(wanted)
+  proved require chosen.is_closed(wanted), chosen.is_measured(chip, wanted)
+  proved require not is_hurried(chip, wanted.monitors[id])
+  claim result.is_provided_for(chip)
   claim is_setup_for(result, chosen, wanted, id)
 
   monitor = wanted.monitors[id] else return Setup(none)
@@ -142,6 +151,7 @@ fn build_setup(
   while chosen.lowest_from(id, from) is some(at) {
     invariant built.mode == monitor.mode
       and is_stack_for(built.streams(), chosen, wanted, id, monitor, from)
+    invariant built.is_provided_for(chip)
     invariant from <= wanted.layers.size
 
     pick = chosen.picks()[at]

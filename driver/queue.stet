@@ -14,6 +14,8 @@ pub data Demand { drain: Rate, threshold: Int, blocks: Int }
 // time.
 pub fn drain_rate(mode: Mode, image: Image, area: Area, visible: Area) -> Rate {
   require area.x <= visible.x, visible.x + visible.width <= area.x + area.width
+  claim result
+    == rate_of_part(mode, image, area.width, area.height, visible.x - area.x, visible.width)
 
   left = visible.x - area.x
   first_column = left * image.width / area.width
@@ -24,11 +26,13 @@ pub fn drain_rate(mode: Mode, image: Image, area: Area, visible: Area) -> Rate {
   // rate.
   rows: Extent = image.height.ceil_div(area.height)
   line_bytes = columns * rows * image.format.bytes_per_pixel
+  prove columns == columns_of(image, area.width, left, visible.width)
+  prove line_bytes == bytes_of(image, columns, area.height)
   (line_bytes * mode.pixel_clock).ceil_div(mode.total_width * 1000)
 }
 
 pub fn demand(chip: Chip, drain: Rate) -> Demand {
-  claim result.drain == drain and result.threshold >= drain * (chip.pause + 1)
+  claim result.drain == drain and result.threshold == drain * (chip.pause + 1)
   claim result.blocks * chip.block_bytes >= result.threshold + chip.block_bytes
   claim (result.blocks - 2) * chip.block_bytes < result.threshold
   claim result.blocks == blocks_for(chip, drain)
@@ -49,8 +53,46 @@ pub fn has_time_to_prefill(chip: Chip, mode: Mode) -> Bool {
   blank_pixels * 1000 >= 2 * (chip.pause + 1) * mode.pixel_clock
 }
 
+// The rate for an image that's scaled to a size, and starts `x` pixels from a monitor's left edge.
+pub spec fn rate_on(mode: Mode, image: Image, x: Int, width: Extent, height: Extent) -> Int {
+  hidden = max(-x, 0)
+  rate_of_part(mode, image, width, height, hidden, min(width, mode.width - x) - hidden)
+}
+
+// The rate for an image that's scaled to a size, if `shown` columns after the first `hidden` are on
+// the monitor.
+spec fn rate_of_part(
+  mode: Mode,
+  image: Image,
+  width: Extent,
+  height: Extent,
+  hidden: Int,
+  shown: Int,
+) -> Int {
+  opaque
+  rate_of(mode, bytes_of(image, columns_of(image, width, hidden, shown), height))
+}
+
+spec fn columns_of(image: Image, width: Extent, hidden: Int, shown: Int) -> Int {
+  ((hidden + shown) * image.width).ceil_div(width) - hidden * image.width / width
+}
+
+spec fn bytes_of(image: Image, columns: Int, height: Extent) -> Int {
+  columns * image.height.ceil_div(height) * image.format.bytes_per_pixel
+}
+
+spec fn rate_of(mode: Mode, line_bytes: Int) -> Int {
+  (line_bytes * mode.pixel_clock).ceil_div(mode.total_width * 1000)
+}
+
+// The demand has the right threshold and blocks for its own rate.
+pub spec fn Demand.suits(self, chip: Chip) -> Bool {
+  @threshold == @drain * (chip.pause + 1) and @blocks == blocks_for(chip, @drain)
+}
+
 // What's drained in a pause and one more microsecond, in whole blocks, and one block more.
 pub spec fn blocks_for(chip: Chip, drain: Int) -> Int {
+  opaque
   (drain * (chip.pause + 1)).ceil_div(chip.block_bytes) + 1
 }
 

@@ -35,7 +35,7 @@ pub type Selection {
 // Goes down the shortlist, and lifts each layer that still fits. `needs` are those of the
 // backgrounds, which have to fit the chip.
 pub fn select(chip: Chip, before: Footprints, wanted: Arrangement, needs: Needs) -> Selection {
-  claim result.is_closed(wanted)
+  claim result.is_closed(wanted) and result.is_measured(chip, wanted)
 
   // There's always an order for backgrounds alone. One that needs less bandwidth than its monitor
   // had needs no more blocks either, so those go first, and then the others that free blocks.
@@ -44,6 +44,8 @@ pub fn select(chip: Chip, before: Footprints, wanted: Arrangement, needs: Needs)
   var selection = Selection { needs, changeover: bare }
   shortlist = Shortlist(chip, wanted)
   for candidate in shortlist.best_first() {
+    invariant selection.is_closed(wanted) and selection.is_measured(chip, wanted)
+
     if selection.count == chip.overlays.size { break }
     if selection.find(candidate.monitor, candidate.layer) is not none { continue }
     var trial = selection
@@ -109,12 +111,14 @@ fn Selection.lift(
 ) -> Bool {
   proved require @find(monitor, bottom) is none
   claim if result and (old self).is_closed(wanted) { @is_closed(wanted) }
+  claim if result and (old self).is_measured(chip, wanted) { @is_measured(chip, wanted) }
 
   // The earlier picks already have all that covers them.
   first_new = @count
   if not @add(chip, before, wanted, monitor, bottom) { return false }
   for at in bottom + 1..wanted.layers.size {
     invariant every i in first_new..@count { @slots[i].monitor == monitor and @slots[i].layer < at }
+    invariant if (old self).is_measured(chip, wanted) { @is_measured(chip, wanted) }
     invariant if (old self).is_closed(wanted) {
       every i in 0..@count {
         @has_covers(wanted, @slots[i], if i < first_new { wanted.layers.size } else { at })
@@ -149,6 +153,8 @@ fn Selection.add(
       and shown_part(wanted, monitor, at) == @slots[old @count].visible
       and every i in 0..old @count { @slots[i] == old @slots[i] }
   }
+
+  claim if result and (old self).is_measured(chip, wanted) { @is_measured(chip, wanted) }
 
   if @count == chip.overlays.size { return false }
   layer = wanted.layers[at]
@@ -188,4 +194,22 @@ spec fn shown_part(wanted: Arrangement, monitor: MonitorId, layer: Size) -> Area
 
 pub spec fn meet_on(wanted: Arrangement, monitor: MonitorId, layer: Size, other: Area) -> Bool {
   shown_part(wanted, monitor, layer) is some(visible) and visible.overlaps(other)
+}
+
+// Each pick has the demand of its layer on its monitor.
+pub spec fn Selection.is_measured(self, chip: Chip, wanted: Arrangement) -> Bool {
+  every i in 0..@count { @slots[i].is_measured(chip, wanted) }
+}
+
+spec fn Pick.is_measured(self, chip: Chip, wanted: Arrangement) -> Bool {
+  layer = wanted.layers.get(@layer) else return false
+  screen = wanted.monitors[@monitor] else return false
+  @demand.suits(chip)
+    and @demand.drain == queue.rate_on(
+      screen.mode,
+      layer.image,
+      layer.area.x - screen.x,
+      layer.area.width,
+      layer.area.height,
+    )
 }

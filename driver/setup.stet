@@ -128,6 +128,20 @@ pub fn can_coexist(chip: Chip, footprints: [Footprint; monitor_count]) -> Bool {
     and Int(a.bandwidth) + b.bandwidth + c.bandwidth <= chip.budget
 }
 
+// The monitor has time to fill its queues, and each stream has what its own image and area call
+// for.
+pub spec fn Setup.is_provided_for(self, chip: Chip) -> Bool {
+  mode = @mode else return @count == 0
+  queue.blanking(mode) >= 2 * chip.pause + 2
+    and every stream in @streams() { stream.is_provided_for(chip, mode) }
+}
+
+pub spec fn Stream.is_provided_for(self, chip: Chip, mode: Mode) -> Bool {
+  @drain == queue.rate_on(mode, @image, @area.x, @area.width, @area.height)
+    and @threshold == @drain * (chip.pause + 1)
+    and @share.count_ones() == queue.blocks_for(chip, @drain)
+}
+
 pub spec fn Footprint.covers(self, other: Footprint) -> Bool {
   other.blocks & ~@blocks == 0 and other.planes & ~@planes == 0 and other.bandwidth <= @bandwidth
 }

@@ -4,8 +4,8 @@
 
 import ../model/arrangement { MonitorId, monitor_count }
 import ../model/chip { Chip, OverlayId, max_overlays }
-import ./matching { Choices, Matching }
-import ./setup { Footprint, all_blocks, lowest_bits }
+import ./matching { Choices, Matching, has }
+import ./setup { Footprint, all_blocks, are_apart, counts_add, is_safe, lowest_bits, plane_bit }
 
 pub type Order = [MonitorId; monitor_count]
 pub type Footprints = [Footprint; monitor_count]
@@ -26,6 +26,9 @@ const orders: [Order; 6] = [[0, 1, 2], [0, 2, 1], [1, 0, 2], [1, 2, 0], [2, 0, 1
 // to trade overlays.
 pub fn find(chip: Chip, before: Footprints, needs: Needs, requests: [Request]) -> Changeover? {
   require requests.size <= max_overlays
+  claim if is_safe(chip, before) and result is some(found) {
+    found.is_valid(chip, before, needs, requests)
+  }
 
   for order in orders {
     if fits_at_each_step(chip, before, needs, order)
@@ -38,6 +41,8 @@ pub fn find(chip: Chip, before: Footprints, needs: Needs, requests: [Request]) -
 }
 
 fn fits_at_each_step(chip: Chip, before: Footprints, needs: Needs, order: Order) -> Bool {
+  claim if is_order(order) { result == has_room(chip, before, needs, order) }
+
   var blocks = before.sum(held => held.blocks.count_ones())
   var bandwidth = before.sum(held => Int(held.bandwidth))
   for monitor in order {
@@ -56,6 +61,13 @@ fn match_overlays(
   requests: [Request],
   order: Order,
 ) -> [OverlayId; max_overlays]? {
+  require requests.size <= max_overlays
+  claim if is_order(order) and have_own_planes(before) and result is some(overlays) {
+    answers(overlays, before, requests, order)
+  }
+
+  claim if requests.size == 0 { result is not none }
+
   [first, second, third] = order
 
   // The overlays are the low eight planes.
@@ -65,9 +77,37 @@ fn match_overlays(
   released[second] = held[first]
   released[third] = held[first] | held[second]
 
+  spec allowed = [
+    held[0] | idle | released[0],
+    held[1] | idle | released[1],
+    held[2] | idle | released[2],
+  ]
+  prove every monitor in 0..monitor_count {
+    every overlay in 0..max_overlays {
+      if is_order(order) and have_own_planes(before) and has(allowed[monitor], overlay) {
+        is_free_for(monitor, overlay, before, order)
+      }
+    }
+  } by {
+    cases first, second, third, monitor
+  }
+
   var matching = Matching(), choices: Choices = [0; max_overlays]
-  for offer in [held, [idle; monitor_count], released] {
-    for at, request in requests { choices[at] |= request.able & offer[request.monitor] }
+  for tried, offer in [held, [idle; monitor_count], released] {
+    invariant tried == 0 or requests.size > 0
+    invariant matching.keeps_to(choices, requests.size)
+    invariant every at, request in requests {
+      choices[at] & ~(request.able & allowed[request.monitor]) == 0
+    }
+
+    spec narrow = choices
+    for at, request in requests {
+      invariant every i in 0..max_overlays { narrow[i] & ~choices[i] == 0 }
+      invariant every i, each in requests { choices[i] & ~(each.able & allowed[each.monitor]) == 0 }
+
+      choices[at] |= request.able & offer[request.monitor]
+    }
+
     if matching.extend(choices, requests.size) { return matching.overlays }
   }
 
@@ -81,18 +121,171 @@ pub fn divide_blocks(
   needs: Needs,
   order: Order,
 ) -> [u64; monitor_count] {
-  var idle = all_blocks(chip) & ~(before[0].blocks | before[1].blocks | before[2].blocks)
-  var released: u64 = 0, pools = [u64(0); monitor_count]
-  for monitor in order {
-    var pool: u64 = 0
-    for offer in [before[monitor].blocks, idle, released] {
-      pool |= lowest_bits(offer, needs[monitor].blocks - pool.count_ones())
-    }
+  proved require is_safe(chip, before), is_order(order), has_room(chip, before, needs, order)
+  proved require every need in needs { need.blocks >= 0 }
+  claim are_pools(result, chip, before, needs, order)
 
-    idle &= ~pool
-    released = (released | before[monitor].blocks) & ~pool
-    pools[monitor] = pool
+  [first, second, third] = order
+  proof setup.is_safe_in_any_order(chip, before, first, second, third)
+  var pools = [u64(0); monitor_count]
+  (pools[first], pools[second], pools[third]) = take_pools(
+    all_blocks(chip),
+    (before[first].blocks, before[second].blocks, before[third].blocks),
+    (needs[first].blocks, needs[second].blocks, needs[third].blocks),
+  )
+  pools
+}
+
+// The same for monitors that are listed in their order.
+fn take_pools(all: u64, held: (u64, u64, u64), counts: (Size, Size, Size)) -> (u64, u64, u64) {
+  proved require are_apart(held.0, held.1, held.2), (held.0 | held.1 | held.2) & ~all == 0
+  proved require counts.0 + held.1.count_ones() + held.2.count_ones() <= all.count_ones()
+  proved require counts.0 + counts.1 + max(held.2.count_ones(), counts.2) <= all.count_ones()
+  claim are_apart(result.0, result.1, result.2) and are_apart(result.0, held.1, held.2)
+  claim result.1 & held.2 == 0
+    and result.0 & ~all == 0
+    and result.1 & ~all == 0
+    and result.2 & ~all == 0
+  claim (result.0.count_ones(), result.1.count_ones(), result.2.count_ones()) == counts
+
+  (a, b, c) = held
+  var idle = all & ~(a | b | c), released: u64 = 0
+  proof {
+    counts_add(a, b, c)
+    counts_add(idle, a | b | c, 0)
+    prove idle | (a | b | c) | 0 == all
   }
 
-  pools
+  spec spare = idle
+  first = take_pool(a, edit idle, edit released, counts.0)
+  proof stays_apart(all, (a, spare, 0), (first, idle, released), b, c)
+  spec for_second = (b, idle, released)
+  second = take_pool(b, edit idle, edit released, counts.1)
+  proof stays_apart(all, for_second, (second, idle, released), c, first)
+  spec for_third = (c, idle, released)
+  third = take_pool(c, edit idle, edit released, counts.2)
+  proof stays_apart(all, for_third, (third, idle, released), first, second)
+  (first, second, third)
+}
+
+// Takes a monitor's blocks from its own, the idle ones and the released ones, and releases the rest
+// of its own.
+fn take_pool(own: u64, edit idle: u64, edit released: u64, count: Size) -> u64 {
+  spec available = own.count_ones() + old idle.count_ones() + old released.count_ones()
+  proved require are_apart(own, idle, released), count <= available
+  claim are_apart(result, idle, released)
+    and result | idle | released == own | old idle | old released
+  claim result.count_ones() == count
+    and idle.count_ones() + released.count_ones() == available - count
+
+  kept = lowest_bits(own, count)
+  woken = lowest_bits(idle, count - kept.count_ones())
+  inherited = lowest_bits(released, count - kept.count_ones() - woken.count_ones())
+  proof {
+    counts_add(kept, woken, inherited)
+    counts_add(own & ~kept, kept, 0)
+    counts_add(idle & ~woken, woken, 0)
+    counts_add(released & ~inherited, inherited, 0)
+    counts_add(released & ~inherited, own & ~kept, 0)
+  }
+
+  idle &= ~woken
+  released = (released & ~inherited) | (own & ~kept)
+  kept | woken | inherited
+}
+
+// It has each monitor once.
+pub spec fn is_order(order: Order) -> Bool {
+  order[0] != order[1] and order[0] != order[2] and order[1] != order[2]
+}
+
+pub spec fn Changeover.is_valid(
+  self,
+  chip: Chip,
+  before: Footprints,
+  needs: Needs,
+  requests: [Request],
+) -> Bool {
+  is_order(@order)
+    and has_room(chip, before, needs, @order)
+    and answers(@overlays, before, requests, @order)
+}
+
+// There are enough blocks and bandwidth after each monitor's turn.
+pub spec fn has_room(chip: Chip, before: Footprints, needs: Needs, order: Order) -> Bool {
+  [a, b, c] = order
+  fit(chip, needs[a], need_of(before[b]), need_of(before[c]))
+    and fit(chip, needs[a], needs[b], need_of(before[c]))
+    and fit(chip, needs[a], needs[b], needs[c])
+}
+
+pub spec fn fit(chip: Chip, a: Need, b: Need, c: Need) -> Bool {
+  a.blocks + b.blocks + c.blocks <= chip.blocks
+    and a.bandwidth + b.bandwidth + c.bandwidth <= chip.budget
+}
+
+spec fn need_of(footprint: Footprint) -> Need {
+  Need { blocks: footprint.blocks.count_ones(), bandwidth: footprint.bandwidth }
+}
+
+// Each request gets an overlay of its own, which can show it and is free by its monitor's turn.
+spec fn answers(
+  overlays: [OverlayId; max_overlays],
+  before: Footprints,
+  requests: [Request],
+  order: Order,
+) -> Bool {
+  requests.size <= max_overlays and every at, request in requests {
+    has(request.able, overlays[at])
+      and is_free_for(request.monitor, overlays[at], before, order)
+      and every earlier in 0..at { overlays[earlier] != overlays[at] }
+  }
+}
+
+// No monitor with a later turn has the overlay.
+pub spec fn is_free_for(
+  monitor: MonitorId,
+  overlay: OverlayId,
+  before: Footprints,
+  order: Order,
+) -> Bool {
+  [first, second, third] = order
+  (monitor != first or before[second].planes & plane_bit(overlay) == 0)
+    and (monitor == third or before[third].planes & plane_bit(overlay) == 0)
+}
+
+spec fn have_own_planes(footprints: Footprints) -> Bool {
+  [a, b, c] = footprints
+  a.planes & b.planes == 0 and a.planes & c.planes == 0 and b.planes & c.planes == 0
+}
+
+// Each monitor gets the blocks that it needs, inside the memory. They're nobody else's, and are
+// free by its turn.
+pub spec fn are_pools(
+  pools: [u64; monitor_count],
+  chip: Chip,
+  before: Footprints,
+  needs: Needs,
+  order: Order,
+) -> Bool {
+  [a, b, c] = order
+  are_apart(pools[a], pools[b], pools[c])
+    and pools[a] & before[b].blocks == 0
+    and pools[a] & before[c].blocks == 0
+    and pools[b] & before[c].blocks == 0
+    and every monitor in order {
+      pools[monitor] & ~all_blocks(chip) == 0
+        and pools[monitor].count_ones() == needs[monitor].blocks
+    }
+}
+
+// Blocks that only move among three sets stay in the memory, and away from the other monitors'.
+proof fn stays_apart(all: u64, was: (u64, u64, u64), now: (u64, u64, u64), a: u64, b: u64) {
+  require now.0 | now.1 | now.2 == was.0 | was.1 | was.2
+  require avoid(was, a), avoid(was, b), avoid(was, ~all)
+  claim avoid(now, a) and avoid(now, b) and avoid(now, ~all)
+}
+
+spec fn avoid(sets: (u64, u64, u64), other: u64) -> Bool {
+  sets.0 & other == 0 and sets.1 & other == 0 and sets.2 & other == 0
 }

@@ -104,6 +104,7 @@ pub fn lowest_bits(mask: u64, count: Size) -> u64 {
 // Has a bit for each block of the queue memory.
 pub fn all_blocks(chip: Chip) -> u64 {
   claim every block in 0..64 { ((result >> block) & 1 == 1) == (block < chip.blocks) }
+  claim result.count_ones() == chip.blocks
 
   if chip.blocks == 64 { u64.max_value() } else { (1 << chip.blocks) - 1 }
 }
@@ -163,4 +164,24 @@ pub proof fn less_still_fits(
 ) {
   require can_coexist(chip, footprints), footprints[monitor].covers(less)
   claim is_safe(chip, footprints.with_item_at(monitor, less)) by { cases monitor }
+}
+
+pub spec fn are_apart(a: u64, b: u64, c: u64) -> Bool { a & b == 0 and a & c == 0 and b & c == 0 }
+
+pub proof fn counts_add(a: u64, b: u64, c: u64) {
+  require are_apart(a, b, c)
+  claim (a | b | c).count_ones() == a.count_ones() + b.count_ones() + c.count_ones()
+}
+
+pub proof fn is_safe_in_any_order(
+  chip: Chip,
+  users: [Footprint; monitor_count],
+  a: MonitorId,
+  b: MonitorId,
+  c: MonitorId,
+) {
+  require a != b, a != c, b != c
+  claim is_safe(chip, users) == can_coexist(chip, [users[a], users[b], users[c]]) by {
+    cases a, b, c
+  }
 }

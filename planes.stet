@@ -4,8 +4,8 @@
 
 pub module
 
-import ./driver/changeover { Footprints, Order }
-import ./driver/plan { Setups }
+import ./driver/changeover { Footprints, Order, is_settled }
+import ./driver/plan { Setups, footprints_of }
 import ./driver/setup { Footprint, Setup, can_coexist }
 import ./driver/writer { Writer, has_latched }
 import ./model/arrangement { monitor_count }
@@ -73,6 +73,7 @@ pub unique type Driver {
   // All that each monitor may be using. Until it latches, that covers both its old and new setups.
   held: Footprints,
 }
+  claim is_settled(@chip, footprints_of(@target))
   claim can_coexist(@chip, @held)
   claim every monitor in 0..monitor_count { @held[monitor].covers(@written[monitor]) }
 
@@ -104,6 +105,7 @@ pub fn Driver.check(self, wanted: Arrangement) -> Plan fails Refusal uses nothin
   claim fails == (plan.refusal_of(@chip, wanted) is not none)
   claim if fails refusal { plan.refusal_of(@chip, wanted) == refusal }
   claim if succeeds { plan.keeps_order(result, wanted) }
+  claim if succeeds { plan.fits(result, @chip, wanted) }
   claim if succeeds {
     every id in 0..monitor_count { plan.shows(result, wanted, id) }
   }
@@ -112,7 +114,7 @@ pub fn Driver.check(self, wanted: Arrangement) -> Plan fails Refusal uses nothin
     every setup in plan.setups_of(result) { setup.is_provided_for(@chip) }
   }
 
-  plan.make(@chip, @target_footprints(), wanted)
+  plan.make(@chip, footprints_of(@target), wanted)
 }
 
 // Starts the changeover to a plan. It doesn't wait, so call `advance` until `is_showing` is true.
@@ -121,7 +123,7 @@ pub fn Driver.commit(edit self, next: Plan) fails CommitError uses Registers {
   claim if succeeds { @target == plan.setups_of(next) }
   claim never uses Registers.write except [Driver.write_if_free]
 
-  if not plan.starts_from(next, @chip, @target_footprints()) { fail :stale }
+  if not plan.starts_from(next, @chip, footprints_of(@target)) { fail :stale }
   if @is_unwritten.has(true) { fail :busy }
   setups = plan.setups_of(next)
   @is_unwritten = [setups[0] != @target[0], setups[1] != @target[1], setups[2] != @target[2]]
@@ -195,8 +197,4 @@ fn Driver.write_if_free(edit self, monitor: MonitorId) {
   @written[monitor] = next.footprint
   @is_unwritten[monitor] = false
   @is_unlatched[monitor] = true
-}
-
-fn Driver.target_footprints(self) -> Footprints {
-  [@target[0].footprint, @target[1].footprint, @target[2].footprint]
 }

@@ -5,7 +5,9 @@
 import ../model/arrangement { MonitorId, monitor_count }
 import ../model/chip { Chip, OverlayId, max_overlays }
 import ./matching { Choices, Matching, has }
-import ./setup { Footprint, all_blocks, are_apart, counts_add, is_safe, lowest_bits, plane_bit }
+import ./setup {
+  Footprint, all_blocks, are_apart, can_coexist, counts_add, is_safe, lowest_bits, plane_bit,
+}
 
 pub type Order = [MonitorId; monitor_count]
 pub type Footprints = [Footprint; monitor_count]
@@ -192,6 +194,21 @@ fn take_pool(own: u64, edit idle: u64, edit released: u64, count: Size) -> u64 {
   idle &= ~woken
   released = (released & ~inherited) | (own & ~kept)
   kept | woken | inherited
+}
+
+// The monitors fit the chip before the first turn, and after each one.
+pub spec fn is_route(chip: Chip, from: Footprints, to: Footprints, order: Order) -> Bool {
+  [a, b, c] = order
+  is_order(order)
+    and can_coexist(chip, [from[a], from[b], from[c]])
+    and can_coexist(chip, [to[a], from[b], from[c]])
+    and can_coexist(chip, [to[a], to[b], from[c]])
+    and can_coexist(chip, [to[a], to[b], to[c]])
+}
+
+// Monitors that use these can be given any backgrounds that fit the chip.
+pub spec fn is_settled(chip: Chip, footprints: Footprints) -> Bool {
+  is_safe(chip, footprints) and every id in 0..monitor_count { footprints[id].is_for(id) }
 }
 
 // It has each monitor once.

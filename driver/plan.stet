@@ -6,10 +6,10 @@ import ../model/arrangement {
   Area, Arrangement, Image, Layer, Mode, Monitor, MonitorId, monitor_count,
 }
 import ../model/chip { Chip, OverlayId, max_overlays }
-import ./changeover { Footprints, Need, Needs, Order }
+import ./changeover { Footprints, Need, Needs, Order, is_route, is_settled }
 import ./queue { Demand }
-import ./selection { Selection }
-import ./setup { Setup, Stream, background_plane }
+import ./selection { Selection, bandwidth_from, blocks_from }
+import ./setup { Footprint, Setup, Stream, background_plane, is_safe, plane_bit }
 
 // The first two give what the backgrounds need with no overlay at all.
 pub type Refusal =
@@ -34,8 +34,19 @@ pub type Setups = [Setup; monitor_count]
 // An arrangement that has passed its test. It's only good for the chip and the footprints that it
 // was tested against.
 pub type Plan { chip: Frozen<Chip>, before: Footprints, selection: Selection, setups: Setups }
+  claim is_settled(@chip, footprints_of(@setups))
+  claim is_route(@chip, @before, footprints_of(@setups), @selection.changeover.order)
+
+pub fn footprints_of(setups: Setups) -> Footprints {
+  [setups[0].footprint, setups[1].footprint, setups[2].footprint]
+}
 
 pub fn make(chip: Frozen<Chip>, before: Footprints, wanted: Arrangement) -> Plan fails Refusal {
+  proved require is_settled(chip, before)
+  claim if succeeds {
+    starts_from(result, chip, before) and fits(result, chip, wanted)
+  }
+
   claim fails == (refusal_of(chip, wanted) is not none)
   claim if fails refusal { refusal_of(chip, wanted) == refusal }
   claim if succeeds { keeps_order(result, wanted) }
@@ -48,6 +59,7 @@ pub fn make(chip: Frozen<Chip>, before: Footprints, wanted: Arrangement) -> Plan
   }
 
   chosen = selection.select(chip, before, wanted, background_needs(chip, wanted))
+  proof needs_blocks(chip, before, wanted, chosen)
   pools = changeover.divide_blocks(chip, before, chosen.needs, chosen.changeover.order)
   setups = [
     build_setup(chip, wanted, chosen, 0, pools[0]),
@@ -55,6 +67,7 @@ pub fn make(chip: Frozen<Chip>, before: Footprints, wanted: Arrangement) -> Plan
     build_setup(chip, wanted, chosen, 2, pools[2]),
   ]
 
+  proof forms_route(chip, before, wanted, chosen, pools, footprints_of(setups))
   Plan { chip, before, selection: chosen, setups }
 }
 
@@ -78,6 +91,9 @@ pub fn starts_from(plan: Plan, chip: Frozen<Chip>, footprints: Footprints) -> Bo
 fn background_needs(chip: Chip, wanted: Arrangement) -> Needs fails Refusal {
   claim fails == (refusal_of(chip, wanted) is not none)
   claim if fails refusal { refusal_of(chip, wanted) == refusal }
+  claim if succeeds {
+    every id in 0..monitor_count { is_background(chip, wanted.monitors[id], result[id]) }
+  }
 
   var needs = [Need {}; monitor_count]
   for id, slot in wanted.monitors {
@@ -130,11 +146,18 @@ fn build_setup(
   id: MonitorId,
   pool: u64,
 ) -> Setup {
-  proved require chosen.is_closed(wanted), chosen.is_measured(chip, wanted)
+  proved require chosen.is_closed(wanted),
+    every pick in chosen.picks() { pick.is_measured(chip, wanted) }
+  proved require is_background(chip, wanted.monitors[id], chosen.backgrounds[id])
+  claim result.footprint.blocks & ~pool == 0
+    and has_planes_of(result.footprint, chosen, id, wanted.layers.size)
+  claim result.footprint.blocks.count_ones() == chosen.needs[id].blocks
+  claim result.footprint.bandwidth == chosen.needs[id].bandwidth
   proved require not is_hurried(chip, wanted.monitors[id])
   claim result.is_provided_for(chip)
   claim is_setup_for(result, chosen, wanted, id)
 
+  proof selection.lowest_is_next(chosen, id, 0)
   monitor = wanted.monitors[id] else return Setup(none)
   var built = Setup(monitor.mode)
   screen = from_corner(monitor, monitor.area())
@@ -153,7 +176,14 @@ fn build_setup(
       and is_stack_for(built.streams(), chosen, wanted, id, monitor, from)
     invariant built.is_provided_for(chip)
     invariant from <= wanted.layers.size
+    invariant built.footprint.blocks & ~pool == 0
+      and has_planes_of(built.footprint, chosen, id, from)
+    invariant built.footprint.blocks.count_ones() + blocks_from(chosen.picks(), id, from)
+      == chosen.needs[id].blocks
+    invariant built.footprint.bandwidth + bandwidth_from(chosen.picks(), id, from)
+      == chosen.needs[id].bandwidth
 
+    proof selection.lowest_is_next(chosen, id, from)
     pick = chosen.picks()[at]
     layer = wanted.layers[pick.layer]
     built.add(
@@ -167,6 +197,7 @@ fn build_setup(
     from = pick.layer + 1
   }
 
+  proof selection.lowest_is_next(chosen, id, from)
   proof lifted_is_same(chosen, id, from, wanted.layers.size)
   built
 }

@@ -155,3 +155,88 @@ proof fn level_is_position(plan: Plan, wanted: Arrangement, id: MonitorId, layer
     prove plan.overlay_of(id, layer) == plan.streams(id)[at + 1].plane
   }
 }
+
+// It has no plane but the monitor's background, and the overlays of its layers below `end`.
+spec fn has_planes_of(footprint: Footprint, chosen: Selection, id: MonitorId, end: Int) -> Bool {
+  footprint.is_for(id) and every overlay in 0..max_overlays {
+    if footprint.planes & plane_bit(overlay) != 0 {
+      any at, pick in chosen.picks() {
+        pick.monitor == id and pick.layer < end and chosen.changeover.overlays[at] == overlay
+      }
+    }
+  }
+}
+
+// The monitors share no block or plane, and stay inside the memory and the budget. Each overlay
+// that's used exists, and can read and scale its layer.
+pub spec fn fits(plan: Plan, chip: Chip, wanted: Arrangement) -> Bool {
+  is_safe(chip, footprints_of(plan.setups)) and every id in 0..monitor_count {
+    every at, layer in wanted.layers {
+      if plan.overlay_of(id, at) is some(overlay) {
+        overlay < chip.overlays.size and chip.overlays[overlay].can_show(layer)
+      }
+    }
+  }
+}
+
+proof fn needs_blocks(chip: Chip, before: Footprints, wanted: Arrangement, chosen: Selection) {
+  require chosen.is_sound(chip, before, wanted)
+  claim every id in 0..monitor_count { chosen.needs[id].blocks >= chosen.backgrounds[id].blocks }
+
+  prove every pick in chosen.picks() { pick.demand.blocks >= 0 }
+}
+
+proof fn forms_route(
+  chip: Chip,
+  before: Footprints,
+  wanted: Arrangement,
+  chosen: Selection,
+  pools: [u64; monitor_count],
+  after: Footprints,
+) {
+  spec order = chosen.changeover.order
+
+  require is_settled(chip, before), chosen.is_sound(chip, before, wanted)
+  require changeover.are_pools(pools, chip, before, chosen.needs, order)
+  require every id in 0..monitor_count {
+    after[id].blocks & ~pools[id] == 0
+      and after[id].bandwidth == chosen.needs[id].bandwidth
+      and has_planes_of(after[id], chosen, id, wanted.layers.size)
+  }
+
+  claim is_route(chip, before, after, order) and is_settled(chip, after)
+
+  [a, b, c] = order
+  setup.is_safe_in_any_order(chip, before, a, b, c)
+  setup.is_safe_in_any_order(chip, after, a, b, c)
+  planes_are_apart(after[a], a, after[b], b)
+  planes_are_apart(after[a], a, after[c], c)
+  planes_are_apart(after[b], b, after[c], c)
+  planes_are_apart(after[a], a, before[b], b)
+  planes_are_apart(after[a], a, before[c], c)
+  planes_are_apart(after[b], b, before[c], c)
+  coexist_in(chip, after[a], before[b], before[c], (pools[a], before[b].blocks, before[c].blocks))
+  coexist_in(chip, after[a], after[b], before[c], (pools[a], pools[b], before[c].blocks))
+  coexist_in(chip, after[a], after[b], after[c], (pools[a], pools[b], pools[c]))
+}
+
+proof fn coexist_in(chip: Chip, a: Footprint, b: Footprint, c: Footprint, pools: (u64, u64, u64)) {
+  spec outside = ~setup.all_blocks(chip)
+
+  require setup.are_apart(pools.0, pools.1, pools.2)
+  require pools.0 & outside == 0, pools.1 & outside == 0, pools.2 & outside == 0
+  require a.blocks & ~pools.0 == 0, b.blocks & ~pools.1 == 0, c.blocks & ~pools.2 == 0
+  require a.planes & b.planes == 0, a.planes & c.planes == 0, b.planes & c.planes == 0
+  require a.bandwidth + b.bandwidth + c.bandwidth <= chip.budget
+
+  claim setup.can_coexist(chip, [a, b, c])
+}
+
+proof fn planes_are_apart(one: Footprint, id: MonitorId, other: Footprint, other_id: MonitorId) {
+  require id != other_id, one.is_for(id), other.is_for(other_id)
+  require every overlay in 0..max_overlays {
+    one.planes & plane_bit(overlay) == 0 or other.planes & plane_bit(overlay) == 0
+  }
+
+  claim one.planes & other.planes == 0 by bits
+}

@@ -1,10 +1,11 @@
 // Chooses the layers that get overlays. Every overlay is shown above the background, so a layer can
 // only be lifted out of it together with all the layers that cover it.
 
-import ../model/arrangement { Area, Arrangement, MonitorId }
+import ../model/arrangement { Area, Arrangement, MonitorId, monitor_count }
 import ../model/chip { Chip, OverlayId, max_overlays }
 import ./changeover { Changeover, Footprints, Needs, Request }
 import ./queue { Demand }
+import ./setup { is_safe }
 import ./shortlist { Shortlist }
 
 // A layer that has an overlay on one monitor, and the part of the desktop where that shows it.
@@ -24,6 +25,7 @@ pub type Selection {
   count: Size = 0,
   pub readonly needs: Needs,
   pub readonly changeover: Changeover,
+  pub readonly backgrounds: ProofOnly<Needs>,
 } where count <= max_overlays
   // No layer is picked twice for one monitor.
   claim every i in 0..@count {
@@ -32,19 +34,31 @@ pub type Selection {
     }
   }
 
+  // What a monitor needs is what its background and its picks do.
+  claim every id in 0..monitor_count {
+    @needs[id].blocks == @backgrounds[id].blocks + blocks_from(@slots[..@count], id, 0)
+      and @needs[id].bandwidth
+        == @backgrounds[id].bandwidth + bandwidth_from(@slots[..@count], id, 0)
+  }
+
+  claim every method { @backgrounds == old @backgrounds }
+
 // Goes down the shortlist, and lifts each layer that still fits. `needs` are those of the
 // backgrounds, which have to fit the chip.
 pub fn select(chip: Chip, before: Footprints, wanted: Arrangement, needs: Needs) -> Selection {
-  claim result.is_closed(wanted) and result.is_measured(chip, wanted)
+  proved require is_safe(chip, before)
+  claim result.backgrounds == needs
+  claim result.is_closed(wanted) and result.is_sound(chip, before, wanted)
 
   // There's always an order for backgrounds alone. One that needs less bandwidth than its monitor
   // had needs no more blocks either, so those go first, and then the others that free blocks.
   bare = changeover.find(chip, before, needs, []) else panic("the backgrounds have no changeover")
 
-  var selection = Selection { needs, changeover: bare }
+  var selection = Selection { needs, changeover: bare, backgrounds: proof_only(needs) }
   shortlist = Shortlist(chip, wanted)
   for candidate in shortlist.best_first() {
-    invariant selection.is_closed(wanted) and selection.is_measured(chip, wanted)
+    invariant selection.backgrounds == needs
+    invariant selection.is_closed(wanted) and selection.is_sound(chip, before, wanted)
 
     if selection.count == chip.overlays.size { break }
     if selection.find(candidate.monitor, candidate.layer) is not none { continue }
@@ -109,16 +123,17 @@ fn Selection.lift(
   monitor: MonitorId,
   bottom: Size,
 ) -> Bool {
-  proved require @find(monitor, bottom) is none
+  proved require is_safe(chip, before), @find(monitor, bottom) is none
   claim if result and (old self).is_closed(wanted) { @is_closed(wanted) }
-  claim if result and (old self).is_measured(chip, wanted) { @is_measured(chip, wanted) }
+  claim if result and (old self).is_sound(chip, before, wanted) { @is_sound(chip, before, wanted) }
 
   // The earlier picks already have all that covers them.
   first_new = @count
   if not @add(chip, before, wanted, monitor, bottom) { return false }
   for at in bottom + 1..wanted.layers.size {
+    invariant @backgrounds == old @backgrounds
     invariant every i in first_new..@count { @slots[i].monitor == monitor and @slots[i].layer < at }
-    invariant if (old self).is_measured(chip, wanted) { @is_measured(chip, wanted) }
+    invariant if (old self).is_sound(chip, before, wanted) { @is_sound(chip, before, wanted) }
     invariant if (old self).is_closed(wanted) {
       every i in 0..@count {
         @has_covers(wanted, @slots[i], if i < first_new { wanted.layers.size } else { at })
@@ -145,7 +160,7 @@ fn Selection.add(
   monitor: MonitorId,
   at: Size,
 ) -> Bool {
-  proved require @find(monitor, at) is none
+  proved require is_safe(chip, before), @find(monitor, at) is none
   claim if result {
     @count == old @count + 1
       and @slots[old @count].monitor == monitor
@@ -154,7 +169,7 @@ fn Selection.add(
       and every i in 0..old @count { @slots[i] == old @slots[i] }
   }
 
-  claim if result and (old self).is_measured(chip, wanted) { @is_measured(chip, wanted) }
+  claim if result and (old self).is_sound(chip, before, wanted) { @is_sound(chip, before, wanted) }
 
   if @count == chip.overlays.size { return false }
   layer = wanted.layers[at]
@@ -196,12 +211,16 @@ pub spec fn meet_on(wanted: Arrangement, monitor: MonitorId, layer: Size, other:
   shown_part(wanted, monitor, layer) is some(visible) and visible.overlaps(other)
 }
 
-// Each pick has the demand of its layer on its monitor.
-pub spec fn Selection.is_measured(self, chip: Chip, wanted: Arrangement) -> Bool {
-  every i in 0..@count { @slots[i].is_measured(chip, wanted) }
+// Each pick has its layer's demand and request, and the changeover meets them all.
+pub spec fn Selection.is_sound(self, chip: Chip, before: Footprints, wanted: Arrangement) -> Bool {
+  @changeover.is_valid(chip, before, @needs, @requests[..@count]) and every i in 0..@count {
+    @slots[i].is_measured(chip, wanted)
+      and @requests[i].monitor == @slots[i].monitor
+      and @requests[i].able == chip.overlays_for(wanted.layers[@slots[i].layer])
+  }
 }
 
-spec fn Pick.is_measured(self, chip: Chip, wanted: Arrangement) -> Bool {
+pub spec fn Pick.is_measured(self, chip: Chip, wanted: Arrangement) -> Bool {
   layer = wanted.layers.get(@layer) else return false
   screen = wanted.monitors[@monitor] else return false
   @demand.suits(chip)
@@ -212,4 +231,26 @@ spec fn Pick.is_measured(self, chip: Chip, wanted: Arrangement) -> Bool {
       layer.area.width,
       layer.area.height,
     )
+}
+
+// These add up a monitor's picks whose layers are at `from` or above it.
+pub spec fn blocks_from(picks: [Pick], id: MonitorId, from: Int) -> Int {
+  picks.sum(pick => if pick.is_from(id, from) { pick.demand.blocks } else { 0 })
+}
+
+pub spec fn bandwidth_from(picks: [Pick], id: MonitorId, from: Int) -> Int {
+  picks.sum(pick => if pick.is_from(id, from) { pick.demand.drain } else { 0 })
+}
+
+spec fn Pick.is_from(self, id: MonitorId, from: Int) -> Bool { @monitor == id and @layer >= from }
+
+pub proof fn lowest_is_next(chosen: Selection, id: MonitorId, from: Size) {
+  spec picks = chosen.picks()
+  claim match chosen.lowest_from(id, from) {
+    none => blocks_from(picks, id, from) == 0 and bandwidth_from(picks, id, from) == 0
+    some(at) => blocks_from(picks, id, from)
+        == picks[at].demand.blocks + blocks_from(picks, id, picks[at].layer + 1)
+      and bandwidth_from(picks, id, from)
+        == picks[at].demand.drain + bandwidth_from(picks, id, picks[at].layer + 1)
+  }
 }

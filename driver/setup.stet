@@ -65,6 +65,10 @@ pub fn Setup.streams(self) -> [Stream] { @slots[..@count] }
 pub fn Setup.add(edit self, plane: PlaneId, image: Image, area: Area, demand: Demand, pool: u64) {
   require @streams().size < max_streams, @footprint.planes & plane_bit(plane) == 0
   require demand.blocks >= 0, (pool & ~@footprint.blocks).count_ones() >= demand.blocks
+  claim @footprint.planes == old @footprint.planes | plane_bit(plane)
+  claim @footprint.bandwidth == old @footprint.bandwidth + demand.drain
+  claim @footprint.blocks & ~(old @footprint.blocks | pool) == 0
+  claim @footprint.blocks.count_ones() == old @footprint.blocks.count_ones() + demand.blocks
   claim @mode == old @mode and @streams().size == (old self).streams().size + 1
   claim every level, stream in (old self).streams() { @streams()[level] == stream }
   claim @streams().last() is some(top)
@@ -74,6 +78,7 @@ pub fn Setup.add(edit self, plane: PlaneId, image: Image, area: Area, demand: De
     and top.drain == demand.drain
 
   share = lowest_bits(pool & ~@footprint.blocks, demand.blocks)
+  proof counts_add(@footprint.blocks, share, 0)
   drain = u32(demand.drain)
   @slots[@count] = Stream { plane, image, area, drain, threshold: u32(demand.threshold), share }
   @count += 1
@@ -141,6 +146,11 @@ pub spec fn Stream.is_provided_for(self, chip: Chip, mode: Mode) -> Bool {
   @drain == queue.rate_on(mode, @image, @area.x, @area.width, @area.height)
     and @threshold == @drain * (chip.pause + 1)
     and @share.count_ones() == queue.blocks_for(chip, @drain)
+}
+
+// It has no plane but overlays and the monitor's own background.
+pub spec fn Footprint.is_for(self, monitor: MonitorId) -> Bool {
+  @planes & ~(0xff | plane_bit(background_plane(monitor))) == 0
 }
 
 pub spec fn Footprint.covers(self, other: Footprint) -> Bool {

@@ -56,8 +56,16 @@ fn Overlay.can_scale(self, from: Extent, to: Extent) -> Bool {
 
 // The overlays that can show a layer, with a bit for each.
 pub fn Chip.overlays_for(self, layer: Layer) -> u8 {
+  claim every id in 0..max_overlays {
+    (result & (1 << id) != 0) == (id < @overlays.size and @overlays[id].can_show(layer))
+  }
+
   var able: u8 = 0
   for id, overlay in @overlays {
+    invariant every done in 0..max_overlays {
+      (able & (1 << done) != 0) == (done < id and @overlays[done].can_show(layer))
+    }
+
     if overlay.can_show(layer) { able |= 1 << id }
   }
 

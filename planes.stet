@@ -4,7 +4,7 @@
 
 pub module
 
-import ./driver/changeover { Footprints, Order, is_settled }
+import ./driver/changeover { Footprints, Order, is_route, is_settled }
 import ./driver/plan { Setups, footprints_of }
 import ./driver/setup { Footprint, Setup, can_coexist }
 import ./driver/writer { Writer, has_latched }
@@ -77,6 +77,12 @@ pub unique type Driver {
   claim can_coexist(@chip, @held)
   claim every monitor in 0..monitor_count { @held[monitor].covers(@written[monitor]) }
 
+  // The monitors that are still waiting can go in their order, once the others have latched.
+  claim is_route(@chip, @written, footprints_of(@target), @order)
+  claim every monitor in 0..monitor_count {
+    @is_unlatched[monitor] or @held[monitor] == @written[monitor]
+  }
+
   // Once a monitor's setup is written, its registers hold all of it until the next commit.
   claim every monitor in 0..monitor_count {
     @is_unwritten[monitor]
@@ -105,6 +111,7 @@ pub fn Driver.check(self, wanted: Arrangement) -> Plan fails Refusal uses nothin
   claim fails == (plan.refusal_of(@chip, wanted) is not none)
   claim if fails refusal { plan.refusal_of(@chip, wanted) == refusal }
   claim if succeeds { plan.keeps_order(result, wanted) }
+  claim if succeeds and @rounds_left() <= 1 { @accepts(result) }
   claim if succeeds { plan.fits(result, @chip, wanted) }
   claim if succeeds {
     every id in 0..monitor_count { plan.shows(result, wanted, id) }
@@ -120,12 +127,14 @@ pub fn Driver.check(self, wanted: Arrangement) -> Plan fails Refusal uses nothin
 // Starts the changeover to a plan. It doesn't wait, so call `advance` until `is_showing` is true.
 pub fn Driver.commit(edit self, next: Plan) fails CommitError uses Registers {
   claim if fails { identical(self, old self) and Registers.write never called }
+  claim succeeds == (old self).accepts(next)
   claim if succeeds { @target == plan.setups_of(next) }
   claim never uses Registers.write except [Driver.write_if_free]
 
   if not plan.starts_from(next, @chip, footprints_of(@target)) { fail :stale }
   if @is_unwritten.has(true) { fail :busy }
   setups = plan.setups_of(next)
+  prove @written == footprints_of(@target)
   @is_unwritten = [setups[0] != @target[0], setups[1] != @target[1], setups[2] != @target[2]]
   @target = setups
   @order = plan.order_of(next)
@@ -136,19 +145,15 @@ pub fn Driver.commit(edit self, next: Plan) fails CommitError uses Registers {
 // Call it whenever a monitor starts a frame. It's harmless at any other time.
 pub fn Driver.advance(edit self) uses Registers {
   claim @target == old @target
+  claim @rounds_left() <= (old self).rounds_left()
+  claim if all_had_latched() {
+    @rounds_left() == 0 or @rounds_left() < (old self).rounds_left()
+  }
+
   claim never uses Registers.write except [Driver.write_if_free]
 
-  for monitor in 0..monitor_count { @release_if_latched(monitor) }
-
-  // A monitor may go before its turn, so that a slow one doesn't hold up a fast one. But it mustn't
-  // take bandwidth then, as an earlier monitor may be counting on it.
-  var is_early = false
-  for monitor in copy @order {
-    if not @is_unwritten[monitor] { continue }
-    takes_bandwidth = @target[monitor].footprint.bandwidth > @held[monitor].bandwidth
-    if not (is_early and takes_bandwidth) { @write_if_free(monitor) }
-    if @is_unwritten[monitor] { is_early = true }
-  }
+  @release_latched()
+  @write_waiting()
 }
 
 // Whether a monitor was showing the last commit at the last `advance`. From then on, it no longer
@@ -157,9 +162,53 @@ pub fn Driver.is_showing(self, monitor: MonitorId) -> Bool {
   not @is_unwritten[monitor] and not @is_unlatched[monitor]
 }
 
+fn Driver.release_latched(edit self) {
+  claim @waiting() == (old self).waiting()
+  claim if @is_latching() { (old self).is_latching() and has_latched returned false }
+
+  for monitor in 0..monitor_count {
+    invariant @is_unwritten == old @is_unwritten
+    invariant every other in 0..monitor_count {
+      old @is_unlatched[other] or not @is_unlatched[other]
+    }
+
+    invariant has_latched returned false or every other in 0..monitor { not @is_unlatched[other] }
+
+    @release_if_latched(monitor)
+  }
+}
+
+// A monitor may go before its turn, so that a slow one doesn't hold up a fast one. But it mustn't
+// take bandwidth then, as an earlier monitor may be counting on it.
+fn Driver.write_waiting(edit self) {
+  claim @target == old @target
+
+  // If it writes nothing, there's nothing to write, or a monitor has yet to latch.
+  claim @waiting() < (old self).waiting()
+    or @waiting() == (old self).waiting()
+      and @is_unlatched == old @is_unlatched
+      and (@waiting() == 0 or @is_latching())
+
+  var is_early = false
+  for turn, monitor in copy @order {
+    invariant @target == old @target and @order == old @order
+    invariant is_early == any earlier in 0..turn { @is_unwritten[@order[earlier]] }
+    invariant @waiting() < (old self).waiting()
+      or (@is_unwritten == old @is_unwritten
+        and @is_unlatched == old @is_unlatched
+        and (not is_early or @is_latching()))
+
+    if not @is_unwritten[monitor] { continue }
+    takes_bandwidth = @target[monitor].footprint.bandwidth > @held[monitor].bandwidth
+    if not (is_early and takes_bandwidth) { @write_if_free(monitor) }
+    if @is_unwritten[monitor] { is_early = true }
+  }
+}
+
 fn Driver.release_if_latched(edit self, monitor: MonitorId) {
   claim identical(self, old self) or has_latched(monitor) returned true
   claim every other in 0..monitor_count { other == monitor or @held[other] == old @held[other] }
+  claim not @is_unlatched[monitor] or has_latched returned false
 
   if not @is_unlatched[monitor] or not has_latched(monitor) { return }
   proof setup.less_still_fits(@chip, @held, monitor, @written[monitor])
@@ -169,8 +218,17 @@ fn Driver.release_if_latched(edit self, monitor: MonitorId) {
 
 // The only place that writes to the chip.
 fn Driver.write_if_free(edit self, monitor: MonitorId) {
+  spec is_next = changeover.is_next(old @written, footprints_of(old @target), old @order, monitor)
+  proved require @is_unwritten[monitor]
+  proved require is_next or @target[monitor].footprint.bandwidth <= @held[monitor].bandwidth
+  claim if is_next and not (old self).is_latching() { not @is_unwritten[monitor] }
+  claim identical(self, old self)
+    or @is_unwritten == (old @is_unwritten).with_item_at(monitor, false)
+  claim @target == old @target and @order == old @order
+
   claim before Writer.load(_, loaded, next) {
     loaded == monitor
+      and next == old @target[monitor]
       and not old @is_unlatched[monitor]
       and setup.is_safe(old @chip, (old @held).with_item_at(monitor, next.footprint))
   }
@@ -183,9 +241,12 @@ fn Driver.write_if_free(edit self, monitor: MonitorId) {
   next = @target[monitor]
   var held = @held
   held[monitor] = held[monitor].either(next.footprint)
+  proof changeover.next_can_go(@chip, @written, footprints_of(@target), @order, monitor)
   if @is_unlatched[monitor] or not can_coexist(@chip, held) { return }
 
   proof setup.less_still_fits(@chip, held, monitor, next.footprint)
+  proof setup.all_less_still_fit(@chip, held, @written.with_item_at(monitor, next.footprint))
+  proof changeover.route_goes_on(@chip, @written, footprints_of(@target), @order, monitor)
   prove every other in 0..monitor_count {
     other == monitor or @written[other].planes & next.footprint.planes == 0
   } by {
@@ -198,3 +259,24 @@ fn Driver.write_if_free(edit self, monitor: MonitorId) {
   @is_unwritten[monitor] = false
   @is_unlatched[monitor] = true
 }
+
+// How many more calls of `advance` the changeover may take, if the monitors latch between them.
+pub spec fn Driver.rounds_left(self) -> Int {
+  if @waiting() > 0 { @waiting() + 1 } else { Int(@is_latching()) }
+}
+
+spec fn Driver.waiting(self) -> Int {
+  Int(@is_unwritten[0]) + Int(@is_unwritten[1]) + Int(@is_unwritten[2])
+}
+
+spec fn Driver.is_latching(self) -> Bool {
+  @is_unlatched[0] or @is_unlatched[1] or @is_unlatched[2]
+}
+
+// The plan follows the last commit, which has all been written.
+spec fn Driver.accepts(self, next: Plan) -> Bool {
+  plan.starts_from(next, @chip, footprints_of(@target)) and @waiting() == 0
+}
+
+// Each time that the chip was asked, it had no update left to latch.
+internal spec fn all_had_latched() -> Bool { has_latched never returned false }

@@ -2,10 +2,12 @@
 
 import ./driver/plan { level_of }
 import ./driver/queue
+import ./driver/selection
 import ./driver/setup { Setup, Stream }
 import ./hardware/fifo { Fifo, refill_rate }
 import ./model/chip { Chip }
-import ./planes { Arrangement, Driver, MonitorId }
+import ./planes { Arrangement, Driver, MonitorId, all_had_latched }
+import ./registers { Registers }
 
 // Where two layers share a pixel of a monitor, the upper one is blended later, unless the caller
 // draws both in the background.
@@ -27,7 +29,25 @@ pub proof fn upper_is_on_top(
       and (below < above or below == above == 0)
   }
 
-  if driver.check(wanted) returns made { plan.levels_rise(made, wanted, id, lower, upper) }
+  prove selection.meet_on(wanted, id, lower, wanted.layers[upper].area)
+
+  if driver.check(wanted) returns made {
+    prove made.overlay_of(id, lower) is none or made.overlay_of(id, upper) is not none
+    plan.levels_rise(made, wanted, id, lower, upper)
+  }
+}
+
+// Whatever the driver is in the middle of, every monitor shows the last commit after four calls of
+// `advance`, as long as the chip latches what it's been given before each.
+pub fn finishes_changeover(edit driver: Driver) uses Registers {
+  claim if all_had_latched() {
+    every id in 0..3 { driver.is_showing(id) }
+  }
+
+  driver.advance()
+  driver.advance()
+  driver.advance()
+  driver.advance()
 }
 
 // One microsecond: whether memory would like to pause, and how many bytes the monitor takes.

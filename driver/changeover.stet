@@ -306,3 +306,56 @@ proof fn stays_apart(all: u64, was: (u64, u64, u64), now: (u64, u64, u64), a: u6
 spec fn avoid(sets: (u64, u64, u64), other: u64) -> Bool {
   sets.0 & other == 0 and sets.1 & other == 0 and sets.2 & other == 0
 }
+
+// Every monitor with an earlier turn has already changed over.
+pub spec fn is_next(from: Footprints, to: Footprints, order: Order, monitor: MonitorId) -> Bool {
+  [a, b, _] = order
+  monitor == a or from[a] == to[a] and (monitor == b or from[b] == to[b])
+}
+
+// A monitor whose turn has come can hold both its old and its new setup.
+pub proof fn next_can_go(
+  chip: Chip,
+  from: Footprints,
+  to: Footprints,
+  order: Order,
+  monitor: MonitorId,
+) {
+  require is_route(chip, from, to, order)
+  claim if is_next(from, to, order, monitor) {
+    is_safe(chip, from.with_item_at(monitor, from[monitor].either(to[monitor])))
+  }
+
+  [a, b, c] = order
+  if is_next(from, to, order, monitor) {
+    moved = from.with_item_at(monitor, to[monitor])
+    both = from.with_item_at(monitor, from[monitor].either(to[monitor]))
+    (left, right) = ((monitor + 1) % monitor_count, (monitor + 2) % monitor_count)
+    setup.is_safe_in_any_order(chip, from, a, b, c)
+    setup.is_safe_in_any_order(chip, moved, a, b, c)
+    setup.is_safe_in_any_order(chip, from, monitor, left, right)
+    setup.is_safe_in_any_order(chip, moved, monitor, left, right)
+    setup.either_fits(chip, from[monitor], to[monitor], from[left], from[right])
+    setup.is_safe_in_any_order(chip, both, monitor, left, right)
+  }
+}
+
+// A monitor that goes in its turn, or early and without taking bandwidth, holds up no other.
+pub proof fn route_goes_on(
+  chip: Chip,
+  from: Footprints,
+  to: Footprints,
+  order: Order,
+  monitor: MonitorId,
+) {
+  spec after = from.with_item_at(monitor, to[monitor])
+
+  require is_route(chip, from, to, order), is_safe(chip, after)
+  require is_next(from, to, order, monitor) or to[monitor].bandwidth <= from[monitor].bandwidth
+
+  claim is_route(chip, after, to, order)
+
+  [a, b, c] = order
+  setup.is_safe_in_any_order(chip, after, a, b, c)
+  cases monitor == a, monitor == b
+}

@@ -79,6 +79,7 @@ pub fn Setup.add(edit self, plane: PlaneId, image: Image, area: Area, demand: De
 
   share = lowest_bits(pool & ~@footprint.blocks, demand.blocks)
   proof counts_add(@footprint.blocks, share, 0)
+  prove every i in 0..@count { @slots[i].share & share == 0 and @slots[i].plane != plane }
   drain = u32(demand.drain)
   @slots[@count] = Stream { plane, image, area, drain, threshold: u32(demand.threshold), share }
   @count += 1
@@ -194,4 +195,21 @@ pub proof fn is_safe_in_any_order(
   claim is_safe(chip, users) == can_coexist(chip, [users[a], users[b], users[c]]) by {
     cases a, b, c
   }
+}
+
+pub proof fn either_fits(chip: Chip, was: Footprint, next: Footprint, b: Footprint, c: Footprint) {
+  require can_coexist(chip, [was, b, c]), can_coexist(chip, [next, b, c])
+  claim can_coexist(chip, [was.either(next), b, c])
+}
+
+pub proof fn all_less_still_fit(
+  chip: Chip,
+  users: [Footprint; monitor_count],
+  less: [Footprint; monitor_count],
+) {
+  require can_coexist(chip, users),
+    users[0].covers(less[0]),
+    users[1].covers(less[1]),
+    users[2].covers(less[2])
+  claim can_coexist(chip, less)
 }

@@ -73,6 +73,9 @@ pub fn Writer.load(edit self, monitor: MonitorId, setup: Setup) {
 }
 
 pub fn has_latched(monitor: MonitorId) -> Bool {
+  claim result == Registers.read(MonitorRegister.update.of(monitor)) returned 0
+  claim Registers.read.calls.size == 1
+
   Registers.read(MonitorRegister.update.of(monitor)) == 0
 }
 

@@ -108,6 +108,8 @@ pub fn Driver.new(take hardware: Chip) -> Driver {
 // and then commit it.
 pub fn Driver.check(self, wanted: Arrangement) -> Plan fails Refusal uses nothing {
   claim never allocates
+  claim never panics except ["deep recursion"]
+  claim terminates
   claim fails == (plan.refusal_of(@chip, wanted) is not none)
   claim if fails refusal { plan.refusal_of(@chip, wanted) == refusal }
   claim if succeeds { plan.keeps_order(result, wanted) }

@@ -5,6 +5,7 @@
 import ../model/arrangement { MonitorId, monitor_count }
 import ../model/chip { Chip, OverlayId, max_overlays }
 import ./matching { Choices, Matching, has }
+import ./queue
 import ./setup {
   Footprint, all_blocks, are_apart, can_coexist, counts_add, is_safe, lowest_bits, plane_bit,
 }
@@ -28,8 +29,18 @@ const orders: [Order; 6] = [[0, 1, 2], [0, 2, 1], [1, 0, 2], [1, 2, 0], [2, 0, 1
 // to trade overlays.
 pub fn find(chip: Chip, before: Footprints, needs: Needs, requests: [Request]) -> Changeover? {
   require requests.size <= max_overlays
+  proved require are_in_range(needs)
+  claim never panics except ["deep recursion"]
   claim if is_safe(chip, before) and result is some(found) {
     found.is_valid(chip, before, needs, requests)
+  }
+
+  claim if requests.size == 0 and is_settled(chip, before) and are_backgrounds(chip, needs) {
+    result is not none
+  }
+
+  proof if is_settled(chip, before) and are_backgrounds(chip, needs) {
+    backgrounds_have_order(chip, before, needs)
   }
 
   for order in orders {
@@ -43,6 +54,8 @@ pub fn find(chip: Chip, before: Footprints, needs: Needs, requests: [Request]) -
 }
 
 fn fits_at_each_step(chip: Chip, before: Footprints, needs: Needs, order: Order) -> Bool {
+  proved require are_in_range(needs)
+  claim never panics
   claim if is_order(order) { result == has_room(chip, before, needs, order) }
 
   var blocks = before.sum(held => held.blocks.count_ones())
@@ -208,7 +221,9 @@ pub spec fn is_route(chip: Chip, from: Footprints, to: Footprints, order: Order)
 
 // Monitors that use these can be given any backgrounds that fit the chip.
 pub spec fn is_settled(chip: Chip, footprints: Footprints) -> Bool {
-  is_safe(chip, footprints) and every id in 0..monitor_count { footprints[id].is_for(id) }
+  is_safe(chip, footprints) and every id in 0..monitor_count {
+    footprints[id].is_for(id) and footprints[id].has_reserve(chip)
+  }
 }
 
 // It has each monitor once.
@@ -239,6 +254,11 @@ pub spec fn has_room(chip: Chip, before: Footprints, needs: Needs, order: Order)
 pub spec fn fit(chip: Chip, a: Need, b: Need, c: Need) -> Bool {
   a.blocks + b.blocks + c.blocks <= chip.blocks
     and a.bandwidth + b.bandwidth + c.bandwidth <= chip.budget
+}
+
+// No sum of them can overflow.
+pub spec fn are_in_range(needs: Needs) -> Bool {
+  every need in needs { 0 <= need.blocks < 1 << 60 and 0 <= need.bandwidth < 1 << 60 }
 }
 
 spec fn need_of(footprint: Footprint) -> Need {
@@ -358,4 +378,40 @@ pub proof fn route_goes_on(
   [a, b, c] = order
   setup.is_safe_in_any_order(chip, after, a, b, c)
   cases monitor == a, monitor == b
+}
+
+// Each is for one stream or none, and together they fit the chip.
+pub spec fn are_backgrounds(chip: Chip, needs: Needs) -> Bool {
+  fit(chip, needs[0], needs[1], needs[2]) and every need in needs {
+    need == Need {} or need.bandwidth > 0 and need.blocks == queue.blocks_for(chip, need.bandwidth)
+  }
+}
+
+// A background that needs no more bandwidth than its monitor had needs no more blocks either. So
+// those go first, and then the others that free blocks.
+proof fn backgrounds_have_order(chip: Chip, before: Footprints, needs: Needs) {
+  require is_settled(chip, before), are_backgrounds(chip, needs)
+  claim has_room(chip, before, needs, [0, 1, 2])
+    or has_room(chip, before, needs, [0, 2, 1])
+    or has_room(chip, before, needs, [1, 0, 2])
+    or has_room(chip, before, needs, [1, 2, 0])
+    or has_room(chip, before, needs, [2, 0, 1])
+    or has_room(chip, before, needs, [2, 1, 0])
+
+  queue.more_drain_needs_more_blocks(chip, needs[0].bandwidth, before[0].bandwidth)
+  queue.more_drain_needs_more_blocks(chip, needs[1].bandwidth, before[1].bandwidth)
+  queue.more_drain_needs_more_blocks(chip, needs[2].bandwidth, before[2].bandwidth)
+  counts_fit(chip, before)
+}
+
+proof fn counts_fit(chip: Chip, footprints: Footprints) {
+  require is_safe(chip, footprints)
+  claim fit(chip, need_of(footprints[0]), need_of(footprints[1]), need_of(footprints[2]))
+
+  setup.is_safe_in_any_order(chip, footprints, 0, 1, 2)
+  [a, b, c] = footprints
+  used = a.blocks | b.blocks | c.blocks
+  counts_add(a.blocks, b.blocks, c.blocks)
+  counts_add(used, all_blocks(chip) & ~used, 0)
+  prove used | (all_blocks(chip) & ~used) | 0 == all_blocks(chip)
 }

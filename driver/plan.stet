@@ -43,6 +43,8 @@ pub fn footprints_of(setups: Setups) -> Footprints {
 
 pub fn make(chip: Frozen<Chip>, before: Footprints, wanted: Arrangement) -> Plan fails Refusal {
   proved require is_settled(chip, before)
+  claim never panics except ["deep recursion"]
+  claim terminates
   claim if succeeds {
     starts_from(result, chip, before) and fits(result, chip, wanted)
   }
@@ -59,7 +61,6 @@ pub fn make(chip: Frozen<Chip>, before: Footprints, wanted: Arrangement) -> Plan
   }
 
   chosen = selection.select(chip, before, wanted, background_needs(chip, wanted))
-  proof needs_blocks(chip, before, wanted, chosen)
   pools = changeover.divide_blocks(chip, before, chosen.needs, chosen.changeover.order)
   setups = [
     build_setup(chip, wanted, chosen, 0, pools[0]),
@@ -89,6 +90,7 @@ pub fn starts_from(plan: Plan, chip: Frozen<Chip>, footprints: Footprints) -> Bo
 }
 
 fn background_needs(chip: Chip, wanted: Arrangement) -> Needs fails Refusal {
+  claim never panics
   claim fails == (refusal_of(chip, wanted) is not none)
   claim if fails refusal { refusal_of(chip, wanted) == refusal }
   claim if succeeds {
@@ -146,54 +148,55 @@ fn build_setup(
   id: MonitorId,
   pool: u64,
 ) -> Setup {
-  proved require chosen.is_closed(wanted),
-    every pick in chosen.picks() { pick.is_measured(chip, wanted) }
+  spec need = chosen.needs[id]
+  proved require chosen.is_closed(wanted), chosen.has_own_overlays()
+  proved require every pick in chosen.picks() { pick.is_measured(chip, wanted) }
   proved require is_background(chip, wanted.monitors[id], chosen.backgrounds[id])
-  claim result.footprint.blocks & ~pool == 0
-    and has_planes_of(result.footprint, chosen, id, wanted.layers.size)
-  claim result.footprint.blocks.count_ones() == chosen.needs[id].blocks
-  claim result.footprint.bandwidth == chosen.needs[id].bandwidth
   proved require not is_hurried(chip, wanted.monitors[id])
-  claim result.is_provided_for(chip)
-  claim is_setup_for(result, chosen, wanted, id)
+  proved require need.blocks == pool.count_ones(), need.bandwidth <= chip.budget
+  claim never panics
+  claim terminates
+  claim is_setup_for(result, chosen, wanted, id) and result.is_provided_for(chip)
+  claim result.footprint.blocks & ~pool == 0 and result.footprint.has_reserve(chip)
+  claim result.footprint.bandwidth == need.bandwidth
+  claim has_planes_of(result.footprint, chosen, id, wanted.layers.size)
 
   proof selection.lowest_is_next(chosen, id, 0)
   monitor = wanted.monitors[id] else return Setup(none)
   var built = Setup(monitor.mode)
   screen = from_corner(monitor, monitor.area())
-  built.add(
-    background_plane(id),
-    background_image(monitor),
-    screen,
-    background_demand(chip, monitor),
-    pool,
-  )
+  demand = background_demand(chip, monitor)
+  proof queue.threshold_fits(chip, demand)
+  built.add(background_plane(id), background_image(monitor), screen, demand, pool)
 
   // The picks are in order of rank, and the overlays have to be in the order of the layers.
   var from = 0
   while chosen.lowest_from(id, from) is some(at) {
-    invariant built.mode == monitor.mode
-      and is_stack_for(built.streams(), chosen, wanted, id, monitor, from)
-    invariant built.is_provided_for(chip)
-    invariant from <= wanted.layers.size
-    invariant built.footprint.blocks & ~pool == 0
-      and has_planes_of(built.footprint, chosen, id, from)
-    invariant built.footprint.blocks.count_ones() + blocks_from(chosen.picks(), id, from)
-      == chosen.needs[id].blocks
-    invariant built.footprint.bandwidth + bandwidth_from(chosen.picks(), id, from)
-      == chosen.needs[id].bandwidth
+    spec used = built.footprint
 
-    proof selection.lowest_is_next(chosen, id, from)
+    decreases wanted.layers.size - from
+    invariant from <= wanted.layers.size and built.mode == monitor.mode
+    invariant is_stack_for(built.streams(), chosen, wanted, id, monitor, from)
+    invariant built.is_provided_for(chip)
+    invariant used.blocks.count_ones() >= queue.blocks_for(chip, used.bandwidth)
+    invariant used.blocks & ~pool == 0 and has_planes_of(used, chosen, id, from)
+    invariant used.planes.count_ones() == built.streams().size
+    invariant used.blocks.count_ones() + blocks_from(chosen.picks(), id, from) == need.blocks
+    invariant used.bandwidth + bandwidth_from(chosen.picks(), id, from) == need.bandwidth
+
     pick = chosen.picks()[at]
     layer = wanted.layers[pick.layer]
-    built.add(
-      chosen.changeover.overlays[at],
-      layer.image,
-      from_corner(monitor, layer.area),
-      pick.demand,
-      pool,
-    )
-    proof lifted_is_same(chosen, id, from, pick.layer)
+    overlay = chosen.changeover.overlays[at]
+    proof {
+      selection.lowest_is_next(chosen, id, from)
+      selection.lowest_is_next(chosen, id, pick.layer + 1)
+      queue.threshold_fits(chip, pick.demand)
+      queue.two_streams_need_more_than_one(chip, built.footprint.bandwidth, pick.demand.drain)
+      setup.has_room_for(built.footprint, id, overlay, pool)
+      lifted_is_same(chosen, id, from, pick.layer)
+    }
+
+    built.add(overlay, layer.image, from_corner(monitor, layer.area), pick.demand, pool)
     from = pick.layer + 1
   }
 

@@ -31,7 +31,7 @@ pub spec fn refusal_of(chip: Chip, wanted: Arrangement) -> Refusal? {
 
 // Four bytes for each pixel of a line, in the time that the line takes.
 spec fn background_drain(slot: Monitor?) -> Int {
-  claim 0 <= result < 1 << 27
+  claim 0 <= result < 1 << 27 and (result == 0) == (slot is none)
 
   mode = slot?.mode else return 0
   (4 * mode.width * mode.pixel_clock).ceil_div(mode.total_width * 1000)
@@ -179,13 +179,6 @@ pub spec fn fits(plan: Plan, chip: Chip, wanted: Arrangement) -> Bool {
   }
 }
 
-proof fn needs_blocks(chip: Chip, before: Footprints, wanted: Arrangement, chosen: Selection) {
-  require chosen.is_sound(chip, before, wanted)
-  claim every id in 0..monitor_count { chosen.needs[id].blocks >= chosen.backgrounds[id].blocks }
-
-  prove every pick in chosen.picks() { pick.demand.blocks >= 0 }
-}
-
 proof fn forms_route(
   chip: Chip,
   before: Footprints,
@@ -201,6 +194,7 @@ proof fn forms_route(
   require every id in 0..monitor_count {
     after[id].blocks & ~pools[id] == 0
       and after[id].bandwidth == chosen.needs[id].bandwidth
+      and after[id].has_reserve(chip)
       and has_planes_of(after[id], chosen, id, wanted.layers.size)
   }
 

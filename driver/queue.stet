@@ -35,7 +35,7 @@ pub fn demand(chip: Chip, drain: Rate) -> Demand {
   claim result.drain == drain and result.threshold == drain * (chip.pause + 1)
   claim result.blocks * chip.block_bytes >= result.threshold + chip.block_bytes
   claim (result.blocks - 2) * chip.block_bytes < result.threshold
-  claim result.blocks == blocks_for(chip, drain)
+  claim result.blocks == blocks_for(chip, drain) and 0 < result.blocks < 1 << 59
 
   // A queue may have been under its threshold for a microsecond when the pause begins.
   threshold = drain * (chip.pause + 1)
@@ -93,10 +93,28 @@ pub spec fn Demand.suits(self, chip: Chip) -> Bool {
 // What's drained in a pause and one more microsecond, in whole blocks, and one block more.
 pub spec fn blocks_for(chip: Chip, drain: Int) -> Int {
   opaque
+
+  claim if drain >= 0 { result > 0 }
+
   (drain * (chip.pause + 1)).ceil_div(chip.block_bytes) + 1
 }
 
 // The whole microseconds that a mode's blank lines last.
 pub spec fn blanking(mode: Mode) -> Int {
   (mode.total_height - mode.height) * mode.total_width * 1000 / mode.pixel_clock
+}
+
+pub proof fn more_drain_needs_more_blocks(chip: Chip, less: Int, more: Int) {
+  claim if less <= more { blocks_for(chip, less) <= blocks_for(chip, more) }
+
+  prove if less <= more { less * (chip.pause + 1) <= more * (chip.pause + 1) }
+}
+
+pub proof fn two_streams_need_more_than_one(chip: Chip, a: Int, b: Int) {
+  claim blocks_for(chip, a + b) <= blocks_for(chip, a) + blocks_for(chip, b)
+}
+
+pub proof fn threshold_fits(chip: Chip, demand: Demand) {
+  require demand.suits(chip)
+  claim if demand.blocks <= 64 { 0 <= demand.threshold <= u32.max_value() }
 }

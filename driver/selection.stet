@@ -3,7 +3,9 @@
 
 import ../model/arrangement { Area, Arrangement, MonitorId, monitor_count }
 import ../model/chip { Chip, OverlayId, max_overlays }
-import ./changeover { Changeover, Footprints, Needs, Request }
+import ./changeover {
+  Changeover, Footprints, Needs, Request, are_backgrounds, are_in_range, is_settled,
+}
 import ./queue { Demand }
 import ./setup { is_safe }
 import ./shortlist { Shortlist }
@@ -46,12 +48,13 @@ pub type Selection {
 // Goes down the shortlist, and lifts each layer that still fits. `needs` are those of the
 // backgrounds, which have to fit the chip.
 pub fn select(chip: Chip, before: Footprints, wanted: Arrangement, needs: Needs) -> Selection {
-  proved require is_safe(chip, before)
+  proved require is_settled(chip, before), are_backgrounds(chip, needs)
+  claim never panics except ["deep recursion"]
+  claim terminates
   claim result.backgrounds == needs
   claim result.is_closed(wanted) and result.is_sound(chip, before, wanted)
 
-  // There's always an order for backgrounds alone. One that needs less bandwidth than its monitor
-  // had needs no more blocks either, so those go first, and then the others that free blocks.
+  // `backgrounds_have_order` shows why there's always one.
   bare = changeover.find(chip, before, needs, []) else panic("the backgrounds have no changeover")
 
   var selection = Selection { needs, changeover: bare, backgrounds: proof_only(needs) }
@@ -123,9 +126,12 @@ fn Selection.lift(
   monitor: MonitorId,
   bottom: Size,
 ) -> Bool {
-  proved require is_safe(chip, before), @find(monitor, bottom) is none
-  claim if result and (old self).is_closed(wanted) { @is_closed(wanted) }
-  claim if result and (old self).is_sound(chip, before, wanted) { @is_sound(chip, before, wanted) }
+  proved require is_safe(chip, before), @is_sound(chip, before, wanted)
+  proved require @find(monitor, bottom) is none, shown_part(wanted, monitor, bottom) is not none
+  proved require @is_closed(wanted)
+  claim never panics except ["deep recursion"]
+  claim terminates
+  claim if result { @is_closed(wanted) and @is_sound(chip, before, wanted) }
 
   // The earlier picks already have all that covers them.
   first_new = @count
@@ -133,11 +139,9 @@ fn Selection.lift(
   for at in bottom + 1..wanted.layers.size {
     invariant @backgrounds == old @backgrounds
     invariant every i in first_new..@count { @slots[i].monitor == monitor and @slots[i].layer < at }
-    invariant if (old self).is_sound(chip, before, wanted) { @is_sound(chip, before, wanted) }
-    invariant if (old self).is_closed(wanted) {
-      every i in 0..@count {
-        @has_covers(wanted, @slots[i], if i < first_new { wanted.layers.size } else { at })
-      }
+    invariant @is_sound(chip, before, wanted)
+    invariant every i in 0..@count {
+      @has_covers(wanted, @slots[i], if i < first_new { wanted.layers.size } else { at })
     }
 
     area = wanted.layers[at].area
@@ -160,7 +164,10 @@ fn Selection.add(
   monitor: MonitorId,
   at: Size,
 ) -> Bool {
-  proved require is_safe(chip, before), @find(monitor, at) is none
+  proved require is_safe(chip, before), @is_sound(chip, before, wanted)
+  proved require @find(monitor, at) is none, shown_part(wanted, monitor, at) is not none
+  claim never panics except ["deep recursion"]
+  claim terminates
   claim if result {
     @count == old @count + 1
       and @slots[old @count].monitor == monitor
@@ -169,7 +176,7 @@ fn Selection.add(
       and every i in 0..old @count { @slots[i] == old @slots[i] }
   }
 
-  claim if result and (old self).is_sound(chip, before, wanted) { @is_sound(chip, before, wanted) }
+  claim if result { @is_sound(chip, before, wanted) }
 
   if @count == chip.overlays.size { return false }
   layer = wanted.layers[at]
@@ -177,6 +184,7 @@ fn Selection.add(
   visible = layer.area.intersection(screen.area()) else panic("a lifted layer is visible")
   demand = queue.demand(chip, queue.drain_rate(screen.mode, layer.image, layer.area, visible))
 
+  prove @needs[monitor].blocks <= chip.blocks and @needs[monitor].bandwidth <= chip.budget
   @slots[@count] = Pick { monitor, layer: at, visible, demand }
   @requests[@count] = Request { monitor, able: chip.overlays_for(layer) }
   @count += 1
@@ -213,10 +221,19 @@ pub spec fn meet_on(wanted: Arrangement, monitor: MonitorId, layer: Size, other:
 
 // Each pick has its layer's demand and request, and the changeover meets them all.
 pub spec fn Selection.is_sound(self, chip: Chip, before: Footprints, wanted: Arrangement) -> Bool {
-  @changeover.is_valid(chip, before, @needs, @requests[..@count]) and every i in 0..@count {
-    @slots[i].is_measured(chip, wanted)
-      and @requests[i].monitor == @slots[i].monitor
-      and @requests[i].able == chip.overlays_for(wanted.layers[@slots[i].layer])
+  @count <= chip.overlays.size
+    and are_in_range(@needs)
+    and @changeover.is_valid(chip, before, @needs, @requests[..@count])
+    and every i in 0..@count {
+      @slots[i].is_measured(chip, wanted)
+        and @requests[i].monitor == @slots[i].monitor
+        and @requests[i].able == chip.overlays_for(wanted.layers[@slots[i].layer])
+    }
+}
+
+pub spec fn Selection.has_own_overlays(self) -> Bool {
+  every i in 0..@count {
+    every j in 0..i { @changeover.overlays[i] != @changeover.overlays[j] }
   }
 }
 
@@ -245,7 +262,10 @@ pub spec fn bandwidth_from(picks: [Pick], id: MonitorId, from: Int) -> Int {
 spec fn Pick.is_from(self, id: MonitorId, from: Int) -> Bool { @monitor == id and @layer >= from }
 
 pub proof fn lowest_is_next(chosen: Selection, id: MonitorId, from: Size) {
+  require every pick in chosen.picks() { pick.demand.blocks >= 0 }
+
   spec picks = chosen.picks()
+  claim blocks_from(picks, id, from) >= 0 and bandwidth_from(picks, id, from) >= 0
   claim match chosen.lowest_from(id, from) {
     none => blocks_from(picks, id, from) == 0 and bandwidth_from(picks, id, from) == 0
     some(at) => blocks_from(picks, id, from)

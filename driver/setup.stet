@@ -1,7 +1,7 @@
 // All that the chip is told about one monitor, and what that takes from the resources they share.
 
 import ../model/arrangement { Area, Image, Mode, MonitorId, monitor_count }
-import ../model/chip { Chip, max_overlays }
+import ../model/chip { Chip, OverlayId, max_overlays }
 import ./queue { Demand }
 
 // The overlays come first, and then there's one plane for each monitor's background.
@@ -154,6 +154,11 @@ pub spec fn Footprint.is_for(self, monitor: MonitorId) -> Bool {
   @planes & ~(0xff | plane_bit(background_plane(monitor))) == 0
 }
 
+// It has at least the blocks that a single stream with all of its bandwidth would need.
+pub spec fn Footprint.has_reserve(self, chip: Chip) -> Bool {
+  @bandwidth == 0 or @blocks.count_ones() >= queue.blocks_for(chip, @bandwidth)
+}
+
 pub spec fn Footprint.covers(self, other: Footprint) -> Bool {
   other.blocks & ~@blocks == 0 and other.planes & ~@planes == 0 and other.bandwidth <= @bandwidth
 }
@@ -212,4 +217,11 @@ pub proof fn all_less_still_fit(
     users[1].covers(less[1]),
     users[2].covers(less[2])
   claim can_coexist(chip, less)
+}
+
+pub proof fn has_room_for(used: Footprint, monitor: MonitorId, overlay: OverlayId, pool: u64) {
+  require used.is_for(monitor), used.planes & plane_bit(overlay) == 0, used.blocks & ~pool == 0
+  claim used.planes.count_ones() < max_streams
+  claim (used.planes | plane_bit(overlay)).count_ones() == used.planes.count_ones() + 1
+  claim (pool & ~used.blocks).count_ones() == pool.count_ones() - used.blocks.count_ones()
 }

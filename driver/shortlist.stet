@@ -14,6 +14,9 @@ pub type Shortlist { slots: [Candidate; capacity], count: Size = 0 } where count
 
 // A tie goes to the upper layer, and then to the first monitor.
 pub fn Shortlist.new(chip: Chip, wanted: Arrangement) -> Shortlist {
+  claim never panics
+  claim every candidate in result.best_first() { candidate.is_visible(wanted) }
+
   var list = Shortlist { slots: [Candidate { monitor: 0, layer: 0, worth: 0 }; capacity] }
   for at, layer in reverse wanted.layers {
     if layer.motion is :still { continue }
@@ -46,4 +49,9 @@ fn Shortlist.insert(edit self, candidate: Candidate) {
   @count = min(@count + 1, capacity)
   @slots.copy_items(at, at + 1, @count - 1 - at)
   @slots[at] = candidate
+}
+
+pub spec fn Candidate.is_visible(self, wanted: Arrangement) -> Bool {
+  layer = wanted.layers.get(@layer) else return false
+  wanted.monitors[@monitor] is some(monitor) and layer.area.overlaps(monitor.area())
 }

@@ -73,6 +73,7 @@ pub unique type Driver {
   // All that each monitor may be using. Until it latches, that covers both its old and new setups.
   held: Footprints,
 }
+  claim every setup in @target { setup.is_provided_for(@chip) }
   claim is_settled(@chip, footprints_of(@target))
   claim can_coexist(@chip, @held)
   claim every monitor in 0..monitor_count { @held[monitor].covers(@written[monitor]) }

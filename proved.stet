@@ -6,8 +6,8 @@ import ./driver/selection
 import ./driver/setup { Setup, Stream }
 import ./hardware/fifo { Fifo, refill_rate }
 import ./model/chip { Chip }
-import ./planes { Arrangement, Driver, MonitorId, all_had_latched }
-import ./registers { Registers }
+import ./planes { Arrangement, Driver, MonitorId, Plan, all_had_latched }
+import ./registers { Address, Registers, register_count }
 
 // Where two layers share a pixel of a monitor, the upper one is blended later, unless the caller
 // draws both in the background.
@@ -48,6 +48,25 @@ pub fn finishes_changeover(edit driver: Driver) uses Registers {
   driver.advance()
   driver.advance()
   driver.advance()
+}
+
+// Registers that only store what's written. Each monitor may or may not have latched.
+pub data Bank { values: [u32; register_count] }
+
+Bank is Registers {
+  fn read(self, address: Address) -> u32 { @values[address] }
+  fn write(edit self, address: Address, value: u32) { @values[address] = value }
+}
+
+// The claim is here and not on the driver, where it would cover each caller's registers too.
+pub fn commits_without_panic(edit driver: Driver, next: Plan, edit bank: Bank) {
+  claim never panics
+  claim terminates
+
+  with Registers = edit bank {
+    driver.advance()
+    driver.commit(next) catch _ {}
+  }
 }
 
 // One microsecond: whether memory would like to pause, and how many bytes the monitor takes.

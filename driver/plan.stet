@@ -34,6 +34,7 @@ pub type Setups = [Setup; monitor_count]
 // An arrangement that has passed its test. It's only good for the chip and the footprints that it
 // was tested against.
 pub type Plan { chip: Frozen<Chip>, before: Footprints, selection: Selection, setups: Setups }
+  claim every setup in @setups { setup.is_provided_for(@chip) }
   claim is_settled(@chip, footprints_of(@setups))
   claim is_route(@chip, @before, footprints_of(@setups), @selection.changeover.order)
 

@@ -144,7 +144,8 @@ pub spec fn Setup.is_provided_for(self, chip: Chip) -> Bool {
 }
 
 pub spec fn Stream.is_provided_for(self, chip: Chip, mode: Mode) -> Bool {
-  @drain == queue.rate_on(mode, @image, @area.x, @area.width, @area.height)
+  @area.overlaps(Area { x: 0, y: 0, width: mode.width, height: mode.height })
+    and @drain == queue.rate_on(mode, @image, @area.x, @area.width, @area.height)
     and @threshold == @drain * (chip.pause + 1)
     and @share.count_ones() == queue.blocks_for(chip, @drain)
 }

@@ -18,6 +18,7 @@ pub fn Writer.new() -> Writer {
 // Has a monitor change to a setup at its next frame. Its last update has to have been latched.
 pub fn Writer.load(edit self, monitor: MonitorId, setup: Setup) {
   spec update = MonitorRegister.update.of(monitor)
+  proved require every stream in setup.streams() { has_small_position(stream) }
   claim @holds(monitor, setup)
 
   // The chip gets each value that has changed, and no other value.
@@ -94,6 +95,7 @@ fn stack_of(streams: [Stream]) -> u32 {
 }
 
 fn Writer.load_plane(edit self, stream: Stream) {
+  proved require has_small_position(stream)
   claim @holds_stream(stream) and @has_sent_changes(old self)
   claim every address in 0..register_count {
     plane_at(address) == stream.plane or @values[address] == old @values[address]
@@ -177,6 +179,10 @@ spec fn is_stack_of(stack: u32, streams: [Stream]) -> Bool {
 }
 
 spec fn entry_at(stack: u32, place: OverlayId) -> Int { (stack >> (4 * place)) & 0xf }
+
+spec fn has_small_position(stream: Stream) -> Bool {
+  -0x8000 <= stream.area.x < 0x8000 and -0x8000 <= stream.area.y < 0x8000
+}
 
 spec fn has_halves(value: u32, low: Int, high: Int) -> Bool {
   value % 0x1_0000 == low and value / 0x1_0000 == high

@@ -6,7 +6,7 @@ import ./driver/selection
 import ./driver/setup { Setup, Stream }
 import ./hardware/fifo { Fifo, refill_rate }
 import ./model/chip { Chip }
-import ./planes { Arrangement, Driver, MonitorId, Plan, all_had_latched }
+import ./planes { Area, Arrangement, Driver, Image, Mode, MonitorId, Plan, all_had_latched }
 import ./registers { Address, Registers, register_count }
 
 // Where two layers share a pixel of a monitor, the upper one is blended later, unless the caller
@@ -67,6 +67,38 @@ pub fn commits_without_panic(edit driver: Driver, next: Plan, edit bank: Bank) {
     driver.advance()
     driver.commit(next) catch _ {}
   }
+}
+
+// In the time that any line takes, a stream's rate brings in every pixel that the line reads. Those
+// are from the columns `first` to `last` of its image, which may be any that fall on the monitor.
+pub proof fn rate_feeds_each_line(
+  mode: Mode,
+  image: Image,
+  area: Area,
+  line: Size,
+  first: Size,
+  last: Size,
+) {
+  require first <= last < image.width
+  require is_on_monitor(mode, image, area, first), is_on_monitor(mode, image, area, last)
+
+  spec rows = (line + 1) * image.height / area.height - line * image.height / area.height
+  spec bytes = (last + 1 - first) * rows * image.format.bytes_per_pixel
+  claim bytes * mode.pixel_clock
+    <= queue.rate_on(mode, image, area.x, area.width, area.height) * mode.total_width * 1000
+
+  hidden = max(-area.x, 0)
+  shown = min(area.width, mode.width - area.x) - hidden
+  prove hidden * image.width < (first + 1) * area.width
+  prove last * area.width < (hidden + shown) * image.width
+  prove 0 <= rows <= image.height.ceil_div(area.height)
+  queue.rate_covers(mode, image, area, hidden, shown, first, last, rows)
+}
+
+// Some of a column of the image is between the monitor's edges, once it's scaled.
+spec fn is_on_monitor(mode: Mode, image: Image, area: Area, column: Int) -> Bool {
+  left = area.x * image.width + column * area.width
+  left + area.width > 0 and left < mode.width * image.width
 }
 
 // One microsecond: whether memory would like to pause, and how many bytes the monitor takes.

@@ -1,20 +1,63 @@
-// A slow planner that's written from the rules alone. It goes pixel by pixel, and tries every order
-// and every way of handing out overlays. The driver has to lift the same layers.
+// A slow planner that's written from the rules alone. It goes column by column and row by row, and
+// tries every order and every way of handing out overlays. The driver has to lift the same layers.
 
 import random
 import ../planes { Area, Arrangement, Chip, Driver, Image, Layer, Monitor, Overlay, Plan }
 import ../registers { Registers }
 import ../simulator { Simulator }
-import ./worlds { any_chip, any_successor, pixels }
+import ./worlds { any_chip, any_successor }
 
-data Part { monitor: Int, layer: Int }
 data Use { blocks: Int = 0, bandwidth: Int = 0, overlays: List<Int> = [] }
-data Problem { hardware: Chip, wanted: Arrangement, before: List<Use> }
 
-fn Problem.pixels_of(self, part: Part) -> List<(Int, Int)> {
-  monitor = @wanted.monitors[part.monitor] else return []
-  pixels(monitor, @wanted.layers[part.layer].area)
+// The first and the last of some columns or rows of the desktop.
+data Span { first: Int, last: Int }
+
+// What one monitor shows of a layer, and what that would take on an overlay.
+data Part { monitor: Int, layer: Int, columns: Span, rows: Span, use: Use }
+
+data Problem {
+  hardware: Chip,
+  wanted: Arrangement,
+  before: List<Use>,
+  backgrounds: List<Use>,
+  parts: List<Part>,
 }
+
+fn Problem.new(hardware: Chip, wanted: Arrangement, before: List<Use>) -> Problem {
+  var backgrounds = List.filled(3, Use {}), parts = List<Part>()
+  for id, slot in wanted.monitors {
+    monitor = slot else continue
+    (width, height) = (monitor.mode.width, monitor.mode.height)
+    screen = Area { x: monitor.x, y: monitor.y, width, height }
+    backgrounds[id] = use_of(hardware, monitor, Image { address: 0, width, height }, screen)
+    for at, layer in wanted.layers {
+      columns = span_on(monitor.x, width, layer.area.x, layer.area.width) else continue
+      rows = span_on(monitor.y, height, layer.area.y, layer.area.height) else continue
+      parts.push(Part {
+        monitor: id,
+        layer: at,
+        columns,
+        rows,
+        use: use_of(hardware, monitor, layer.image, layer.area),
+      })
+    }
+  }
+
+  Problem { hardware, wanted, before, backgrounds, parts }
+}
+
+fn span_on(edge: Int, size: Int, start: Int, length: Int) -> Span? {
+  var span: Span? = none
+  for at in start..start + length {
+    if 0 <= at - edge < size { span = Span { first: span?.first else at, last: at } }
+  }
+
+  span
+}
+
+fn Span.size(self) -> Int { @last + 1 - @first }
+fn Span.has(self, at: Int) -> Bool { @first <= at <= @last }
+fn Span.meets(self, other: Span) -> Bool { @has(other.first) or other.has(@first) }
 
 fn is_able(overlay: Overlay, layer: Layer) -> Bool {
   scales = [(layer.image.width, layer.area.width), (layer.image.height, layer.area.height)]
@@ -26,7 +69,7 @@ fn is_able(overlay: Overlay, layer: Layer) -> Bool {
     )
 }
 
-fn Use.add(edit self, hardware: Chip, monitor: Monitor, image: Image, area: Area) {
+fn use_of(hardware: Chip, monitor: Monitor, image: Image, area: Area) -> Use {
   // A column of the image is read if any of it falls on the monitor.
   var columns = 0, rows = 0, drain = 0, blocks = 0
   for column in 0..image.width {
@@ -38,25 +81,14 @@ fn Use.add(edit self, hardware: Chip, monitor: Monitor, image: Image, area: Area
   bytes = columns * rows * if image.format is :argb8888 { 4 } else { 2 }
   while drain * monitor.mode.total_width * 1000 < bytes * monitor.mode.pixel_clock { drain += 1 }
   while blocks * hardware.block_bytes < drain * (hardware.pause + 1) { blocks += 1 }
-  @blocks += blocks + 1
-  @bandwidth += drain
+  Use { blocks: blocks + 1, bandwidth: drain }
 }
 
 fn Problem.usage(self, parts: [Part]) -> List<Use> {
-  var all = List.filled(3, Use {})
-  for id, slot in @wanted.monitors {
-    monitor = slot else continue
-    (width, height) = (monitor.mode.width, monitor.mode.height)
-    screen = Area { x: monitor.x, y: monitor.y, width, height }
-    all[id].add(@hardware, monitor, Image { address: 0, width, height }, screen)
-    for part in parts.filter(part => part.monitor == id) {
-      all[id].add(
-        @hardware,
-        monitor,
-        @wanted.layers[part.layer].image,
-        @wanted.layers[part.layer].area,
-      )
-    }
+  var all = copy @backgrounds
+  for part in parts {
+    all[part.monitor].blocks += part.use.blocks
+    all[part.monitor].bandwidth += part.use.bandwidth
   }
 
   all
@@ -92,38 +124,40 @@ fn Problem.fits(self, parts: [Part]) -> Bool {
   })
 }
 
-fn Problem.parts(self) -> List<Part> {
-  List.filled_by(3 * @wanted.layers.size, at => Part { monitor: at % 3, layer: at / 3 })
+// Parts are tried in the order of this key.
+fn Problem.rank(self, part: Part) -> (Bool, Int, Int, Int) {
+  motion = @wanted.layers[part.layer].motion
+  worth = if motion is :moving(rate) { part.columns.size() * part.rows.size() * rate } else { 0 }
+  (motion is not :cursor, -worth, -part.layer, part.monitor)
 }
 
-fn Problem.worth(self, part: Part) -> Int {
-  match @wanted.layers[part.layer].motion {
-    :still => 0
-    :moving(rate) => @pixels_of(part).size * rate
-    :cursor => if @pixels_of(part).is_empty() { 0 } else { 1_000_000 }
-  }
+fn Problem.is_ranked(self, part: Part) -> Bool {
+  layer = @wanted.layers[part.layer]
+  layer.motion is not (:still | :moving(0))
+    and @hardware.overlays.any(overlay => is_able(overlay, layer))
 }
 
-fn Problem.covers(self, upper: Part, lower: Part) -> Bool {
-  upper.monitor == lower.monitor
-    and upper.layer > lower.layer
-    and Set.of(@pixels_of(upper)).has_any(Set.of(@pixels_of(lower)))
+fn Part.covers(self, lower: Part) -> Bool {
+  @monitor == lower.monitor
+    and @layer > lower.layer
+    and @columns.meets(lower.columns)
+    and @rows.meets(lower.rows)
 }
 
-fn Problem.solve(self) -> List<Part> {
+fn Problem.solve(self, tries: Size = 64) -> List<Part> {
   var lifted = List<Part>()
-  moving = @parts().filter(part => @worth(part) > 0)
-  for candidate in moving.sorted_by(part => (-@worth(part), -part.layer, part.monitor)) {
+  ranked = @parts.filter(part => @is_ranked(part)).sorted_by(part => @rank(part))
+  for candidate in ranked.first_items(tries) {
     var trial = copy lifted
     trial.push_unique(candidate)
-    for part in @parts() {
-      if trial.any(lower => @covers(part, lower)) { trial.push_unique(part) }
+    for part in @parts {
+      if trial.any(lower => part.covers(lower)) { trial.push_unique(part) }
     }
 
     if @fits(trial) { lifted = trial }
   }
 
-  @parts().filter(part => lifted.has(part))
+  @parts.filter(part => lifted.has(part))
 }
 
 fn usage_of(plan: Plan) -> List<Use> {
@@ -134,40 +168,78 @@ fn usage_of(plan: Plan) -> List<Use> {
   })
 }
 
+// A driver and its chip, and what the plain planner needs to know of the last commit.
+type Bench {
+  hardware: Chip,
+  driver: Driver,
+  simulator: Simulator,
+  before: List<Use> = List.filled(3, Use {}),
+}
+
+fn Bench.new(hardware: Chip) -> Bench {
+  Bench { hardware, driver: Driver(hardware), simulator: Simulator(hardware) }
+}
+
+// Shows an arrangement, unless both planners refuse it, and returns the parts that were lifted.
+fn Bench.show(edit self, wanted: Arrangement) -> List<Part> {
+  problem = Problem(@hardware, wanted, @before)
+  bare = problem.backgrounds
+  is_hurried = wanted.monitors.any(slot => {
+    mode = slot?.mode else return false
+    blank_pixels = (mode.total_height - mode.height) * mode.total_width
+    blank_pixels * 1000 / mode.pixel_clock < 2 * @hardware.pause + 2
+  })
+
+  plan = @driver.check(wanted) catch refusal {
+    expect is_hurried or not problem.has_room(bare)
+    expect (refusal is :over_budget(_)) == (bare.sum(use => use.bandwidth) > @hardware.budget)
+    return []
+  }
+
+  lifted = problem.solve()
+  expect not is_hurried and problem.has_room(bare)
+  for id in 0..3 {
+    for at in 0..wanted.layers.size {
+      expect (plan.overlay_of(id, at) is not none)
+        == lifted.any(part => part.monitor == id and part.layer == at)
+    }
+  }
+
+  @before = usage_of(plan)
+  expect @before.map(use => Use { ..use, overlays: [] }) == problem.usage(lifted)
+
+  with Registers = edit @simulator { @driver.commit(plan) }
+  while not [0, 1, 2].all(id => @driver.is_showing(id)) {
+    @simulator.run(50)
+    with Registers = edit @simulator { @driver.advance() }
+  }
+
+  expect @simulator.fault is none
+  for part in lifted { @expect_corners(wanted, lifted, part) }
+  lifted
+}
+
+// At each corner of a part, the chip blends the background and then the lifted layers in order.
+fn Bench.expect_corners(self, wanted: Arrangement, lifted: [Part], part: Part) {
+  monitor = wanted.monitors[part.monitor] else panic("a part's monitor is on")
+  for x in [part.columns.first, part.columns.last] {
+    for y in [part.rows.first, part.rows.last] {
+      here = lifted.filter(
+        other => other.monitor == part.monitor and other.columns.has(x) and other.rows.has(y)
+      )
+      expect @simulator.images_at(part.monitor, x - monitor.x, y - monitor.y)
+        == [monitor.background] + here.map(other => wanted.layers[other.layer].image.address)
+    }
+  }
+}
+
 // Returns the number of layers that were lifted.
 fn compare(seed: u64) -> Int {
-  var rng = random.new(seed)
-  hardware = any_chip(edit rng)
-  var driver = Driver(hardware), simulator = Simulator(hardware), total = 0
-  var wanted = Arrangement { monitors: [none, none, none] }, before = List.filled(3, Use {})
+  var rng = random.new(seed), bench = Bench(any_chip(edit rng))
+  var wanted = Arrangement { monitors: [none, none, none] }, total = 0
   for _ in 0..12 {
     wanted = any_successor(edit rng, wanted)
-    problem = Problem { hardware, wanted, before }
-    bare = problem.usage([])
-    is_hurried = wanted.monitors.any(slot => {
-      mode = slot?.mode else return false
-      blank_pixels = (mode.total_height - mode.height) * mode.total_width
-      blank_pixels * 1000 / mode.pixel_clock < 2 * hardware.pause + 2
-    })
-
-    plan = driver.check(wanted) catch refusal {
-      expect is_hurried or not problem.has_room(bare)
-      expect (refusal is :over_budget(_)) == (bare.sum(use => use.bandwidth) > hardware.budget)
-      continue
-    }
-
-    lifted = problem.parts().filter(part => plan.overlay_of(part.monitor, part.layer) is not none)
-    expect not is_hurried and problem.has_room(bare) and lifted == problem.solve()
-    before = usage_of(plan)
-    expect before.map(use => Use { ..use, overlays: [] }) == problem.usage(lifted)
-    total += lifted.size
-
-    with Registers = edit simulator { driver.commit(plan) }
-
-    while not [0, 1, 2].all(id => driver.is_showing(id)) {
-      simulator.run(50)
-      with Registers = edit simulator { driver.advance() }
-    }
+    total += bench.show(wanted).size
   }
 
   total

@@ -2,10 +2,12 @@
 // tries every order and every way of handing out overlays. The driver has to lift the same layers.
 
 import random
+import ../helpers { desk, video, window }
 import ../planes { Area, Arrangement, Chip, Driver, Image, Layer, Monitor, Overlay, Plan }
 import ../registers { Registers }
+import ../samples { sample_chip }
 import ../simulator { Simulator }
-import ./worlds { any_chip, any_successor }
+import ./worlds { any_chip, any_real_chip, any_real_desktop, any_successor }
 
 data Use { blocks: Int = 0, bandwidth: Int = 0, overlays: List<Int> = [] }
 
@@ -251,4 +253,31 @@ test "the comparisons lift many layers" {
   var total = 0
   for seed in 0..50 { total += compare(u64(seed)) }
   expect total > 500
+}
+
+test "the driver agrees with the plain planner on real modes and crowded desktops" (seed: u64) {
+  set_time_limit(120s)
+  var rng = random.new(seed), bench = Bench(any_real_chip(edit rng))
+  for _ in 0..3 { _ = bench.show(any_real_desktop(edit rng)) }
+}
+
+test "real desktops lift many layers, and the limit on tries often decides which" {
+  set_time_limit(120s)
+  var rng = random.new(1), total = 0, limited = 0
+  for _ in 0..60 {
+    problem = Problem(any_real_chip(edit rng), any_real_desktop(edit rng), List.filled(3, Use {}))
+    lifted = problem.solve()
+    total += lifted.size
+    limited += Int(lifted != problem.solve(tries: problem.parts.size))
+  }
+
+  expect total > 100 and limited >= 10
+}
+
+test "the 64th layer in rank is tried, and the 65th isn't" {
+  // The window above the videos is too large for any overlay.
+  blocked = each(63, 64)
+  layers = List.filled(blocked, video(0, 0)) + [window(-4000, 0, 5000), video(2000, 0, 200)]
+  var bench = Bench(sample_chip)
+  expect bench.show(desk(layers)).map(part => part.layer) == if blocked == 63 { [64] } else { [] }
 }

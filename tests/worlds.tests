@@ -1,8 +1,9 @@
-// Random chips and desktops. They're tiny and tight, so that layers overlap, monitors compete for
-// everything, and a frame takes a fraction of a millisecond.
+// Random chips and desktops. The first are tiny and tight, so that layers overlap, monitors compete
+// for everything, and a frame takes a fraction of a millisecond. The rest are of real size.
 
 import random { Rng }
 import ../planes { Area, Arrangement, Chip, Format, Image, Layer, Mode, Monitor, Motion, Overlay }
+import ../samples { full_hd_60, quad_hd_144, sample_chip, ultra_hd_60 }
 
 pub fn any_chip(edit rng: Rng) -> Chip {
   var overlays = List<Overlay>()
@@ -86,3 +87,71 @@ pub fn pixels(monitor: Monitor, area: Area) -> List<(Int, Int)> {
 
   found
 }
+
+pub fn any_real_chip(edit rng: Rng) -> Chip {
+  overlays = sample_chip.overlays + sample_chip.overlays[..rng.between(0, 4)]
+  Chip {
+    ..sample_chip,
+    overlays,
+    blocks: rng.between(36, 64),
+    budget: u32(rng.between(5000, 10_000)),
+    pause: rng.between(10, 25),
+  }
+}
+
+// Three monitors in a row, which may be left of the origin and above it. Half of these desktops are
+// crowded with more moving layers than the driver tries.
+pub fn any_real_desktop(edit rng: Rng) -> Arrangement {
+  var monitors: [Monitor?; 3] = [none, none, none], layers = List<Layer>()
+  (left, top) = (rng.between(-5000, 0), rng.between(-3000, 0))
+  var right = left
+  for edit monitor in monitors {
+    mode = [full_hd_60, quad_hd_144, ultra_hd_60][rng.below(3)]
+    if rng.chance(0.9) {
+      monitor = Monitor {
+        mode,
+        background: any_address(edit rng),
+        x: right,
+        y: top + rng.below(300),
+      }
+    }
+
+    right += mode.width
+  }
+
+  is_crowded = rng.chance(0.5)
+  if is_crowded {
+    for _ in 0..rng.between(70, 130) {
+      layers.push(any_real_layer(edit rng, left, right, top, 1920))
+    }
+
+    // No overlay can stretch this one, so the crowd beneath it uses up tries and gets nothing.
+    area = Area { x: left, y: top, width: right - left, height: 2500 }
+    layers.push(Layer { image: Image { address: 0, width: 1, height: 1 }, area })
+  }
+
+  // Above a crowd the layers are small, so that they rank near the limit.
+  largest = if is_crowded { 500 } else { 1920 }
+  for _ in 0..rng.between(1, 12) {
+    layers.push(any_real_layer(edit rng, left, right, top, largest))
+  }
+
+  Arrangement { monitors, layers }
+}
+
+// A cursor, a window or a video. It may hang over any edge of the desktop.
+fn any_real_layer(edit rng: Rng, left: Int, right: Int, top: Int, largest: Int) -> Layer {
+  var image = Image { address: any_address(edit rng), width: 64, height: 64 }
+  var motion: Motion = :cursor, percent = 100
+  if rng.chance(0.95) {
+    (image.width, image.height) = (rng.between(100, largest), rng.between(100, largest * 9 / 16))
+    motion = if rng.chance(0.15) { :still } else { :moving(u16([24, 30, 60][rng.below(3)])) }
+    if rng.chance(0.3) { (image.format, percent) = (:yuyv, rng.between(45, 250)) }
+  }
+
+  (width, height) = (image.width * percent / 100, image.height * percent / 100)
+  (x, y) = (rng.between(left - width, right), rng.between(top - height, top + 1500))
+  Layer { image, area: Area { x, y, width, height }, motion }
+}
+
+fn any_address(edit rng: Rng) -> u32 { u32(rng.below(1 << 32)) }

@@ -162,6 +162,10 @@ pub fn Driver.advance(edit self) uses Registers {
 // Whether a monitor was showing the last commit at the last `advance`. From then on, it no longer
 // reads the images of earlier ones.
 pub fn Driver.is_showing(self, monitor: MonitorId) -> Bool {
+  claim if result {
+    @writer.holds(monitor, @target[monitor]) and not @is_unlatched[monitor]
+  }
+
   not @is_unwritten[monitor] and not @is_unlatched[monitor]
 }
 
@@ -229,6 +233,7 @@ fn Driver.write_if_free(edit self, monitor: MonitorId) {
     or @is_unwritten == (old @is_unwritten).with_item_at(monitor, false)
   claim @target == old @target and @order == old @order
 
+  claim never uses Registers.write except [Writer.load]
   claim before Writer.load(_, loaded, next) {
     loaded == monitor
       and next == old @target[monitor]

@@ -111,15 +111,21 @@ pub fn Driver.check(self, wanted: Arrangement) -> Plan fails Refusal uses nothin
   claim never allocates
   claim never panics except ["deep recursion"]
   claim terminates
+
+  // It only refuses for the reasons that it gives, and a plan can be committed unless the driver is
+  // busy.
   claim fails == (plan.refusal_of(@chip, wanted) is not none)
   claim if fails refusal { plan.refusal_of(@chip, wanted) == refusal }
+  claim if succeeds and @waiting() == 0 { @accepts(result) }
+
+  // The plan shows what was asked for, in the right order.
   claim if succeeds { plan.keeps_order(result, wanted) }
-  claim if succeeds and @rounds_left() <= 1 { @accepts(result) }
-  claim if succeeds { plan.fits(result, @chip, wanted) }
   claim if succeeds {
     every id in 0..monitor_count { plan.shows(result, wanted, id) }
   }
 
+  // It fits the chip, and each stream has the queue that it needs.
+  claim if succeeds { plan.fits(result, @chip, wanted) }
   claim if succeeds {
     every setup in plan.setups_of(result) { setup.is_provided_for(@chip) }
   }
@@ -269,7 +275,7 @@ fn Driver.write_if_free(edit self, monitor: MonitorId) {
 }
 
 // How many more calls of `advance` the changeover may take, if the monitors latch between them.
-pub spec fn Driver.rounds_left(self) -> Int {
+spec fn Driver.rounds_left(self) -> Int {
   if @waiting() > 0 { @waiting() + 1 } else { Int(@is_latching()) }
 }
 

@@ -1,6 +1,6 @@
 // Tests a whole arrangement, and works out all that committing it would write.
 
-part plan_rules
+part plan_rules, proofs/plan
 
 import ../model/arrangement {
   Area, Arrangement, Image, Layer, Mode, Monitor, MonitorId, monitor_count,

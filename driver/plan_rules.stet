@@ -116,44 +116,10 @@ spec fn lifted(chosen: Selection, id: MonitorId, end: Int) -> [Int] {
   lifted(chosen, id, end - 1) + if is_lifted { [end - 1] } else { [] }
 }
 
-proof fn lifted_is_same(chosen: Selection, id: MonitorId, from: Int, to: Int) {
-  require from <= to,
-    every pick in chosen.picks() { pick.monitor != id or not from <= pick.layer < to }
-  claim lifted(chosen, id, to) == lifted(chosen, id, from)
-}
-
 // The position among a monitor's streams of the one that shows a layer. The background is 0.
 pub spec fn level_of(plan: Plan, id: MonitorId, layer: Size) -> Int? {
   overlay = plan.overlay_of(id, layer) else return 0
   plan.streams(id).find_where(stream => stream.plane == overlay)
-}
-
-pub proof fn levels_rise(plan: Plan, wanted: Arrangement, id: MonitorId, lower: Size, upper: Size) {
-  require shows(plan, wanted, id),
-    wanted.monitors[id] is not none,
-    lower < upper < wanted.layers.size
-  claim level_of(plan, id, lower) is some(below)
-    and level_of(plan, id, upper) is some(above)
-    and (below == 0) == (plan.overlay_of(id, lower) is none)
-    and (above == 0) == (plan.overlay_of(id, upper) is none)
-    and 0 <= above
-    and (above == 0 or below < above)
-
-  level_is_position(plan, wanted, id, lower)
-  level_is_position(plan, wanted, id, upper)
-}
-
-proof fn level_is_position(plan: Plan, wanted: Arrangement, id: MonitorId, layer: Size) {
-  require shows(plan, wanted, id), wanted.monitors[id] is not none, layer < wanted.layers.size
-  claim if plan.overlay_of(id, layer) is not none {
-    level_of(plan, id, layer) is some(level)
-      and lifted(plan.selection, id, wanted.layers.size).get(level - 1) == layer
-  }
-
-  unfold is_setup_for(plan.setups[id], plan.selection, wanted, id)
-  if lifted(plan.selection, id, wanted.layers.size).find(layer) is some(at) {
-    prove plan.overlay_of(id, layer) == plan.streams(id)[at + 1].plane
-  }
 }
 
 // It has no plane but the monitor's background, and the overlays of its layers below `end`.
@@ -177,60 +143,4 @@ pub spec fn fits(plan: Plan, chip: Chip, wanted: Arrangement) -> Bool {
       }
     }
   }
-}
-
-proof fn forms_route(
-  chip: Chip,
-  before: Footprints,
-  wanted: Arrangement,
-  chosen: Selection,
-  pools: [u64; monitor_count],
-  after: Footprints,
-) {
-  spec order = chosen.changeover.order
-
-  require is_settled(chip, before), chosen.is_sound(chip, before, wanted)
-  require changeover.are_pools(pools, chip, before, chosen.needs, order)
-  require every id in 0..monitor_count {
-    after[id].blocks & ~pools[id] == 0
-      and after[id].bandwidth == chosen.needs[id].bandwidth
-      and after[id].has_reserve(chip)
-      and has_planes_of(after[id], chosen, id, wanted.layers.size)
-  }
-
-  claim is_route(chip, before, after, order) and is_settled(chip, after)
-
-  [a, b, c] = order
-  setup.is_safe_in_any_order(chip, before, a, b, c)
-  setup.is_safe_in_any_order(chip, after, a, b, c)
-  planes_are_apart(after[a], a, after[b], b)
-  planes_are_apart(after[a], a, after[c], c)
-  planes_are_apart(after[b], b, after[c], c)
-  planes_are_apart(after[a], a, before[b], b)
-  planes_are_apart(after[a], a, before[c], c)
-  planes_are_apart(after[b], b, before[c], c)
-  coexist_in(chip, after[a], before[b], before[c], (pools[a], before[b].blocks, before[c].blocks))
-  coexist_in(chip, after[a], after[b], before[c], (pools[a], pools[b], before[c].blocks))
-  coexist_in(chip, after[a], after[b], after[c], (pools[a], pools[b], pools[c]))
-}
-
-proof fn coexist_in(chip: Chip, a: Footprint, b: Footprint, c: Footprint, pools: (u64, u64, u64)) {
-  spec outside = ~setup.all_blocks(chip)
-
-  require setup.are_apart(pools.0, pools.1, pools.2)
-  require pools.0 & outside == 0, pools.1 & outside == 0, pools.2 & outside == 0
-  require a.blocks & ~pools.0 == 0, b.blocks & ~pools.1 == 0, c.blocks & ~pools.2 == 0
-  require a.planes & b.planes == 0, a.planes & c.planes == 0, b.planes & c.planes == 0
-  require a.bandwidth + b.bandwidth + c.bandwidth <= chip.budget
-
-  claim setup.can_coexist(chip, [a, b, c])
-}
-
-proof fn planes_are_apart(one: Footprint, id: MonitorId, other: Footprint, other_id: MonitorId) {
-  require id != other_id, one.is_for(id), other.is_for(other_id)
-  require every overlay in 0..max_overlays {
-    one.planes & plane_bit(overlay) == 0 or other.planes & plane_bit(overlay) == 0
-  }
-
-  claim one.planes & other.planes == 0 by bits
 }

@@ -1,6 +1,8 @@
 // Chooses the layers that get overlays. Every overlay is shown above the background, so a layer can
 // only be lifted out of it together with all the layers that cover it.
 
+part proofs/selection
+
 import ../model/arrangement { Area, Arrangement, MonitorId, monitor_count }
 import ../model/chip { Chip, OverlayId, max_overlays }
 import ./changeover {
@@ -260,17 +262,3 @@ pub spec fn bandwidth_from(picks: [Pick], id: MonitorId, from: Int) -> Int {
 }
 
 spec fn Pick.is_from(self, id: MonitorId, from: Int) -> Bool { @monitor == id and @layer >= from }
-
-pub proof fn lowest_is_next(chosen: Selection, id: MonitorId, from: Size) {
-  require every pick in chosen.picks() { pick.demand.blocks >= 0 }
-
-  spec picks = chosen.picks()
-  claim blocks_from(picks, id, from) >= 0 and bandwidth_from(picks, id, from) >= 0
-  claim match chosen.lowest_from(id, from) {
-    none => blocks_from(picks, id, from) == 0 and bandwidth_from(picks, id, from) == 0
-    some(at) => blocks_from(picks, id, from)
-        == picks[at].demand.blocks + blocks_from(picks, id, picks[at].layer + 1)
-      and bandwidth_from(picks, id, from)
-        == picks[at].demand.drain + bandwidth_from(picks, id, picks[at].layer + 1)
-  }
-}

@@ -46,6 +46,10 @@ pub data Monitor { mode: Mode, background: u32, x: Coordinate = 0, y: Coordinate
 pub data Arrangement { monitors: [Monitor?; monitor_count], layers: List<Layer> = [] }
 
 pub fn Monitor.area(self) -> Area {
+  claim every x: Int, y: Int {
+    result.has(x, y) == (0 <= x - @x < @mode.width and 0 <= y - @y < @mode.height)
+  }
+
   Area { x: @x, y: @y, width: @mode.width, height: @mode.height }
 }
 

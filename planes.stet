@@ -204,7 +204,6 @@ fn Driver.write_waiting(edit self) {
 
   var is_early = false
   for turn, monitor in copy @order {
-    invariant @target == old @target and @order == old @order
     invariant is_early == any earlier in 0..turn { @is_unwritten[@order[earlier]] }
     invariant @waiting() < (old self).waiting()
       or (@is_unwritten == old @is_unwritten
@@ -261,11 +260,6 @@ fn Driver.write_if_free(edit self, monitor: MonitorId) {
   proof setup.less_still_fits(@chip, held, monitor, next.footprint)
   proof setup.all_less_still_fit(@chip, held, @written.with_item_at(monitor, next.footprint))
   proof changeover.route_goes_on(@chip, @written, footprints_of(@target), @order, monitor)
-  prove every other in 0..monitor_count {
-    other == monitor or @written[other].planes & next.footprint.planes == 0
-  } by {
-    cases monitor, other
-  }
 
   @writer.load(monitor, next)
   @held = held

@@ -31,10 +31,7 @@ pub proof fn upper_is_on_top(
 
   prove selection.meet_on(wanted, id, lower, wanted.layers[upper].area)
 
-  if driver.check(wanted) returns made {
-    prove made.overlay_of(id, lower) is none or made.overlay_of(id, upper) is not none
-    plan.levels_rise(made, wanted, id, lower, upper)
-  }
+  if driver.check(wanted) returns made { plan.levels_rise(made, wanted, id, lower, upper) }
 }
 
 // Whatever the driver is in the middle of, every monitor shows the last commit after four calls of
@@ -89,9 +86,6 @@ pub proof fn rate_feeds_each_line(
 
   hidden = max(-area.x, 0)
   shown = min(area.width, mode.width - area.x) - hidden
-  prove hidden * image.width < (first + 1) * area.width
-  prove last * area.width < (hidden + shown) * image.width
-  prove 0 <= rows <= image.height.ceil_div(area.height)
   queue.rate_covers(mode, image, area, hidden, shown, first, last, rows)
 }
 
@@ -157,6 +151,7 @@ pub fn outlasts_frame(
     spec served += Int(not is_paused)
   }
 
+  // Either is enough to reach the threshold.
   prove served >= chip.recovery or served >= chip.pause + 1
   stays_fed(chip, drain, edit fifo, edit memory, ticks)
 }

@@ -105,21 +105,13 @@ fn match_overlays(
         is_free_for(monitor, overlay, before, order)
       }
     }
-  } by {
-    cases first, second, third, monitor
   }
 
   var matching = Matching(), choices: Choices = [0; max_overlays]
   for tried, offer in [held, [idle; monitor_count], released] {
     invariant tried == 0 or requests.size > 0
-    invariant matching.keeps_to(choices, requests.size)
-    invariant every at, request in requests {
-      choices[at] & ~(request.able & allowed[request.monitor]) == 0
-    }
 
-    spec narrow = choices
     for at, request in requests {
-      invariant every i in 0..max_overlays { narrow[i] & ~choices[i] == 0 }
       invariant every i, each in requests { choices[i] & ~(each.able & allowed[each.monitor]) == 0 }
 
       choices[at] |= request.able & offer[request.monitor]
@@ -200,8 +192,6 @@ fn take_pool(own: u64, edit idle: u64, edit released: u64, count: Size) -> u64 {
   inherited = lowest_bits(released, count - kept.count_ones() - woken.count_ones())
   proof {
     counts_add(kept, woken, inherited)
-    counts_add(own & ~kept, kept, 0)
-    counts_add(idle & ~woken, woken, 0)
     counts_add(released & ~inherited, inherited, 0)
     counts_add(released & ~inherited, own & ~kept, 0)
   }

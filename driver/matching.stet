@@ -43,8 +43,6 @@ pub fn Matching.extend(edit self, choices: Choices, count: Size) -> Bool {
   }
 
   for layer in 0..count {
-    invariant @keeps_to(choices, count)
-
     var seen: u8 = 0
     if @matched & (1 << layer) == 0 and @augment(choices, layer, edit seen) {
       @matched |= 1 << layer

@@ -70,7 +70,9 @@ pub fn make(chip: Frozen<Chip>, before: Footprints, wanted: Arrangement) -> Plan
   ]
 
   proof forms_route(chip, before, wanted, chosen, pools, footprints_of(setups))
-  Plan { chip, before, selection: chosen, setups }
+  made = Plan { chip, before, selection: chosen, setups }
+  proof closed_keeps_order(made, wanted)
+  made
 }
 
 // The overlay that shows a layer on a monitor. If there's none, then whatever part of the layer is

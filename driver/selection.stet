@@ -62,7 +62,7 @@ pub fn select(chip: Chip, before: Footprints, wanted: Arrangement, needs: Needs)
   var selection = Selection { needs, changeover: bare, backgrounds: proof_only(needs) }
   shortlist = Shortlist(chip, wanted)
   for candidate in shortlist.best_first() {
-    invariant selection.backgrounds == needs
+    // A trial that fails is thrown away, so what's been chosen so far is always fit to return.
     invariant selection.is_closed(wanted) and selection.is_sound(chip, before, wanted)
 
     if selection.count == chip.overlays.size { break }
@@ -105,10 +105,6 @@ pub fn Selection.lowest_from(self, monitor: MonitorId, from: Size) -> Size? {
       bound == Int.max_value()
     }
 
-    invariant every i in 0..at {
-      if @slots[i].monitor == monitor and @slots[i].layer >= from { bound <= @slots[i].layer }
-    }
-
     if pick.monitor == monitor and from <= pick.layer < bound {
       lowest = at
       bound = pick.layer
@@ -139,9 +135,7 @@ fn Selection.lift(
   first_new = @count
   if not @add(chip, before, wanted, monitor, bottom) { return false }
   for at in bottom + 1..wanted.layers.size {
-    invariant @backgrounds == old @backgrounds
     invariant every i in first_new..@count { @slots[i].monitor == monitor and @slots[i].layer < at }
-    invariant @is_sound(chip, before, wanted)
     invariant every i in 0..@count {
       @has_covers(wanted, @slots[i], if i < first_new { wanted.layers.size } else { at })
     }

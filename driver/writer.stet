@@ -86,8 +86,6 @@ fn stack_of(streams: [Stream]) -> u32 {
 
   var stack: u32 = 0
   for level, stream in streams {
-    invariant is_stack_of(stack, streams[..level])
-
     if level > 0 { stack |= u32(stream.plane + 1) << (4 * (level - 1)) }
   }
 

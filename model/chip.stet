@@ -62,10 +62,6 @@ pub fn Chip.overlays_for(self, layer: Layer) -> u8 {
 
   var able: u8 = 0
   for id, overlay in @overlays {
-    invariant every done in 0..max_overlays {
-      (able & (1 << done) != 0) == (done < id and @overlays[done].can_show(layer))
-    }
-
     if overlay.can_show(layer) { able |= 1 << id }
   }
 

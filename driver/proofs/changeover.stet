@@ -57,7 +57,6 @@ pub proof fn route_goes_on(
 
   [a, b, c] = order
   setup.is_safe_in_any_order(chip, after, a, b, c)
-  cases monitor == a, monitor == b
 }
 
 // A background that needs no more bandwidth than its monitor had needs no more blocks either. So

@@ -2,6 +2,11 @@
 
 part of plan
 
+proof fn closed_keeps_order(plan: Plan, wanted: Arrangement) {
+  require plan.selection.is_closed(wanted)
+  claim keeps_order(plan, wanted)
+}
+
 proof fn lifted_is_same(chosen: Selection, id: MonitorId, from: Int, to: Int) {
   require from <= to,
     every pick in chosen.picks() { pick.monitor != id or not from <= pick.layer < to }
@@ -20,7 +25,10 @@ pub proof fn levels_rise(plan: Plan, wanted: Arrangement, id: MonitorId, lower: 
     and 0 <= above
     and (above == 0 or below < above)
 
+  // The lower layer's level is a position in the list of lifted layers, which is in order.
   level_is_position(plan, wanted, id, lower)
+
+  // The same goes for the upper layer.
   level_is_position(plan, wanted, id, upper)
 }
 
@@ -29,11 +37,6 @@ proof fn level_is_position(plan: Plan, wanted: Arrangement, id: MonitorId, layer
   claim if plan.overlay_of(id, layer) is not none {
     level_of(plan, id, layer) is some(level)
       and lifted(plan.selection, id, wanted.layers.size).get(level - 1) == layer
-  }
-
-  unfold is_setup_for(plan.setups[id], plan.selection, wanted, id)
-  if lifted(plan.selection, id, wanted.layers.size).find(layer) is some(at) {
-    prove plan.overlay_of(id, layer) == plan.streams(id)[at + 1].plane
   }
 }
 
@@ -61,7 +64,6 @@ proof fn forms_route(
 
   [a, b, c] = order
   setup.is_safe_in_any_order(chip, before, a, b, c)
-  setup.is_safe_in_any_order(chip, after, a, b, c)
   planes_are_apart(after[a], a, after[b], b)
   planes_are_apart(after[a], a, after[c], c)
   planes_are_apart(after[b], b, after[c], c)

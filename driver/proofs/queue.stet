@@ -4,8 +4,6 @@ part of queue
 
 pub proof fn more_drain_needs_more_blocks(chip: Chip, less: Int, more: Int) {
   claim if less <= more { blocks_for(chip, less) <= blocks_for(chip, more) }
-
-  prove if less <= more { less * (chip.pause + 1) <= more * (chip.pause + 1) }
 }
 
 pub proof fn two_streams_need_more_than_one(chip: Chip, a: Int, b: Int) {
@@ -37,9 +35,6 @@ pub proof fn rate_covers(
     <= rate_of_part(mode, image, area.width, area.height, hidden, shown) * mode.total_width * 1000
 
   columns = columns_of(image, area.width, hidden, shown)
-  prove hidden * image.width / area.width <= first
-  prove last < ((hidden + shown) * image.width).ceil_div(area.width)
   prove (last + 1 - first) * rows <= columns * image.height.ceil_div(area.height)
-  prove bytes <= bytes_of(image, columns, area.height) by { cases image.format }
   prove bytes * mode.pixel_clock <= bytes_of(image, columns, area.height) * mode.pixel_clock
 }

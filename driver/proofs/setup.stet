@@ -25,9 +25,7 @@ pub proof fn is_safe_in_any_order(
   c: MonitorId,
 ) {
   require a != b, a != c, b != c
-  claim is_safe(chip, users) == can_coexist(chip, [users[a], users[b], users[c]]) by {
-    cases a, b, c
-  }
+  claim is_safe(chip, users) == can_coexist(chip, [users[a], users[b], users[c]])
 }
 
 pub proof fn either_fits(chip: Chip, was: Footprint, next: Footprint, b: Footprint, c: Footprint) {

@@ -18,9 +18,10 @@
 - The monitors share one desktop. A layer that spans two needs an overlay on each, and may get one on just one of them.
 - Cursors get overlays first, and then the layers that change the most visible pixels a second. A tie goes to the upper layer, and then to the first monitor.
 - A layer only gets an overlay if all that covers it can have one too. That's the only way that a still window gets one.
-- Only the 64 highest-ranked layers are tried, which keeps the test within a frame. There's no limit on the number of layers.
+- Only the 64 highest-ranked layers are tried, which keeps the test within a frame. A layer counts once for each monitor that it's on, and not at all if no overlay can show it. There's no limit on the number of layers.
 - A stream's threshold is what it drains in the longest pause and one more microsecond. Its share is that, rounded up to whole blocks, and one block more. Spare blocks stay idle, so that most changes needn't wait for another monitor.
 - A mode is refused unless its blank lines last for two of the longest pauses and two microseconds more.
+- If there are several reasons to refuse, the budget is given first, then the queue, and then the first monitor with too little blanking.
 - A monitor that needs another's overlay, blocks or bandwidth switches after that one has. So a layer that takes its overlay to another monitor may be on neither for a frame or two.
 - Two monitors never trade in one changeover. If each would need what the other holds, the lower-ranked layer stays in the background, and is tried again at the next check.
 - A monitor whose setup doesn't change isn't written to.

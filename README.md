@@ -49,16 +49,34 @@ For another chip, fill in a `Chip` (model/chip.stet) and provide the `Registers`
 `check` doesn't allocate, and its time is linear in the number of layers. On one x86-64 core, it takes under 2 µs for an ordinary desktop of 30 windows. The worst arrangement that we could devise takes 0.8 ms with 1,000 layers and 8 ms with 10,000, where a frame at 60 Hz lasts 16.7 ms (test/frame_time.stet). Moving the cursor within a monitor writes two registers.
 
 ## What's proved
-- A window that covers one on an overlay is never left in the background.
-- The streams of one monitor never have the same block or plane.
+These hold for every chip and arrangement. The claims are in planes.stet, proved.stet and driver/writer.stet.
+
+**Testing an arrangement**
+- `check` refuses exactly when the backgrounds alone exceed the budget or the queue, or a mode has too little blanking, and it gives the right reason. It can't touch a register.
+- It always ends, and never panics. That leaves out running out of stack in the matching of overlays, which recurses at most nine deep.
+- A plan gives each monitor its mode, its background, and just the layers that `overlay_of` names, each with its own image and place.
+- Where two layers share a pixel, the upper one is on top, or else both are in the background. Drawing those in order is up to you.
+- A plan fits the chip. No two streams have the same block or plane, no block is past the memory's end, and the budget is kept. Each overlay that's used exists, and passes `Overlay.can_show` for its layer.
+
+**Pauses**
+- Each stream's drain rate brings in all the pixels that any line reads, within that line's time. Its threshold and share are the ones for that rate.
+- Such a stream's queue fills from empty during the blanking, and doesn't run dry for the rest of the frame, whenever the chip's pauses come. That's proved of the simulated queue (hardware/fifo.stet), for a monitor that never takes more than the drain rate in one microsecond.
+
+**Committing**
+- `commit` succeeds exactly when the plan follows the last commit and all of that has been written. If it fails, it changes nothing and writes no register.
 - A monitor's setup is only written if its blocks are inside the memory, no other monitor holds its blocks or planes, and the total stays within the budget. A monitor holds both its old and its new setup until the chip says that it has switched.
-- `check` can't touch a register, and a `commit` that fails writes none.
-- A queue that has reached its threshold never runs dry, whenever the chip's pauses come, as long as its stream drains no faster than its rate (proved.stet).
+- Every value of a setup reaches its register whole, including the order of the overlays, and the update is written last. Writing one monitor's setup doesn't disturb another's. The driver skips a write that would change nothing, so this assumes that the chip starts from a reset and that nothing else writes to it.
+- Every monitor shows a commit after at most four calls of `advance`, if the chip has latched what it was given before each.
+- `commit` and `advance` never panic. That's proved with registers that only store what's written, so it says nothing of your own `Registers`.
 
 ## What's only tested
-- That overlays are stacked in the right order among themselves, and can read and scale their layers.
-- That the drain rates are right, that queues fill during the blanking, and that setups are turned into the right register values.
-- That a changeover finishes, and that a monitor only ever shows a picture that was committed.
-- Which layers get overlays, which arrangements are refused, and the time that `check` takes.
+- Which layers get overlays. A driver that lifted none would meet every claim above.
+- That `Overlay.can_show` applies an overlay's limits rightly, and that registers.stet has the right addresses. The claims take both as given.
+- That the simulated monitor spreads its reading evenly over a line, and so keeps to the drain rate in each microsecond.
+- That the simulated chip latches at each frame, and that what it then shows is always a picture that was committed.
+- That a fast monitor doesn't wait for a slow one, and that an unchanged monitor isn't written to.
+- The time that `check` takes.
 
-The tests commit random arrangements to a simulated chip whose memory pauses at random, and compare the plans with those of a slow, plain planner. Sizes and rates are checked for range at run time, as you build each value.
+The tests commit random arrangements to a simulated chip whose memory pauses at random. They also compare the plans with those of a slow, plain planner, both on tiny desktops and on real modes with over a hundred layers.
+
+Sizes and rates are checked for range at run time, as you build each value.

@@ -63,7 +63,7 @@ These hold for every chip and arrangement. The claims are in planes.stet, proved
 - Such a stream's queue fills from empty during the blanking, and doesn't run dry for the rest of the frame, whenever the chip's pauses come. That's proved of the simulated queue (hardware/fifo.stet), for a monitor that never takes more than the drain rate in one microsecond.
 
 **Committing**
-- `commit` succeeds exactly when the plan follows the last commit and all of that has been written. If it fails, it changes nothing and writes no register.
+- `commit` succeeds exactly when the plan counted on this chip and on what the last commit holds, and none of that commit is still waiting to be written. If it fails, it changes nothing and writes no register.
 - A monitor's setup is only written if its blocks are inside the memory, no other monitor holds its blocks or planes, and the total stays within the budget. A monitor holds both its old and its new setup until the chip says that it has switched.
 - Every value of a setup reaches its register whole, including the order of the overlays, and the update is written last. Writing one monitor's setup doesn't disturb another's. The driver skips a write that would change nothing, so this assumes that the chip starts from a reset and that nothing else writes to it.
 - Every monitor shows a commit after at most four calls of `advance`, if the chip has latched what it was given before each.

@@ -46,6 +46,16 @@ test "moving the cursor writes its position and one update, and standing still w
   expect rig.simulator.writes == earlier + 2 and rig.showing() == [true, true, true]
 }
 
+test "moving the cursor leaves the other layers alone, whichever overlays the monitor had before" {
+  var rig = started(desk([video(0, 0)]))
+  game = window(0, 0, 400, :moving(60))
+  rig.show(desk([game, cursor(0, 0)]))
+  rig.run(17)
+  earlier = rig.simulator.writes
+  rig.show(desk([game, cursor(5, 5)]))
+  expect rig.simulator.writes == earlier + 2
+}
+
 test "an arrangement that's over the budget is refused without touching a register" {
   var rig = started(desk([]))
   earlier = rig.simulator.writes

@@ -15,6 +15,9 @@ import ./setup {
 pub type Order = [MonitorId; monitor_count]
 pub type Footprints = [Footprint; monitor_count]
 
+// Some overlays for each monitor, with a bit for each.
+pub type Allotment = [u8; monitor_count]
+
 // The total of a monitor's streams.
 pub data Need { blocks: Int = 0, bandwidth: Int = 0 }
 pub type Needs = [Need; monitor_count]
@@ -107,20 +110,50 @@ fn match_overlays(
     }
   }
 
+  // A monitor's layers are paired with its overlays afresh, with no regard to where those came
+  // from. So the next check pairs them the same way, and the monitor isn't written to again.
+  allotment = allot(requests, [held, [idle; monitor_count], released])
   var matching = Matching(), choices: Choices = [0; max_overlays]
-  for tried, offer in [held, [idle; monitor_count], released] {
-    invariant tried == 0 or requests.size > 0
+  for at, request in requests {
+    invariant every i, each in requests { choices[i] & ~(each.able & allowed[each.monitor]) == 0 }
 
+    choices[at] = request.able & allotment[request.monitor]
+  }
+
+  if matching.extend(choices, requests.size) { matching.overlays } else { none }
+}
+
+// Gives each monitor enough overlays for its requests, if the offers have them. It only turns to an
+// offer when the earlier ones fall short.
+fn allot(requests: [Request], offers: [Allotment; 3]) -> Allotment {
+  spec offered = [
+    offers[0][0] | offers[1][0] | offers[2][0],
+    offers[0][1] | offers[1][1] | offers[2][1],
+    offers[0][2] | offers[1][2] | offers[2][2],
+  ]
+
+  require requests.size <= max_overlays
+  claim every id in 0..monitor_count { result[id] & ~offered[id] == 0 }
+
+  var matching = Matching(), choices: Choices = [0; max_overlays]
+  for offer in offers {
     for at, request in requests {
-      invariant every i, each in requests { choices[i] & ~(each.able & allowed[each.monitor]) == 0 }
+      invariant every i, each in requests { choices[i] & ~offered[each.monitor] == 0 }
 
       choices[at] |= request.able & offer[request.monitor]
     }
 
-    if matching.extend(choices, requests.size) { return matching.overlays }
+    if matching.extend(choices, requests.size) { break }
   }
 
-  none
+  var allotment: Allotment = [0; monitor_count]
+  for at, request in requests {
+    invariant every id in 0..monitor_count { allotment[id] & ~offered[id] == 0 }
+
+    allotment[request.monitor] |= choices[at] & (1 << matching.overlays[at])
+  }
+
+  allotment
 }
 
 // Chooses each monitor's blocks, with the same preferences, for an order that `find` returned.

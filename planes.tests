@@ -75,6 +75,23 @@ test "an overlay only moves to another monitor once the first has let go of it" 
   expect rig.simulator.images_at(0, 0, 0) == [1000, 2]
 }
 
+// The clip needs overlay 3, which the film can only give up for the game's. The game could use the
+// idle one, but then its monitor and the film's would have to trade.
+test "a video that's left out to avoid a trade gets its overlay at the next check" {
+  film = video(4000, 0)
+  var rig = started(desk([film, video(2000, 0)]))
+  clip = Layer { ..video(3000, 0, 300), image: Image { address: 3, width: 50, height: 50 } }
+  wanted = desk([film, window(2000, 0, 400, :moving(60)), clip])
+  for _ in 0..2 {
+    rig.show(wanted)
+    rig.run(3 * 17)
+    expect rig.simulator.images_at(1, 80, 0) == [1001, 1]
+    expect rig.simulator.images_at(2, 160, 0) == [1002, 2]
+  }
+
+  expect rig.simulator.images_at(1, 1080, 0) == [1001, 3]
+}
+
 test "a fast monitor doesn't wait for a slow one" {
   var wanted = desk([video(0, 0), cursor(4000, 0)])
   wanted.monitors[2] = Monitor { mode: quad_hd_144, background: 1002, x: 3840 }

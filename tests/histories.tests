@@ -3,7 +3,9 @@
 import random
 import ../planes { Arrangement, Chip, Driver, Layer, Monitor, MonitorId, Plan }
 import ../registers { Address, MonitorRegister, Registers }
-import ./worlds { any_chip, any_real_chip, any_real_desktop, any_successor }
+import ./worlds {
+  any_chip, any_contest, any_fussy_chip, any_real_chip, any_real_desktop, any_successor,
+}
 
 // A chip that latches at once, and notes which monitors it was told to update.
 type Updates { monitors: List<MonitorId> = [] }
@@ -49,21 +51,36 @@ fn History.show(edit self, wanted: Arrangement) {
 
 fn History.lifted(self) -> List<List<Layer>> { @views.map(view => view.lifted) }
 
-// Returns a tiny chip or a real one, and some arrangements to show on it in turn.
-fn any_script(seed: u64) -> (Chip, List<Arrangement>) {
+type World = tiny | fussy | real
+
+// A chip, and some arrangements to show on it in turn.
+fn any_script(world: World, seed: u64) -> (Chip, List<Arrangement>) {
   var rng = random.new(seed), script = List<Arrangement>()
-  is_real = rng.chance(0.3)
   var wanted = Arrangement { monitors: [none, none, none] }
   for _ in 0..20 {
-    wanted = if is_real { any_real_desktop(edit rng) } else { any_successor(edit rng, wanted) }
+    wanted = match world {
+      :tiny => any_successor(edit rng, wanted)
+      :fussy => any_contest(edit rng)
+      :real => any_real_desktop(edit rng)
+    }
+
     script.push(wanted)
   }
 
-  (if is_real { any_real_chip(edit rng) } else { any_chip(edit rng) }, script)
+  hardware = match world {
+    :tiny => any_chip(edit rng)
+    :fussy => any_fussy_chip(edit rng)
+    :real => any_real_chip(edit rng)
+  }
+
+  (hardware, script)
 }
 
-test "a monitor is only updated if it gets other layers or other overlays" (seed: u64) {
-  (hardware, script) = any_script(seed)
+test "a monitor is only updated if it gets other layers or other overlays" (
+  world: World,
+  seed: u64,
+) {
+  (hardware, script) = any_script(world, seed)
   var history = History { driver: Driver(hardware) }
   for wanted in script {
     history.show(wanted)
@@ -81,4 +98,35 @@ test "a monitor is only updated if it gets other layers or other overlays" (seed
     history.show(fewer)
     expect history.views == views or history.lifted() != lifted
   }
+}
+
+// Returns how many arrangements needed the second commit.
+fn catch_up(world: World, seed: u64) -> Int {
+  (hardware, script) = any_script(world, seed)
+  var history = History { driver: Driver(hardware) }, late = 0
+  for wanted in script {
+    _ = Driver(hardware).check(wanted) catch _ { continue }
+    var fresh = History { driver: Driver(hardware) }
+    fresh.show(wanted)
+    history.show(wanted)
+    if history.lifted() == fresh.lifted() { continue }
+    late += 1
+    history.show(wanted)
+    expect history.lifted() == fresh.lifted()
+  }
+
+  late
+}
+
+test "by its second commit, an arrangement has the layers lifted that a new driver would lift" (
+  world: World,
+  seed: u64,
+) {
+  _ = catch_up(world, seed)
+}
+
+test "many arrangements on fussy chips need that second commit" {
+  var late = 0
+  for seed in 0..100 { late += catch_up(:fussy, u64(seed)) }
+  expect late > 100
 }

@@ -2,6 +2,7 @@
 // for everything, and a frame takes a fraction of a millisecond. The rest are of real size.
 
 import random { Rng }
+import ../helpers { desk }
 import ../planes { Area, Arrangement, Chip, Format, Image, Layer, Mode, Monitor, Motion, Overlay }
 import ../samples { full_hd_60, quad_hd_144, sample_chip, ultra_hd_60 }
 
@@ -72,6 +73,34 @@ pub fn any_successor(edit rng: Rng, last: Arrangement) -> Arrangement {
   }
 
   Arrangement { monitors, layers }
+}
+
+// It has queue and bandwidth to spare, but each overlay only takes some shapes.
+pub fn any_fussy_chip(edit rng: Rng) -> Chip {
+  var overlays = List<Overlay>()
+  for _ in 0..rng.between(4, 8) {
+    max_width = rng.between(2, 6)
+    overlays.push(Overlay { max_width, max_height: 8 - max_width })
+  }
+
+  Chip { overlays, blocks: 64, block_bytes: 64, budget: 1000, pause: 1, recovery: 10 }
+}
+
+// As many moving layers as such a chip may have overlays. Each is on one of three monitors.
+pub fn any_contest(edit rng: Rng) -> Arrangement {
+  mode = Mode { width: 10, height: 8, total_width: 10, total_height: 12, pixel_clock: 4000 }
+  var layers = List<Layer>()
+  for at in 0..rng.between(4, 8) {
+    width = rng.between(1, 5)
+    height = rng.between(1, 6 - width)
+    layers.push(Layer {
+      image: Image { address: u32(at), width, height },
+      area: Area { x: 10 * rng.below(3) + rng.below(6), y: rng.below(8), width, height },
+      motion: :moving(u16(rng.between(1, 60))),
+    })
+  }
+
+  desk(layers, mode)
 }
 
 // The pixels of the desktop that an area has on a monitor.

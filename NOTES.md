@@ -23,5 +23,5 @@
 - A mode is refused unless its blank lines last for two of the longest pauses and two microseconds more.
 - If there are several reasons to refuse, the budget is given first, then the queue, and then the first monitor with too little blanking.
 - A monitor that needs another's overlay, blocks or bandwidth switches after that one has. So a layer that takes its overlay to another monitor may be on neither for a frame or two.
-- Two monitors never trade in one changeover. If each would need what the other holds, the lower-ranked layer stays in the background, and is tried again at the next check.
-- A monitor whose setup doesn't change isn't written to.
+- Which layers get overlays doesn't depend on earlier commits, except that two monitors never trade in one changeover. If each would need what the other holds, the plan leaves some lower-ranked layers in the background and clears the way for them. They get their overlays when the arrangement is next checked and committed.
+- A monitor isn't written to unless its mode, its background, its lifted layers or its set of overlays changes.

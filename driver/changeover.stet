@@ -17,6 +17,7 @@ pub type Footprints = [Footprint; monitor_count]
 
 // Some overlays for each monitor, with a bit for each.
 pub type Allotment = [u8; monitor_count]
+pub const any_overlay: Allotment = [0xff; monitor_count]
 
 // The total of a monitor's streams.
 pub data Need { blocks: Int = 0, bandwidth: Int = 0 }
@@ -89,10 +90,7 @@ fn match_overlays(
   claim if requests.size == 0 { result is not none }
 
   [first, second, third] = order
-
-  // The overlays are the low eight planes.
-  held = [u8.wrap(before[0].planes), u8.wrap(before[1].planes), u8.wrap(before[2].planes)]
-  idle = ~(held[0] | held[1] | held[2])
+  (held, idle) = overlays_of(before)
   var released = [u8(0); monitor_count]
   released[second] = held[first]
   released[third] = held[first] | held[second]
@@ -121,6 +119,21 @@ fn match_overlays(
   }
 
   if matching.extend(choices, requests.size) { matching.overlays } else { none }
+}
+
+// The overlays that each monitor would get if the monitors could trade.
+pub fn allot_with_trades(before: Footprints, requests: [Request]) -> Allotment {
+  require requests.size <= max_overlays
+
+  (held, idle) = overlays_of(before)
+  allot(requests, [held, [idle; monitor_count], any_overlay])
+}
+
+// Those that each monitor holds, and those that are idle. They're the low eight planes.
+fn overlays_of(footprints: Footprints) -> (Allotment, u8) {
+  [a, b, c] = footprints
+  held = [u8.wrap(a.planes), u8.wrap(b.planes), u8.wrap(c.planes)]
+  (held, ~(held[0] | held[1] | held[2]))
 }
 
 // Gives each monitor enough overlays for its requests, if the offers have them. It only turns to an

@@ -6,11 +6,12 @@ part proofs/selection
 import ../model/arrangement { Area, Arrangement, MonitorId, monitor_count }
 import ../model/chip { Chip, OverlayId, max_overlays }
 import ./changeover {
-  Changeover, Footprints, Needs, Request, are_backgrounds, are_in_range, is_settled,
+  Allotment, Changeover, Footprints, Needs, Request, any_overlay, are_backgrounds, are_in_range,
+  is_settled,
 }
 import ./queue { Demand }
-import ./setup { is_safe }
-import ./shortlist { Shortlist }
+import ./setup { Footprint, is_safe }
+import ./shortlist { Candidate, Shortlist }
 
 // A layer that has an overlay on one monitor, and the part of the desktop where that shows it.
 pub data Pick { monitor: MonitorId, layer: Size, visible: Area, demand: Demand }
@@ -27,6 +28,7 @@ pub type Selection {
   slots: [Pick; max_overlays] = [unused; max_overlays],
   requests: [Request; max_overlays] = [Request { monitor: 0, able: 0 }; max_overlays],
   count: Size = 0,
+  allowed: Allotment,  // The overlays that each monitor may ask for.
   pub readonly needs: Needs,
   pub readonly changeover: Changeover,
   pub readonly backgrounds: ProofOnly<Needs>,
@@ -47,7 +49,8 @@ pub type Selection {
 
   claim every method { @backgrounds == old @backgrounds }
 
-// Goes down the shortlist, and lifts each layer that still fits. `needs` are those of the
+// Goes down the shortlist, and lifts each layer that still fits the chip. If no changeover leads
+// there, it settles for some of those layers, so that the next one does. `needs` are those of the
 // backgrounds, which have to fit the chip.
 pub fn select(chip: Chip, before: Footprints, wanted: Arrangement, needs: Needs) -> Selection {
   proved require is_settled(chip, before), are_backgrounds(chip, needs)
@@ -56,22 +59,45 @@ pub fn select(chip: Chip, before: Footprints, wanted: Arrangement, needs: Needs)
   claim result.backgrounds == needs
   claim result.is_closed(wanted) and result.is_sound(chip, before, wanted)
 
+  shortlist = Shortlist(chip, wanted)
+  idle = [Footprint {}; monitor_count]
+  var goal = Selection(chip, idle, needs, any_overlay)
+  for candidate in shortlist.best_first() {
+    invariant goal.is_closed(wanted) and goal.is_sound(chip, idle, wanted)
+
+    goal.try_to_lift(chip, idle, wanted, candidate)
+  }
+
+  requests = goal.requests[..goal.count]
+  if changeover.find(chip, before, goal.needs, requests) is some(direct) {
+    return Selection { ..goal, changeover: direct }
+  }
+
+  // No monitor keeps an overlay, a block or any bandwidth that the goal has for another. So nothing
+  // is left to trade at the next check.
+  var step = Selection(chip, before, needs, changeover.allot_with_trades(before, requests))
+  for candidate in shortlist.best_first() {
+    invariant step.is_closed(wanted) and step.is_sound(chip, before, wanted)
+
+    if goal.find(candidate.monitor, candidate.layer) is not none {
+      step.try_to_lift(chip, before, wanted, candidate)
+    }
+  }
+
+  step
+}
+
+// It has only the backgrounds.
+fn Selection.new(chip: Chip, before: Footprints, needs: Needs, allowed: Allotment) -> Selection {
+  proved require is_settled(chip, before), are_backgrounds(chip, needs)
+  claim never panics except ["deep recursion"]
+  claim result.count == 0 and result.backgrounds == needs and are_in_range(result.needs)
+  claim result.changeover.is_valid(chip, before, result.needs, result.requests[..0])
+
   // `backgrounds_have_order` shows why there's always one.
   bare = changeover.find(chip, before, needs, []) else panic("the backgrounds have no changeover")
 
-  var selection = Selection { needs, changeover: bare, backgrounds: proof_only(needs) }
-  shortlist = Shortlist(chip, wanted)
-  for candidate in shortlist.best_first() {
-    // A trial that fails is thrown away, so what's been chosen so far is always fit to return.
-    invariant selection.is_closed(wanted) and selection.is_sound(chip, before, wanted)
-
-    if selection.count == chip.overlays.size { break }
-    if selection.find(candidate.monitor, candidate.layer) is not none { continue }
-    var trial = selection
-    if trial.lift(chip, before, wanted, candidate.monitor, candidate.layer) { selection = trial }
-  }
-
-  selection
+  Selection { allowed, needs, changeover: bare, backgrounds: proof_only(needs) }
 }
 
 pub fn Selection.picks(self) -> [Pick] { @slots[..@count] }
@@ -112,6 +138,26 @@ pub fn Selection.lowest_from(self, monitor: MonitorId, from: Size) -> Size? {
   }
 
   lowest
+}
+
+// A trial that fails is thrown away, so what's been chosen so far is always fit to return.
+fn Selection.try_to_lift(
+  edit self,
+  chip: Chip,
+  before: Footprints,
+  wanted: Arrangement,
+  candidate: Candidate,
+) {
+  proved require is_safe(chip, before), candidate.is_visible(wanted)
+  proved require @is_closed(wanted), @is_sound(chip, before, wanted)
+  claim never panics except ["deep recursion"]
+  claim terminates
+  claim @is_closed(wanted) and @is_sound(chip, before, wanted)
+
+  Candidate { monitor, layer, .. } = candidate
+  if @count == chip.overlays.size or @find(monitor, layer) is not none { return }
+  var trial = self
+  if trial.lift(chip, before, wanted, monitor, layer) { self = trial }
 }
 
 // Adds a layer, those that cover it, those that cover them, and so on. If they don't all fit, it
@@ -182,7 +228,7 @@ fn Selection.add(
 
   prove @needs[monitor].blocks <= chip.blocks and @needs[monitor].bandwidth <= chip.budget
   @slots[@count] = Pick { monitor, layer: at, visible, demand }
-  @requests[@count] = Request { monitor, able: chip.overlays_for(layer) }
+  @requests[@count] = Request { monitor, able: chip.overlays_for(layer) & @allowed[monitor] }
   @count += 1
   @needs[monitor].blocks += demand.blocks
   @needs[monitor].bandwidth += demand.drain
@@ -223,7 +269,7 @@ pub spec fn Selection.is_sound(self, chip: Chip, before: Footprints, wanted: Arr
     and every i in 0..@count {
       @slots[i].is_measured(chip, wanted)
         and @requests[i].monitor == @slots[i].monitor
-        and @requests[i].able == chip.overlays_for(wanted.layers[@slots[i].layer])
+        and @requests[i].able & ~chip.overlays_for(wanted.layers[@slots[i].layer]) == 0
     }
 }
 

@@ -7,7 +7,9 @@ import ../planes { Area, Arrangement, Chip, Driver, Image, Layer, Monitor, Overl
 import ../registers { Registers }
 import ../samples { sample_chip }
 import ../simulator { Simulator }
-import ./worlds { any_chip, any_real_chip, any_real_desktop, any_successor }
+import ./worlds {
+  any_chip, any_contest, any_fussy_chip, any_real_chip, any_real_desktop, any_successor,
+}
 
 data Use { blocks: Int = 0, bandwidth: Int = 0, overlays: List<Int> = [] }
 
@@ -23,7 +25,11 @@ data Problem {
   before: List<Use>,
   backgrounds: List<Use>,
   parts: List<Part>,
+  owners: Owners? = none,
 }
+
+// The only monitor that may use each overlay, if any may.
+type Owners = List<Int?>
 
 fn Problem.new(hardware: Chip, wanted: Arrangement, before: List<Use>) -> Problem {
   var backgrounds = List.filled(3, Use {}), parts = List<Part>()
@@ -107,6 +113,7 @@ fn Problem.can_assign(self, parts: [Part], turns: [Int], taken: [Int]) -> Bool {
   for id, overlay in @hardware.overlays {
     is_held =
       [0, 1, 2].any(other => turns[other] > turns[part.monitor] and @before[other].overlays.has(id))
+    if @owners is some(owners) and owners[id] != part.monitor { continue }
     if is_held or taken.has(id) or not is_able(overlay, @wanted.layers[part.layer]) { continue }
     if @can_assign(parts[1..], turns, taken + [id]) { return true }
   }
@@ -146,10 +153,55 @@ fn Part.covers(self, lower: Part) -> Bool {
     and @rows.meets(lower.rows)
 }
 
-fn Problem.solve(self, tries: Size = 64) -> List<Part> {
+fn Problem.candidates(self, tries: Size = 64) -> List<Part> {
+  @parts.filter(part => @is_ranked(part)).sorted_by(part => @rank(part)).first_items(tries)
+}
+
+// What's lifted if nothing has to be handed over.
+fn Problem.goal(self, tries: Size = 64) -> List<Part> {
+  Problem { ..self, before: List.filled(3, Use {}) }.lift(@candidates(tries))
+}
+
+// Every way in which the monitors could divide the overlays, so that each part has one.
+fn Problem.divisions(self, parts: [Part]) -> List<Owners> {
+  var ways: List<Owners> = [List.filled(@hardware.overlays.size, none)]
+  for part in parts {
+    var longer = Set<Owners>()
+    for way in ways {
+      for id, overlay in @hardware.overlays {
+        if way[id] is not none or not is_able(overlay, @wanted.layers[part.layer]) { continue }
+        var next = copy way
+        next[id] = part.monitor
+        longer.add(next)
+      }
+    }
+
+    ways = longer.keys()
+  }
+
+  ways
+}
+
+// A plan lifts the goal if a changeover leads there. If not, it divides the overlays in some way
+// that suits the goal, and lifts as much of the goal as it can with those.
+fn Problem.expect_solved_by(self, plan: Plan, lifted: [Part]) {
+  goal = @goal()
+  if @fits(goal) {
+    expect lifted == goal
+    return
+  }
+
+  candidates = @candidates().filter(part => goal.has(part))
+  expect @divisions(goal).any(owners => {
+    lifted.all(
+      part => plan.overlay_of(part.monitor, part.layer) is some(id) and owners[id] == part.monitor
+    ) and Problem { ..self, owners }.lift(candidates) == lifted
+  })
+}
+
+fn Problem.lift(self, candidates: [Part]) -> List<Part> {
   var lifted = List<Part>()
-  ranked = @parts.filter(part => @is_ranked(part)).sorted_by(part => @rank(part))
-  for candidate in ranked.first_items(tries) {
+  for candidate in candidates {
     var trial = copy lifted
     trial.push_unique(candidate)
     for part in @parts {
@@ -198,8 +250,9 @@ fn Bench.show(edit self, wanted: Arrangement) -> List<Part> {
     return []
   }
 
-  lifted = problem.solve()
   expect not is_hurried and problem.has_room(bare)
+  lifted = problem.parts.filter(part => plan.overlay_of(part.monitor, part.layer) is not none)
+  problem.expect_solved_by(plan, lifted)
   for id in 0..3 {
     for at in 0..wanted.layers.size {
       expect (plan.overlay_of(id, at) is not none)
@@ -255,6 +308,11 @@ test "the comparisons lift many layers" {
   expect total > 500
 }
 
+test "the driver agrees with the plain planner where monitors compete for overlays" (seed: u64) {
+  var rng = random.new(seed), bench = Bench(any_fussy_chip(edit rng))
+  for _ in 0..6 { _ = bench.show(any_contest(edit rng)) }
+}
+
 test "the driver agrees with the plain planner on real modes and crowded desktops" (seed: u64) {
   set_time_limit(120s)
   var rng = random.new(seed), bench = Bench(any_real_chip(edit rng))
@@ -266,9 +324,9 @@ test "real desktops lift many layers, and the limit on tries often decides which
   var rng = random.new(1), total = 0, limited = 0
   for _ in 0..60 {
     problem = Problem(any_real_chip(edit rng), any_real_desktop(edit rng), List.filled(3, Use {}))
-    lifted = problem.solve()
+    lifted = problem.goal()
     total += lifted.size
-    limited += Int(lifted != problem.solve(tries: problem.parts.size))
+    limited += Int(lifted != problem.goal(tries: problem.parts.size))
   }
 
   expect total > 100 and limited >= 10

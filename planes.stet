@@ -91,6 +91,9 @@ pub unique type Driver {
         and @writer.holds(monitor, @target[monitor])
   }
 
+  // Only the chip can say that a monitor has switched, whichever call is asking.
+  claim every pub method { @has_waited_for_chip(old self) }
+
 // The chip has to be as it is after a reset, with every register 0.
 pub fn Driver.new(take hardware: Chip) -> Driver {
   Driver {
@@ -176,11 +179,20 @@ pub fn Driver.is_showing(self, monitor: MonitorId) -> Bool {
 }
 
 fn Driver.release_latched(edit self) {
+  claim @written == old @written
+  claim every id in 0..monitor_count {
+    @is_as_it_was(old self, id) or has_latched(id) returned true
+  }
+
   claim @waiting() == (old self).waiting()
   claim if @is_latching() { (old self).is_latching() and has_latched returned false }
 
   for monitor in 0..monitor_count {
-    invariant @is_unwritten == old @is_unwritten
+    invariant @is_unwritten == old @is_unwritten and @written == old @written
+    invariant every id in 0..monitor_count {
+      @is_as_it_was(old self, id) or has_latched(id) returned true
+    }
+
     invariant every other in 0..monitor_count {
       old @is_unlatched[other] or not @is_unlatched[other]
     }
@@ -195,6 +207,7 @@ fn Driver.release_latched(edit self) {
 // take bandwidth then, as an earlier monitor may be counting on it.
 fn Driver.write_waiting(edit self) {
   claim @target == old @target
+  claim @has_loaded_once_at_most(old self)
 
   // If it writes nothing, there's nothing to write, or a monitor has yet to latch.
   claim @waiting() < (old self).waiting()
@@ -204,6 +217,7 @@ fn Driver.write_waiting(edit self) {
 
   var is_early = false
   for turn, monitor in copy @order {
+    invariant @has_loaded_once_at_most(old self)
     invariant is_early == any earlier in 0..turn { @is_unwritten[@order[earlier]] }
     invariant @waiting() < (old self).waiting()
       or (@is_unwritten == old @is_unwritten
@@ -247,6 +261,7 @@ fn Driver.write_if_free(edit self, monitor: MonitorId) {
   }
 
   claim every other in 0..monitor_count { @held[other].covers(old @held[other]) }
+  claim @has_loaded_once_at_most(old self)
   claim if Writer.load called {
     @is_unlatched[monitor] and @written[monitor] == @target[monitor].footprint
   }
@@ -279,6 +294,35 @@ spec fn Driver.waiting(self) -> Int {
 
 spec fn Driver.is_latching(self) -> Bool {
   @is_unlatched[0] or @is_unlatched[1] or @is_unlatched[2]
+}
+
+// Each monitor still holds the setup that it had been given. It holds any older one too until the
+// chip says that it has latched, and a setup that's just been written never counts as latched.
+spec fn Driver.has_waited_for_chip(self, earlier: Driver) -> Bool {
+  every id in 0..monitor_count {
+    @held[id].covers(earlier.written[id])
+      and (@is_as_it_was(earlier, id)
+        or not earlier.is_unlatched[id]
+        or has_latched(id) returned true)
+      and (@is_unlatched[id] or Writer.load(_, id, _) never called)
+  }
+}
+
+spec fn Driver.is_as_it_was(self, earlier: Driver, id: MonitorId) -> Bool {
+  @held[id] == earlier.held[id]
+    and @written[id] == earlier.written[id]
+    and @is_unlatched[id] == earlier.is_unlatched[id]
+}
+
+// A monitor has been left alone, or else it had latched and has now been given another setup.
+spec fn Driver.has_loaded_once_at_most(self, earlier: Driver) -> Bool {
+  every id in 0..monitor_count {
+    if Writer.load(_, id, _) called {
+      not earlier.is_unlatched[id] and @is_unlatched[id] and @held[id].covers(earlier.written[id])
+    } else {
+      @is_as_it_was(earlier, id)
+    }
+  }
 }
 
 // The plan follows the last commit, which has all been written.

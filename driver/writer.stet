@@ -32,6 +32,7 @@ pub fn Writer.load(edit self, monitor: MonitorId, setup: Setup) {
     belongs_to(address, monitor, setup.footprint.planes) or @values[address] == old @values[address]
   }
 
+  claim before Registers.write(address, _) { belongs_to(address, monitor, setup.footprint.planes) }
   claim every other: MonitorId, kept: Setup {
     if other != monitor
         and kept.footprint.planes & setup.footprint.planes == 0

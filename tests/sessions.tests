@@ -2,7 +2,7 @@
 
 import random { Rng }
 import ../planes { Area, Arrangement, Chip, Driver, MonitorId, Plan }
-import ../registers { Registers }
+import ../registers { Address, Registers }
 import ../simulator { Simulator }
 import ./worlds { any_chip, any_successor, pixels }
 
@@ -14,13 +14,37 @@ const widest = 10
 const tallest = 8
 const longest_frame = 160
 
+type Machine { hardware: Chip, rng: Rng, simulator: Simulator, paused: Int = 0, served: Int = 0 }
+
+fn Machine.run(edit self, microseconds: Size) {
+  for _ in 0..microseconds {
+    if @served >= @hardware.recovery { @paused = 0 }
+    may_pause = @served >= @hardware.recovery or @paused > 0 and @served == 0
+    is_paused = may_pause and @paused < @hardware.pause and @rng.chance(0.9)
+    @paused += Int(is_paused)
+    @served = if is_paused { 0 } else { @served + 1 }
+    @simulator.tick(is_paused)
+  }
+}
+
+// The chip doesn't stop for the driver, so a monitor may start a frame between any two writes.
+Machine is Registers {
+  fn read(self, address: Address) -> u32 {
+    // `with` needs a provider that it may change.
+    var simulator = copy @simulator
+    with Registers = edit simulator { Registers.read(address) }
+  }
+
+  fn write(edit self, address: Address, value: u32) {
+    with Registers = edit @simulator { Registers.write(address, value) }
+    if @rng.chance(0.02) { @run(@rng.below(longest_frame)) }
+  }
+}
+
 type Session {
-  hardware: Chip,
   rng: Rng,
   driver: Driver,
-  simulator: Simulator,
-  paused: Int = 0,
-  served: Int = 0,
+  machine: Machine,
 
   // For each monitor, what it last showed and then what has been committed since.
   pictures: [List<Picture>; 3],
@@ -55,22 +79,14 @@ fn picture_for(wanted: Arrangement, plan: Plan, id: MonitorId) -> Picture {
 }
 
 fn Session.shown(self, id: MonitorId) -> Picture {
-  List.filled_by(widest * tallest, at => @simulator.images_at(id, at % widest, at / widest))
+  List.filled_by(widest * tallest, at => @machine.simulator.images_at(id, at % widest, at / widest))
 }
 
 // Runs for a while, and then lets the driver go on, as a late interrupt would.
 fn Session.run(edit self, microseconds: Size) {
-  for _ in 0..microseconds {
-    if @served >= @hardware.recovery { @paused = 0 }
-    may_pause = @served >= @hardware.recovery or @paused > 0 and @served == 0
-    is_paused = may_pause and @paused < @hardware.pause and @rng.chance(0.9)
-    @paused += Int(is_paused)
-    @served = if is_paused { 0 } else { @served + 1 }
-    @simulator.tick(is_paused)
-  }
-
-  with Registers = edit @simulator { @driver.advance() }
-  expect @simulator.fault is none
+  @machine.run(microseconds)
+  with Registers = edit @machine { @driver.advance() }
+  expect @machine.simulator.fault is none
   for id in 0..3 {
     shown = @shown(id)
     at = @pictures[id].find(shown) else panic("monitor {id} shows something that wasn't committed")
@@ -80,7 +96,7 @@ fn Session.run(edit self, microseconds: Size) {
 }
 
 fn Session.commit(edit self, plan: Plan) {
-  with Registers = edit @simulator { @driver.commit(plan) }
+  with Registers = edit @machine { @driver.commit(plan) }
 }
 
 // Returns whether the arrangement was accepted.
@@ -89,9 +105,9 @@ fn Session.offer(edit self, wanted: Arrangement) -> Bool {
 
   // The chip carries on while the caller draws its backgrounds.
   @run(@rng.below(40))
-  earlier = @simulator.writes
+  earlier = @machine.simulator.writes
   @commit(plan) catch e {
-    expect e is :busy and @simulator.writes == earlier
+    expect e is :busy and @machine.simulator.writes == earlier
     return false
   }
 
@@ -105,10 +121,9 @@ fn play(seed: u64) -> Int {
   hardware = any_chip(edit rng)
   dark: Picture = List.filled(widest * tallest, [])
   var session = Session {
-    hardware,
     rng,
     driver: Driver(hardware),
-    simulator: Simulator(hardware),
+    machine: Machine { hardware, rng: random.new(~seed), simulator: Simulator(hardware) },
     pictures: [[dark], [dark], [dark]],
   }
 

@@ -43,6 +43,8 @@ fn main() {
 
 Addresses don't affect where layers go. So if a plan calls for a background to be redrawn, draw it in a spare buffer, and check again with that address.
 
+If the monitors have different refresh rates, only change a monitor's layers once `is_showing` is true for it. A monitor that's two changes behind makes `commit` busy for all three.
+
 For another chip, fill in a `Chip` (model/chip.stet) and provide the `Registers` port (registers.stet). demo/main.stet plays some scenes on three 4K monitors and prints the queue for each. Build it with `stet build demo/main.stet -o tmp/demo`.
 
 ## Speed
@@ -74,7 +76,7 @@ These hold for every chip and arrangement. The claims are in planes.stet, proved
 - That `Overlay.can_show` applies an overlay's limits rightly, and that registers.stet has the right addresses. The claims take both as given.
 - That the simulated monitor spreads its reading evenly over a line, and so keeps to the drain rate in each microsecond.
 - That the simulated chip latches at each frame, and that what it then shows is always a picture that was committed.
-- That a fast monitor doesn't wait for a slow one, and that an unchanged monitor isn't written to.
+- That a fast monitor doesn't wait for a slow one that's changed only when it's showing, and that an unchanged monitor isn't written to.
 - The time that `check` takes.
 
 The tests commit random arrangements to a simulated chip whose memory pauses at random. They also compare the plans with those of a slow, plain planner, both on tiny desktops and on real modes with over a hundred layers.

@@ -92,16 +92,34 @@ test "a video that's left out to avoid a trade gets its overlay at the next chec
   expect rig.simulator.images_at(1, 1080, 0) == [1001, 3]
 }
 
-test "a fast monitor doesn't wait for a slow one" {
-  var wanted = desk([video(0, 0), cursor(4000, 0)])
+fn slow_and_fast(slow_step: Int, fast_step: Int) -> Arrangement {
+  var wanted = desk([video(slow_step, 0), cursor(4000 + fast_step, 0)])
   wanted.monitors[2] = Monitor { mode: quad_hd_144, background: 1002, x: 3840 }
-  var rig = started(wanted)
+  wanted
+}
+
+test "a fast monitor doesn't wait for a slow one until that has two changes to catch up on" {
+  var rig = started(slow_and_fast(0, 0))
   for step in 1..=2 {
-    wanted.layers = [video(step, 0), cursor(4000 + step, 0)]
-    rig.show(wanted)
+    rig.show(slow_and_fast(step, step))
     rig.run(7)
     expect rig.showing() == [false, true, true]
   }
+
+  expect rig.show(slow_and_fast(2, 3)) fails :busy
+}
+
+test "a fast monitor changes at each of its frames, if a slow one is only changed once it's showing" {
+  var rig = started(slow_and_fast(0, 0)), slow_step = 0
+  for step in 1..=24 {
+    if rig.driver.is_showing(0) { slow_step += 1 }
+    rig.show(slow_and_fast(slow_step, step))
+    rig.run(7)
+    expect rig.driver.is_showing(2)
+  }
+
+  // The slow monitor changes at each of its own frames too, and has ten in that time.
+  expect slow_step == 10
 }
 
 // The second monitor can't free its bandwidth until the first gives it an overlay. If the third

@@ -130,3 +130,24 @@ test "many arrangements on fussy chips need that second commit" {
   for seed in 0..100 { late += catch_up(:fussy, u64(seed)) }
   expect late > 100
 }
+
+// A caller relies on this when it draws a background in a spare buffer, and then checks again.
+test "addresses don't affect where layers go" (world: World, seed: u64) {
+  (hardware, script) = any_script(world, seed)
+  var history = History { driver: Driver(hardware) }
+  for wanted in script {
+    plan = history.driver.check(wanted) catch _ { continue }
+    var redrawn = copy wanted
+    for edit layer in redrawn.layers { layer.image.address = ~layer.image.address }
+    for edit slot in redrawn.monitors {
+      if edit slot is some(monitor) { monitor.background = ~monitor.background }
+    }
+
+    again = history.driver.check(redrawn)
+    for id in 0..3 {
+      for at in 0..wanted.layers.size { expect again.overlay_of(id, at) == plan.overlay_of(id, at) }
+    }
+
+    history.show(wanted)
+  }
+}

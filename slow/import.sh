@@ -11,4 +11,7 @@ stet new . tool empty
 stet add "$package" me/planes
 awk '/^```/ { inside = ($0 == "```stet"); next } inside' "$package/README.md" > src/main.stet
 test "$(stet run src/main.stet)" = "The film is on overlay 2."
-stet prove --thorough
+
+# A release searches longer than this, so a proof that's near its limit fails here first.
+stet prove --fresh --time-limit none
+stet prove deps

@@ -10,7 +10,7 @@ import me/planes/samples { full_hd_60, sample_chip }
 import me/planes/simulator { Simulator }
 
 fn main() {
-  var driver = Driver(sample_chip), chip = Simulator(sample_chip)
+  var driver = Driver(copy sample_chip), chip = Simulator(sample_chip)
   film = Layer {
     image: Image { address: 0x2000_0000, width: 640, height: 360, format: :yuyv },
     area: Area { x: 100, y: 100, width: 1280, height: 720 },

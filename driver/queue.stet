@@ -28,8 +28,7 @@ pub fn drain_rate(mode: Mode, image: Image, area: Area, visible: Area) -> Rate {
   // rate.
   rows: Extent = image.height.ceil_div(area.height)
   line_bytes = columns * rows * image.format.bytes_per_pixel
-  prove columns == columns_of(image, area.width, left, visible.width)
-  prove line_bytes == bytes_of(image, columns, area.height)
+  proof rate_follows(mode, image, area, left, visible.width, columns, line_bytes)
   (line_bytes * mode.pixel_clock).ceil_div(mode.total_width * 1000)
 }
 

@@ -82,6 +82,13 @@ pub fn Setup.add(edit self, plane: PlaneId, image: Image, area: Area, demand: De
   share = lowest_bits(pool & ~@footprint.blocks, demand.blocks)
   proof counts_add(@footprint.blocks, share, 0)
   prove every i in 0..@count { @slots[i].share & share == 0 and @slots[i].plane != plane }
+  prove every i in 0..@count {
+    @slots[i].share & ~(@footprint.blocks | share) == 0
+      and (@footprint.planes | plane_bit(plane)) & plane_bit(@slots[i].plane) != 0
+  } by {
+    stays_inside(@slots[i], @footprint, share, plane)
+  }
+
   drain = u32(demand.drain)
   @slots[@count] = Stream { plane, image, area, drain, threshold: u32(demand.threshold), share }
   @count += 1

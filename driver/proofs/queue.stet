@@ -15,6 +15,22 @@ pub proof fn threshold_fits(chip: Chip, demand: Demand) {
   claim if demand.blocks <= 64 { 0 <= demand.threshold <= u32.max_value() }
 }
 
+// Spells out the steps of `drain_rate`, whose proof is otherwise too long for an importer to find.
+proof fn rate_follows(
+  mode: Mode,
+  image: Image,
+  area: Area,
+  hidden: Int,
+  shown: Int,
+  columns: Int,
+  line_bytes: Int,
+) {
+  require columns == columns_of(image, area.width, hidden, shown)
+  require line_bytes == bytes_of(image, columns, area.height)
+  claim rate_of_part(mode, image, area.width, area.height, hidden, shown)
+    == rate_of(mode, line_bytes)
+}
+
 // The rate is enough for any columns in the part that's shown, and as many rows as a line may take.
 pub proof fn rate_covers(
   mode: Mode,

@@ -52,3 +52,10 @@ pub proof fn has_room_for(used: Footprint, monitor: MonitorId, overlay: OverlayI
   claim (used.planes | plane_bit(overlay)).count_ones() == used.planes.count_ones() + 1
   claim (pool & ~used.blocks).count_ones() == pool.count_ones() - used.blocks.count_ones()
 }
+
+// A footprint that grows still has the streams that it had.
+proof fn stays_inside(stream: Stream, footprint: Footprint, share: u64, plane: PlaneId) {
+  require stream.share & ~footprint.blocks == 0, footprint.planes & plane_bit(stream.plane) != 0
+  claim stream.share & ~(footprint.blocks | share) == 0 by bits
+  claim (footprint.planes | plane_bit(plane)) & plane_bit(stream.plane) != 0 by bits
+}

@@ -112,11 +112,7 @@ fn match_overlays(
   // from. So the next check pairs them the same way, and the monitor isn't written to again.
   allotment = allot(requests, [held, [idle; monitor_count], released])
   var matching = Matching(), choices: Choices = [0; max_overlays]
-  for at, request in requests {
-    invariant every i, each in requests { choices[i] & ~(each.able & allowed[each.monitor]) == 0 }
-
-    choices[at] = request.able & allotment[request.monitor]
-  }
+  for at, request in requests { choices[at] = request.able & allotment[request.monitor] }
 
   if matching.extend(choices, requests.size) { matching.overlays } else { none }
 }

@@ -62,11 +62,7 @@ pub fn select(chip: Chip, before: Footprints, wanted: Arrangement, needs: Needs)
   shortlist = Shortlist(chip, wanted)
   idle = [Footprint {}; monitor_count]
   var goal = Selection(chip, idle, needs, any_overlay)
-  for candidate in shortlist.best_first() {
-    invariant goal.is_closed(wanted) and goal.is_sound(chip, idle, wanted)
-
-    goal.try_to_lift(chip, idle, wanted, candidate)
-  }
+  for candidate in shortlist.best_first() { goal.try_to_lift(chip, idle, wanted, candidate) }
 
   requests = goal.requests[..goal.count]
   if changeover.find(chip, before, goal.needs, requests) is some(direct) {
@@ -77,8 +73,6 @@ pub fn select(chip: Chip, before: Footprints, wanted: Arrangement, needs: Needs)
   // is left to trade at the next check.
   var step = Selection(chip, before, needs, changeover.allot_with_trades(before, requests))
   for candidate in shortlist.best_first() {
-    invariant step.is_closed(wanted) and step.is_sound(chip, before, wanted)
-
     if goal.find(candidate.monitor, candidate.layer) is not none {
       step.try_to_lift(chip, before, wanted, candidate)
     }

@@ -4,6 +4,10 @@
 - **When does an arrangement exceed the budget?** If only its overlays would, the driver sends those layers to the background and accepts it, since the user still gets the right picture. It's refused when the monitors' backgrounds alone are too much. The budget covers what the display chip reads, and not the caller's own drawing.
 - **What is the chip?** SPEC.md gives no figures, so the caller describes one. The simulated chip's registers set the limits: eight overlays, which any monitor may use, and 64 blocks. A share is any set of blocks, and needn't be in one piece.
 - **Who combines the background?** The caller does. The driver says which layers belong in it, and never touches a pixel.
+- **May a slow monitor hold up a fast one?** `commit` is busy for all three while any monitor is two changes behind. A caller that changes a 60 Hz monitor at every frame of a 144 Hz one loses over half of its commits. The alternative is for a commit to replace the change that's waiting, but then some committed pictures would never be shown, and it would be harder to tell which images are free.
+- **Does the driver have to take over a chip that's running?** It assumes a reset. Started after a boot screen or another driver, it can leave stale values in the registers, and give out blocks that are still in use. The alternative is to switch every monitor off and clear the registers first, which blanks the screens.
+- **How many layers have to be tested within a frame?** Any number is accepted, so the worst arrangements overrun a 60 Hz frame from about 15,000 layers, and a 144 Hz one from about 6,000. The alternative is to refuse those, or to lift only their top layers.
+- **Should the driver check images against memory?** It takes any address, even if the image would run past 4 GiB, and a yuyv image may have any width and be cut at any column. A real chip may need a refusal for those.
 
 ## Rules that must always hold
 1. Where two windows overlap, the upper one is always shown on top.

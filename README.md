@@ -38,17 +38,17 @@ fn main() {
 | `plan.overlay_of(monitor, layer)` | Says which overlay shows a layer. If none does, draw it in that monitor's background before you commit. |
 | `plan.streams(monitor)` | Lists the planes at work, with their drain rates, thresholds and shares. |
 | `driver.commit(plan)` | Starts the changeover, and doesn't wait. It fails with `busy` while the last commit is still waiting to be written, and with `stale` if another commit has changed what the plan counted on. |
-| `driver.advance()` | Carries the changeover on. Call it whenever a monitor starts a frame. |
-| `driver.is_showing(monitor)` | Says whether the monitor shows the last commit, so that older images may be reused. |
+| `driver.advance()` | Carries the changeover on. Call it whenever a monitor starts a frame or switches off. |
+| `driver.is_showing(monitor)` | Says whether the monitor shows the last commit. An older image may be reused once that's true of every monitor that it was on. |
 
 Addresses don't affect where layers go. So if a plan calls for a background to be redrawn, draw it in a spare buffer, and check again with that address.
 
 If the monitors have different refresh rates, only change a monitor's layers once `is_showing` is true for it. A monitor that's two changes behind makes `commit` busy for all three.
 
-For another chip, fill in a `Chip` (model/chip.stet) and provide the `Registers` port (registers.stet). demo/main.stet plays some scenes on three 4K monitors and prints the queue for each. Build it with `stet build demo/main.stet -o tmp/demo`.
+For another chip, fill in a `Chip` (model/chip.stet) and provide the `Registers` port (registers.stet). Reset the chip before you make its `Driver`. demo/main.stet plays some scenes on three 4K monitors and prints the queue for each. Build it with `stet build demo/main.stet -o tmp/demo`.
 
 ## Speed
-`check` doesn't allocate, and its time is linear in the number of layers. On one x86-64 core, it takes under 2 µs for an ordinary desktop of 30 windows. The worst arrangement that we could devise takes 0.8 ms with 1,000 layers and 8 ms with 10,000, where a frame at 60 Hz lasts 16.7 ms (test/frame_time.stet). Moving the cursor within a monitor writes two registers.
+`check` doesn't allocate, and its time is linear in the number of layers. On one x86-64 core, it takes about 2 µs for an ordinary desktop of 30 windows. The worst arrangement that we could devise takes 1.1 ms with 1,000 layers and 11 ms with 10,000, where a frame at 60 Hz lasts 16.7 ms (test/frame_time.stet). Moving the cursor within a monitor writes two registers, or a few more if it overhangs the left or right edge.
 
 ## What's proved
 These hold for every chip and arrangement. The claims are in planes.stet, proved.stet and driver/writer.stet.
@@ -62,7 +62,7 @@ These hold for every chip and arrangement. The claims are in planes.stet, proved
 
 **Pauses**
 - Each stream's drain rate brings in all the pixels that any line reads, within that line's time. Its threshold and share are the ones for that rate.
-- Such a stream's queue fills from empty during the blanking, and doesn't run dry for the rest of the frame, whenever the chip's pauses come. That's proved of the simulated queue (hardware/fifo.stet), for a monitor that never takes more than the drain rate in one microsecond.
+- Such a stream's queue fills from empty during the blanking, and doesn't run dry for the rest of the frame, whenever the chip's pauses come. That's proved of the simulated queue (hardware/fifo.stet), for a monitor that never takes more than the drain rate in one microsecond, and memory that serves each stream fast enough between pauses to make up for them.
 
 **Committing**
 - `commit` succeeds exactly when the plan counted on this chip and on what the last commit holds, and none of that commit is still waiting to be written. If it fails, it changes nothing and writes no register.
@@ -72,13 +72,14 @@ These hold for every chip and arrangement. The claims are in planes.stet, proved
 - `commit` and `advance` never panic. That's proved with registers that only store what's written, so it says nothing of your own `Registers`.
 
 ## What's only tested
-- Which layers get overlays. A driver that lifted none would meet every claim above.
-- That `Overlay.can_show` applies an overlay's limits rightly, and that registers.stet has the right addresses. The claims take both as given.
-- That the simulated monitor spreads its reading evenly over a line, and so keeps to the drain rate in each microsecond.
+- Which layers get overlays. A driver that lifted none would meet every claim above. The tests also check that addresses make no difference to that, and that earlier commits make none by an arrangement's second commit.
+- That `Overlay.can_show` applies an overlay's limits rightly, that each format has the right size of pixel, and that registers.stet has the right addresses. The claims take these as given.
+- That the simulated monitor keeps to the drain rate in each microsecond.
 - That the simulated chip latches at each frame, and that what it then shows is always a picture that was committed.
 - That a fast monitor doesn't wait for a slow one that's changed only when it's showing, and that an unchanged monitor isn't written to.
 - The time that `check` takes.
+- That another program can import the package and prove what it relies on. slow/import.sh tries that, and isn't run by `stet test`.
 
-The tests commit random arrangements to a simulated chip whose memory pauses at random. They also compare the plans with those of a slow, plain planner, both on tiny desktops and on real modes with over a hundred layers.
+The tests commit random arrangements to a simulated chip whose memory pauses at random, and which keeps running while it's written to. They also compare the plans with those of a slow, plain planner, both on tiny desktops and on real modes with over a hundred layers.
 
 Sizes and rates are checked for range at run time, as you build each value.

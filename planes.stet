@@ -154,7 +154,7 @@ pub fn Driver.commit(edit self, next: Plan) fails CommitError uses Registers {
 }
 
 // Takes back what the monitors have finished with, and writes the setups that were waiting for it.
-// Call it whenever a monitor starts a frame. It's harmless at any other time.
+// Call it whenever a monitor starts a frame or switches off. It's harmless at any other time.
 pub fn Driver.advance(edit self) uses Registers {
   claim @target == old @target
   claim @rounds_left() <= (old self).rounds_left()

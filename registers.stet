@@ -1,5 +1,6 @@
 // The chip's registers. A write has no effect until its monitor's `update` is set and that monitor
 // starts a frame. The monitor then latches its own registers and those of its planes, all at once.
+// A monitor that's off has no frame to wait for, and latches within a microsecond.
 
 pub module
 

@@ -1,31 +1,34 @@
 # Notes
 
 ## Open questions
-- **When does an arrangement exceed the budget?** If only its overlays would, the driver sends those layers to the background and accepts it, since the user still gets the right picture. It's refused when the monitors' backgrounds alone are too much. The budget covers what the display chip reads, and not the caller's own drawing.
-- **What is the chip?** SPEC.md gives no figures, so the caller describes one. The simulated chip's registers set the limits: eight overlays, which any monitor may use, and 64 blocks. A share is any set of blocks, and needn't be in one piece.
-- **Who combines the background?** The caller does. The driver says which layers belong in it, and never touches a pixel.
-- **May a slow monitor hold up a fast one?** `commit` is busy for all three while any monitor is two changes behind. A caller that changes a 60 Hz monitor at every frame of a 144 Hz one loses over half of its commits. The alternative is for a commit to replace the change that's waiting, but then some committed pictures would never be shown, and it would be harder to tell which images are free.
-- **Does the driver have to take over a chip that's running?** It assumes a reset. Started after a boot screen or another driver, it can leave stale values in the registers, and give out blocks that are still in use. The alternative is to switch every monitor off and clear the registers first, which blanks the screens.
-- **How many layers have to be tested within a frame?** Any number is accepted, so the worst arrangements overrun a 60 Hz frame from about 15,000 layers, and a 144 Hz one from about 6,000. The alternative is to refuse those, or to lift only their top layers.
-- **Should the driver check images against memory?** It takes any address, even if the image would run past 4 GiB, and a yuyv image may have any width and be cut at any column. A real chip may need a refusal for those.
+- **In a trade, should a layer also be offered the overlays that no monitor is going to keep?** The owner asked that only those kept for another monitor be withheld, and also that an arrangement with no solid layer get the same plan as before. Those clash, since a plan that avoids a trade has always withheld the spare overlays too. The plans were left as they were. Offering the spare ones changed 46 of 30,000 random plans on chips with very fussy overlays, and only in the one commit that avoids the trade.
 
 ## Rules that must always hold
-1. Where two windows overlap, the upper one is always shown on top.
+1. Where two windows overlap, the upper one is always shown on top. If the caller draws the backgrounds as the plan says, leaving out hidden layers, every pixel looks as if all the layers had been drawn in order.
 2. A queue share is made of whole blocks, and no two shares overlap or go past the memory, even during a changeover.
 3. An arrangement that exceeds the bandwidth budget is refused without touching a register, and a changeover never exceeds the budget either.
-4. No monitor runs out of pixels during a pause in memory service.
+4. No monitor runs out of pixels during a pause in memory service, even while layers change sides.
 5. An overlay shows one layer on one monitor at a time, and only a layer that it can read and scale.
 6. A changeover finishes, and each monitor goes straight from its old picture to its new one.
-7. Testing an arrangement takes less than a frame, and changes nothing.
+7. Testing an arrangement of up to 1,000 layers takes less than a frame. Testing changes nothing and doesn't allocate, and its time is linear in the number of layers.
+8. Only a solid layer ever goes beneath the background, and only on a chip that can show it there.
 
 ## Other rules
-- The monitors share one desktop. A layer that spans two needs an overlay on each, and may get one on just one of them.
+- The monitors share one desktop. A layer that spans two needs an overlay on each, and may get one on just one of them. Each monitor's part of a layer is judged separately.
 - Cursors get overlays first, and then the layers that change the most visible pixels a second. A tie goes to the upper layer, and then to the first monitor.
-- A layer only gets an overlay if all that covers it can have one too. That's the only way that a still window gets one.
-- Only the 64 highest-ranked layers are tried, which keeps the test within a frame. A layer counts once for each monitor that it's on, and not at all if no overlay can show it. There's no limit on the number of layers.
+- On a chip that can show overlays beneath the background, a solid layer that's tried needs only its own overlay, and nothing is lifted for its sake.
+- Any other layer that's tried needs overlays for all that covers it, all that covers those, and so on, even past a solid layer that was lifted earlier. If they don't all fit, nothing changes. That's the only way that a still window or a hidden layer gets one.
+- Once the layers are chosen, a lifted layer is above the background if everything that covers it is lifted and above, and otherwise it's beneath. A hidden layer counts as covering it. That goes for a plan that avoids a trade too.
+- An overlay costs the same blocks and bandwidth on either side, and has the same limits.
+- On any chip, a layer is hidden on a monitor if it has a part there, and all of that part lies within one solid layer higher in the stack. Several that only cover it together don't hide it.
+- A layer that's tried is offered every overlay that can show it. In a plan that avoids a trade, it's offered just those of them that are kept for its own monitor.
+- Only the 64 highest-ranked layers are tried, which keeps the test within a frame. A layer counts once for each monitor that it's on, and not at all if no overlay can show it. A hidden layer counts, but isn't tried. There's no limit on the number of layers.
 - A stream's threshold is what it drains in the longest pause and one more microsecond. Its share is that, rounded up to whole blocks, and one block more. Spare blocks stay idle, so that most changes needn't wait for another monitor.
 - A mode is refused unless its blank lines last for two of the longest pauses and two microseconds more.
+- If only its overlays would exceed the budget, an arrangement is accepted with those layers in the background. The budget covers what the display chip reads, and not the caller's own drawing.
 - If there are several reasons to refuse, the budget is given first, then the queue, and then the first monitor with too little blanking.
 - A monitor that needs another's overlay, blocks or bandwidth switches after that one has. So a layer that takes its overlay to another monitor may be on neither for a frame or two.
 - Which layers get overlays doesn't depend on earlier commits, except that two monitors never trade in one changeover. If each would need what the other holds, the plan leaves some lower-ranked layers in the background and clears the way for them. They get their overlays when the arrangement is next checked and committed.
-- A monitor isn't written to unless its mode, its background, its lifted layers or its set of overlays changes.
+- A monitor isn't written to unless its mode, its background, its lifted layers, their sides or its set of overlays changes. A change of side takes effect in the same frame as the rest of its commit.
+- A chip has at most eight overlays, which any monitor may use, and 64 blocks. A share is any set of blocks, and needn't be in one piece.
+- Images aren't checked against memory. Any address is taken, and a yuyv image may have any width and be cut at any column.

@@ -22,3 +22,5 @@ pub fn video(x: Int, y: Int, side: Int = 400) -> Layer {
   image = Image { address: 2, width: 200, height: 200, format: :yuyv }
   Layer { ..window(x, y, side, :moving(30)), image }
 }
+
+pub fn solid(layer: Layer) -> Layer { Layer { ..layer, is_solid: true } }

@@ -150,6 +150,7 @@ fn Selection.try_to_lift(
 
   Candidate { monitor, layer, .. } = candidate
   if @count == chip.overlays.size or @find(monitor, layer) is not none { return }
+  if wanted.is_hidden(monitor, layer) { return }
   var trial = self
   if trial.lift(chip, before, wanted, monitor, layer) { self = trial }
 }

@@ -1,4 +1,4 @@
-import ../helpers { cursor, desk, video, window }
+import ../helpers { cursor, desk, solid, video, window }
 import ../model/arrangement { Layer }
 import ../samples { sample_chip }
 import ./changeover { Need }
@@ -46,4 +46,10 @@ test "a video is left out when it's one block or one byte too much" {
   expect lifted(layers, Chip { ..sample_chip, blocks: 16, budget: 1602 }) == both
   expect lifted(layers, Chip { ..sample_chip, blocks: 15 }) == [(1, 1, 0)]
   expect lifted(layers, Chip { ..sample_chip, budget: 1601 }) == [(1, 1, 0)]
+}
+
+test "a hidden layer isn't tried, but may be lifted for another's sake" {
+  hidden = [video(300, 0), solid(window(300, 0))]
+  expect lifted(hidden).is_empty()
+  expect lifted([window(0, 0, 400, :moving(1))] + hidden) == [(0, 0, 1), (0, 1, 2), (0, 2, 3)]
 }

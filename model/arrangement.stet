@@ -23,8 +23,9 @@ pub data Image { address: u32, width: Extent, height: Extent, format: Format = :
 // How often a layer moves or changes. `moving` holds the number of times a second.
 pub type Motion = still | moving(u16) | cursor
 
-// A window, a video or a cursor. Its image is scaled to fill its area of the desktop.
-pub data Layer { image: Image, area: Area, motion: Motion = :still }
+// A window, a video or a cursor. Its image is scaled to fill its area of the desktop. To mark it
+// solid is to promise that nothing shows through it.
+pub data Layer { image: Image, area: Area, motion: Motion = :still, is_solid: Bool = false }
 
 pub type Total = Int where 1 <= it < 1 << 16
 pub type Kilohertz = Int where 1 <= it < 1 << 24
@@ -45,6 +46,15 @@ pub data Monitor { mode: Mode, background: u32, x: Coordinate = 0, y: Coordinate
 // A monitor that's none is switched off. The layers are listed from the bottom to the top.
 pub data Arrangement { monitors: [Monitor?; monitor_count], layers: List<Layer> = [] }
 
+// Whether a layer has a part on a monitor, and all of that part lies within one solid layer that's
+// higher in the stack. It needn't be drawn there. `layer` is a position in `layers`.
+pub fn Arrangement.is_hidden(self, monitor: MonitorId, layer: Size) -> Bool {
+  screen = @monitors[monitor] else return false
+  lower = @layers.get(layer) else return false
+  visible = lower.area.intersection(screen.area()) else return false
+  @layers[layer + 1..].any(upper => upper.is_solid and upper.area.contains(visible))
+}
+
 pub fn Monitor.area(self) -> Area {
   claim every x: Int, y: Int {
     result.has(x, y) == (0 <= x - @x < @mode.width and 0 <= y - @y < @mode.height)
@@ -63,6 +73,14 @@ pub fn Area.overlaps(self, other: Area) -> Bool {
     & (other.x < @x + @width)
     & (@y < other.y + other.height)
     & (other.y < @y + @height)
+}
+
+// Whether it has every pixel of the other.
+fn Area.contains(self, other: Area) -> Bool {
+  @x <= other.x
+    and other.x + other.width <= @x + @width
+    and @y <= other.y
+    and other.y + other.height <= @y + @height
 }
 
 // The pixels that are in both, if there are any.

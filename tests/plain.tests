@@ -2,7 +2,7 @@
 // tries every order and every way of handing out overlays. The driver has to lift the same layers.
 
 import random
-import ../helpers { desk, video, window }
+import ../helpers { desk, solid, video, window }
 import ../planes { Area, Arrangement, Chip, Driver, Image, Layer, Monitor, Overlay, Plan }
 import ../registers { Registers }
 import ../samples { sample_chip }
@@ -65,6 +65,7 @@ fn span_on(edge: Int, size: Int, start: Int, length: Int) -> Span? {
 
 fn Span.size(self) -> Int { @last + 1 - @first }
 fn Span.has(self, at: Int) -> Bool { @first <= at <= @last }
+fn Span.has_all(self, other: Span) -> Bool { @has(other.first) and @has(other.last) }
 fn Span.meets(self, other: Span) -> Bool { @has(other.first) or other.has(@first) }
 
 fn is_able(overlay: Overlay, layer: Layer) -> Bool {
@@ -153,8 +154,20 @@ fn Part.covers(self, lower: Part) -> Bool {
     and @rows.meets(lower.rows)
 }
 
+fn Problem.is_solid(self, part: Part) -> Bool { @wanted.layers[part.layer].is_solid }
+
+fn Problem.is_hidden(self, part: Part) -> Bool {
+  @parts.any(
+    upper => upper.covers(part)
+      and @is_solid(upper)
+      and upper.columns.has_all(part.columns)
+      and upper.rows.has_all(part.rows)
+  )
+}
+
 fn Problem.candidates(self, tries: Size = 64) -> List<Part> {
-  @parts.filter(part => @is_ranked(part)).sorted_by(part => @rank(part)).first_items(tries)
+  ranked = @parts.filter(part => @is_ranked(part)).sorted_by(part => @rank(part))
+  ranked.first_items(tries).filter(part => not @is_hidden(part))
 }
 
 // What's lifted if nothing has to be handed over.
@@ -253,10 +266,12 @@ fn Bench.show(edit self, wanted: Arrangement) -> List<Part> {
   expect not is_hurried and problem.has_room(bare)
   lifted = problem.parts.filter(part => plan.overlay_of(part.monitor, part.layer) is not none)
   problem.expect_solved_by(plan, lifted)
+  hidden = problem.parts.filter(part => problem.is_hidden(part))
   for id in 0..3 {
     for at in 0..wanted.layers.size {
       expect (plan.overlay_of(id, at) is not none)
         == lifted.any(part => part.monitor == id and part.layer == at)
+      expect wanted.is_hidden(id, at) == hidden.any(part => part.monitor == id and part.layer == at)
     }
   }
 
@@ -338,4 +353,11 @@ test "the 64th layer in rank is tried, and the 65th isn't" {
   layers = List.filled(blocked, video(0, 0)) + [window(-4000, 0, 5000), video(2000, 0, 200)]
   var bench = Bench(sample_chip)
   expect bench.show(desk(layers)).map(part => part.layer) == if blocked == 63 { [64] } else { [] }
+}
+
+test "hidden layers count among the 64" {
+  hidden = each(63, 64)
+  layers = List.filled(hidden, video(0, 0)) + [solid(window(0, 0)), video(2000, 0, 200)]
+  var bench = Bench(sample_chip)
+  expect bench.show(desk(layers)).map(part => part.layer) == if hidden == 63 { [64] } else { [] }
 }

@@ -56,7 +56,8 @@ fn any_layer(edit rng: Rng, address: u32) -> Layer {
     else => :moving(u16(rng.below(4)))
   }
 
-  Layer { image: Image { address, width, height, format: Format.all[rng.below(3)] }, area, motion }
+  image = Image { address, width, height, format: Format.all[rng.below(3)] }
+  Layer { image, area, motion, is_solid: rng.chance(0.4) }
 }
 
 // Changes a few things or nearly everything. A layer's address is its position in the stack.
@@ -97,6 +98,7 @@ pub fn any_contest(edit rng: Rng) -> Arrangement {
       image: Image { address: u32(at), width, height },
       area: Area { x: 10 * rng.below(3) + rng.below(6), y: rng.below(8), width, height },
       motion: :moving(u16(rng.between(1, 60))),
+      is_solid: rng.chance(0.3),
     })
   }
 
@@ -164,6 +166,10 @@ pub fn any_real_desktop(edit rng: Rng) -> Arrangement {
   for _ in 0..rng.between(1, 12) {
     layers.push(any_real_layer(edit rng, left, right, top, largest))
   }
+
+  // A third of the desktops have no solid layer.
+  solid_share = [0.0, 0.1, 0.6][rng.below(3)]
+  for edit layer in layers { layer.is_solid = rng.chance(solid_share) }
 
   Arrangement { monitors, layers }
 }

@@ -16,6 +16,9 @@ pub port Registers {
   write(address: Address, value: u32)
 }
 
+// A monitor blends the overlays that are beneath, then its background, and then the other overlays.
+// Each group is in the order of `stack`.
+//
 // A register with two numbers in it has the horizontal one in its low half.
 pub type MonitorRegister =
   | pixel_clock  // In kilohertz. 0 switches the monitor off.
@@ -35,6 +38,7 @@ pub type PlaneRegister =
   | threshold
   | share_low  // The two halves of a mask, with a bit for each block of the queue.
   | share_high
+  | beneath  // 1 puts an overlay beneath the background, on a chip that can do that.
 
 pub fn MonitorRegister.of(self, monitor: MonitorId) -> Address { monitor * 16 + Int(self) }
 pub fn PlaneRegister.of(self, plane: PlaneId) -> Address { 64 + plane * 16 + Int(self) }

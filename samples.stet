@@ -17,6 +17,7 @@ pub const sample_chip: Chip = Chip {
   budget: 8000,
   pause: 20,
   recovery: 80,
+  can_show_beneath: true,
 }
 
 pub const full_hd_60: Mode = Mode {

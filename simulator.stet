@@ -72,7 +72,9 @@ pub fn Simulator.tick(edit self, is_paused: Bool) {
 pub fn Simulator.images_at(self, monitor: MonitorId, x: Coordinate, y: Coordinate) -> List<u32> {
   scanout = @monitors[monitor] else return []
   pixel = Area { x, y, width: 1, height: 1 }
-  scanout.planes.filter(plane => plane.visible.overlaps(pixel)).map(plane => plane.image.address)
+  planes = scanout.planes.filter(plane => plane.visible.overlaps(pixel))
+  blended = planes.filter(plane => plane.is_beneath) + planes.filter(plane => not plane.is_beneath)
+  blended.map(plane => plane.image.address)
 }
 
 fn Simulator.is_waiting(self, monitor: MonitorId) -> Bool {

@@ -17,9 +17,22 @@ fn plain(monitor: MonitorId, pool: u64, demand: Demand = enough) -> Setup {
   setup
 }
 
-fn with_square(take setup: Setup, overlay: PlaneId, pool: u64, side: Int = 64) -> Setup {
+fn with_square(
+  take setup: Setup,
+  overlay: PlaneId,
+  pool: u64,
+  side: Int = 64,
+  is_beneath: Bool = false,
+) -> Setup {
   image = Image { address: u32(10 + overlay), width: 64, height: 64 }
-  setup.add(overlay, image, Area { x: -8, y: -8, width: side, height: side }, enough, pool)
+  setup.add(
+    overlay,
+    image,
+    Area { x: -8, y: -8, width: side, height: side },
+    enough,
+    pool,
+    is_beneath,
+  )
   setup
 }
 
@@ -72,4 +85,32 @@ test "a setup shows from the next frame, and can't be changed while it waits" {
   expect simulator.fault is none
   with Registers = edit simulator { Registers.write(PlaneRegister.position.of(3), 0) }
   expect simulator.fault == :write_before_latch
+}
+
+test "the overlays beneath are blended first, and each side is in the order of the stack" {
+  var simulator = Simulator(sample_chip), writer = Writer(), setup = plain(0, 0xf)
+  for overlay, is_beneath in [false, true, false, true] {
+    setup = with_square(setup, 3 - overlay, 0xffff0, is_beneath: is_beneath)
+  }
+
+  with Registers = edit simulator { writer.load(0, setup) }
+  simulator.run(frame)
+  expect simulator.images_at(0, 0, 0) == [12, 10, 1, 13, 11] and simulator.fault is none
+
+  with Registers = edit simulator {
+    writer.load(0, setup)
+    Registers.write(PlaneRegister.beneath.of(3), 1)
+  }
+
+  expect simulator.fault == :write_before_latch
+}
+
+test "only an overlay can go beneath, and only on a chip that says so" {
+  sunk = with_square(plain(0, 0xf), 0, 0xf0, is_beneath: true)
+  expect fault_after([sunk], Chip { ..sample_chip, can_show_beneath: false }) == :invalid_registers
+
+  var setup = Setup(full_hd_60)
+  image = Image { address: 1, width: 1920, height: 1080 }
+  setup.add(background_plane(0), image, screen, enough, 0xf, is_beneath: true)
+  expect fault_after([setup]) == :invalid_registers
 }

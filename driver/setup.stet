@@ -14,7 +14,15 @@ pub fn background_plane(monitor: MonitorId) -> PlaneId { max_overlays + monitor 
 
 // A plane at work. `area` is measured from the monitor's corner, and `share` has a bit for each
 // block.
-pub data Stream { plane: PlaneId, image: Image, area: Area, drain: u32, threshold: u32, share: u64 }
+pub data Stream {
+  plane: PlaneId,
+  image: Image,
+  area: Area,
+  drain: u32,
+  threshold: u32,
+  share: u64,
+  is_beneath: Bool = false,  // It's an overlay that's blended beneath the background.
+}
 
 // `blocks` and `planes` have a bit for each one that's in use.
 pub data Footprint { blocks: u64 = 0, planes: u16 = 0, bandwidth: u32 = 0 }
@@ -60,11 +68,19 @@ pub fn Setup.new(mode: Mode?) -> Setup {
   Setup { mode }
 }
 
-// The background, and then the overlays from the bottom to the top.
+// The background, and then the overlays of both sides from the bottom to the top.
 pub fn Setup.streams(self) -> [Stream] { @slots[..@count] }
 
-// Puts a stream on top, and gives it the lowest blocks in `pool` that no other stream has.
-pub fn Setup.add(edit self, plane: PlaneId, image: Image, area: Area, demand: Demand, pool: u64) {
+// Puts a stream on top of its side, and gives it the lowest blocks in `pool` that no other has.
+pub fn Setup.add(
+  edit self,
+  plane: PlaneId,
+  image: Image,
+  area: Area,
+  demand: Demand,
+  pool: u64,
+  is_beneath: Bool = false,
+) {
   require @streams().size < max_streams, @footprint.planes & plane_bit(plane) == 0
   require demand.blocks >= 0, (pool & ~@footprint.blocks).count_ones() >= demand.blocks
   claim @footprint.planes == old @footprint.planes | plane_bit(plane)
@@ -74,7 +90,7 @@ pub fn Setup.add(edit self, plane: PlaneId, image: Image, area: Area, demand: De
   claim @mode == old @mode and @streams().size == (old self).streams().size + 1
   claim every level, stream in (old self).streams() { @streams()[level] == stream }
   claim @streams().last() is some(top)
-    and (top.plane, top.image, top.area) == (plane, image, area)
+    and (top.plane, top.image, top.area, top.is_beneath) == (plane, image, area, is_beneath)
     and top.share.count_ones() == demand.blocks
     and top.threshold == demand.threshold
     and top.drain == demand.drain
@@ -90,7 +106,8 @@ pub fn Setup.add(edit self, plane: PlaneId, image: Image, area: Area, demand: De
   }
 
   drain = u32(demand.drain)
-  @slots[@count] = Stream { plane, image, area, drain, threshold: u32(demand.threshold), share }
+  threshold = u32(demand.threshold)
+  @slots[@count] = Stream { plane, image, area, drain, threshold, share, is_beneath }
   @count += 1
   @footprint = Footprint {
     blocks: @footprint.blocks | share,

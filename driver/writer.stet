@@ -104,7 +104,7 @@ fn Writer.load_plane(edit self, stream: Stream) {
     plane_at(address) == stream.plane and value == @values[address]
   }
 
-  Stream { plane, image, area, drain, threshold, share } = stream
+  Stream { plane, image, area, drain, threshold, share, is_beneath } = stream
   @set(PlaneRegister.image_address.of(plane), image.address)
   @set(PlaneRegister.format.of(plane), u32(Int(image.format)))
   @set(PlaneRegister.image_size.of(plane), pair(image.width, image.height))
@@ -114,6 +114,7 @@ fn Writer.load_plane(edit self, stream: Stream) {
   @set(PlaneRegister.threshold.of(plane), threshold)
   @set(PlaneRegister.share_low.of(plane), u32.wrap(share))
   @set(PlaneRegister.share_high.of(plane), u32(share >> 32))
+  @set(PlaneRegister.beneath.of(plane), u32(Int(is_beneath)))
 }
 
 fn Writer.set(edit self, address: Address, value: u32) {
@@ -149,7 +150,7 @@ pub spec fn Writer.holds(self, monitor: MonitorId, setup: Setup) -> Bool {
 }
 
 spec fn Writer.holds_stream(self, stream: Stream) -> Bool {
-  Stream { plane, image, area, drain, threshold, share } = stream
+  Stream { plane, image, area, drain, threshold, share, is_beneath } = stream
   format = match image.format {
     :argb8888 => 0
     :rgb565 => 1
@@ -167,6 +168,7 @@ spec fn Writer.holds_stream(self, stream: Stream) -> Bool {
     and @values[PlaneRegister.threshold.of(plane)] == threshold
     and @values[PlaneRegister.share_low.of(plane)] == share % (1 << 32)
     and @values[PlaneRegister.share_high.of(plane)] == share / (1 << 32)
+    and @values[PlaneRegister.beneath.of(plane)] == Int(is_beneath)
 }
 
 // It lists each stream after the background, from the bottom up, and then nothing more.

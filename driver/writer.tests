@@ -3,14 +3,14 @@ import ../model/arrangement { Area, Extent, Image, Mode }
 import ../samples { full_hd_60, sample_chip }
 import ./queue { Demand }
 
-fn video_at(x: Int) -> Setup {
+fn video_at(x: Int, is_beneath: Bool = false) -> Setup {
   screen = Area { x: 0, y: 0, width: 1920, height: 1080 }
   background = Image { address: 0xa000, width: 1920, height: 1080 }
   video = Image { address: 0xb000, width: 16, height: 32, format: :yuyv }
   demand = Demand { drain: 5, threshold: 7, blocks: 2 }
   var setup = Setup(full_hd_60)
   setup.add(9, background, screen, demand, 0xf << 29)
-  setup.add(2, video, Area { x, y: 3, width: 64, height: 48 }, demand, 0xf << 29)
+  setup.add(2, video, Area { x, y: 3, width: 64, height: 48 }, demand, 0xf << 29, is_beneath)
   setup
 }
 
@@ -53,6 +53,15 @@ test "only what changes is written again" {
   expect writes()[earlier..] == [(99, 0x0003_0005), (20, 1)]
 }
 
+test "a change of side is one register and the update" {
+  var writer = Writer()
+  writer.load(1, video_at(0))
+  earlier = writes().size
+  writer.load(1, video_at(0, is_beneath: true))
+  writer.load(1, video_at(0))
+  expect writes()[earlier..] == [(105, 1), (20, 1), (105, 0), (20, 1)]
+}
+
 // A layer that's on a monitor starts less than its own size before the monitor's corner.
 type Offset = Int where -16_384 < it < 16_384
 
@@ -61,7 +70,7 @@ fn read_back(mode: Mode, image: Image, area: Area, demand: Demand, pool: u64) {
   screen = Area { x: 0, y: 0, width: mode.width, height: mode.height }
   var setup = Setup(mode), writer = Writer(), registers = [u32(0); register_count]
   setup.add(10, Image { ..image, address: ~image.address }, screen, demand, pool)
-  setup.add(3, image, area, demand, pool)
+  setup.add(3, image, area, demand, pool, is_beneath: each(false, true))
   writer.load(2, setup)
   for (address, value) in writes() { registers[address] = value }
 
@@ -74,6 +83,7 @@ fn read_back(mode: Mode, image: Image, area: Area, demand: Demand, pool: u64) {
     drain: found.drain,
     threshold: found.fifo.threshold,
     share: found.share,
+    is_beneath: found.is_beneath,
   }) == setup.streams()
 }
 

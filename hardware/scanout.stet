@@ -3,7 +3,7 @@
 
 import ../driver/setup { PlaneId, background_plane }
 import ../model/arrangement { Area, Extent, Format, Image, Kilohertz, Mode, MonitorId, Total }
-import ../model/chip { Chip }
+import ../model/chip { Chip, max_overlays }
 import ../registers { MonitorRegister, PlaneRegister }
 import ./fifo { Fifo, refill_rate }
 
@@ -12,6 +12,7 @@ pub data Plane {
   image: Image,
   area: Area,
   visible: Area,
+  is_beneath: Bool,
   row_bytes: Size,
   drain: u32,
   refill: Size,
@@ -20,7 +21,8 @@ pub data Plane {
   used: Size = 0,  // The bytes that the monitor has taken in this frame.
 }
 
-// A frame starts with its blank lines. `beam` counts thousandths of a pixel from there.
+// A frame starts with its blank lines. `beam` counts thousandths of a pixel from there. `planes`
+// has the background, and then the overlays in the order of the stack.
 pub data Scanout { mode: Mode, planes: List<Plane>, beam: Size = 0 }
 
 // Returns none if the registers don't make sense.
@@ -68,6 +70,10 @@ fn decode_plane(chip: Chip, registers: [u32], id: PlaneId, screen: Area) -> Plan
   cut_right = (area.x + width - visible.x - visible.width) * image_width / width
   row_bytes = (image_width - cut_left - cut_right) * format.bytes_per_pixel
 
+  beneath = registers[PlaneRegister.beneath.of(id)]
+  may_go_beneath = chip.can_show_beneath and id < max_overlays
+  if beneath > Int(may_go_beneath) { return none }
+
   drain = registers[PlaneRegister.drain.of(id)]
   share = (u64(registers[PlaneRegister.share_high.of(id)]) << 32)
     | registers[PlaneRegister.share_low.of(id)]
@@ -78,6 +84,7 @@ fn decode_plane(chip: Chip, registers: [u32], id: PlaneId, screen: Area) -> Plan
     image,
     area,
     visible,
+    is_beneath: beneath == 1,
     row_bytes,
     drain,
     refill: refill_rate(chip, drain),

@@ -39,6 +39,9 @@ pub data Chip {
   // Memory stops for at most `pause` microseconds, and then serves for at least `recovery`.
   pause: Pause,
   recovery: Recovery,
+
+  // Whether a monitor can blend overlays beneath its background, as well as above it.
+  can_show_beneath: Bool = false,
 }
 
 pub fn Overlay.can_show(self, layer: Layer) -> Bool {

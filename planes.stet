@@ -6,6 +6,7 @@ pub module
 
 import ./driver/changeover { Footprints, Order, is_route, is_settled }
 import ./driver/plan { Setups, footprints_of }
+import ./driver/selection
 import ./driver/setup { Footprint, Setup, can_coexist }
 import ./driver/writer { Writer, has_latched }
 import ./model/arrangement { monitor_count }
@@ -40,6 +41,7 @@ pub type Extent = arrangement.Extent
 // What the driver makes of it.
 pub type Plan = plan.Plan
 pub type Refusal = plan.Refusal
+pub type Side = selection.Side
 pub type Stream = setup.Stream
 pub type PlaneId = setup.PlaneId
 

@@ -1,4 +1,4 @@
-import ./helpers { cursor, desk, video, window }
+import ./helpers { cursor, desk, solid, video, window }
 import ./samples { quad_hd_144, sample_chip, ultra_hd_60 }
 import ./simulator { Simulator }
 
@@ -196,4 +196,126 @@ test "a monitor that's switched off leaves its blocks and bandwidth to the other
   rig.run(2 * 17)
   expect rig.showing() == [true, true, true]
   expect [0, 1, 2].map(monitor => rig.simulator.images_at(monitor, 0, 0)) == [[7], [], []]
+}
+
+fn solid_film(x: Int = 100, y: Int = 100, address: u32 = 5) -> Layer {
+  image = Image { address, width: 1280, height: 720, format: :yuyv }
+  Layer {
+    image,
+    area: Area { x, y, width: 1280, height: 720 },
+    motion: :moving(30),
+    is_solid: true,
+  }
+}
+
+fn pane(x: Int, y: Int, width: Int = 400, height: Int = 300) -> Layer {
+  Layer { image: Image { address: 6, width, height }, area: Area { x, y, width, height } }
+}
+
+fn three_panes() -> List<Layer> { [pane(0, 0), pane(600, 300), pane(1200, 700)] }
+fn under_panes(film: Layer) -> Arrangement { desk([film] + three_panes() + [cursor(700, 400)]) }
+
+fn sides(wanted: Arrangement, monitor: MonitorId = 0, hardware: Chip = sample_chip) -> List<Side?> {
+  made = Driver(hardware).check(wanted)
+  List.filled_by(wanted.layers.size, layer => made.side_of(monitor, layer))
+}
+
+test "a solid film plays beneath the windows that cover it" {
+  wanted = under_panes(solid_film())
+  expect sides(wanted) == [:beneath, none, none, none, :above]
+
+  var rig = started(wanted)
+  expect rig.driver.check(wanted).streams(0).map(stream => stream.drain) == [519, 173, 18]
+  expect rig.simulator.images_at(0, 700, 400) == [5, 1000, 1]
+
+  earlier = rig.simulator.writes
+  rig.show(under_panes(solid_film(address: 7)))
+  expect rig.simulator.writes == earlier + 2
+}
+
+test "a covered film stays in the background unless it's solid and the chip can show it beneath" {
+  only_cursor: List<Side?> = [none, none, none, none, :above]
+  expect sides(under_panes(Layer { ..solid_film(), is_solid: false })) == only_cursor
+
+  Chip { overlays, blocks, block_bytes, budget, pause, recovery, .. } = sample_chip
+  by_default = Chip { overlays, blocks, block_bytes, budget, pause, recovery }
+  expect sides(under_panes(solid_film()), hardware: by_default) == only_cursor
+}
+
+test "a film changes sides at its monitor's next frame, and the others aren't written to" {
+  bare = desk([solid_film(), cursor(700, 400)])
+  covered = desk([solid_film(), pane(600, 300), cursor(700, 400)])
+  expect sides(bare) == [:above, :above] and sides(covered) == [:beneath, none, :above]
+
+  var rig = started(bare)
+  earlier = rig.simulator.writes
+  rig.show(covered)
+  expect rig.simulator.writes == earlier + 2 and rig.showing() == [false, true, true]
+  rig.run(15)
+  expect rig.simulator.images_at(0, 700, 400) == [1000, 5, 1]
+  rig.run(1)
+  expect rig.simulator.images_at(0, 700, 400) == [5, 1000, 1]
+  expect rig.simulator.writes == earlier + 2 and rig.showing() == [true, true, true]
+}
+
+test "a film goes beneath if one that covers it does" {
+  wanted = desk([solid_film(), solid_film(500, 300, address: 7), pane(1500, 700)])
+  expect sides(wanted) == [:beneath, :beneath, none]
+  expect started(wanted).simulator.images_at(0, 600, 400) == [5, 7, 1000]
+}
+
+test "a layer that isn't solid needs overlays for what covers a film that covers it" {
+  lowest = [window(50, 50, 200, :moving(10)), solid_film()]
+  expect sides(desk(lowest + [pane(1200, 700)])) == [:above, :above, :above]
+  expect sides(desk(lowest + three_panes())) == [none, :beneath, none, none, none]
+}
+
+test "a film is hidden by one solid window that covers all of it, and by nothing less" {
+  hidden = desk([solid_film(), solid(pane(100, 100, 1280, 720))])
+  expect hidden.is_hidden(0, 0) and sides(hidden) == [none, none]
+
+  covers: List<List<Layer>> = [
+    [solid(pane(100, 100, 1279, 720))],
+    [pane(100, 100, 1280, 720)],
+    [solid(pane(100, 100, 640, 720)), solid(pane(740, 100, 640, 720))],
+  ]
+  for cover in covers {
+    wanted = desk([solid_film()] + cover)
+    expect not wanted.is_hidden(0, 0)
+    expect sides(wanted)[0] == :beneath and sides(wanted)[1..].all(side => side is none)
+  }
+}
+
+test "a film may be hidden on one monitor and above on the next" {
+  wanted = desk([solid_film(1280, 100), solid(pane(0, 0, 1920, 1080))])
+  expect [0, 1, 2].map(id => wanted.is_hidden(id, 0)) == [true, false, false]
+  expect [0, 1, 2].map(id => sides(wanted, id)) == [[none, none], [:above, none], [none, none]]
+}
+
+test "an overlay beneath counts toward the budget" {
+  film = Layer { ..solid(pane(0, 0, 3840, 2160)), motion: :moving(30) }
+  var wanted = desk([film, pane(0, 1800, 3840, 120), pane(0, 2040, 3840, 120)], ultra_hd_60)
+  expect [0, 1, 2].all(id => sides(wanted, id) == [none, none, none])
+
+  wanted.layers[0].image.format = :yuyv
+  expect sides(wanted) == [:beneath, none, none]
+  var rig = started(wanted)
+  made = rig.driver.check(wanted)
+  expect [0, 1, 2].sum(id => made.streams(id).sum(stream => Int(stream.drain))) == 7168
+  rig.run(35)
+}
+
+// The monitors would have to trade as in the earlier test, and the clip now covers part of the
+// game.
+test "a solid layer goes beneath while the one that covers it is left out to avoid a trade" {
+  film = video(4000, 0)
+  var rig = started(desk([film, video(2000, 0)]))
+  clip = Layer { ..video(2300, 0, 300), image: Image { address: 3, width: 50, height: 50 } }
+  wanted = desk([film, solid(window(2000, 0, 400, :moving(60))), clip])
+  rig.show(wanted)
+  rig.run(3 * 17)
+  expect rig.simulator.images_at(1, 400, 0) == [1, 1001]
+  rig.show(wanted)
+  rig.run(3 * 17)
+  expect rig.simulator.images_at(1, 400, 0) == [1001, 1, 3]
 }

@@ -1,6 +1,6 @@
 // This file is only here for its proofs.
 
-import ./driver/plan { level_of }
+import ./driver/plan { is_blended_before, level_of }
 import ./driver/queue
 import ./driver/selection
 import ./driver/setup { Setup, Stream }
@@ -9,8 +9,9 @@ import ./model/chip { Chip }
 import ./planes { Area, Arrangement, Driver, Image, Mode, MonitorId, Plan, all_had_latched }
 import ./registers { Address, Registers, register_count }
 
-// Where two layers share a pixel of a monitor, the upper one is blended later, unless the caller
-// draws both in the background.
+// Where two layers share a pixel of a monitor, the upper one is blended later, unless the lower
+// one is in the background. Then the upper one may be drawn over it there, or else be solid and
+// beneath, so that the caller clears the pixel.
 pub proof fn upper_is_on_top(
   driver: Driver,
   wanted: Arrangement,
@@ -26,7 +27,9 @@ pub proof fn upper_is_on_top(
   claim if driver.check(wanted) returns made {
     level_of(made, id, lower) is some(below)
       and level_of(made, id, upper) is some(above)
-      and (below < above or below == above == 0)
+      and (is_blended_before(made.streams(id), below, above)
+        or below == above == 0
+        or below == 0 and made.side_of(id, upper) == :beneath and wanted.layers[upper].is_solid)
   }
 
   prove selection.meet_on(wanted, id, lower, wanted.layers[upper].area)

@@ -8,7 +8,7 @@ import ../model/arrangement {
 import ../model/chip { Chip, OverlayId, max_overlays }
 import ./changeover { Footprints, Need, Needs, Order, is_route, is_settled }
 import ./queue { Demand }
-import ./selection { Selection, bandwidth_from, blocks_from }
+import ./selection { Selection, Side, bandwidth_from, blocks_from }
 import ./setup { Footprint, Setup, Stream, background_plane, is_safe, plane_bit }
 
 // The first two give what the backgrounds need with no overlay at all.
@@ -76,12 +76,21 @@ pub fn make(chip: Frozen<Chip>, before: Footprints, wanted: Arrangement) -> Plan
 }
 
 // The overlay that shows a layer on a monitor. If there's none, then whatever part of the layer is
-// on that monitor belongs in its background. `layer` is a position in the arrangement's layers.
+// on that monitor belongs in its background, unless it's hidden. `layer` is a position in the
+// arrangement's layers.
 pub fn Plan.overlay_of(self, monitor: MonitorId, layer: Size) -> OverlayId? {
   @selection.overlay_of(monitor, layer)
 }
 
-// A monitor's background and then its overlays from the bottom up, with their shares of the queue.
+// Whether a layer's overlay is above a monitor's background or beneath it, or none if it has no
+// overlay there. Draw a background from the bottom layer up, and on reaching a layer that's
+// beneath, clear its area to transparent.
+pub fn Plan.side_of(self, monitor: MonitorId, layer: Size) -> Side? {
+  @selection.side_of(monitor, layer)
+}
+
+// A monitor's background and then its overlays in the order of their layers, whichever side they're
+// on, with their shares of the queue.
 pub fn Plan.streams(self, monitor: MonitorId) -> [Stream] { @setups[monitor].streams() }
 
 // These are for the driver. They aren't methods, since the package's users would see those.
@@ -199,7 +208,8 @@ fn build_setup(
       lifted_is_same(chosen, id, from, pick.layer)
     }
 
-    built.add(overlay, layer.image, from_corner(monitor, layer.area), pick.demand, pool)
+    area = from_corner(monitor, layer.area)
+    built.add(overlay, layer.image, area, pick.demand, pool, is_beneath: pick.side is :beneath)
     from = pick.layer + 1
   }
 

@@ -2,14 +2,14 @@
 
 part of plan
 
-// Whatever covers a layer that has an overlay has one too, so the background never hides under it.
+// Whatever covers a layer that's above the background is above it too.
 pub spec fn keeps_order(plan: Plan, wanted: Arrangement) -> Bool {
   every id in 0..monitor_count {
     every upper in 0..wanted.layers.size {
       every lower in 0..upper {
-        if plan.overlay_of(id, lower) is not none
+        if plan.side_of(id, lower) == :above
             and selection.meet_on(wanted, id, lower, wanted.layers[upper].area) {
-          plan.overlay_of(id, upper) is not none
+          plan.side_of(id, upper) == :above
         }
       }
     }
@@ -52,7 +52,7 @@ spec fn is_background(chip: Chip, slot: Monitor?, need: Need) -> Bool {
 }
 
 // A monitor gets the mode that was asked for, its background, and then just the layers that have
-// overlays, in the order of the arrangement.
+// overlays, in the order of the arrangement and each on its side.
 pub spec fn shows(plan: Plan, wanted: Arrangement, id: MonitorId) -> Bool {
   is_setup_for(plan.setups[id], plan.selection, wanted, id)
 }
@@ -81,6 +81,7 @@ spec fn is_stack_for(
     and every level, layer in layers {
       0 <= layer < wanted.layers.size
         and chosen.overlay_of(id, layer) == streams[level + 1].plane
+        and (chosen.side_of(id, layer) == :beneath) == streams[level + 1].is_beneath
         and is_layer_on(streams[level + 1], wanted.layers[layer], monitor)
     }
 }
@@ -90,6 +91,7 @@ spec fn is_background_of(stream: Stream, id: MonitorId, monitor: Monitor) -> Boo
   stream.plane == max_overlays + id
     and stream.image == Image { address: monitor.background, width, height, format: :argb8888 }
     and stream.area == Area { x: 0, y: 0, width, height }
+    and not stream.is_beneath
 }
 
 spec fn is_layer_on(stream: Stream, layer: Layer, monitor: Monitor) -> Bool {
@@ -122,6 +124,13 @@ pub spec fn level_of(plan: Plan, id: MonitorId, layer: Size) -> Int? {
   plan.streams(id).find_where(stream => stream.plane == overlay)
 }
 
+// Whether the chip blends one of a monitor's streams before another, as registers.stet says.
+pub spec fn is_blended_before(streams: [Stream], first: Int, second: Int) -> Bool {
+  a = streams.get(first) else return false
+  b = streams.get(second) else return false
+  if a.is_beneath == b.is_beneath { first < second } else { a.is_beneath }
+}
+
 // It has no plane but the monitor's background, and the overlays of its layers below `end`.
 spec fn has_planes_of(footprint: Footprint, chosen: Selection, id: MonitorId, end: Int) -> Bool {
   footprint.is_for(id) and every overlay in 0..max_overlays {
@@ -134,12 +143,15 @@ spec fn has_planes_of(footprint: Footprint, chosen: Selection, id: MonitorId, en
 }
 
 // The monitors share no block or plane, and stay inside the memory and the budget. Each overlay
-// that's used exists, and can read and scale its layer.
+// that's used exists, and can read and scale its layer. It's only beneath the background if that
+// layer is solid and the chip can show it there.
 pub spec fn fits(plan: Plan, chip: Chip, wanted: Arrangement) -> Bool {
   is_safe(chip, footprints_of(plan.setups)) and every id in 0..monitor_count {
     every at, layer in wanted.layers {
       if plan.overlay_of(id, at) is some(overlay) {
-        overlay < chip.overlays.size and chip.overlays[overlay].can_show(layer)
+        overlay < chip.overlays.size
+          and chip.overlays[overlay].can_show(layer)
+          and (plan.side_of(id, at) == :above or layer.is_solid and chip.can_show_beneath)
       }
     }
   }

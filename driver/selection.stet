@@ -1,5 +1,5 @@
-// Chooses the layers that get overlays. Every overlay is shown above the background, so a layer can
-// only be lifted out of it together with all the layers that cover it.
+// Chooses the layers that get overlays. A layer can only be lifted above the background together
+// with all the layers that cover it. A solid one may go beneath it alone, if the chip allows.
 
 part proofs/selection
 
@@ -13,14 +13,18 @@ import ./queue { Demand }
 import ./setup { Footprint, is_safe }
 import ./shortlist { Candidate, Shortlist }
 
+// Where an overlay is blended, compared with its monitor's background.
+pub type Side = above | beneath
+
 // A layer that has an overlay on one monitor, and the part of the desktop where that shows it.
-pub data Pick { monitor: MonitorId, layer: Size, visible: Area, demand: Demand }
+pub data Pick { monitor: MonitorId, layer: Size, visible: Area, demand: Demand, side: Side }
 
 const unused = Pick {
   monitor: 0,
   layer: 0,
   visible: Area { x: 0, y: 0, width: 1, height: 1 },
   demand: Demand { drain: 0, threshold: 0, blocks: 0 },
+  side: :above,
 }
 
 // The picks, the requests and the changeover's overlays are all in the same order.
@@ -49,10 +53,23 @@ pub type Selection {
 
   claim every method { @backgrounds == old @backgrounds }
 
-// Goes down the shortlist, and lifts each layer that still fits the chip. If no changeover leads
-// there, it settles for some of those layers, so that the next one does. `needs` are those of the
-// backgrounds, which have to fit the chip.
+// Chooses the layers, and then their sides. `needs` are those of the backgrounds, which have to fit
+// the chip.
 pub fn select(chip: Chip, before: Footprints, wanted: Arrangement, needs: Needs) -> Selection {
+  proved require is_settled(chip, before), are_backgrounds(chip, needs)
+  claim never panics except ["deep recursion"]
+  claim terminates
+  claim result.backgrounds == needs
+  claim result.is_closed(wanted) and result.is_sound(chip, before, wanted)
+
+  var chosen = choose_layers(chip, before, wanted, needs)
+  chosen.raise_uncovered(chip, before, wanted)
+  chosen
+}
+
+// Goes down the shortlist, and lifts each layer that still fits the chip. If no changeover leads
+// there, it settles for some of those layers, so that the next one does.
+fn choose_layers(chip: Chip, before: Footprints, wanted: Arrangement, needs: Needs) -> Selection {
   proved require is_settled(chip, before), are_backgrounds(chip, needs)
   claim never panics except ["deep recursion"]
   claim terminates
@@ -105,6 +122,10 @@ pub fn Selection.overlay_of(self, monitor: MonitorId, layer: Size) -> OverlayId?
   @changeover.overlays[try @find(monitor, layer)]
 }
 
+pub fn Selection.side_of(self, monitor: MonitorId, layer: Size) -> Side? {
+  @slots[try @find(monitor, layer)].side
+}
+
 // The position among the picks of a monitor's lowest layer that's at `from` or above it.
 pub fn Selection.lowest_from(self, monitor: MonitorId, from: Size) -> Size? {
   claim if result is some(at) {
@@ -150,13 +171,19 @@ fn Selection.try_to_lift(
 
   Candidate { monitor, layer, .. } = candidate
   if @count == chip.overlays.size or @find(monitor, layer) is not none { return }
-  if wanted.is_hidden(monitor, layer) { return }
   var trial = self
-  if trial.lift(chip, before, wanted, monitor, layer) { self = trial }
+  fits = if chip.can_show_beneath and wanted.layers[layer].is_solid {
+    trial.add(chip, before, wanted, monitor, layer, :beneath)
+  } else {
+    trial.lift(chip, before, wanted, monitor, layer)
+  }
+
+  // This looks at every layer above, so it's left until last. Few trials get that far.
+  if fits and not wanted.is_hidden(monitor, layer) { self = trial }
 }
 
-// Adds a layer, those that cover it, those that cover them, and so on. If they don't all fit, it
-// returns false, and the selection is only good for throwing away.
+// Puts a layer above the background, with those that cover it, those that cover them, and so on. If
+// they don't all fit, it returns false, and the selection is only good for throwing away.
 fn Selection.lift(
   edit self,
   chip: Chip,
@@ -172,19 +199,57 @@ fn Selection.lift(
   claim terminates
   claim if result { @is_closed(wanted) and @is_sound(chip, before, wanted) }
 
-  // The earlier picks already have all that covers them.
-  first_new = @count
-  if not @add(chip, before, wanted, monitor, bottom) { return false }
+  // The picks before this one are either beneath, or already have all that covers them.
+  var first_open: Size = @count
+  if not @add(chip, before, wanted, monitor, bottom, :above) { return false }
   for at in bottom + 1..wanted.layers.size {
-    invariant every i in first_new..@count { @slots[i].monitor == monitor and @slots[i].layer < at }
+    invariant first_open <= @count and @is_sound(chip, before, wanted)
     invariant every i in 0..@count {
-      @has_covers(wanted, @slots[i], if i < first_new { wanted.layers.size } else { at })
+      is_open = i >= first_open and @slots[i].monitor == monitor
+      @has_covers(wanted, @slots[i], if is_open { at } else { wanted.layers.size })
     }
 
     area = wanted.layers[at].area
-    if @slots[first_new..@count].any(pick => pick.visible.overlaps(area))
-        and @find(monitor, at) is none
-        and not @add(chip, before, wanted, monitor, at) {
+    if not @slots[first_open..@count].any(
+      pick => pick.is_under(monitor, at, area) and pick.side is :above
+    ) {
+      continue
+    }
+
+    if @find(monitor, at) is some(earlier) {
+      if @slots[earlier].side is :beneath { first_open = min(first_open, earlier) }
+      @slots[earlier].side = :above
+    } else if not @add(chip, before, wanted, monitor, at, :above) {
+      return false
+    }
+  }
+
+  true
+}
+
+// Whether a layer with this position and area covers the pick on a monitor.
+fn Pick.is_under(self, monitor: MonitorId, layer: Size, area: Area) -> Bool {
+  @visible.overlaps(area) and @monitor == monitor and @layer < layer
+}
+
+// A solid layer that was lifted alone only stays beneath if something that covers it isn't above.
+fn Selection.raise_uncovered(edit self, chip: Chip, before: Footprints, wanted: Arrangement) {
+  proved require @is_closed(wanted), @is_sound(chip, before, wanted)
+  claim never panics
+  claim terminates
+  claim @is_closed(wanted) and @is_sound(chip, before, wanted)
+
+  while @picks().find_where(pick => @can_raise(wanted, pick)) is some(at) {
+    decreases @picks().count(pick => pick.side is :beneath)
+
+    @slots[at].side = :above
+  }
+}
+
+fn Selection.can_raise(self, wanted: Arrangement, pick: Pick) -> Bool {
+  if pick.side is :above { return false }
+  for at in pick.layer + 1..wanted.layers.size {
+    if pick.visible.overlaps(wanted.layers[at].area) and @side_of(pick.monitor, at) != :above {
       return false
     }
   }
@@ -200,15 +265,18 @@ fn Selection.add(
   wanted: Arrangement,
   monitor: MonitorId,
   at: Size,
+  side: Side,
 ) -> Bool {
   proved require is_safe(chip, before), @is_sound(chip, before, wanted)
   proved require @find(monitor, at) is none, shown_part(wanted, monitor, at) is not none
+  proved require side is :above or chip.can_show_beneath and wanted.layers[at].is_solid
   claim never panics except ["deep recursion"]
   claim terminates
   claim if result {
     @count == old @count + 1
       and @slots[old @count].monitor == monitor
       and @slots[old @count].layer == at
+      and @slots[old @count].side == side
       and shown_part(wanted, monitor, at) == @slots[old @count].visible
       and every i in 0..old @count { @slots[i] == old @slots[i] }
   }
@@ -222,7 +290,7 @@ fn Selection.add(
   demand = queue.demand(chip, queue.drain_rate(screen.mode, layer.image, layer.area, visible))
 
   prove @needs[monitor].blocks <= chip.blocks and @needs[monitor].bandwidth <= chip.budget
-  @slots[@count] = Pick { monitor, layer: at, visible, demand }
+  @slots[@count] = Pick { monitor, layer: at, visible, demand, side }
   @requests[@count] = Request { monitor, able: chip.overlays_for(layer) & @allowed[monitor] }
   @count += 1
   @needs[monitor].blocks += demand.blocks
@@ -231,7 +299,7 @@ fn Selection.add(
   true
 }
 
-// Every layer that covers a pick has been picked too.
+// Every layer that covers a pick that's above the background has been picked, and is above it too.
 pub spec fn Selection.is_closed(self, wanted: Arrangement) -> Bool {
   every i in 0..@count { @has_covers(wanted, @slots[i], wanted.layers.size) }
 }
@@ -240,9 +308,11 @@ pub spec fn Selection.is_closed(self, wanted: Arrangement) -> Bool {
 spec fn Selection.has_covers(self, wanted: Arrangement, pick: Pick, end: Int) -> Bool {
   shown_part(wanted, pick.monitor, pick.layer) == pick.visible
     and every upper in pick.layer + 1..min(end, wanted.layers.size) {
-      if pick.visible.overlaps(wanted.layers[upper].area) {
+      if pick.side is :above and pick.visible.overlaps(wanted.layers[upper].area) {
         any i in 0..@count {
-          @slots[i].monitor == pick.monitor and @slots[i].layer == upper
+          @slots[i].monitor == pick.monitor
+            and @slots[i].layer == upper
+            and @slots[i].side is :above
         }
       }
     }
@@ -256,13 +326,16 @@ pub spec fn meet_on(wanted: Arrangement, monitor: MonitorId, layer: Size, other:
   shown_part(wanted, monitor, layer) is some(visible) and visible.overlaps(other)
 }
 
-// Each pick has its layer's demand and request, and the changeover meets them all.
+// Each pick has its layer's demand and request, and the changeover meets them all. A pick is only
+// beneath if it may be.
 pub spec fn Selection.is_sound(self, chip: Chip, before: Footprints, wanted: Arrangement) -> Bool {
   @count <= chip.overlays.size
     and are_in_range(@needs)
     and @changeover.is_valid(chip, before, @needs, @requests[..@count])
     and every i in 0..@count {
       @slots[i].is_measured(chip, wanted)
+        and (@slots[i].side is :above
+          or chip.can_show_beneath and wanted.layers[@slots[i].layer].is_solid)
         and @requests[i].monitor == @slots[i].monitor
         and @requests[i].able & ~chip.overlays_for(wanted.layers[@slots[i].layer]) == 0
     }

@@ -1,7 +1,7 @@
 // A plan follows on from the last commit. These test what that may change, and what it mustn't.
 
 import random
-import ../planes { Arrangement, Chip, Driver, Layer, Monitor, MonitorId, Plan }
+import ../planes { Arrangement, Chip, Driver, Layer, Monitor, MonitorId, Plan, Side }
 import ../registers { Address, MonitorRegister, Registers }
 import ./worlds {
   any_chip, any_contest, any_fussy_chip, any_real_chip, any_real_desktop, any_successor,
@@ -21,12 +21,12 @@ Updates is Registers {
 }
 
 // What a plan puts on one monitor, and the overlays that it uses there, in no particular pairing.
-data View { monitor: Monitor? = none, lifted: List<Layer> = [], planes: List<Int> = [] }
+data View { monitor: Monitor? = none, lifted: List<(Layer, Side)> = [], planes: List<Int> = [] }
 
 fn view_of(plan: Plan, wanted: Arrangement, id: MonitorId) -> View {
-  var lifted = List<Layer>()
+  var lifted = List<(Layer, Side)>()
   for at, layer in wanted.layers {
-    if plan.overlay_of(id, at) is not none { lifted.push(layer) }
+    if plan.side_of(id, at) is some(side) { lifted.push((layer, side)) }
   }
 
   planes = plan.streams(id).map(stream => Int(stream.plane)).sorted()
@@ -49,7 +49,7 @@ fn History.show(edit self, wanted: Arrangement) {
   @views = views
 }
 
-fn History.lifted(self) -> List<List<Layer>> { @views.map(view => view.lifted) }
+fn History.lifted(self) -> List<List<(Layer, Side)>> { @views.map(view => view.lifted) }
 
 type World = tiny | fussy | real
 
@@ -76,7 +76,7 @@ fn any_script(world: World, seed: u64) -> (Chip, List<Arrangement>) {
   (hardware, script)
 }
 
-test "a monitor is only updated if it gets other layers or other overlays" (
+test "a monitor is only updated if it gets other layers, sides or overlays" (
   world: World,
   seed: u64,
 ) {
@@ -145,7 +145,10 @@ test "addresses don't affect where layers go" (world: World, seed: u64) {
 
     again = history.driver.check(redrawn)
     for id in 0..3 {
-      for at in 0..wanted.layers.size { expect again.overlay_of(id, at) == plan.overlay_of(id, at) }
+      for at in 0..wanted.layers.size {
+        expect again.overlay_of(id, at) == plan.overlay_of(id, at)
+        expect again.side_of(id, at) == plan.side_of(id, at)
+      }
     }
 
     history.show(wanted)

@@ -216,15 +216,31 @@ fn Problem.lift(self, candidates: [Part]) -> List<Part> {
   var lifted = List<Part>()
   for candidate in candidates {
     var trial = copy lifted
-    trial.push_unique(candidate)
-    for part in @parts {
-      if trial.any(lower => part.covers(lower)) { trial.push_unique(part) }
-    }
-
+    for part in @needed_for(candidate) { trial.push_unique(part) }
     if @fits(trial) { lifted = trial }
   }
 
   @parts.filter(part => lifted.has(part))
+}
+
+// The parts that need overlays if one is to be lifted. The parts are listed from the bottom up.
+fn Problem.needed_for(self, tried: Part) -> List<Part> {
+  var needed: List<Part> = [tried]
+  if @hardware.can_show_beneath and @is_solid(tried) { return needed }
+  for part in @parts {
+    if needed.any(lower => part.covers(lower)) { needed.push(part) }
+  }
+
+  needed
+}
+
+fn Problem.above(self, lifted: [Part]) -> List<Part> {
+  var above = List<Part>()
+  for part in reverse lifted {
+    if @parts.all(upper => not upper.covers(part) or above.has(upper)) { above.insert(0, part) }
+  }
+
+  above
 }
 
 fn usage_of(plan: Plan) -> List<Use> {
@@ -233,6 +249,10 @@ fn usage_of(plan: Plan) -> List<Use> {
     bandwidth: plan.streams(id).sum(stream => Int(stream.drain)),
     overlays: plan.streams(id).map(stream => Int(stream.plane)),
   })
+}
+
+fn has_part(parts: [Part], monitor: Int, layer: Int) -> Bool {
+  parts.any(part => part.monitor == monitor and part.layer == layer)
 }
 
 // A driver and its chip, and what the plain planner needs to know of the last commit.
@@ -266,12 +286,14 @@ fn Bench.show(edit self, wanted: Arrangement) -> List<Part> {
   expect not is_hurried and problem.has_room(bare)
   lifted = problem.parts.filter(part => plan.overlay_of(part.monitor, part.layer) is not none)
   problem.expect_solved_by(plan, lifted)
+  above = problem.above(lifted)
   hidden = problem.parts.filter(part => problem.is_hidden(part))
   for id in 0..3 {
     for at in 0..wanted.layers.size {
-      expect (plan.overlay_of(id, at) is not none)
-        == lifted.any(part => part.monitor == id and part.layer == at)
-      expect wanted.is_hidden(id, at) == hidden.any(part => part.monitor == id and part.layer == at)
+      expect (plan.overlay_of(id, at) is not none) == has_part(lifted, id, at)
+      expect (plan.side_of(id, at) is not none) == has_part(lifted, id, at)
+      expect (plan.side_of(id, at) == :above) == has_part(above, id, at)
+      expect wanted.is_hidden(id, at) == has_part(hidden, id, at)
     }
   }
 
@@ -285,22 +307,29 @@ fn Bench.show(edit self, wanted: Arrangement) -> List<Part> {
   }
 
   expect @simulator.fault is none
-  for part in lifted { @expect_corners(wanted, lifted, part) }
+  for part in lifted { @expect_corners(wanted, lifted, above, part) }
   lifted
 }
 
-// At each corner of a part, the chip blends the background and then the lifted layers in order.
-fn Bench.expect_corners(self, wanted: Arrangement, lifted: [Part], part: Part) {
+// At each corner of a part, the chip blends the layers beneath, the background and the layers
+// above.
+fn Bench.expect_corners(self, wanted: Arrangement, lifted: [Part], above: [Part], part: Part) {
   monitor = wanted.monitors[part.monitor] else panic("a part's monitor is on")
   for x in [part.columns.first, part.columns.last] {
     for y in [part.rows.first, part.rows.last] {
       here = lifted.filter(
         other => other.monitor == part.monitor and other.columns.has(x) and other.rows.has(y)
       )
+      under = addresses(wanted, here.filter(other => not above.has(other)))
+      over = addresses(wanted, here.filter(other => above.has(other)))
       expect @simulator.images_at(part.monitor, x - monitor.x, y - monitor.y)
-        == [monitor.background] + here.map(other => wanted.layers[other.layer].image.address)
+        == under + [monitor.background] + over
     }
   }
+}
+
+fn addresses(wanted: Arrangement, parts: [Part]) -> List<u32> {
+  parts.map(part => wanted.layers[part.layer].image.address)
 }
 
 // Returns the number of layers that were lifted.

@@ -6,7 +6,7 @@ import ../registers { Address, Registers }
 import ../simulator { Simulator }
 import ./worlds { any_chip, any_successor, pixels }
 
-// The images on overlays at each pixel of a monitor, above its background.
+// The images that are blended at each pixel of a monitor, from the bottom up.
 type Picture = List<List<u32>>
 
 // No random monitor is larger, and none takes longer over a frame.
@@ -50,8 +50,8 @@ type Session {
   pictures: [List<Picture>; 3],
 }
 
-// What a monitor has to show. On the way, it checks that the layers left in the background, with
-// those on overlays above them, come out in the arrangement's order.
+// What a monitor has to show. On the way, it checks that only a solid layer goes beneath, and that
+// no layer goes beneath or in the background while one that it covers is above.
 fn picture_for(wanted: Arrangement, plan: Plan, id: MonitorId) -> Picture {
   var picture: Picture = List.filled(widest * tallest, [])
   monitor = wanted.monitors[id] else return picture
@@ -67,11 +67,11 @@ fn picture_for(wanted: Arrangement, plan: Plan, id: MonitorId) -> Picture {
   for at, layer in wanted.layers {
     for (x, y) in pixels(monitor, layer.area) {
       edit stack = picture[(y - monitor.y) * widest + x - monitor.x]
-      if plan.overlay_of(id, at) is none {
-        expect stack.size == 1
-      } else {
-        stack.push(layer.image.address)
-      }
+      side = plan.side_of(id, at)
+      expect side == :above or stack.last() == monitor.background
+      expect side != :beneath or layer.is_solid
+      if side == :above { stack.push(layer.image.address) }
+      if side == :beneath { stack.insert(stack.size - 1, layer.image.address) }
     }
   }
 

@@ -26,6 +26,7 @@ pub fn any_chip(edit rng: Rng) -> Chip {
     budget: u32(rng.between(35, 120)),
     pause,
     recovery: rng.between(1, 20),
+    can_show_beneath: rng.chance(0.6),
   }
 }
 
@@ -84,7 +85,15 @@ pub fn any_fussy_chip(edit rng: Rng) -> Chip {
     overlays.push(Overlay { max_width, max_height: 8 - max_width })
   }
 
-  Chip { overlays, blocks: 64, block_bytes: 64, budget: 1000, pause: 1, recovery: 10 }
+  Chip {
+    overlays,
+    blocks: 64,
+    block_bytes: 64,
+    budget: 1000,
+    pause: 1,
+    recovery: 10,
+    can_show_beneath: rng.chance(0.6),
+  }
 }
 
 // As many moving layers as such a chip may have overlays. Each is on one of three monitors.
@@ -127,6 +136,7 @@ pub fn any_real_chip(edit rng: Rng) -> Chip {
     blocks: rng.between(36, 64),
     budget: u32(rng.between(5000, 10_000)),
     pause: rng.between(10, 25),
+    can_show_beneath: rng.chance(0.6),
   }
 }
 

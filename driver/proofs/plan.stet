@@ -24,6 +24,8 @@ pub proof fn levels_rise(plan: Plan, wanted: Arrangement, id: MonitorId, lower: 
     and (above == 0) == (plan.overlay_of(id, upper) is none)
     and 0 <= above
     and (above == 0 or below < above)
+    and plan.streams(id)[below].is_beneath == (plan.side_of(id, lower) == :beneath)
+    and plan.streams(id)[above].is_beneath == (plan.side_of(id, upper) == :beneath)
 
   // The lower layer's level is a position in the list of lifted layers, which is in order.
   level_is_position(plan, wanted, id, lower)

@@ -1,10 +1,10 @@
 // Commits random arrangements at random moments to a simulated chip whose memory pauses at random.
 
 import random { Rng }
-import ../planes { Area, Arrangement, Chip, Driver, MonitorId, Plan }
+import ../planes { Area, Arrangement, Chip, Driver, Layer, MonitorId, Plan, Side }
 import ../registers { Address, Registers }
 import ../simulator { Simulator }
-import ./worlds { any_chip, any_successor, pixels }
+import ./worlds { any_chip, any_successor, pixels, with_still_window }
 
 // The images that are blended at each pixel of a monitor, from the bottom up.
 type Picture = List<List<u32>>
@@ -48,6 +48,10 @@ type Session {
 
   // For each monitor, what it last showed and then what has been committed since.
   pictures: [List<Picture>; 3],
+
+  // The last commit's lifted layers, and how often a layer has stayed lifted and changed sides.
+  sides: List<(Layer, MonitorId, Side)> = [],
+  side_changes: Size = 0,
 }
 
 // What a monitor has to show. On the way, it checks that only a solid layer goes beneath, and that
@@ -76,6 +80,49 @@ fn picture_for(wanted: Arrangement, plan: Plan, id: MonitorId) -> Picture {
   }
 
   picture
+}
+
+// The layers that can be seen at a pixel, from the bottom up. If two pixels have the same ones,
+// they look alike whatever the images hold.
+type Look = List<Layer>
+
+fn draw(edit look: Look, layer: Layer) {
+  if layer.is_solid { look.clear() }
+  look.push(layer)
+}
+
+// Draws a monitor's background as the plan says, blends the picture's images with it, and expects
+// each pixel to look as if all the layers had been drawn in order.
+fn expect_right_looks(wanted: Arrangement, plan: Plan, id: MonitorId, picture: Picture) {
+  monitor = wanted.monitors[id] else return
+  var in_order = List.filled(picture.size, Look()), background = List.filled(picture.size, Look())
+  for at, layer in wanted.layers {
+    for (x, y) in pixels(monitor, layer.area) {
+      pixel = (y - monitor.y) * widest + x - monitor.x
+      draw(edit in_order[pixel], layer)
+      if wanted.is_hidden(id, at) { continue }
+      match plan.side_of(id, at) {
+        none => draw(edit background[pixel], layer)
+        some(:beneath) => background[pixel].clear()
+        some(:above) => {}
+      }
+    }
+  }
+
+  for pixel, images in picture {
+    var blended = Look()
+    for address in images {
+      layers = if address == monitor.background {
+        background[pixel]
+      } else {
+        [wanted.layers[address]]
+      }
+
+      for layer in layers { draw(edit blended, layer) }
+    }
+
+    expect blended == in_order[pixel]
+  }
 }
 
 fn Session.shown(self, id: MonitorId) -> Picture {
@@ -111,12 +158,24 @@ fn Session.offer(edit self, wanted: Arrangement) -> Bool {
     return false
   }
 
-  for id in 0..3 { @pictures[id].push(picture_for(wanted, plan, id)) }
+  var sides = List<(Layer, MonitorId, Side)>()
+  for id in 0..3 {
+    picture = picture_for(wanted, plan, id)
+    expect_right_looks(wanted, plan, id, picture)
+    @pictures[id].push(picture)
+    for at, layer in wanted.layers {
+      side = plan.side_of(id, at) else continue
+      sides.push((layer, id, side))
+      @side_changes += Int(@sides.has((layer, id, if side is :above { :beneath } else { :above })))
+    }
+  }
+
+  @sides = sides
   true
 }
 
-// Returns the number of arrangements that were accepted.
-fn play(seed: u64) -> Int {
+// Returns the number of arrangements that were accepted, and of layers that changed sides.
+fn play(seed: u64) -> (Int, Int) {
   var rng = random.new(seed)
   hardware = any_chip(edit rng)
   dark: Picture = List.filled(widest * tallest, [])
@@ -132,6 +191,15 @@ fn play(seed: u64) -> Int {
     wanted = any_successor(edit session.rng, wanted)
     accepted += Int(session.offer(wanted))
     session.run(session.rng.below(100))
+
+    // A window that opens and closes above everything sends solid layers beneath and back.
+    if session.rng.chance(0.3) {
+      for next in [with_still_window(edit session.rng, wanted), wanted] {
+        _ = session.offer(next)
+        session.run(session.rng.below(100))
+      }
+    }
+
     if session.rng.chance(0.3) {
       // One frame for what was already written, and one for each monitor's turn.
       for _ in 0..4 { session.run(longest_frame) }
@@ -139,7 +207,7 @@ fn play(seed: u64) -> Int {
     }
   }
 
-  accepted
+  (accepted, session.side_changes)
 }
 
 test "the chip only ever shows committed pictures, breaks no rule, and catches up" (seed: u64) {
@@ -148,6 +216,12 @@ test "the chip only ever shows committed pictures, breaks no rule, and catches u
 
 test "most random arrangements are accepted, so the sessions do test something" {
   var accepted = 0
-  for seed in 0..50 { accepted += play(u64(seed)) }
+  for seed in 0..50 { accepted += play(u64(seed)).0 }
   expect 500 < accepted < 950
+}
+
+test "layers often change sides in the sessions" {
+  var changes = 0
+  for seed in 0..100 { changes += play(u64(seed)).1 }
+  expect changes > 50
 }

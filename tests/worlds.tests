@@ -77,6 +77,13 @@ pub fn any_successor(edit rng: Rng, last: Arrangement) -> Arrangement {
   Arrangement { monitors, layers }
 }
 
+// Adds a window on top that's wide enough to reach across the monitors.
+pub fn with_still_window(edit rng: Rng, last: Arrangement) -> Arrangement {
+  area = Area { x: rng.below(8), y: rng.below(4), width: 16, height: rng.between(1, 4) }
+  image = Image { address: u32(last.layers.size), width: area.width, height: area.height }
+  Arrangement { ..last, layers: last.layers + [Layer { image, area }] }
+}
+
 // It has queue and bandwidth to spare, but each overlay only takes some shapes.
 pub fn any_fussy_chip(edit rng: Rng) -> Chip {
   var overlays = List<Overlay>()

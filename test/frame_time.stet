@@ -38,6 +38,15 @@ fn worst(count: Size) -> Arrangement {
   Arrangement { monitors: monitors(0), layers }
 }
 
+// The same with room for what each of the busiest takes with it. They're only turned down after a
+// second look at all the solid layers above them, as the very top one hides them.
+fn worst_solid(count: Size) -> Arrangement {
+  var wanted = worst(count + 1)
+  _ = wanted.layers.remove(64)
+  for edit upper in wanted.layers[64..] { upper.is_solid = true }
+  wanted
+}
+
 fn monitors(spacing: Int) -> [Monitor?; 3] {
   first = Monitor { mode: ultra_hd_60, background: 0 }
   [first, Monitor { ..first, x: spacing }, Monitor { ..first, x: 2 * spacing }]
@@ -67,6 +76,7 @@ fn main() -> u8 {
     ("worst", worst(100)),
     ("worst", worst(1000)),
     ("worst", worst(3000)),
+    ("worst with solid layers", worst_solid(1000)),
   ] {
     time = time_check(driver, wanted)
     Console.print("{name}, {wanted.layers.size} layers: {time}")

@@ -124,7 +124,10 @@ pub fn Driver.check(self, wanted: Arrangement) -> Plan fails Refusal uses nothin
   claim if succeeds and @waiting() == 0 { @accepts(result) }
 
   // The plan shows what was asked for, in the right order.
-  claim if succeeds { plan.keeps_order(result, wanted) }
+  claim if succeeds {
+    plan.keeps_order(result, wanted) and plan.prefers_above(result, wanted)
+  }
+
   claim if succeeds {
     every id in 0..monitor_count { plan.shows(result, wanted, id) }
   }

@@ -52,7 +52,10 @@ pub fn make(chip: Frozen<Chip>, before: Footprints, wanted: Arrangement) -> Plan
 
   claim fails == (refusal_of(chip, wanted) is not none)
   claim if fails refusal { refusal_of(chip, wanted) == refusal }
-  claim if succeeds { keeps_order(result, wanted) }
+  claim if succeeds {
+    keeps_order(result, wanted) and prefers_above(result, wanted)
+  }
+
   claim if succeeds {
     every id in 0..monitor_count { shows(result, wanted, id) }
   }
@@ -72,6 +75,7 @@ pub fn make(chip: Frozen<Chip>, before: Footprints, wanted: Arrangement) -> Plan
   proof forms_route(chip, before, wanted, chosen, pools, footprints_of(setups))
   made = Plan { chip, before, selection: chosen, setups }
   proof closed_keeps_order(made, wanted)
+  proof raised_prefers_above(made, wanted)
   made
 }
 

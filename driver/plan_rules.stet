@@ -16,6 +16,20 @@ pub spec fn keeps_order(plan: Plan, wanted: Arrangement) -> Bool {
   }
 }
 
+// A layer has a side if it has an overlay, and is only beneath if something that covers it isn't
+// above.
+pub spec fn prefers_above(plan: Plan, wanted: Arrangement) -> Bool {
+  every id in 0..monitor_count {
+    every lower in 0..wanted.layers.size {
+      (plan.side_of(id, lower) is none) == (plan.overlay_of(id, lower) is none)
+        and (plan.side_of(id, lower) != :beneath or any upper in lower + 1..wanted.layers.size {
+          selection.meet_on(wanted, id, lower, wanted.layers[upper].area)
+            and plan.side_of(id, upper) != :above
+        })
+    }
+  }
+}
+
 // Why an arrangement has to be refused, if it does. Its layers play no part.
 pub spec fn refusal_of(chip: Chip, wanted: Arrangement) -> Refusal? {
   [a, b, c] = wanted.monitors

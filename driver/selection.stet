@@ -3,7 +3,7 @@
 
 part proofs/selection
 
-import ../model/arrangement { Area, Arrangement, MonitorId, monitor_count }
+import ../model/arrangement { Area, Arrangement, MonitorId, monitor_count, shown_part }
 import ../model/chip { Chip, OverlayId, max_overlays }
 import ./changeover {
   Allotment, Changeover, Footprints, Needs, Request, any_overlay, are_backgrounds, are_in_range,
@@ -61,6 +61,7 @@ pub fn select(chip: Chip, before: Footprints, wanted: Arrangement, needs: Needs)
   claim terminates
   claim result.backgrounds == needs
   claim result.is_closed(wanted) and result.is_sound(chip, before, wanted)
+  claim result.is_raised(wanted)
 
   var chosen = choose_layers(chip, before, wanted, needs)
   chosen.raise_uncovered(chip, before, wanted)
@@ -238,6 +239,7 @@ fn Selection.raise_uncovered(edit self, chip: Chip, before: Footprints, wanted: 
   claim never panics
   claim terminates
   claim @is_closed(wanted) and @is_sound(chip, before, wanted)
+  claim @is_raised(wanted)
 
   while @picks().find_where(pick => @can_raise(wanted, pick)) is some(at) {
     decreases @picks().count(pick => pick.side is :beneath)
@@ -247,6 +249,8 @@ fn Selection.raise_uncovered(edit self, chip: Chip, before: Footprints, wanted: 
 }
 
 fn Selection.can_raise(self, wanted: Arrangement, pick: Pick) -> Bool {
+  claim result == (pick.side is :beneath and not @holds_down(wanted, pick))
+
   if pick.side is :above { return false }
   for at in pick.layer + 1..wanted.layers.size {
     if pick.visible.overlaps(wanted.layers[at].area) and @side_of(pick.monitor, at) != :above {
@@ -318,8 +322,16 @@ spec fn Selection.has_covers(self, wanted: Arrangement, pick: Pick, end: Int) ->
     }
 }
 
-spec fn shown_part(wanted: Arrangement, monitor: MonitorId, layer: Size) -> Area? {
-  (try wanted.layers.get(layer)).area.intersection((try wanted.monitors[monitor]).area())
+// No pick is beneath the background without need.
+pub spec fn Selection.is_raised(self, wanted: Arrangement) -> Bool {
+  every i in 0..@count { @slots[i].side is :above or @holds_down(wanted, @slots[i]) }
+}
+
+// Some layer that covers the pick is in the background or beneath it.
+spec fn Selection.holds_down(self, wanted: Arrangement, pick: Pick) -> Bool {
+  any upper in pick.layer + 1..wanted.layers.size {
+    pick.visible.overlaps(wanted.layers[upper].area) and @side_of(pick.monitor, upper) != :above
+  }
 }
 
 pub spec fn meet_on(wanted: Arrangement, monitor: MonitorId, layer: Size, other: Area) -> Bool {

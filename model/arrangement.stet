@@ -49,10 +49,22 @@ pub data Arrangement { monitors: [Monitor?; monitor_count], layers: List<Layer> 
 // Whether a layer has a part on a monitor, and all of that part lies within one solid layer that's
 // higher in the stack. It needn't be drawn there. `layer` is a position in `layers`.
 pub fn Arrangement.is_hidden(self, monitor: MonitorId, layer: Size) -> Bool {
+  claim never panics
+  claim result == any upper in layer + 1..@layers.size {
+    @layers[upper].is_solid
+      and shown_part(self, monitor, layer) is some(part)
+      and @layers[upper].area.contains(part)
+  }
+
   screen = @monitors[monitor] else return false
   lower = @layers.get(layer) else return false
   visible = lower.area.intersection(screen.area()) else return false
   @layers[layer + 1..].any(upper => upper.is_solid and upper.area.contains(visible))
+}
+
+// The pixels of the desktop at which a layer is on a monitor, if there are any.
+pub spec fn shown_part(wanted: Arrangement, monitor: MonitorId, layer: Size) -> Area? {
+  (try wanted.layers.get(layer)).area.intersection((try wanted.monitors[monitor]).area())
 }
 
 pub fn Monitor.area(self) -> Area {
@@ -77,6 +89,11 @@ pub fn Area.overlaps(self, other: Area) -> Bool {
 
 // Whether it has every pixel of the other.
 fn Area.contains(self, other: Area) -> Bool {
+  claim result == every x: Int, y: Int { not other.has(x, y) or @has(x, y) }
+
+  // If any pixel is outside, one of these two corners is.
+  prove other.has(other.x, other.y)
+  prove other.has(other.x + other.width - 1, other.y + other.height - 1)
   @x <= other.x
     and other.x + other.width <= @x + @width
     and @y <= other.y

@@ -7,6 +7,11 @@ proof fn closed_keeps_order(plan: Plan, wanted: Arrangement) {
   claim keeps_order(plan, wanted)
 }
 
+proof fn raised_prefers_above(plan: Plan, wanted: Arrangement) {
+  require plan.selection.is_closed(wanted), plan.selection.is_raised(wanted)
+  claim prefers_above(plan, wanted)
+}
+
 proof fn lifted_is_same(chosen: Selection, id: MonitorId, from: Int, to: Int) {
   require from <= to,
     every pick in chosen.picks() { pick.monitor != id or not from <= pick.layer < to }

@@ -1,12 +1,14 @@
 // This file is only here for its proofs.
 
+part driver/proofs/looks
+
 import ./driver/plan { is_blended_before, level_of }
 import ./driver/queue
 import ./driver/selection
 import ./driver/setup { Setup, Stream }
 import ./hardware/fifo { Fifo, refill_rate }
 import ./model/chip { Chip }
-import ./planes { Area, Arrangement, Driver, Image, Mode, MonitorId, Plan, all_had_latched }
+import ./planes { Area, Arrangement, Driver, Image, Mode, MonitorId, Plan, Side, all_had_latched }
 import ./registers { Address, Registers, register_count }
 
 // Where two layers share a pixel of a monitor, the upper one is blended later, unless the lower
@@ -35,6 +37,71 @@ pub proof fn upper_is_on_top(
   prove selection.meet_on(wanted, id, lower, wanted.layers[upper].area)
 
   if driver.check(wanted) returns made { plan.levels_rise(made, wanted, id, lower, upper) }
+}
+
+// A pixel of the desktop, as one monitor shows it.
+pub data Pixel { monitor: MonitorId, x: Int, y: Int }
+
+// If the caller draws the backgrounds as the plan says, then each pixel looks as if all the layers
+// had been drawn in order.
+pub proof fn looks_as_if_in_order(driver: Driver, wanted: Arrangement, pixel: Pixel) {
+  require is_shown(wanted, pixel)
+  claim if driver.check(wanted) returns made {
+    looks_right(made, wanted, pixel, wanted.layers.size)
+  }
+
+  if driver.check(wanted) returns made { right_so_far(made, wanted, pixel, wanted.layers.size) }
+}
+
+// Here and below, `end` leaves out the layers from that position up.
+spec fn looks_right(made: Plan, wanted: Arrangement, pixel: Pixel, end: Size) -> Bool {
+  blended = on_side(made, wanted, pixel, :beneath, end)
+    + in_background(made, wanted, pixel, end)
+    + on_side(made, wanted, pixel, :above, end)
+  seen(wanted, blended) == seen(wanted, in_order(wanted, pixel, end))
+}
+
+// Of some layers that are blended from the bottom up, those that can be seen.
+spec fn seen(wanted: Arrangement, layers: [Int]) -> [Int] {
+  top = layers.last() else return []
+  if is_solid(wanted, top) { [top] } else { seen(wanted, layers[..layers.size - 1]) + [top] }
+}
+
+spec fn in_order(wanted: Arrangement, pixel: Pixel, end: Size) -> [Int] {
+  if end == 0 { return [] }
+  lower = in_order(wanted, pixel, end - 1)
+  if is_at(wanted, end - 1, pixel) { lower + [end - 1] } else { lower }
+}
+
+spec fn on_side(made: Plan, wanted: Arrangement, pixel: Pixel, side: Side, end: Size) -> [Int] {
+  if end == 0 { return [] }
+  lower = on_side(made, wanted, pixel, side, end - 1)
+  is_here = is_at(wanted, end - 1, pixel) and made.side_of(pixel.monitor, end - 1) == side
+  if is_here { lower + [end - 1] } else { lower }
+}
+
+// It's drawn as README.md says.
+spec fn in_background(made: Plan, wanted: Arrangement, pixel: Pixel, end: Size) -> [Int] {
+  if end == 0 { return [] }
+  lower = in_background(made, wanted, pixel, end - 1)
+  if not is_at(wanted, end - 1, pixel) or wanted.is_hidden(pixel.monitor, end - 1) { return lower }
+  match made.side_of(pixel.monitor, end - 1) {
+    none => lower + [end - 1]
+    some(:beneath) => []
+    some(:above) => lower
+  }
+}
+
+spec fn is_shown(wanted: Arrangement, pixel: Pixel) -> Bool {
+  wanted.monitors[pixel.monitor] is some(monitor) and monitor.area().has(pixel.x, pixel.y)
+}
+
+spec fn is_at(wanted: Arrangement, at: Int, pixel: Pixel) -> Bool {
+  wanted.layers.get(at) is some(layer) and layer.area.has(pixel.x, pixel.y)
+}
+
+spec fn is_solid(wanted: Arrangement, at: Int) -> Bool {
+  wanted.layers.get(at) is some(layer) and layer.is_solid
 }
 
 // Whatever the driver is in the middle of, every monitor shows the last commit after four calls of

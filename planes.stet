@@ -138,6 +138,9 @@ pub fn Driver.check(self, wanted: Arrangement) -> Plan fails Refusal uses nothin
     every setup in plan.setups_of(result) { setup.is_provided_for(@chip) }
   }
 
+  // No overlay is withheld from a layer, except in a trade.
+  claim if succeeds { plan.offers_all(result, @chip, wanted) }
+
   plan.make(@chip, footprints_of(@target), wanted)
 }
 

@@ -50,6 +50,7 @@ pub fn make(chip: Frozen<Chip>, before: Footprints, wanted: Arrangement) -> Plan
     starts_from(result, chip, before) and fits(result, chip, wanted)
   }
 
+  claim if succeeds { offers_all(result, chip, wanted) }
   claim fails == (refusal_of(chip, wanted) is not none)
   claim if fails refusal { refusal_of(chip, wanted) == refusal }
   claim if succeeds {

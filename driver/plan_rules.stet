@@ -30,6 +30,12 @@ pub spec fn prefers_above(plan: Plan, wanted: Arrangement) -> Bool {
   }
 }
 
+// A layer is offered every overlay that can show it. In a trade, that's only those that are kept
+// for its own monitor.
+pub spec fn offers_all(plan: Plan, chip: Chip, wanted: Arrangement) -> Bool {
+  plan.selection.has_full_offers(chip, plan.before, wanted)
+}
+
 // Why an arrangement has to be refused, if it does. Its layers play no part.
 pub spec fn refusal_of(chip: Chip, wanted: Arrangement) -> Refusal? {
   [a, b, c] = wanted.monitors

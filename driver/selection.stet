@@ -27,6 +27,8 @@ const unused = Pick {
   side: :above,
 }
 
+const idle: Footprints = [Footprint {}; monitor_count]
+
 // The picks, the requests and the changeover's overlays are all in the same order.
 pub type Selection {
   slots: [Pick; max_overlays] = [unused; max_overlays],
@@ -51,7 +53,9 @@ pub type Selection {
         == @backgrounds[id].bandwidth + bandwidth_from(@slots[..@count], id, 0)
   }
 
-  claim every method { @backgrounds == old @backgrounds }
+  claim every method {
+    @backgrounds == old @backgrounds and @allowed == old @allowed
+  }
 
 // Chooses the layers, and then their sides. `needs` are those of the backgrounds, which have to fit
 // the chip.
@@ -61,7 +65,7 @@ pub fn select(chip: Chip, before: Footprints, wanted: Arrangement, needs: Needs)
   claim terminates
   claim result.backgrounds == needs
   claim result.is_closed(wanted) and result.is_sound(chip, before, wanted)
-  claim result.is_raised(wanted)
+  claim result.is_raised(wanted) and result.has_full_offers(chip, before, wanted)
 
   var chosen = choose_layers(chip, before, wanted, needs)
   chosen.raise_uncovered(chip, before, wanted)
@@ -76,12 +80,10 @@ fn choose_layers(chip: Chip, before: Footprints, wanted: Arrangement, needs: Nee
   claim terminates
   claim result.backgrounds == needs
   claim result.is_closed(wanted) and result.is_sound(chip, before, wanted)
+  claim result.allowed == allowed_for(chip, before, wanted, needs)
 
   shortlist = Shortlist(chip, wanted)
-  idle = [Footprint {}; monitor_count]
-  var goal = Selection(chip, idle, needs, any_overlay)
-  for candidate in shortlist.best_first() { goal.try_to_lift(chip, idle, wanted, candidate) }
-
+  goal = goal_for(chip, wanted, needs, shortlist)
   requests = goal.requests[..goal.count]
   if changeover.find(chip, before, goal.needs, requests) is some(direct) {
     return Selection { ..goal, changeover: direct }
@@ -99,11 +101,26 @@ fn choose_layers(chip: Chip, before: Footprints, wanted: Arrangement, needs: Nee
   step
 }
 
+// What's lifted if the chip is idle.
+fn goal_for(chip: Chip, wanted: Arrangement, needs: Needs, shortlist: Shortlist) -> Selection {
+  proved require are_backgrounds(chip, needs)
+  proved require every candidate in shortlist.best_first() { candidate.is_visible(wanted) }
+  claim never panics except ["deep recursion"]
+  claim terminates
+  claim result.backgrounds == needs and result.allowed == any_overlay
+  claim result.is_closed(wanted) and result.is_sound(chip, idle, wanted)
+
+  var goal = Selection(chip, idle, needs, any_overlay)
+  for candidate in shortlist.best_first() { goal.try_to_lift(chip, idle, wanted, candidate) }
+  goal
+}
+
 // It has only the backgrounds.
 fn Selection.new(chip: Chip, before: Footprints, needs: Needs, allowed: Allotment) -> Selection {
   proved require is_settled(chip, before), are_backgrounds(chip, needs)
   claim never panics except ["deep recursion"]
   claim result.count == 0 and result.backgrounds == needs and are_in_range(result.needs)
+  claim result.allowed == allowed
   claim result.changeover.is_valid(chip, before, result.needs, result.requests[..0])
 
   // `backgrounds_have_order` shows why there's always one.
@@ -287,6 +304,11 @@ fn Selection.add(
 
   claim if result { @is_sound(chip, before, wanted) }
 
+  // A layer that turns out not to fit has had the same offer.
+  claim if old @count < chip.overlays.size {
+    @requests[old @count].able == chip.overlays_for(wanted.layers[at]) & @allowed[monitor]
+  }
+
   if @count == chip.overlays.size { return false }
   layer = wanted.layers[at]
   screen = wanted.monitors[monitor] else panic("a lifted layer's monitor is on")
@@ -349,8 +371,39 @@ pub spec fn Selection.is_sound(self, chip: Chip, before: Footprints, wanted: Arr
         and (@slots[i].side is :above
           or chip.can_show_beneath and wanted.layers[@slots[i].layer].is_solid)
         and @requests[i].monitor == @slots[i].monitor
-        and @requests[i].able & ~chip.overlays_for(wanted.layers[@slots[i].layer]) == 0
+        and @requests[i].able
+          == chip.overlays_for(wanted.layers[@slots[i].layer]) & @allowed[@slots[i].monitor]
     }
+}
+
+// Each pick was offered all the overlays that can show its layer and that its monitor may ask for.
+pub spec fn Selection.has_full_offers(
+  self,
+  chip: Chip,
+  before: Footprints,
+  wanted: Arrangement,
+) -> Bool {
+  are_backgrounds(chip, @backgrounds) and every i, pick in @picks() {
+    wanted.layers.get(pick.layer) is some(layer)
+      and @requests[i].able
+        == chip.overlays_for(layer) & allowed_for(chip, before, wanted, @backgrounds)[pick.monitor]
+  }
+}
+
+// A monitor may ask for any overlay, unless no changeover leads to the goal. Then it may ask for
+// those that it would have after a trade.
+spec fn allowed_for(
+  chip: Chip,
+  before: Footprints,
+  wanted: Arrangement,
+  needs: Needs,
+) -> Allotment {
+  require are_backgrounds(chip, needs)
+
+  goal = goal_for(chip, wanted, needs, Shortlist(chip, wanted))
+  requests = goal.requests[..goal.count]
+  is_trade = changeover.find(chip, before, goal.needs, requests) is none
+  if is_trade { changeover.allot_with_trades(before, requests) } else { any_overlay }
 }
 
 pub spec fn Selection.has_own_overlays(self) -> Bool {

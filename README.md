@@ -31,12 +31,18 @@ fn main() {
   }
 }
 ```
+It prints:
+```text
+The film is on overlay 2.
+```
 
 | Call | What it does |
 |-|-|
 | `driver.check(arrangement)` | Tests all three monitors together, and returns a plan. It refuses if the backgrounds alone exceed the budget or the queue, or if a mode has too little blanking. |
 | `plan.overlay_of(monitor, layer)` | Says which overlay shows a layer. If none does, draw it in that monitor's background before you commit. |
-| `plan.streams(monitor)` | Lists the planes at work, with their drain rates, thresholds and shares. |
+| `plan.side_of(monitor, layer)` | Says whether that overlay is `above` the background or `beneath` it, or none if the layer has no overlay. |
+| `arrangement.is_hidden(monitor, layer)` | Says whether all of a layer's part on a monitor lies within one solid layer above it, so that you needn't draw it. It looks at each layer above. |
+| `plan.streams(monitor)` | Lists the planes at work, with their drain rates, thresholds, shares and sides. |
 | `driver.commit(plan)` | Starts the changeover, and doesn't wait. It fails with `busy` while the last commit is still waiting to be written, and with `stale` if another commit has changed what the plan counted on. |
 | `driver.advance()` | Carries the changeover on. Call it whenever a monitor starts a frame or switches off. |
 | `driver.is_showing(monitor)` | Says whether the monitor shows the last commit. An older image may be reused once that's true of every monitor that it was on. |
@@ -47,17 +53,82 @@ If the monitors have different refresh rates, only change a monitor's layers onc
 
 For another chip, fill in a `Chip` (model/chip.stet) and provide the `Registers` port (registers.stet). Reset the chip before you make its `Driver`. demo/main.stet plays some scenes on three 4K monitors and prints the queue for each. Build it with `stet build demo/main.stet -o tmp/demo`.
 
+## Solid layers
+Mark a layer `is_solid` to promise that nothing shows through it. If the chip has `can_show_beneath`, as the sample chip does, a solid film needs no overlay but its own, since it can go beneath the background and all that's drawn there. It isn't tried if it's hidden. A monitor blends the overlays beneath, then its background, and then the overlays above.
+
+So draw a background from the bottom layer up. Leave out hidden layers, and on reaching a layer that's beneath, clear its area to transparent. Keep the alpha of what you draw after that, so that the film shows through it. A new image on an overlay calls for no redraw. But a change of side does, and so does moving a layer that's beneath, or uncovering one that you left out as hidden.
+
+```stet
+import me/planes { Area, Arrangement, Driver, Image, Layer, Monitor, MonitorId, Plan }
+import me/planes/samples { full_hd_60, sample_chip }
+
+// Here each layer is all one color. Colors are ARGB, with premultiplied alpha.
+fn draw_background(plan: Plan, wanted: Arrangement, id: MonitorId, colors: [u32]) -> List<u32> {
+  screen = (wanted.monitors[id] else return []).area()
+  var pixels = List.filled(screen.width * screen.height, u32(0))
+  for at, layer in wanted.layers {
+    side = plan.side_of(id, at)
+    if side == :above or wanted.is_hidden(id, at) { continue }
+    part = layer.area.intersection(screen) else continue
+    for y in part.y..part.y + part.height {
+      for x in part.x..part.x + part.width {
+        edit pixel = pixels[(y - screen.y) * screen.width + x - screen.x]
+        pixel = if side == :beneath { 0 } else { over(colors[at], pixel) }
+      }
+    }
+  }
+
+  pixels
+}
+
+fn over(upper: u32, lower: u32) -> u32 {
+  var blended = upper
+  for shift in 0..32 by 8 {
+    blended += (((lower >> shift) & 0xff) * (255 - (upper >> 24)) / 255) << shift
+  }
+
+  blended
+}
+
+fn layer(x: Int, y: Int, width: Int, height: Int) -> Layer {
+  Layer { image: Image { address: 0, width, height }, area: Area { x, y, width, height } }
+}
+
+fn main() {
+  wallpaper = Layer { ..layer(0, 0, 1920, 1080), is_solid: true }
+  film = Layer { ..layer(100, 100, 1280, 720), motion: :moving(30), is_solid: true }
+  caption = layer(300, 700, 880, 60)
+  monitor = Monitor { mode: full_hd_60, background: 0x1000_0000 }
+  wanted = Arrangement { monitors: [monitor, none, none], layers: [wallpaper, film, caption] }
+
+  plan = Driver(copy sample_chip).check(wanted)
+  pixels = draw_background(plan, wanted, 0, [0xff20_4060, 0xffff_ffff, 0x8000_0000])
+  for (name, x, y) in [("wallpaper", 0, 0), ("film", 100, 100), ("caption", 300, 700)] {
+    Console.print("{name}: {pixels[y * 1920 + x].hex(8)}")
+  }
+}
+```
+The background keeps the wallpaper, has a hole for the film, and is half transparent at the caption:
+```text
+wallpaper: ff204060
+film: 00000000
+caption: 80000000
+```
+
 ## Speed
-`check` doesn't allocate, and its time is linear in the number of layers. On one x86-64 core, it takes about 2 µs for an ordinary desktop of 30 windows. The worst arrangement that we could devise takes 1.1 ms with 1,000 layers and 11 ms with 10,000, where a frame at 60 Hz lasts 16.7 ms (test/frame_time.stet). Moving the cursor within a monitor writes two registers, or a few more if it overhangs the left or right edge.
+`check` doesn't allocate, and its time is linear in the number of layers. It takes less than a frame for up to 1,000 layers, and accepts more. On one x86-64 core, it takes about 2 µs for an ordinary desktop of 30 windows. The worst arrangement that we could devise takes 1.1 ms with 1,000 layers and 11 ms with 10,000, where a frame at 60 Hz lasts 16.7 ms (test/frame_time.stet). Moving the cursor within a monitor writes two registers, or a few more if it overhangs the left or right edge.
 
 ## What's proved
-These hold for every chip and arrangement. The claims are in planes.stet, proved.stet and driver/writer.stet.
+These hold for every chip and arrangement. The claims are in planes.stet, proved.stet, model/arrangement.stet and driver/writer.stet.
 
 **Testing an arrangement**
 - `check` refuses exactly when the backgrounds alone exceed the budget or the queue, or a mode has too little blanking, and it gives the right reason. It can't touch a register.
 - It always ends, and never panics. That leaves out running out of stack in the matching of overlays, which recurses at most nine deep.
-- A plan gives each monitor its mode, its background, and just the layers that `overlay_of` names, each with its own image and place.
-- Where two layers share a pixel, the upper one is on top, or else both are in the background. Drawing those in order is up to you.
+- A plan gives each monitor its mode, its background, and just the layers that `overlay_of` names, each with its own image and place, and on the side that `side_of` names.
+- If you draw the backgrounds as described above, and the chip blends as described there, each pixel shows the same layers in the same order as if all had been drawn in turn. That leaves out what's behind a solid layer, so it relies on your promise.
+- A lifted layer is above the background exactly when all that covers it is lifted and above. Only a solid layer is ever beneath, and only on a chip that can show it there.
+- `is_hidden` is true exactly when a layer has a part on the monitor, and one solid layer above it has every pixel of that part.
+- A layer is offered every overlay that can show it, unless the plan has to avoid a trade between monitors. Then it's offered just those of them that are kept for its own monitor, so it doesn't get an overlay that's kept for another, or for none.
 - A plan fits the chip. No two streams have the same block or plane, no block is past the memory's end, and the budget is kept. Each overlay that's used exists, and passes `Overlay.can_show` for its layer.
 
 **Pauses**
@@ -67,19 +138,19 @@ These hold for every chip and arrangement. The claims are in planes.stet, proved
 **Committing**
 - `commit` succeeds exactly when the plan counted on this chip and on what the last commit holds, and none of that commit is still waiting to be written. If it fails, it changes nothing and writes no register.
 - A monitor's setup is only written if its blocks are inside the memory, no other monitor holds its blocks or planes, and the total stays within the budget. A monitor holds both its old and its new setup until the chip says that it has switched.
-- Every value of a setup reaches its register whole, including the order of the overlays, and the update is written last. Writing one monitor's setup doesn't disturb another's. The driver skips a write that would change nothing, so this assumes that the chip starts from a reset and that nothing else writes to it.
+- Every value of a setup reaches its register whole, including the order and the sides of the overlays, and the update is written last. Writing one monitor's setup doesn't disturb another's. The driver skips a write that would change nothing, so this assumes that the chip starts from a reset and that nothing else writes to it.
 - Every monitor shows a commit after at most four calls of `advance`, if the chip has latched what it was given before each.
 - `commit` and `advance` never panic. That's proved with registers that only store what's written, so it says nothing of your own `Registers`.
 
 ## What's only tested
-- Which layers get overlays. A driver that lifted none would meet every claim above. The tests also check that addresses make no difference to that, and that earlier commits make none by an arrangement's second commit.
+- Which layers get overlays. That includes lifting a solid layer alone, not trying a hidden one, finding a match among the overlays that are offered, and telling when there's a trade and what to keep for each monitor. A driver that lifted none would meet every claim above. The tests also check that addresses make no difference to that, and that earlier commits make none by an arrangement's second commit.
 - That `Overlay.can_show` applies an overlay's limits rightly, that each format has the right size of pixel, and that registers.stet has the right addresses. The claims take these as given.
 - That the simulated monitor keeps to the drain rate in each microsecond.
-- That the simulated chip latches at each frame, and that what it then shows is always a picture that was committed.
+- That the simulated chip latches at each frame and blends each side in order, and that what it then shows is always a picture that was committed.
 - That a fast monitor doesn't wait for a slow one that's changed only when it's showing, and that an unchanged monitor isn't written to.
 - The time that `check` takes.
-- That another program can import the package and prove what it relies on. slow/import.sh tries that, and isn't run by `stet test`.
+- That another program can import the package and run the examples above (test/readme.sh), and prove what it relies on. slow/import.sh tries the proof, and isn't run by `stet test`.
 
-The tests commit random arrangements to a simulated chip whose memory pauses at random, and which keeps running while it's written to. They also compare the plans with those of a slow, plain planner, both on tiny desktops and on real modes with over a hundred layers.
+The tests commit random arrangements to a simulated chip whose memory pauses at random, and which keeps running while it's written to. They draw each background, and compare every pixel with drawing all the layers in order. They also compare the plans with those of a slow, plain planner, both on tiny desktops and on real modes with over a hundred layers.
 
 Sizes and rates are checked for range at run time, as you build each value.

@@ -1,0 +1,28 @@
+#!/bin/sh
+# Adds this package to a new program, runs each example in README.md there, and expects the output
+# that follows it. With --prove, it proves each one too.
+set -e
+package=$(cd "$(dirname "$0")/.." && pwd)
+program=$(mktemp -d)
+trap 'rm -rf "$program"' EXIT
+cd "$program"
+
+# Prints README.md's Nth block in a language.
+block() {
+  awk -v fence="\`\`\`$1" -v n="$2" \
+    '/^```/ { inside = ($0 == fence && ++seen == n); next } inside' "$package/README.md"
+}
+
+stet new . tool empty
+stet add "$package" me/planes
+for n in 1 2; do
+  block stet $n > src/main.stet
+  stet run src/main.stet > printed.txt
+  block text $n | diff - printed.txt
+
+  # A release searches longer than this, so a proof that's near its limit fails here first.
+  if [ "$1" = --prove ]; then
+    stet prove --fresh --time-limit none
+    stet prove deps
+  fi
+done

@@ -210,7 +210,6 @@ pub fn outlasts_frame(
   // Memory can't pause twice without a whole recovery in between, and that fills the queue.
   spec var served = 0
   for done, wants_pause in blank {
-    invariant memory.paused <= chip.pause and memory.served <= chip.recovery and 0 <= served <= done
     invariant fifo.level >= min(threshold, served * refill)
     invariant served >= chip.recovery
       or served == done

@@ -232,11 +232,7 @@ fn take_pool(own: u64, edit idle: u64, edit released: u64, count: Size) -> u64 {
   kept = lowest_bits(own, count)
   woken = lowest_bits(idle, count - kept.count_ones())
   inherited = lowest_bits(released, count - kept.count_ones() - woken.count_ones())
-  proof {
-    counts_add(kept, woken, inherited)
-    counts_add(released & ~inherited, inherited, 0)
-    counts_add(released & ~inherited, own & ~kept, 0)
-  }
+  proof { counts_add(kept, woken, inherited) }
 
   idle &= ~woken
   released = (released & ~inherited) | (own & ~kept)

@@ -1,7 +1,7 @@
 # Notes
 
 ## Open questions
-- **In a trade, should a layer also be offered the overlays that no monitor is going to keep?** The owner asked that only those kept for another monitor be withheld, and also that an arrangement with no solid layer get the same plan as before. Those clash, since a plan that avoids a trade has always withheld the spare overlays too. The plans were left as they were. Offering the spare ones changed 46 of 30,000 random plans on chips with very fussy overlays, and only in the one commit that avoids the trade.
+- **Should a window that's over a full-screen game be lifted for the game's sake?** The owner asked that a background be off whenever a solid layer on an overlay fills its monitor. But a window over that layer is drawn in the background unless it has an overlay too, so it would vanish, against rule 1. There the background stays on and saves nothing. So on three 4K monitors, a still window over a game costs the game its overlay. A chip that can't show overlays beneath lifts both instead. The others could too, but the owner asked earlier that nothing be lifted for a solid layer's sake on them.
 
 ## Rules that must always hold
 1. Where two windows overlap, the upper one is always shown on top. If the caller draws the backgrounds as the plan says, leaving out hidden layers, every pixel looks as if all the layers had been drawn in order.
@@ -12,6 +12,8 @@
 6. A changeover finishes, and each monitor goes straight from its old picture to its new one.
 7. Testing an arrangement of up to 1,000 layers takes less than a frame. Testing changes nothing and doesn't allocate, and its time is linear in the number of layers.
 8. Only a solid layer ever goes beneath the background, and only on a chip that can show it there.
+9. A background that's off takes no blocks and no bandwidth, and the chip doesn't read it.
+10. A monitor that's on, and that no solid layer fills, always has its background read.
 
 ## Other rules
 - The monitors share one desktop. A layer that spans two needs an overlay on each, and may get one on just one of them. Each monitor's part of a layer is judged separately.
@@ -21,14 +23,19 @@
 - Once the layers are chosen, a lifted layer is above the background if everything that covers it is lifted and above, and otherwise it's beneath. A hidden layer counts as covering it. That goes for a plan that avoids a trade too.
 - An overlay costs the same blocks and bandwidth on either side, and has the same limits.
 - On any chip, a layer is hidden on a monitor if it has a part there, and all of that part lies within one solid layer higher in the stack. Several that only cover it together don't hide it.
-- A layer that's tried is offered every overlay that can show it. In a plan that avoids a trade, it's offered just those of them that are kept for its own monitor.
+- A layer fills a monitor if it has every pixel of it, even if it's scaled or overhangs. Several that only fill it together don't count.
+- On any chip, a monitor's background is off exactly when a solid layer on an overlay fills the monitor, and every other layer there is lifted or hidden. It's then not among the monitor's streams.
+- A solid layer that fills a monitor is lifted if it fits without that background, and what's left over goes to the layers that are tried later.
+- If that leaves a layer to be drawn in a background that's off, the layers are chosen as if that monitor had no saving. Where there are several such monitors, the one whose filling layer ranks lowest loses its saving first.
+- A layer that's tried is offered every overlay that can show it. In a plan that avoids a trade, it's offered just those of them that are kept for its own monitor, and not those that no monitor keeps.
 - Only the 64 highest-ranked layers are tried, which keeps the test within a frame. A layer counts once for each monitor that it's on, and not at all if no overlay can show it. A hidden layer counts, but isn't tried. There's no limit on the number of layers.
 - A stream's threshold is what it drains in the longest pause and one more microsecond. Its share is that, rounded up to whole blocks, and one block more. Spare blocks stay idle, so that most changes needn't wait for another monitor.
 - A mode is refused unless its blank lines last for two of the longest pauses and two microseconds more.
 - If only its overlays would exceed the budget, an arrangement is accepted with those layers in the background. The budget covers what the display chip reads, and not the caller's own drawing.
+- A refusal counts the background of every monitor that's on, even one that a plan would switch off.
 - If there are several reasons to refuse, the budget is given first, then the queue, and then the first monitor with too little blanking.
 - A monitor that needs another's overlay, blocks or bandwidth switches after that one has. So a layer that takes its overlay to another monitor may be on neither for a frame or two.
 - Which layers get overlays doesn't depend on earlier commits, except that two monitors never trade in one changeover. If each would need what the other holds, the plan leaves some lower-ranked layers in the background and clears the way for them. They get their overlays when the arrangement is next checked and committed.
-- A monitor isn't written to unless its mode, its background, its lifted layers, their sides or its set of overlays changes. A change of side takes effect in the same frame as the rest of its commit.
+- A monitor isn't written to unless its mode, its background, its lifted layers, their sides or its set of overlays changes. A change of side, or switching a background off or on, takes effect in the same frame as the rest of its commit.
 - A chip has at most eight overlays, which any monitor may use, and 64 blocks. A share is any set of blocks, and needn't be in one piece.
 - Images aren't checked against memory. Any address is taken, and a yuyv image may have any width and be cut at any column.

@@ -24,8 +24,9 @@ pub type MonitorRegister =
   | pixel_clock  // In kilohertz. 0 switches the monitor off.
   | size
   | total_size
-  | stack   // Each overlay's number plus one, in four bits, with the bottom one lowest.
-  | update  // The driver writes 1, and the chip clears it when it has latched.
+  | stack           // Each overlay's number plus one, in four bits, with the bottom one lowest.
+  | update          // The driver writes 1, and the chip clears it when it has latched.
+  | background_off  // 1 has the monitor neither read nor blend its background, on any chip.
 
 // Planes 0 to 7 are the overlays, and 8 to 10 are the monitors' backgrounds.
 pub type PlaneRegister =

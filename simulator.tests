@@ -114,3 +114,30 @@ test "only an overlay can go beneath, and only on a chip that says so" {
   setup.add(background_plane(0), image, screen, enough, 0xf, is_beneath: true)
   expect fault_after([setup]) == :invalid_registers
 }
+
+// The background's registers still name its old blocks, and the budget only covers one stream.
+test "a background that's off isn't blended, and takes no blocks and no bandwidth" {
+  var simulator = Simulator(Chip { ..sample_chip, budget: 519 }), writer = Writer()
+  with Registers = edit simulator { writer.load(0, plain(0, 0xf)) }
+  simulator.run(1)
+  with Registers = edit simulator { writer.load(0, with_square(Setup(full_hd_60), 0, 0xf)) }
+  simulator.run(frame - 1)
+  expect simulator.images_at(0, 0, 0) == [1]
+  simulator.run(1)
+  expect simulator.images_at(0, 0, 0) == [10] and simulator.images_at(0, 56, 0) == []
+  simulator.run(frame)
+  expect simulator.fault is none
+}
+
+test "a background's switch takes only 0 or 1, and can't be changed while it waits" {
+  var simulator = Simulator(sample_chip), writer = Writer()
+  is_late = each(false, true)
+  with Registers = edit simulator {
+    if not is_late { Registers.write(MonitorRegister.background_off.of(0), 2) }
+    writer.load(0, plain(0, 0xf))
+    if is_late { Registers.write(MonitorRegister.background_off.of(0), 1) }
+  }
+
+  simulator.run(1)
+  expect simulator.fault == if is_late { :write_before_latch } else { :invalid_registers }
+}

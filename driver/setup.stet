@@ -59,6 +59,9 @@ pub type Setup {
 
   claim @footprint.bandwidth == @slots[..@count].sum(stream => Int(stream.drain))
 
+  // They fit in the register that lists them.
+  claim @overlays().size <= max_overlays
+
 pub Setup is Equal
 
 // With no mode, the monitor is off.
@@ -68,8 +71,11 @@ pub fn Setup.new(mode: Mode?) -> Setup {
   Setup { mode }
 }
 
-// The background, and then the overlays of both sides from the bottom to the top.
+// The background if it's read, and then the overlays of both sides from the bottom to the top.
 pub fn Setup.streams(self) -> [Stream] { @slots[..@count] }
+
+pub fn Setup.reads_background(self) -> Bool { @count > 0 and @slots[0].plane >= max_overlays }
+pub fn Setup.overlays(self) -> [Stream] { @slots[Int(@reads_background())..@count] }
 
 // Puts a stream on top of its side, and gives it the lowest blocks in `pool` that no other has.
 pub fn Setup.add(
@@ -81,7 +87,7 @@ pub fn Setup.add(
   pool: u64,
   is_beneath: Bool = false,
 ) {
-  require @streams().size < max_streams, @footprint.planes & plane_bit(plane) == 0
+  require @overlays().size < max_overlays, @footprint.planes & plane_bit(plane) == 0
   require demand.blocks >= 0, (pool & ~@footprint.blocks).count_ones() >= demand.blocks
   claim @footprint.planes == old @footprint.planes | plane_bit(plane)
   claim @footprint.bandwidth == old @footprint.bandwidth + demand.drain

@@ -64,11 +64,12 @@ pub fn Writer.load(edit self, monitor: MonitorId, setup: Setup) {
     @load_plane(stream)
   }
 
-  @set(MonitorRegister.stack.of(monitor), stack_of(setup.streams()))
+  @set(MonitorRegister.stack.of(monitor), stack_of(setup.overlays()))
   @set(MonitorRegister.pixel_clock.of(monitor), u32(setup.mode?.pixel_clock else 0))
   if setup.mode is some(mode) {
     @set(MonitorRegister.size.of(monitor), pair(mode.width, mode.height))
     @set(MonitorRegister.total_size.of(monitor), pair(mode.total_width, mode.total_height))
+    @set(MonitorRegister.background_off.of(monitor), u32(Int(not setup.reads_background())))
   }
 
   Registers.write(MonitorRegister.update.of(monitor), 1)
@@ -81,15 +82,12 @@ pub fn has_latched(monitor: MonitorId) -> Bool {
   Registers.read(MonitorRegister.update.of(monitor)) == 0
 }
 
-fn stack_of(streams: [Stream]) -> u32 {
-  require streams.size <= 1 + max_overlays
-  claim is_stack_of(result, streams)
+fn stack_of(overlays: [Stream]) -> u32 {
+  require overlays.size <= max_overlays
+  claim is_stack_of(result, overlays)
 
   var stack: u32 = 0
-  for level, stream in streams {
-    if level > 0 { stack |= u32(stream.plane + 1) << (4 * (level - 1)) }
-  }
-
+  for place, stream in overlays { stack |= u32(stream.plane + 1) << (4 * place) }
   stack
 }
 
@@ -142,10 +140,11 @@ pub spec fn Writer.holds(self, monitor: MonitorId, setup: Setup) -> Bool {
         mode.total_width,
         mode.total_height,
       )
+      and @values[MonitorRegister.background_off.of(monitor)] == Int(not setup.reads_background())
   }
 
   has_mode
-    and is_stack_of(@values[MonitorRegister.stack.of(monitor)], setup.streams())
+    and is_stack_of(@values[MonitorRegister.stack.of(monitor)], setup.overlays())
     and every stream in setup.streams() { @holds_stream(stream) }
 }
 
@@ -171,11 +170,10 @@ spec fn Writer.holds_stream(self, stream: Stream) -> Bool {
     and @values[PlaneRegister.beneath.of(plane)] == Int(is_beneath)
 }
 
-// It lists each stream after the background, from the bottom up, and then nothing more.
-spec fn is_stack_of(stack: u32, streams: [Stream]) -> Bool {
+// It lists each overlay, from the bottom up, and then nothing more.
+spec fn is_stack_of(stack: u32, overlays: [Stream]) -> Bool {
   every place in 0..max_overlays {
-    entry_at(stack, place)
-      == if place + 1 < streams.size { streams[place + 1].plane + 1 } else { 0 }
+    entry_at(stack, place) == if place < overlays.size { overlays[place].plane + 1 } else { 0 }
   }
 }
 

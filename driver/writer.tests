@@ -3,14 +3,14 @@ import ../model/arrangement { Area, Extent, Image, Mode }
 import ../samples { full_hd_60, sample_chip }
 import ./queue { Demand }
 
-fn video_at(x: Int, is_beneath: Bool = false) -> Setup {
+fn video_at(x: Int, is_beneath: Bool = false, reads_background: Bool = true) -> Setup {
   screen = Area { x: 0, y: 0, width: 1920, height: 1080 }
   background = Image { address: 0xa000, width: 1920, height: 1080 }
   video = Image { address: 0xb000, width: 16, height: 32, format: :yuyv }
   demand = Demand { drain: 5, threshold: 7, blocks: 2 }
   var setup = Setup(full_hd_60)
-  setup.add(9, background, screen, demand, 0xf << 29)
-  setup.add(2, video, Area { x, y: 3, width: 64, height: 48 }, demand, 0xf << 29, is_beneath)
+  if reads_background { setup.add(9, background, screen, demand, 0x3 << 29) }
+  setup.add(2, video, Area { x, y: 3, width: 64, height: 48 }, demand, 0x3 << 31, is_beneath)
   setup
 }
 
@@ -62,14 +62,24 @@ test "a change of side is one register and the update" {
   expect writes()[earlier..] == [(105, 1), (20, 1), (105, 0), (20, 1)]
 }
 
+test "switching a background off or on is one register and the update" {
+  var writer = Writer()
+  writer.load(1, video_at(0))
+  earlier = writes().size
+  writer.load(1, video_at(0, reads_background: false))
+  writer.load(1, video_at(0))
+  expect writes()[earlier..] == [(21, 1), (20, 1), (21, 0), (20, 1)]
+}
+
 // A layer that's on a monitor starts less than its own size before the monitor's corner.
 type Offset = Int where -16_384 < it < 16_384
 
-// Loads a background and one overlay, and expects the simulated chip to read both back.
+// Loads one overlay, with or without a background, and expects the simulated chip to read it back.
 fn read_back(mode: Mode, image: Image, area: Area, demand: Demand, pool: u64) {
   screen = Area { x: 0, y: 0, width: mode.width, height: mode.height }
   var setup = Setup(mode), writer = Writer(), registers = [u32(0); register_count]
-  setup.add(10, Image { ..image, address: ~image.address }, screen, demand, pool)
+  background = Image { ..image, address: ~image.address }
+  if each(true, false) { setup.add(10, background, screen, demand, pool) }
   setup.add(3, image, area, demand, pool, is_beneath: each(false, true))
   writer.load(2, setup)
   for (address, value) in writes() { registers[address] = value }

@@ -22,7 +22,7 @@ pub data Plane {
 }
 
 // A frame starts with its blank lines. `beam` counts thousandths of a pixel from there. `planes`
-// has the background, and then the overlays in the order of the stack.
+// has the background unless it's off, and then the overlays in the order of the stack.
 pub data Scanout { mode: Mode, planes: List<Plane>, beam: Size = 0 }
 
 // Returns none if the registers don't make sense.
@@ -35,7 +35,12 @@ pub fn decode(chip: Chip, registers: [u32], monitor: MonitorId) -> Scanout? {
   if width > total_width or height > total_height { return none }
 
   screen = Area { x: 0, y: 0, width, height }
-  var planes: List<Plane> = [try decode_plane(chip, registers, background_plane(monitor), screen)]
+  var planes: List<Plane> = match registers[MonitorRegister.background_off.of(monitor)] {
+    0 => [try decode_plane(chip, registers, background_plane(monitor), screen)]
+    1 => []
+    else => return none
+  }
+
   for overlay in listed_overlays(registers, monitor) {
     if not 0 <= overlay < chip.overlays.size { return none }
     planes.push(try decode_plane(chip, registers, overlay, screen))

@@ -301,7 +301,7 @@ test "an overlay beneath counts toward the budget" {
   expect sides(wanted) == [:beneath, none, none]
   var rig = started(wanted)
   made = rig.driver.check(wanted)
-  expect [0, 1, 2].sum(id => made.streams(id).sum(stream => Int(stream.drain))) == 7168
+  expect total_drain(made) == 7168
   rig.run(35)
 }
 
@@ -318,4 +318,68 @@ test "a solid layer goes beneath while the one that covers it is left out to avo
   rig.show(wanted)
   rig.run(3 * 17)
   expect rig.simulator.images_at(1, 400, 0) == [1001, 1, 3]
+}
+
+fn game(x: Int = 0, y: Int = 0, width: Int = 3840, height: Int = 2160) -> Layer {
+  image = Image { address: 3, width, height }
+  Layer { image, area: Area { x, y, width, height }, motion: :moving(60), is_solid: true }
+}
+
+fn full_film() -> Layer {
+  image = Image { address: 5, width: 3840, height: 2160, format: :yuyv }
+  Layer { ..game(), image, motion: :moving(30) }
+}
+
+fn desk_4k(take layers: List<Layer>) -> Arrangement { desk(layers, ultra_hd_60) }
+
+fn backgrounds_read(wanted: Arrangement, hardware: Chip = sample_chip) -> List<Bool> {
+  made = Driver(hardware).check(wanted)
+  [0, 1, 2].map(id => made.reads_background(id))
+}
+
+fn total_drain(made: Plan) -> Int {
+  [0, 1, 2].sum(id => made.streams(id).sum(stream => Int(stream.drain)))
+}
+
+test "a stretched film that fills its monitor is its only stream" {
+  var film = full_film()
+  (film.image.width, film.image.height) = (1920, 1080)
+  made = Driver(sample_chip).check(desk_4k([film]))
+  expect made.streams(0).map(stream => (stream.drain, stream.share.count_ones())) == [(512, 4)]
+  expect started(desk_4k([film])).simulator.images_at(0, 3839, 2159) == [5]
+}
+
+test "a game that overhangs only switches off the background of the monitor that it fills" {
+  wanted = desk([game(960, 0, 3840, 1080)])
+  expect [0, 1, 2].map(id => sides(wanted, id)) == [[:above], [:above], [none]]
+  expect backgrounds_read(wanted) == [true, false, true]
+}
+
+test "games that only fill a monitor together leave its background on" {
+  wanted = desk([game(0, 0, 960, 1080), game(960, 0, 960, 1080)])
+  expect sides(wanted) == [:above, :above] and backgrounds_read(wanted) == [true, true, true]
+}
+
+test "a background stays on while a window over the film is drawn in it" {
+  wanted = desk_4k([full_film(), pane(600, 300)])
+  expect sides(wanted) == [:beneath, none] and backgrounds_read(wanted) == [true, true, true]
+  expect started(wanted).simulator.images_at(0, 700, 400) == [5, 1000]
+}
+
+test "a hidden window over the film doesn't keep the background on, unless a column of it shows" {
+  x = each(100, 99)
+  wanted = desk_4k([full_film(), pane(x, 100), solid_film(address: 7)])
+  expect sides(wanted) == [:beneath, none, :above]
+  expect backgrounds_read(wanted) == [x == 99, true, true]
+  expect started(wanted).simulator.images_at(0, 100, 100)
+    == if x == 99 { [5, 1000, 7] } else { [5, 7] }
+}
+
+test "a refusal still counts a background that would be off" {
+  var rig = started(desk_4k([full_film()])), wanted = desk_4k([full_film()])
+  earlier = rig.simulator.writes
+  at_120 = Mode { ..ultra_hd_60, pixel_clock: 2 * ultra_hd_60.pixel_clock }
+  wanted.monitors[0] = Monitor { mode: at_120, background: 1000 }
+  expect rig.show(wanted) fails :over_budget(8192)
+  expect rig.simulator.writes == earlier
 }

@@ -94,8 +94,14 @@ pub fn Plan.side_of(self, monitor: MonitorId, layer: Size) -> Side? {
   @selection.side_of(monitor, layer)
 }
 
-// A monitor's background and then its overlays in the order of their layers, whichever side they're
-// on, with their shares of the queue.
+// Whether the chip reads a monitor's background. If not, there's no need to draw it. It's false for
+// a monitor that's off.
+pub fn Plan.reads_background(self, monitor: MonitorId) -> Bool {
+  @setups[monitor].reads_background()
+}
+
+// A monitor's background if it's read, and then its overlays in the order of their layers,
+// whichever side they're on, with their shares of the queue.
 pub fn Plan.streams(self, monitor: MonitorId) -> [Stream] { @setups[monitor].streams() }
 
 // These are for the driver. They aren't methods, since the package's users would see those.
@@ -181,10 +187,12 @@ fn build_setup(
   proof selection.lowest_is_next(chosen, id, 0)
   monitor = wanted.monitors[id] else return Setup(none)
   var built = Setup(monitor.mode)
-  screen = from_corner(monitor, monitor.area())
-  demand = background_demand(chip, monitor)
-  proof queue.threshold_fits(chip, demand)
-  built.add(background_plane(id), background_image(monitor), screen, demand, pool)
+  if not chosen.is_background_off[id] {
+    screen = from_corner(monitor, monitor.area())
+    demand = background_demand(chip, monitor)
+    proof queue.threshold_fits(chip, demand)
+    built.add(background_plane(id), background_image(monitor), screen, demand, pool)
+  }
 
   // The picks are in order of rank, and the overlays have to be in the order of the layers.
   var from = 0

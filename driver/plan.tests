@@ -42,4 +42,5 @@ test "a monitor that's off takes nothing, even if a layer is where it was" {
   var wanted = desk([cursor(0, 0)])
   wanted.monitors[0] = none
   expect from_idle(wanted).setups[0].footprint == Footprint {}
+  expect not from_idle(wanted).reads_background(0)
 }

@@ -1,13 +1,17 @@
 // Chooses the layers that get overlays. A layer can only be lifted above the background together
 // with all the layers that cover it. A solid one may go beneath it alone, if the chip allows.
+// A background is switched off if a solid pick fills its monitor, and nothing is left to draw in
+// it.
 
 part proofs/selection
 
-import ../model/arrangement { Area, Arrangement, MonitorId, monitor_count, shown_part }
+import ../model/arrangement {
+  Area, Arrangement, MonitorId, hides, is_solid_fill, monitor_count, shown_part,
+}
 import ../model/chip { Chip, OverlayId, max_overlays }
 import ./changeover {
-  Allotment, Changeover, Footprints, Needs, Request, any_overlay, are_backgrounds, are_in_range,
-  is_settled,
+  Allotment, Changeover, Footprints, Need, Needs, Request, any_overlay, are_backgrounds,
+  are_in_range, is_settled,
 }
 import ./queue { Demand }
 import ./setup { Footprint, is_safe }
@@ -37,7 +41,8 @@ pub type Selection {
   allowed: Allotment,  // The overlays that each monitor may ask for.
   pub readonly needs: Needs,
   pub readonly changeover: Changeover,
-  pub readonly backgrounds: ProofOnly<Needs>,
+  pub readonly backgrounds: Needs,  // What each needs, unless it's off.
+  pub readonly is_background_off: [Bool; monitor_count] = [false; monitor_count],
 } where count <= max_overlays
   // No layer is picked twice for one monitor.
   claim every i in 0..@count {
@@ -48,9 +53,9 @@ pub type Selection {
 
   // What a monitor needs is what its background and its picks do.
   claim every id in 0..monitor_count {
-    @needs[id].blocks == @backgrounds[id].blocks + blocks_from(@slots[..@count], id, 0)
-      and @needs[id].bandwidth
-        == @backgrounds[id].bandwidth + bandwidth_from(@slots[..@count], id, 0)
+    background = if @is_background_off[id] { Need {} } else { @backgrounds[id] }
+    @needs[id].blocks == background.blocks + blocks_from(@slots[..@count], id, 0)
+      and @needs[id].bandwidth == background.bandwidth + bandwidth_from(@slots[..@count], id, 0)
   }
 
   claim every method {
@@ -91,14 +96,8 @@ fn choose_layers(chip: Chip, before: Footprints, wanted: Arrangement, needs: Nee
 
   // No monitor keeps an overlay, a block or any bandwidth that the goal has for another. So nothing
   // is left to trade at the next check.
-  var step = Selection(chip, before, needs, changeover.allot_with_trades(before, requests))
-  for candidate in shortlist.best_first() {
-    if goal.find(candidate.monitor, candidate.layer) is not none {
-      step.try_to_lift(chip, before, wanted, candidate)
-    }
-  }
-
-  step
+  bare = Selection(chip, before, needs, changeover.allot_with_trades(before, requests))
+  bare.lift_in_turn(chip, before, wanted, shortlist, goal)
 }
 
 // What's lifted if the chip is idle.
@@ -110,9 +109,7 @@ fn goal_for(chip: Chip, wanted: Arrangement, needs: Needs, shortlist: Shortlist)
   claim result.backgrounds == needs and result.allowed == any_overlay
   claim result.is_closed(wanted) and result.is_sound(chip, idle, wanted)
 
-  var goal = Selection(chip, idle, needs, any_overlay)
-  for candidate in shortlist.best_first() { goal.try_to_lift(chip, idle, wanted, candidate) }
-  goal
+  Selection(chip, idle, needs, any_overlay).lift_in_turn(chip, idle, wanted, shortlist, none)
 }
 
 // It has only the backgrounds.
@@ -126,7 +123,7 @@ fn Selection.new(chip: Chip, before: Footprints, needs: Needs, allowed: Allotmen
   // `backgrounds_have_order` shows why there's always one.
   bare = changeover.find(chip, before, needs, []) else panic("the backgrounds have no changeover")
 
-  Selection { allowed, needs, changeover: bare, backgrounds: proof_only(needs) }
+  Selection { allowed, needs, changeover: bare, backgrounds: needs }
 }
 
 pub fn Selection.picks(self) -> [Pick] { @slots[..@count] }
@@ -171,6 +168,61 @@ pub fn Selection.lowest_from(self, monitor: MonitorId, from: Size) -> Size? {
   }
 
   lowest
+}
+
+// Tries each candidate, or just those that a goal has, and switches off the backgrounds that it
+// can.
+fn Selection.lift_in_turn(
+  self,
+  chip: Chip,
+  before: Footprints,
+  wanted: Arrangement,
+  shortlist: Shortlist,
+  goal: read Selection?,
+) -> Selection {
+  var chosen = self
+  for candidate in shortlist.best_first() {
+    if goal is some(limit) and limit.find(candidate.monitor, candidate.layer) is none { continue }
+    chosen.try_to_lift(chip, before, wanted, candidate)
+  }
+
+  for id in 0..monitor_count {
+    if chosen.is_filled(wanted, id) and not chosen.has_layer_to_draw(wanted, id) {
+      chosen.switch_off_background(id)
+    }
+  }
+
+  chosen
+}
+
+// Whether a solid pick fills a monitor.
+fn Selection.is_filled(self, wanted: Arrangement, monitor: MonitorId) -> Bool {
+  @picks().any(pick => pick.monitor == monitor and is_solid_fill(wanted, monitor, pick.layer))
+}
+
+// Whether a layer on a monitor is neither picked nor hidden. Asking `is_hidden` of each would take
+// quadratic time. But all that's above the highest such layer is picked or hidden by a pick, so
+// it's enough to look among the picks for what hides one.
+fn Selection.has_layer_to_draw(self, wanted: Arrangement, monitor: MonitorId) -> Bool {
+  screen = wanted.monitors[monitor] else return false
+  for at, layer in reverse wanted.layers {
+    visible = layer.area.intersection(screen.area()) else continue
+    if not @picks().any(pick => {
+      pick.monitor == monitor
+        and (pick.layer == at or pick.layer > at and hides(wanted.layers[pick.layer], visible))
+    }) {
+      return true
+    }
+  }
+
+  false
+}
+
+fn Selection.switch_off_background(edit self, monitor: MonitorId) {
+  if @is_background_off[monitor] { return }
+  @is_background_off[monitor] = true
+  @needs[monitor].blocks -= @backgrounds[monitor].blocks
+  @needs[monitor].bandwidth -= @backgrounds[monitor].bandwidth
 }
 
 // A trial that fails is thrown away, so what's been chosen so far is always fit to return.

@@ -59,8 +59,18 @@ pub fn Arrangement.is_hidden(self, monitor: MonitorId, layer: Size) -> Bool {
   screen = @monitors[monitor] else return false
   lower = @layers.get(layer) else return false
   visible = lower.area.intersection(screen.area()) else return false
-  @layers[layer + 1..].any(upper => upper.is_solid and upper.area.contains(visible))
+  @layers[layer + 1..].any(upper => hides(upper, visible))
 }
+
+// Whether a layer is solid, and has every pixel of a monitor that's on.
+pub fn is_solid_fill(wanted: Arrangement, monitor: MonitorId, layer: Size) -> Bool {
+  wanted.monitors[monitor] is some(screen)
+    and wanted.layers.get(layer) is some(found)
+    and hides(found, screen.area())
+}
+
+// Whether nothing shows through a layer anywhere in an area.
+pub fn hides(layer: Layer, area: Area) -> Bool { layer.is_solid and layer.area.contains(area) }
 
 // The pixels of the desktop at which a layer is on a monitor, if there are any.
 pub spec fn shown_part(wanted: Arrangement, monitor: MonitorId, layer: Size) -> Area? {

@@ -4,7 +4,7 @@ import random
 import ../planes { Arrangement, Chip, Driver, Layer, Monitor, MonitorId, Plan, Side }
 import ../registers { Address, MonitorRegister, Registers }
 import ./worlds {
-  any_chip, any_contest, any_fussy_chip, any_real_chip, any_real_desktop, any_successor,
+  any_chip, any_contest, any_fussy_chip, any_real_chip, any_real_desktop, any_successor, with_games,
 }
 
 // A chip that latches at once, and notes which monitors it was told to update.
@@ -51,7 +51,7 @@ fn History.show(edit self, wanted: Arrangement) {
 
 fn History.lifted(self) -> List<List<(Layer, Side)>> { @views.map(view => view.lifted) }
 
-type World = tiny | fussy | real
+type World = tiny | fussy | real | games
 
 // A chip, and some arrangements to show on it in turn.
 fn any_script(world: World, seed: u64) -> (Chip, List<Arrangement>) {
@@ -59,16 +59,16 @@ fn any_script(world: World, seed: u64) -> (Chip, List<Arrangement>) {
   var wanted = Arrangement { monitors: [none, none, none] }
   for _ in 0..20 {
     wanted = match world {
-      :tiny => any_successor(edit rng, wanted)
+      :tiny | :games => any_successor(edit rng, wanted)
       :fussy => any_contest(edit rng)
       :real => any_real_desktop(edit rng)
     }
 
-    script.push(wanted)
+    script.push(if world is :games { with_games(edit rng, wanted) } else { wanted })
   }
 
   hardware = match world {
-    :tiny => any_chip(edit rng)
+    :tiny | :games => any_chip(edit rng)
     :fussy => any_fussy_chip(edit rng)
     :real => any_real_chip(edit rng)
   }

@@ -8,7 +8,7 @@ import ../registers { Registers }
 import ../samples { sample_chip }
 import ../simulator { Simulator }
 import ./worlds {
-  any_chip, any_contest, any_fussy_chip, any_real_chip, any_real_desktop, any_successor,
+  any_chip, any_contest, any_fussy_chip, any_real_chip, any_real_desktop, any_successor, with_games,
 }
 
 data Use { blocks: Int = 0, bandwidth: Int = 0, overlays: List<Int> = [] }
@@ -93,8 +93,9 @@ fn use_of(hardware: Chip, monitor: Monitor, image: Image, area: Area) -> Use {
   Use { blocks: blocks + 1, bandwidth: drain }
 }
 
-fn Problem.usage(self, parts: [Part]) -> List<Use> {
-  var all = copy @backgrounds
+// `off` lists the monitors whose backgrounds aren't read.
+fn Problem.usage(self, parts: [Part], off: [Int]) -> List<Use> {
+  var all = [0, 1, 2].map(id => if off.has(id) { Use {} } else { @backgrounds[id] })
   for part in parts {
     all[part.monitor].blocks += part.use.blocks
     all[part.monitor].bandwidth += part.use.bandwidth
@@ -124,7 +125,7 @@ fn Problem.can_assign(self, parts: [Part], turns: [Int], taken: [Int]) -> Bool {
 
 fn Problem.fits(self, parts: [Part]) -> Bool {
   if parts.size > @hardware.overlays.size { return false }
-  after = @usage(parts)
+  after = @usage(parts, [])
   [[0, 1, 2], [0, 2, 1], [1, 0, 2], [1, 2, 0], [2, 0, 1], [2, 1, 0]].any(turns => {
     [0, 1, 2].all(now => @has_room([0, 1, 2].map(id => if turns[id] <= now {
       after[id]
@@ -162,6 +163,19 @@ fn Problem.is_hidden(self, part: Part) -> Bool {
       and @is_solid(upper)
       and upper.columns.has_all(part.columns)
       and upper.rows.has_all(part.rows)
+  )
+}
+
+fn Problem.is_solid_fill(self, part: Part) -> Bool {
+  mode = @wanted.monitors[part.monitor]?.mode else panic("a part's monitor is on")
+  @is_solid(part) and part.columns.size() == mode.width and part.rows.size() == mode.height
+}
+
+// The monitors whose backgrounds are off, if these parts are lifted.
+fn Problem.off(self, lifted: [Part]) -> List<Int> {
+  filled = lifted.filter(part => @is_solid_fill(part)).map(part => part.monitor)
+  filled.filter(
+    id => @parts.all(part => part.monitor != id or lifted.has(part) or @is_hidden(part))
   )
 }
 
@@ -287,8 +301,10 @@ fn Bench.show(edit self, wanted: Arrangement) -> List<Part> {
   lifted = problem.parts.filter(part => plan.overlay_of(part.monitor, part.layer) is not none)
   problem.expect_solved_by(plan, lifted)
   above = problem.above(lifted)
+  off = problem.off(lifted)
   hidden = problem.parts.filter(part => problem.is_hidden(part))
   for id in 0..3 {
+    expect plan.reads_background(id) == (wanted.monitors[id] is not none and not off.has(id))
     for at in 0..wanted.layers.size {
       expect (plan.overlay_of(id, at) is not none) == has_part(lifted, id, at)
       expect (plan.side_of(id, at) is not none) == has_part(lifted, id, at)
@@ -298,7 +314,7 @@ fn Bench.show(edit self, wanted: Arrangement) -> List<Part> {
   }
 
   @before = usage_of(plan)
-  expect @before.map(use => Use { ..use, overlays: [] }) == problem.usage(lifted)
+  expect @before.map(use => Use { ..use, overlays: [] }) == problem.usage(lifted, off)
 
   with Registers = edit @simulator { @driver.commit(plan) }
   while not [0, 1, 2].all(id => @driver.is_showing(id)) {
@@ -307,14 +323,21 @@ fn Bench.show(edit self, wanted: Arrangement) -> List<Part> {
   }
 
   expect @simulator.fault is none
-  for part in lifted { @expect_corners(wanted, lifted, above, part) }
+  for part in lifted { @expect_corners(problem, lifted, above, part) }
   lifted
 }
 
-// At each corner of a part, the chip blends the layers beneath, the background and the layers
-// above.
-fn Bench.expect_corners(self, wanted: Arrangement, lifted: [Part], above: [Part], part: Part) {
+// At each corner of a part, the chip blends the layers beneath, the background unless it's off,
+// and the layers above.
+fn Bench.expect_corners(self, problem: Problem, lifted: [Part], above: [Part], part: Part) {
+  wanted = problem.wanted
   monitor = wanted.monitors[part.monitor] else panic("a part's monitor is on")
+  background: List<u32> = if problem.off(lifted).has(part.monitor) {
+    []
+  } else {
+    [monitor.background]
+  }
+
   for x in [part.columns.first, part.columns.last] {
     for y in [part.rows.first, part.rows.last] {
       here = lifted.filter(
@@ -323,7 +346,7 @@ fn Bench.expect_corners(self, wanted: Arrangement, lifted: [Part], above: [Part]
       under = addresses(wanted, here.filter(other => not above.has(other)))
       over = addresses(wanted, here.filter(other => above.has(other)))
       expect @simulator.images_at(part.monitor, x - monitor.x, y - monitor.y)
-        == under + [monitor.background] + over
+        == under + background + over
     }
   }
 }
@@ -361,6 +384,24 @@ test "the driver agrees with the plain planner on real modes and crowded desktop
   set_time_limit(120s)
   var rng = random.new(seed), bench = Bench(any_real_chip(edit rng))
   for _ in 0..3 { _ = bench.show(any_real_desktop(edit rng)) }
+}
+
+test "the driver agrees with the plain planner where games fill monitors" (seed: u64) {
+  var rng = random.new(seed), bench = Bench(any_chip(edit rng))
+  var wanted = Arrangement { monitors: [none, none, none] }
+  for _ in 0..12 {
+    wanted = any_successor(edit rng, wanted)
+    _ = bench.show(with_games(edit rng, wanted))
+  }
+}
+
+test "the driver agrees with the plain planner where games fill real monitors" (seed: u64) {
+  set_time_limit(120s)
+  var rng = random.new(seed), bench = Bench(any_real_chip(edit rng))
+  for _ in 0..3 {
+    wanted = any_real_desktop(edit rng)
+    _ = bench.show(with_games(edit rng, wanted))
+  }
 }
 
 test "real desktops lift many layers, and the limit on tries often decides which" {

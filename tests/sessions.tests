@@ -4,7 +4,7 @@ import random { Rng }
 import ../planes { Area, Arrangement, Chip, Driver, Layer, MonitorId, Plan, Side }
 import ../registers { Address, Registers }
 import ../simulator { Simulator }
-import ./worlds { any_chip, any_successor, pixels, with_still_window }
+import ./worlds { any_chip, any_successor, pixels, with_games, with_still_window }
 
 // The images that are blended at each pixel of a monitor, from the bottom up.
 type Picture = List<List<u32>>
@@ -52,10 +52,14 @@ type Session {
   // The last commit's lifted layers, and how often a layer has stayed lifted and changed sides.
   sides: List<(Layer, MonitorId, Side)> = [],
   side_changes: Size = 0,
+
+  // How often a commit has had a monitor's background off.
+  backgrounds_off: Size = 0,
 }
 
-// What a monitor has to show. On the way, it checks that only a solid layer goes beneath, and that
-// no layer goes beneath or in the background while one that it covers is above.
+// What a monitor has to show. On the way, it checks that only a solid layer goes beneath, that no
+// layer goes beneath or in the background while one that it covers is above, and that the
+// background is only off if a solid layer fills the monitor.
 fn picture_for(wanted: Arrangement, plan: Plan, id: MonitorId) -> Picture {
   var picture: Picture = List.filled(widest * tallest, [])
   monitor = wanted.monitors[id] else return picture
@@ -77,6 +81,13 @@ fn picture_for(wanted: Arrangement, plan: Plan, id: MonitorId) -> Picture {
       if side == :above { stack.push(layer.image.address) }
       if side == :beneath { stack.insert(stack.size - 1, layer.image.address) }
     }
+  }
+
+  if not plan.reads_background(id) {
+    expect wanted.layers.any(
+      layer => layer.is_solid and pixels(monitor, layer.area) == pixels(monitor, monitor.area())
+    )
+    for edit stack in picture { stack.retain(address => address != monitor.background) }
   }
 
   picture
@@ -163,6 +174,7 @@ fn Session.offer(edit self, wanted: Arrangement) -> Bool {
     picture = picture_for(wanted, plan, id)
     expect_right_looks(wanted, plan, id, picture)
     @pictures[id].push(picture)
+    @backgrounds_off += Int(wanted.monitors[id] is not none and not plan.reads_background(id))
     for at, layer in wanted.layers {
       side = plan.side_of(id, at) else continue
       sides.push((layer, id, side))
@@ -174,8 +186,9 @@ fn Session.offer(edit self, wanted: Arrangement) -> Bool {
   true
 }
 
-// Returns the number of arrangements that were accepted, and of layers that changed sides.
-fn play(seed: u64) -> (Int, Int) {
+// Returns the number of arrangements that were accepted, of layers that changed sides, and of
+// backgrounds that were off.
+fn play(seed: u64) -> (Int, Int, Int) {
   var rng = random.new(seed)
   hardware = any_chip(edit rng)
   dark: Picture = List.filled(widest * tallest, [])
@@ -200,6 +213,12 @@ fn play(seed: u64) -> (Int, Int) {
       }
     }
 
+    // Games that come and go switch backgrounds off and on.
+    while session.rng.chance(0.3) {
+      _ = session.offer(with_games(edit session.rng, wanted))
+      session.run(session.rng.below(100))
+    }
+
     if session.rng.chance(0.3) {
       // One frame for what was already written, and one for each monitor's turn.
       for _ in 0..4 { session.run(longest_frame) }
@@ -207,7 +226,7 @@ fn play(seed: u64) -> (Int, Int) {
     }
   }
 
-  (accepted, session.side_changes)
+  (accepted, session.side_changes, session.backgrounds_off)
 }
 
 test "the chip only ever shows committed pictures, breaks no rule, and catches up" (seed: u64) {
@@ -224,4 +243,10 @@ test "layers often change sides in the sessions" {
   var changes = 0
   for seed in 0..100 { changes += play(u64(seed)).1 }
   expect changes > 50
+}
+
+test "backgrounds are often off in the sessions" {
+  var off = 0
+  for seed in 0..100 { off += play(u64(seed)).2 }
+  expect off > 100
 }

@@ -84,6 +84,36 @@ pub fn with_still_window(edit rng: Rng, last: Arrangement) -> Arrangement {
   Arrangement { ..last, layers: last.layers + [Layer { image, area }] }
 }
 
+// Slips a game in near the top on most monitors. It usually fills its monitor and is solid, but it
+// may miss a row or a column. Each layer's address becomes its position in the stack.
+pub fn with_games(edit rng: Rng, last: Arrangement) -> Arrangement {
+  var layers = copy last.layers
+  for slot in last.monitors {
+    monitor = slot else continue
+    if rng.chance(0.3) { continue }
+    (left, right) = (any_overhang(edit rng), any_overhang(edit rng))
+    (top, bottom) = (any_overhang(edit rng), any_overhang(edit rng))
+    (width, height) = (monitor.mode.width + left + right, monitor.mode.height + top + bottom)
+    stretch = rng.between(1, 2)
+    format = Format.all[rng.below(3)]
+    game = Layer {
+      image: Image { address: 0, width: width / stretch, height: height / stretch, format },
+      area: Area { x: monitor.x - left, y: monitor.y - top, width, height },
+      motion: :moving(u16([0, 1, 1, 2, 30, 60][rng.below(6)])),
+      is_solid: rng.chance(0.9),
+    }
+
+    layers.insert(max(layers.size - rng.below(8), 0), game)
+  }
+
+  for at, edit layer in layers { layer.image.address = u32(at) }
+  Arrangement { ..last, layers }
+}
+
+fn any_overhang(edit rng: Rng) -> Int {
+  if rng.chance(0.04) { -1 } else { Int(rng.chance(0.2)) }
+}
+
 // It has queue and bandwidth to spare, but each overlay only takes some shapes.
 pub fn any_fussy_chip(edit rng: Rng) -> Chip {
   var overlays = List<Overlay>()

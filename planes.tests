@@ -383,3 +383,106 @@ test "a refusal still counts a background that would be off" {
   expect rig.show(wanted) fails :over_budget(8192)
   expect rig.simulator.writes == earlier
 }
+
+fn game_and_cursor(layer: Layer = game()) -> Arrangement { desk_4k([layer, cursor(700, 400)]) }
+
+test "a full-screen game is lifted, as it fits without its monitor's background" {
+  hardware = Chip { ..sample_chip, can_show_beneath: each(true, false) }
+  wanted = game_and_cursor()
+  expect sides(wanted, 0, hardware) == [:above, :above]
+  expect backgrounds_read(wanted, hardware) == [false, true, true]
+
+  var rig = started(wanted, hardware)
+  made = rig.driver.check(wanted)
+  expect made.streams(0).map(stream => stream.drain) == [2048, 35] and total_drain(made) == 6179
+  rig.run(35)
+  expect rig.simulator.images_at(0, 700, 400) == [3, 1] and rig.simulator.images_at(0, 0, 0) == [3]
+}
+
+test "a game stays in the background if it isn't solid, misses a row or is still" {
+  layer = each(Layer { ..game(), is_solid: false }, game(0, 1), Layer { ..game(), motion: :still })
+  wanted = game_and_cursor(layer)
+  expect sides(wanted) == [none, :above] and backgrounds_read(wanted) == [true, true, true]
+}
+
+test "a background comes on and goes off at its monitor's next frame, and the others aren't written to" {
+  var rig = started(game_and_cursor())
+  windowed = rig.driver.check(game_and_cursor(game(0, 0, 1920, 1080)))
+  expect total_drain(windowed) == 7203
+  rig.commit(windowed)
+  expect rig.showing() == [false, true, true]
+  rig.run(15)
+  expect rig.simulator.images_at(0, 0, 0) == [3]
+  rig.run(1)
+  expect rig.simulator.images_at(0, 0, 0) == [1000, 3] and rig.showing() == [true, true, true]
+
+  rig.show(game_and_cursor())
+  expect rig.showing() == [false, true, true]
+  rig.run(16)
+  expect rig.simulator.images_at(0, 0, 0) == [1000, 3]
+  rig.run(1)
+  expect rig.simulator.images_at(0, 0, 0) == [3] and rig.showing() == [true, true, true]
+  rig.run(17)
+}
+
+test "what a background saves goes to the layers that are tried later, and not to earlier ones" {
+  (rate, side, drain) = each<(u16, Side?, Int)>((24, :above, 7168), (60, none, 5120))
+  other = Layer { ..pane(3840, 0, 3840, 2000), motion: :moving(rate) }
+  wanted = desk_4k([full_film(), other])
+  expect sides(wanted, 0) == [:above, none] and sides(wanted, 1) == [none, side]
+  expect backgrounds_read(wanted) == [false, true, true]
+  expect total_drain(Driver(sample_chip).check(wanted)) == drain
+}
+
+test "the blocks that a background saves count too" {
+  hardware = Chip { ..sample_chip, blocks: 36 }
+  expect sides(desk_4k([game()]), 0, hardware) == [:above]
+}
+
+test "a game keeps its saving if what covers it is lifted later" {
+  wanted = desk_4k([game(), video(100, 100), cursor(700, 400)])
+  expect sides(wanted) == [:above, :above, :above]
+  expect backgrounds_read(wanted) == [false, true, true]
+}
+
+test "a still window over a game is never lost, whether or not it's lifted" {
+  wanted = desk_4k([game(), pane(600, 300), cursor(700, 400)])
+  expect sides(wanted) == [none, none, :above] and backgrounds_read(wanted) == [true, true, true]
+
+  only_above = Chip { ..sample_chip, can_show_beneath: false }
+  expect started(wanted, only_above).simulator.images_at(0, 700, 400) == [3, 6, 1]
+}
+
+test "a monitor that loses its saving doesn't cost another its own" {
+  wanted = desk_4k([game(), pane(600, 300), game(3840), video(4000, 100)])
+  expect sides(wanted, 0).all(side => side is none)
+  expect sides(wanted, 1) == [none, none, :above, :above]
+  expect backgrounds_read(wanted) == [true, false, true]
+}
+
+// Both games fit at first, but then neither video has an overlay.
+test "of two games that can't both keep their savings, the higher-ranked does" {
+  hardware = Chip { ..sample_chip, overlays: List.filled(2, sample_chip.overlays[3]) }
+  slower = Layer { ..game(3840), motion: :moving(50) }
+  wanted = desk_4k([game(), video(100, 100), slower, video(4000, 100, 200)])
+  expect backgrounds_read(wanted, hardware) == [false, true, true]
+}
+
+// At first the film's saving goes to the other layer, which takes the video's overlay.
+test "a background that saved nothing is still off if nothing is left to draw in it" {
+  hardware = Chip { ..sample_chip, overlays: List.filled(2, sample_chip.overlays[3]) }
+  other = Layer { ..pane(3840, 0, 3840, 2000), motion: :moving(24) }
+  wanted = desk_4k([full_film(), video(100, 100), other])
+  expect sides(wanted, 0, hardware) == [:above, :above, none]
+  expect backgrounds_read(wanted, hardware) == [false, true, true]
+}
+
+test "a background waits to come on until another monitor has given back its bandwidth" {
+  other = Layer { ..pane(3840, 0, 3840, 2000), motion: :moving(24) }
+  var rig = started(desk_4k([full_film(), other]))
+  rig.show(desk_4k([]))
+  rig.run(17)
+  expect rig.showing() == [false, true, true] and rig.simulator.images_at(0, 0, 0) == [5]
+  rig.run(17)
+  expect rig.showing() == [true, true, true] and rig.simulator.images_at(0, 0, 0) == [1000]
+}

@@ -170,8 +170,9 @@ pub fn Selection.lowest_from(self, monitor: MonitorId, from: Size) -> Size? {
   lowest
 }
 
-// Tries each candidate, or just those that a goal has, and switches off the backgrounds that it
-// can.
+// Tries each candidate, or just those that a goal has. A solid layer that fills its monitor is
+// tried without the background, before it's known whether all that covers it will be lifted too. If
+// that was a mistake, this starts again with no saving on that monitor.
 fn Selection.lift_in_turn(
   self,
   chip: Chip,
@@ -180,19 +181,41 @@ fn Selection.lift_in_turn(
   shortlist: Shortlist,
   goal: read Selection?,
 ) -> Selection {
-  var chosen = self
-  for candidate in shortlist.best_first() {
-    if goal is some(limit) and limit.find(candidate.monitor, candidate.layer) is none { continue }
-    chosen.try_to_lift(chip, before, wanted, candidate)
-  }
-
-  for id in 0..monitor_count {
-    if chosen.is_filled(wanted, id) and not chosen.has_layer_to_draw(wanted, id) {
-      chosen.switch_off_background(id)
+  var may_save = [true; monitor_count]
+  loop {
+    var chosen = self
+    for candidate in shortlist.best_first() {
+      if goal is some(limit) and limit.find(candidate.monitor, candidate.layer) is none { continue }
+      chosen.try_to_lift(chip, before, wanted, candidate, may_save[candidate.monitor])
     }
-  }
 
-  chosen
+    if chosen.mistaken_saving(wanted) is some(monitor) {
+      may_save[monitor] = false
+      continue
+    }
+
+    // A monitor that lost its saving may still end up with nothing to draw.
+    for id in 0..monitor_count {
+      if not may_save[id]
+          and chosen.is_filled(wanted, id)
+          and not chosen.has_layer_to_draw(wanted, id) {
+        chosen.switch_off_background(id)
+      }
+    }
+
+    return chosen
+  }
+}
+
+// A monitor whose background is off, although a layer has to be drawn there. Of several, it's the
+// one whose filling layer was tried last.
+fn Selection.mistaken_saving(self, wanted: Arrangement) -> MonitorId? {
+  @picks()
+    .last_where(pick => {
+      @is_background_off[pick.monitor]
+        and is_solid_fill(wanted, pick.monitor, pick.layer)
+        and @has_layer_to_draw(wanted, pick.monitor)
+    })?.monitor
 }
 
 // Whether a solid pick fills a monitor.
@@ -232,6 +255,7 @@ fn Selection.try_to_lift(
   before: Footprints,
   wanted: Arrangement,
   candidate: Candidate,
+  may_save: Bool,
 ) {
   proved require is_safe(chip, before), candidate.is_visible(wanted)
   proved require @is_closed(wanted), @is_sound(chip, before, wanted)
@@ -242,6 +266,7 @@ fn Selection.try_to_lift(
   Candidate { monitor, layer, .. } = candidate
   if @count == chip.overlays.size or @find(monitor, layer) is not none { return }
   var trial = self
+  if may_save and is_solid_fill(wanted, monitor, layer) { trial.switch_off_background(monitor) }
   fits = if chip.can_show_beneath and wanted.layers[layer].is_solid {
     trial.add(chip, before, wanted, monitor, layer, :beneath)
   } else {

@@ -123,9 +123,9 @@ fn Problem.can_assign(self, parts: [Part], turns: [Int], taken: [Int]) -> Bool {
   false
 }
 
-fn Problem.fits(self, parts: [Part]) -> Bool {
+fn Problem.fits(self, parts: [Part], off: [Int]) -> Bool {
   if parts.size > @hardware.overlays.size { return false }
-  after = @usage(parts, [])
+  after = @usage(parts, off)
   [[0, 1, 2], [0, 2, 1], [1, 0, 2], [1, 2, 0], [2, 0, 1], [2, 1, 0]].any(turns => {
     [0, 1, 2].all(now => @has_room([0, 1, 2].map(id => if turns[id] <= now {
       after[id]
@@ -171,12 +171,15 @@ fn Problem.is_solid_fill(self, part: Part) -> Bool {
   @is_solid(part) and part.columns.size() == mode.width and part.rows.size() == mode.height
 }
 
+// The monitors that solid ones among these parts fill.
+fn Problem.filled(self, parts: [Part]) -> List<Int> {
+  parts.filter(part => @is_solid_fill(part)).map(part => part.monitor)
+}
+
 // The monitors whose backgrounds are off, if these parts are lifted.
 fn Problem.off(self, lifted: [Part]) -> List<Int> {
-  filled = lifted.filter(part => @is_solid_fill(part)).map(part => part.monitor)
-  filled.filter(
-    id => @parts.all(part => part.monitor != id or lifted.has(part) or @is_hidden(part))
-  )
+  @filled(lifted)
+    .filter(id => @parts.all(part => part.monitor != id or lifted.has(part) or @is_hidden(part)))
 }
 
 fn Problem.candidates(self, tries: Size = 64) -> List<Part> {
@@ -213,7 +216,7 @@ fn Problem.divisions(self, parts: [Part]) -> List<Owners> {
 // that suits the goal, and lifts as much of the goal as it can with those.
 fn Problem.expect_solved_by(self, plan: Plan, lifted: [Part]) {
   goal = @goal()
-  if @fits(goal) {
+  if @fits(goal, @off(goal)) {
     expect lifted == goal
     return
   }
@@ -226,12 +229,20 @@ fn Problem.expect_solved_by(self, plan: Plan, lifted: [Part]) {
   })
 }
 
-fn Problem.lift(self, candidates: [Part]) -> List<Part> {
+// `savers` lists the monitors on which a solid layer that fills one is tried without the
+// background.
+fn Problem.lift(self, candidates: [Part], savers: [Int] = [0, 1, 2]) -> List<Part> {
   var lifted = List<Part>()
   for candidate in candidates {
     var trial = copy lifted
     for part in @needed_for(candidate) { trial.push_unique(part) }
-    if @fits(trial) { lifted = trial }
+    if @fits(trial, @filled(trial).filter(id => savers.has(id))) { lifted = trial }
+  }
+
+  for id in reverse @filled(lifted) {
+    if savers.has(id) and not @off(lifted).has(id) {
+      return @lift(candidates, savers.filter(other => other != id))
+    }
   }
 
   @parts.filter(part => lifted.has(part))
@@ -402,6 +413,19 @@ test "the driver agrees with the plain planner where games fill real monitors" (
     wanted = any_real_desktop(edit rng)
     _ = bench.show(with_games(edit rng, wanted))
   }
+}
+
+test "the saving often decides which layers are lifted, and is often lost again" {
+  var rng = random.new(1), decided = 0, lost = 0
+  for _ in 0..1000 {
+    wanted = any_successor(edit rng, Arrangement { monitors: [none, none, none] })
+    problem = Problem(any_chip(edit rng), with_games(edit rng, wanted), List.filled(3, Use {}))
+    lifted = problem.goal()
+    decided += Int(lifted != problem.lift(problem.candidates(), savers: []))
+    lost += Int(problem.filled(lifted) != problem.off(lifted))
+  }
+
+  expect decided > 100 and lost > 100
 }
 
 test "real desktops lift many layers, and the limit on tries often decides which" {

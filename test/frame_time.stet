@@ -47,6 +47,15 @@ fn worst_solid(count: Size) -> Arrangement {
   wanted
 }
 
+// The same as `worst`, over a game that's tried after the 60 busiest parts. Each monitor in turn
+// loses its saving, so the layers are chosen four times.
+fn worst_game(count: Size) -> Arrangement {
+  var wanted = worst(count + 43)
+  wanted.layers.remove_range(20, 64)
+  wanted.layers.insert(0, Layer { ..layer(0, 0, 3840, 2160, :moving(1)), is_solid: true })
+  wanted
+}
+
 fn monitors(spacing: Int) -> [Monitor?; 3] {
   first = Monitor { mode: ultra_hd_60, background: 0 }
   [first, Monitor { ..first, x: spacing }, Monitor { ..first, x: 2 * spacing }]
@@ -77,6 +86,7 @@ fn main() -> u8 {
     ("worst", worst(1000)),
     ("worst", worst(3000)),
     ("worst with solid layers", worst_solid(1000)),
+    ("worst with a game", worst_game(1000)),
   ] {
     time = time_check(driver, wanted)
     Console.print("{name}, {wanted.layers.size} layers: {time}")

@@ -132,6 +132,9 @@ pub fn Driver.check(self, wanted: Arrangement) -> Plan fails Refusal uses nothin
     every id in 0..monitor_count { plan.shows(result, wanted, id) }
   }
 
+  // A background is off just where a solid layer fills the monitor, and nothing has to be drawn.
+  claim if succeeds { plan.reads_right_backgrounds(result, wanted) }
+
   // It fits the chip, and each stream has the queue that it needs.
   claim if succeeds { plan.fits(result, @chip, wanted) }
   claim if succeeds {

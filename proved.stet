@@ -7,13 +7,16 @@ import ./driver/queue
 import ./driver/selection
 import ./driver/setup { Setup, Stream }
 import ./hardware/fifo { Fifo, refill_rate }
-import ./model/chip { Chip }
-import ./planes { Area, Arrangement, Driver, Image, Mode, MonitorId, Plan, Side, all_had_latched }
+import ./model/chip { Chip, max_overlays }
+import ./planes {
+  Area, Arrangement, Driver, Image, Mode, Monitor, MonitorId, Plan, Side, all_had_latched,
+}
 import ./registers { Address, Registers, register_count }
 
 // Where two layers share a pixel of a monitor, the upper one is blended later, unless the lower
 // one is in the background. Then the upper one may be drawn over it there, or else be solid and
-// beneath, so that the caller clears the pixel.
+// beneath, so that the caller clears the pixel. The only layers that aren't blended at all are
+// hidden ones, in a background that's off.
 pub proof fn upper_is_on_top(
   driver: Driver,
   wanted: Arrangement,
@@ -27,16 +30,54 @@ pub proof fn upper_is_on_top(
   require wanted.layers[lower].area.has(x, y), wanted.layers[upper].area.has(x, y)
   require wanted.monitors[id] is some(monitor) and monitor.area().has(x, y)
   claim if driver.check(wanted) returns made {
-    level_of(made, id, lower) is some(below)
-      and level_of(made, id, upper) is some(above)
-      and (is_blended_before(made.streams(id), below, above)
-        or below == above == 0
-        or below == 0 and made.side_of(id, upper) == :beneath and wanted.layers[upper].is_solid)
+    is_left_out(made, wanted, id, lower)
+      or is_left_out(made, wanted, id, upper)
+      or level_of(made, id, lower) is some(below)
+        and level_of(made, id, upper) is some(above)
+        and (is_blended_before(made.streams(id), below, above)
+          or made.reads_background(id)
+            and below == 0
+            and (above == 0
+              or made.side_of(id, upper) == :beneath and wanted.layers[upper].is_solid))
   }
 
   prove selection.meet_on(wanted, id, lower, wanted.layers[upper].area)
 
-  if driver.check(wanted) returns made { plan.levels_rise(made, wanted, id, lower, upper) }
+  if driver.check(wanted) returns made
+      and not is_left_out(made, wanted, id, lower)
+      and not is_left_out(made, wanted, id, upper) {
+    plan.levels_rise(made, wanted, id, lower, upper)
+  }
+}
+
+spec fn is_left_out(made: Plan, wanted: Arrangement, id: MonitorId, layer: Size) -> Bool {
+  not made.reads_background(id)
+    and made.overlay_of(id, layer) is none
+    and wanted.is_hidden(id, layer)
+}
+
+// A monitor's background is only off if one solid layer has every pixel of it. It's then none of
+// the monitor's streams, which are all that the monitor holds blocks and bandwidth for.
+pub proof fn background_is_only_off_if_filled(
+  driver: Driver,
+  wanted: Arrangement,
+  id: MonitorId,
+  monitor: Monitor,
+) {
+  require wanted.monitors[id] == monitor
+  claim if driver.check(wanted) returns made and not made.reads_background(id) {
+    any layer in wanted.layers {
+      layer.is_solid
+        and every x: Int, y: Int { not monitor.area().has(x, y) or layer.area.has(x, y) }
+    }
+  }
+
+  claim if driver.check(wanted) returns made and not made.reads_background(id) {
+    held = plan.setups_of(made)[id].footprint
+    held.bandwidth == made.streams(id).sum(stream => Int(stream.drain))
+      and held.blocks.count_ones() == made.streams(id).sum(stream => stream.share.count_ones())
+      and every stream in made.streams(id) { stream.plane < max_overlays }
+  }
 }
 
 // A pixel of the desktop, as one monitor shows it.
@@ -55,8 +96,14 @@ pub proof fn looks_as_if_in_order(driver: Driver, wanted: Arrangement, pixel: Pi
 
 // Here and below, `end` leaves out the layers from that position up.
 spec fn looks_right(made: Plan, wanted: Arrangement, pixel: Pixel, end: Size) -> Bool {
+  background = if made.reads_background(pixel.monitor) {
+    in_background(made, wanted, pixel, end)
+  } else {
+    []
+  }
+
   blended = on_side(made, wanted, pixel, :beneath, end)
-    + in_background(made, wanted, pixel, end)
+    + background
     + on_side(made, wanted, pixel, :above, end)
   seen(wanted, blended) == seen(wanted, in_order(wanted, pixel, end))
 }

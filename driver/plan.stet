@@ -51,6 +51,7 @@ pub fn make(chip: Frozen<Chip>, before: Footprints, wanted: Arrangement) -> Plan
   }
 
   claim if succeeds { offers_all(result, chip, wanted) }
+  claim if succeeds { reads_right_backgrounds(result, wanted) }
   claim fails == (refusal_of(chip, wanted) is not none)
   claim if fails refusal { refusal_of(chip, wanted) == refusal }
   claim if succeeds {
@@ -77,6 +78,7 @@ pub fn make(chip: Frozen<Chip>, before: Footprints, wanted: Arrangement) -> Plan
   made = Plan { chip, before, selection: chosen, setups }
   proof closed_keeps_order(made, wanted)
   proof raised_prefers_above(made, wanted)
+  proof setups_read_right_backgrounds(made, wanted)
   made
 }
 
@@ -203,9 +205,9 @@ fn build_setup(
     invariant from <= wanted.layers.size and built.mode == monitor.mode
     invariant is_stack_for(built.streams(), chosen, wanted, id, monitor, from)
     invariant built.is_provided_for(chip)
-    invariant used.blocks.count_ones() >= queue.blocks_for(chip, used.bandwidth)
+    invariant used.has_reserve(chip)
     invariant used.blocks & ~pool == 0 and has_planes_of(used, chosen, id, from)
-    invariant used.planes.count_ones() == built.streams().size
+    invariant u8.wrap(used.planes).count_ones() == built.overlays().size
     invariant used.blocks.count_ones() + blocks_from(chosen.picks(), id, from) == need.blocks
     invariant used.bandwidth + bandwidth_from(chosen.picks(), id, from) == need.bandwidth
 
@@ -217,10 +219,11 @@ fn build_setup(
       selection.lowest_is_next(chosen, id, pick.layer + 1)
       queue.threshold_fits(chip, pick.demand)
       queue.two_streams_need_more_than_one(chip, built.footprint.bandwidth, pick.demand.drain)
-      setup.has_room_for(built.footprint, id, overlay, pool)
+      setup.has_room_for(built.footprint, overlay, pool)
       lifted_is_same(chosen, id, from, pick.layer)
     }
 
+    prove built.overlays().size < max_overlays
     area = from_corner(monitor, layer.area)
     built.add(overlay, layer.image, area, pick.demand, pool, is_beneath: pick.side is :beneath)
     from = pick.layer + 1

@@ -30,6 +30,25 @@ pub spec fn prefers_above(plan: Plan, wanted: Arrangement) -> Bool {
   }
 }
 
+// A monitor that's on has its background read, unless a solid layer on an overlay fills it and
+// every other layer there is lifted or hidden.
+pub spec fn reads_right_backgrounds(plan: Plan, wanted: Arrangement) -> Bool {
+  every id in 0..monitor_count {
+    is_filled = any at in 0..wanted.layers.size {
+      plan.overlay_of(id, at) is not none and arrangement.is_solid_fill(wanted, id, at)
+    }
+
+    has_layer_to_draw = any at in 0..wanted.layers.size {
+      arrangement.shown_part(wanted, id, at) is not none
+        and plan.overlay_of(id, at) is none
+        and not wanted.is_hidden(id, at)
+    }
+
+    plan.reads_background(id)
+      == (wanted.monitors[id] is not none and (has_layer_to_draw or not is_filled))
+  }
+}
+
 // A layer is offered every overlay that can show it. In a trade, that's only those that are kept
 // for its own monitor.
 pub spec fn offers_all(plan: Plan, chip: Chip, wanted: Arrangement) -> Bool {
@@ -71,8 +90,8 @@ spec fn is_background(chip: Chip, slot: Monitor?, need: Need) -> Bool {
   need.bandwidth == background_drain(slot) and need.blocks == background_blocks(chip, slot)
 }
 
-// A monitor gets the mode that was asked for, its background, and then just the layers that have
-// overlays, in the order of the arrangement and each on its side.
+// A monitor gets the mode that was asked for, its background unless that's off, and then just the
+// layers that have overlays, in the order of the arrangement and each on its side.
 pub spec fn shows(plan: Plan, wanted: Arrangement, id: MonitorId) -> Bool {
   is_setup_for(plan.setups[id], plan.selection, wanted, id)
 }
@@ -96,13 +115,14 @@ spec fn is_stack_for(
   end: Int,
 ) -> Bool {
   layers = lifted(chosen, id, end)
-  streams.size == 1 + layers.size
-    and is_background_of(streams[0], id, monitor)
+  first = Int(not chosen.is_background_off[id])
+  streams.size == first + layers.size
+    and (first == 0 or is_background_of(streams[0], id, monitor))
     and every level, layer in layers {
       0 <= layer < wanted.layers.size
-        and chosen.overlay_of(id, layer) == streams[level + 1].plane
-        and (chosen.side_of(id, layer) == :beneath) == streams[level + 1].is_beneath
-        and is_layer_on(streams[level + 1], wanted.layers[layer], monitor)
+        and chosen.overlay_of(id, layer) == streams[first + level].plane
+        and (chosen.side_of(id, layer) == :beneath) == streams[first + level].is_beneath
+        and is_layer_on(streams[first + level], wanted.layers[layer], monitor)
     }
 }
 
@@ -138,10 +158,11 @@ spec fn lifted(chosen: Selection, id: MonitorId, end: Int) -> [Int] {
   lifted(chosen, id, end - 1) + if is_lifted { [end - 1] } else { [] }
 }
 
-// The position among a monitor's streams of the one that shows a layer. The background is 0.
+// The position among a monitor's streams of the one that shows a layer, which may be the
+// background.
 pub spec fn level_of(plan: Plan, id: MonitorId, layer: Size) -> Int? {
-  overlay = plan.overlay_of(id, layer) else return 0
-  plan.streams(id).find_where(stream => stream.plane == overlay)
+  plane = if plan.overlay_of(id, layer) is some(overlay) { Int(overlay) } else { max_overlays + id }
+  plan.streams(id).find_where(stream => stream.plane == plane)
 }
 
 // Whether the chip blends one of a monitor's streams before another, as registers.stet says.

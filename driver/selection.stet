@@ -71,6 +71,7 @@ pub fn select(chip: Chip, before: Footprints, wanted: Arrangement, needs: Needs)
   claim result.backgrounds == needs
   claim result.is_closed(wanted) and result.is_sound(chip, before, wanted)
   claim result.is_raised(wanted) and result.has_full_offers(chip, before, wanted)
+  claim result.has_right_backgrounds(wanted)
 
   var chosen = choose_layers(chip, before, wanted, needs)
   chosen.raise_uncovered(chip, before, wanted)
@@ -86,6 +87,7 @@ fn choose_layers(chip: Chip, before: Footprints, wanted: Arrangement, needs: Nee
   claim result.backgrounds == needs
   claim result.is_closed(wanted) and result.is_sound(chip, before, wanted)
   claim result.allowed == allowed_for(chip, before, wanted, needs)
+  claim result.has_right_backgrounds(wanted)
 
   shortlist = Shortlist(chip, wanted)
   goal = goal_for(chip, wanted, needs, shortlist)
@@ -94,7 +96,8 @@ fn choose_layers(chip: Chip, before: Footprints, wanted: Arrangement, needs: Nee
     return Selection { ..goal, changeover: direct }
   }
 
-  // No monitor keeps an overlay, a block or any bandwidth that the goal has for another. So nothing
+  // No monitor keeps an overlay that the goal has for another. One may keep a background that the
+  // goal switches off, but it never has blocks to give up while it waits for bandwidth. So nothing
   // is left to trade at the next check.
   bare = Selection(chip, before, needs, changeover.allot_with_trades(before, requests))
   bare.lift_in_turn(chip, before, wanted, shortlist, goal)
@@ -108,6 +111,7 @@ fn goal_for(chip: Chip, wanted: Arrangement, needs: Needs, shortlist: Shortlist)
   claim terminates
   claim result.backgrounds == needs and result.allowed == any_overlay
   claim result.is_closed(wanted) and result.is_sound(chip, idle, wanted)
+  claim result.has_right_backgrounds(wanted)
 
   Selection(chip, idle, needs, any_overlay).lift_in_turn(chip, idle, wanted, shortlist, none)
 }
@@ -117,7 +121,7 @@ fn Selection.new(chip: Chip, before: Footprints, needs: Needs, allowed: Allotmen
   proved require is_settled(chip, before), are_backgrounds(chip, needs)
   claim never panics except ["deep recursion"]
   claim result.count == 0 and result.backgrounds == needs and are_in_range(result.needs)
-  claim result.allowed == allowed
+  claim result.allowed == allowed and result.is_background_off == [false; monitor_count]
   claim result.changeover.is_valid(chip, before, result.needs, result.requests[..0])
 
   // `backgrounds_have_order` shows why there's always one.
@@ -181,10 +185,28 @@ fn Selection.lift_in_turn(
   shortlist: Shortlist,
   goal: read Selection?,
 ) -> Selection {
+  proved require is_safe(chip, before), are_backgrounds(chip, @backgrounds)
+  proved require every candidate in shortlist.best_first() { candidate.is_visible(wanted) }
+  proved require @count == 0, @is_background_off == [false; monitor_count]
+  proved require @is_sound(chip, before, wanted)
+  claim never panics except ["deep recursion"]
+  claim terminates
+  claim result.backgrounds == @backgrounds and result.allowed == @allowed
+  claim result.is_closed(wanted) and result.is_sound(chip, before, wanted)
+  claim result.has_right_backgrounds(wanted)
+
   var may_save = [true; monitor_count]
   loop {
+    decreases Int(may_save[0]) + Int(may_save[1]) + Int(may_save[2])
+
     var chosen = self
     for candidate in shortlist.best_first() {
+      invariant chosen.backgrounds == @backgrounds and chosen.allowed == @allowed
+      invariant chosen.is_closed(wanted) and chosen.is_sound(chip, before, wanted)
+      invariant every id in 0..monitor_count {
+        if chosen.is_background_off[id] { may_save[id] and chosen.has_solid_fill(wanted, id) }
+      }
+
       if goal is some(limit) and limit.find(candidate.monitor, candidate.layer) is none { continue }
       chosen.try_to_lift(chip, before, wanted, candidate, may_save[candidate.monitor])
     }
@@ -194,15 +216,7 @@ fn Selection.lift_in_turn(
       continue
     }
 
-    // A monitor that lost its saving may still end up with nothing to draw.
-    for id in 0..monitor_count {
-      if not may_save[id]
-          and chosen.is_filled(wanted, id)
-          and not chosen.has_layer_to_draw(wanted, id) {
-        chosen.switch_off_background(id)
-      }
-    }
-
+    chosen.switch_off_unused(chip, before, wanted)
     return chosen
   }
 }
@@ -210,16 +224,56 @@ fn Selection.lift_in_turn(
 // A monitor whose background is off, although a layer has to be drawn there. Of several, it's the
 // one whose filling layer was tried last.
 fn Selection.mistaken_saving(self, wanted: Arrangement) -> MonitorId? {
-  @picks()
-    .last_where(pick => {
-      @is_background_off[pick.monitor]
+  proved require @is_closed(wanted)
+  claim never panics
+  claim if result is some(id) { @is_background_off[id] }
+  claim result is not none or every id in 0..monitor_count {
+    not (@is_background_off[id] and @has_solid_fill(wanted, id) and @leaves_layer(wanted, id))
+  }
+
+  for pick in reverse @picks() {
+    if @is_background_off[pick.monitor]
         and is_solid_fill(wanted, pick.monitor, pick.layer)
-        and @has_layer_to_draw(wanted, pick.monitor)
-    })?.monitor
+        and @has_layer_to_draw(wanted, pick.monitor) {
+      return pick.monitor
+    }
+  }
+
+  none
+}
+
+// A monitor that lost its saving may still end up filled, with nothing to draw.
+fn Selection.switch_off_unused(edit self, chip: Chip, before: Footprints, wanted: Arrangement) {
+  proved require @is_closed(wanted), @is_sound(chip, before, wanted)
+  proved require are_backgrounds(chip, @backgrounds)
+  proved require every id in 0..monitor_count {
+    if @is_background_off[id] {
+      @has_solid_fill(wanted, id) and not @leaves_layer(wanted, id)
+    }
+  }
+
+  claim never panics
+  claim @is_closed(wanted) and @is_sound(chip, before, wanted) and @has_right_backgrounds(wanted)
+
+  for id in 0..monitor_count {
+    invariant @slots == old @slots and @count == old @count and @is_sound(chip, before, wanted)
+    invariant every other in 0..monitor_count {
+      @is_background_off[other]
+        == if other < id {
+          (old self).has_solid_fill(wanted, other) and not (old self).leaves_layer(wanted, other)
+        } else {
+          old @is_background_off[other]
+        }
+    }
+
+    if @has_solid_fill(wanted, id) and not @has_layer_to_draw(wanted, id) {
+      @switch_off_background(chip, before, wanted, id)
+    }
+  }
 }
 
 // Whether a solid pick fills a monitor.
-fn Selection.is_filled(self, wanted: Arrangement, monitor: MonitorId) -> Bool {
+fn Selection.has_solid_fill(self, wanted: Arrangement, monitor: MonitorId) -> Bool {
   @picks().any(pick => pick.monitor == monitor and is_solid_fill(wanted, monitor, pick.layer))
 }
 
@@ -227,21 +281,43 @@ fn Selection.is_filled(self, wanted: Arrangement, monitor: MonitorId) -> Bool {
 // quadratic time. But all that's above the highest such layer is picked or hidden by a pick, so
 // it's enough to look among the picks for what hides one.
 fn Selection.has_layer_to_draw(self, wanted: Arrangement, monitor: MonitorId) -> Bool {
+  proved require @is_closed(wanted)
+  claim never panics
+  claim result == @leaves_layer(wanted, monitor)
+
   screen = wanted.monitors[monitor] else return false
   for at, layer in reverse wanted.layers {
-    visible = layer.area.intersection(screen.area()) else continue
-    if not @picks().any(pick => {
-      pick.monitor == monitor
-        and (pick.layer == at or pick.layer > at and hides(wanted.layers[pick.layer], visible))
-    }) {
-      return true
+    invariant every upper in at..wanted.layers.size {
+      if shown_part(wanted, monitor, upper) is some(part) {
+        any pick in @picks() { pick.stands_for(wanted, monitor, upper, part) }
+      }
     }
+
+    visible = layer.area.intersection(screen.area()) else continue
+    if not @picks().any(pick => pick.stands_for(wanted, monitor, at, visible)) { return true }
   }
 
   false
 }
 
-fn Selection.switch_off_background(edit self, monitor: MonitorId) {
+// Whether the pick is the layer with this position and part on a monitor, or hides it.
+fn Pick.stands_for(self, wanted: Arrangement, monitor: MonitorId, layer: Size, part: Area) -> Bool {
+  @monitor == monitor and (@layer == layer or @layer > layer and hides(wanted.layers[@layer], part))
+}
+
+fn Selection.switch_off_background(
+  edit self,
+  chip: Chip,
+  before: Footprints,
+  wanted: Arrangement,
+  monitor: MonitorId,
+) {
+  proved require @is_sound(chip, before, wanted), are_backgrounds(chip, @backgrounds)
+  claim never panics
+  claim @is_sound(chip, before, wanted) and @slots == old @slots and @count == old @count
+  claim @is_background_off == (old @is_background_off).with_item_at(monitor, true)
+
+  proof lowest_is_next(self, monitor, 0)
   if @is_background_off[monitor] { return }
   @is_background_off[monitor] = true
   @needs[monitor].blocks -= @backgrounds[monitor].blocks
@@ -259,14 +335,24 @@ fn Selection.try_to_lift(
 ) {
   proved require is_safe(chip, before), candidate.is_visible(wanted)
   proved require @is_closed(wanted), @is_sound(chip, before, wanted)
+  proved require are_backgrounds(chip, @backgrounds)
   claim never panics except ["deep recursion"]
   claim terminates
   claim @is_closed(wanted) and @is_sound(chip, before, wanted)
+  claim @keeps_picks_of(old self)
+  claim every id in 0..monitor_count {
+    if @is_background_off[id] and not old @is_background_off[id] {
+      may_save and id == candidate.monitor and @has_solid_fill(wanted, id)
+    }
+  }
 
   Candidate { monitor, layer, .. } = candidate
   if @count == chip.overlays.size or @find(monitor, layer) is not none { return }
   var trial = self
-  if may_save and is_solid_fill(wanted, monitor, layer) { trial.switch_off_background(monitor) }
+  if may_save and is_solid_fill(wanted, monitor, layer) {
+    trial.switch_off_background(chip, before, wanted, monitor)
+  }
+
   fits = if chip.can_show_beneath and wanted.layers[layer].is_solid {
     trial.add(chip, before, wanted, monitor, layer, :beneath)
   } else {
@@ -293,12 +379,18 @@ fn Selection.lift(
   claim never panics except ["deep recursion"]
   claim terminates
   claim if result { @is_closed(wanted) and @is_sound(chip, before, wanted) }
+  claim if result {
+    @keeps_picks_of(old self) and @has_pick(old @count, monitor, bottom)
+  }
+
+  claim @is_background_off == old @is_background_off
 
   // The picks before this one are either beneath, or already have all that covers them.
   var first_open: Size = @count
   if not @add(chip, before, wanted, monitor, bottom, :above) { return false }
   for at in bottom + 1..wanted.layers.size {
     invariant first_open <= @count and @is_sound(chip, before, wanted)
+    invariant @keeps_picks_of(old self) and @has_pick(old @count, monitor, bottom)
     invariant every i in 0..@count {
       is_open = i >= first_open and @slots[i].monitor == monitor
       @has_covers(wanted, @slots[i], if is_open { at } else { wanted.layers.size })
@@ -334,9 +426,11 @@ fn Selection.raise_uncovered(edit self, chip: Chip, before: Footprints, wanted: 
   claim terminates
   claim @is_closed(wanted) and @is_sound(chip, before, wanted)
   claim @is_raised(wanted)
+  claim @count == old @count and @keeps_picks_of(old self)
 
   while @picks().find_where(pick => @can_raise(wanted, pick)) is some(at) {
     decreases @picks().count(pick => pick.side is :beneath)
+    invariant @keeps_picks_of(old self)
 
     @slots[at].side = :above
   }
@@ -419,6 +513,33 @@ spec fn Selection.has_covers(self, wanted: Arrangement, pick: Pick, end: Int) ->
         }
       }
     }
+}
+
+// A background is off exactly when a solid pick fills its monitor, and nothing is left to draw.
+pub spec fn Selection.has_right_backgrounds(self, wanted: Arrangement) -> Bool {
+  every id in 0..monitor_count {
+    @is_background_off[id] == (@has_solid_fill(wanted, id) and not @leaves_layer(wanted, id))
+  }
+}
+
+// Some layer that's on a monitor is neither picked nor hidden.
+spec fn Selection.leaves_layer(self, wanted: Arrangement, monitor: MonitorId) -> Bool {
+  any at in 0..wanted.layers.size {
+    shown_part(wanted, monitor, at) is not none
+      and not wanted.is_hidden(monitor, at)
+      and every i in 0..@count { not @has_pick(i, monitor, at) }
+  }
+}
+
+// The earlier picks are still there, though their sides may have changed.
+spec fn Selection.keeps_picks_of(self, earlier: Selection) -> Bool {
+  every i in 0..earlier.count {
+    @has_pick(i, earlier.slots[i].monitor, earlier.slots[i].layer)
+  }
+}
+
+spec fn Selection.has_pick(self, at: Size, monitor: MonitorId, layer: Size) -> Bool {
+  at < @count and @slots[at].monitor == monitor and @slots[at].layer == layer
 }
 
 // No pick is beneath the background without need.

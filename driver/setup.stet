@@ -59,6 +59,9 @@ pub type Setup {
 
   claim @footprint.bandwidth == @slots[..@count].sum(stream => Int(stream.drain))
 
+  // It has no block but those of its streams.
+  claim @footprint.blocks.count_ones() == @slots[..@count].sum(stream => stream.share.count_ones())
+
   // They fit in the register that lists them.
   claim @overlays().size <= max_overlays
 
@@ -94,6 +97,7 @@ pub fn Setup.add(
   claim @footprint.blocks & ~(old @footprint.blocks | pool) == 0
   claim @footprint.blocks.count_ones() == old @footprint.blocks.count_ones() + demand.blocks
   claim @mode == old @mode and @streams().size == (old self).streams().size + 1
+  claim if plane < max_overlays { @overlays().size == (old self).overlays().size + 1 }
   claim every level, stream in (old self).streams() { @streams()[level] == stream }
   claim @streams().last() is some(top)
     and (top.plane, top.image, top.area, top.is_beneath) == (plane, image, area, is_beneath)

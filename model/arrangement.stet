@@ -64,6 +64,12 @@ pub fn Arrangement.is_hidden(self, monitor: MonitorId, layer: Size) -> Bool {
 
 // Whether a layer is solid, and has every pixel of a monitor that's on.
 pub fn is_solid_fill(wanted: Arrangement, monitor: MonitorId, layer: Size) -> Bool {
+  claim result
+    == (wanted.monitors[monitor] is some(screen)
+      and wanted.layers.get(layer) is some(found)
+      and found.is_solid
+      and every x: Int, y: Int { not screen.area().has(x, y) or found.area.has(x, y) })
+
   wanted.monitors[monitor] is some(screen)
     and wanted.layers.get(layer) is some(found)
     and hides(found, screen.area())

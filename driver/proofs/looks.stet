@@ -8,6 +8,7 @@ proof fn right_so_far(made: Plan, wanted: Arrangement, pixel: Pixel, end: Size) 
 
   require is_shown(wanted, pixel), end <= wanted.layers.size, plan.keeps_order(made, wanted)
   require every at, layer in wanted.layers { made.side_of(id, at) != :beneath or layer.is_solid }
+  require plan.reads_right_backgrounds(made, wanted)
 
   claim looks_right(made, wanted, pixel, end) or any later in end..wanted.layers.size {
     is_solid(wanted, later) and is_at(wanted, later, pixel)

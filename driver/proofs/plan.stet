@@ -12,23 +12,32 @@ proof fn raised_prefers_above(plan: Plan, wanted: Arrangement) {
   claim prefers_above(plan, wanted)
 }
 
+proof fn setups_read_right_backgrounds(plan: Plan, wanted: Arrangement) {
+  require plan.selection.has_right_backgrounds(wanted)
+  require every id in 0..monitor_count { shows(plan, wanted, id) }
+  claim reads_right_backgrounds(plan, wanted)
+}
+
 proof fn lifted_is_same(chosen: Selection, id: MonitorId, from: Int, to: Int) {
   require from <= to,
     every pick in chosen.picks() { pick.monitor != id or not from <= pick.layer < to }
   claim lifted(chosen, id, to) == lifted(chosen, id, from)
 }
 
-// Each layer has a level, and an upper one on an overlay has a higher level than a lower one.
+// Each layer that's read has a level, and an upper one on an overlay has a higher level than a
+// lower one.
 pub proof fn levels_rise(plan: Plan, wanted: Arrangement, id: MonitorId, lower: Size, upper: Size) {
   require shows(plan, wanted, id),
     wanted.monitors[id] is not none,
     lower < upper < wanted.layers.size
+  require plan.reads_background(id)
+    or plan.overlay_of(id, lower) is not none and plan.overlay_of(id, upper) is not none
   claim level_of(plan, id, lower) is some(below)
     and level_of(plan, id, upper) is some(above)
-    and (below == 0) == (plan.overlay_of(id, lower) is none)
-    and (above == 0) == (plan.overlay_of(id, upper) is none)
+    and (below == 0 and plan.reads_background(id)) == (plan.overlay_of(id, lower) is none)
+    and (above == 0 and plan.reads_background(id)) == (plan.overlay_of(id, upper) is none)
     and 0 <= above
-    and (above == 0 or below < above)
+    and (plan.overlay_of(id, upper) is none or below < above)
     and plan.streams(id)[below].is_beneath == (plan.side_of(id, lower) == :beneath)
     and plan.streams(id)[above].is_beneath == (plan.side_of(id, upper) == :beneath)
 
@@ -43,7 +52,8 @@ proof fn level_is_position(plan: Plan, wanted: Arrangement, id: MonitorId, layer
   require shows(plan, wanted, id), wanted.monitors[id] is not none, layer < wanted.layers.size
   claim if plan.overlay_of(id, layer) is not none {
     level_of(plan, id, layer) is some(level)
-      and lifted(plan.selection, id, wanted.layers.size).get(level - 1) == layer
+      and lifted(plan.selection, id, wanted.layers.size).get(level - Int(plan.reads_background(id)))
+        == layer
   }
 }
 

@@ -46,10 +46,11 @@ pub proof fn all_less_still_fit(
 }
 
 // A monitor that lacks an overlay has a slot for its stream, and what it lacks of its pool is free.
-pub proof fn has_room_for(used: Footprint, monitor: MonitorId, overlay: OverlayId, pool: u64) {
-  require used.is_for(monitor), used.planes & plane_bit(overlay) == 0, used.blocks & ~pool == 0
-  claim used.planes.count_ones() < max_streams
-  claim (used.planes | plane_bit(overlay)).count_ones() == used.planes.count_ones() + 1
+pub proof fn has_room_for(used: Footprint, overlay: OverlayId, pool: u64) {
+  require used.planes & plane_bit(overlay) == 0, used.blocks & ~pool == 0
+  claim u8.wrap(used.planes).count_ones() < max_overlays
+  claim u8.wrap(used.planes | plane_bit(overlay)).count_ones()
+    == u8.wrap(used.planes).count_ones() + 1
   claim (pool & ~used.blocks).count_ones() == pool.count_ones() - used.blocks.count_ones()
 }
 

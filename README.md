@@ -38,11 +38,12 @@ The film is on overlay 2.
 
 | Call | What it does |
 |-|-|
-| `driver.check(arrangement)` | Tests all three monitors together, and returns a plan. It refuses if the backgrounds alone exceed the budget or the queue, or if a mode has too little blanking. |
+| `driver.check(arrangement)` | Tests all three monitors together, and returns a plan. It refuses if the backgrounds alone exceed the budget or the queue, or if a mode has too little blanking. That counts the background of every monitor that's on, even one that a plan would switch off. |
 | `plan.overlay_of(monitor, layer)` | Says which overlay shows a layer. If none does, draw it in that monitor's background before you commit. |
 | `plan.side_of(monitor, layer)` | Says whether that overlay is `above` the background or `beneath` it, or none if the layer has no overlay. |
 | `arrangement.is_hidden(monitor, layer)` | Says whether all of a layer's part on a monitor lies within one solid layer above it, so that you needn't draw it. It looks at each layer above. |
-| `plan.streams(monitor)` | Lists the planes at work, with their drain rates, thresholds, shares and sides. |
+| `plan.reads_background(monitor)` | Says whether the chip reads that monitor's background. If it doesn't, you needn't draw it. It's false for a monitor that's off. |
+| `plan.streams(monitor)` | Lists the planes at work, with their drain rates, thresholds, shares and sides. A background that's off isn't among them. |
 | `driver.commit(plan)` | Starts the changeover, and doesn't wait. It fails with `busy` while the last commit is still waiting to be written, and with `stale` if another commit has changed what the plan counted on. |
 | `driver.advance()` | Carries the changeover on. Call it whenever a monitor starts a frame or switches off. |
 | `driver.is_showing(monitor)` | Says whether the monitor shows the last commit. An older image may be reused once that's true of every monitor that it was on. |
@@ -51,7 +52,7 @@ Addresses don't affect where layers go. So if a plan calls for a background to b
 
 If the monitors have different refresh rates, only change a monitor's layers once `is_showing` is true for it. A monitor that's two changes behind makes `commit` busy for all three.
 
-For another chip, fill in a `Chip` (model/chip.stet) and provide the `Registers` port (registers.stet). Reset the chip before you make its `Driver`. demo/main.stet plays some scenes on three 4K monitors and prints the queue for each. Build it with `stet build demo/main.stet -o tmp/demo`.
+For another chip, fill in a `Chip` (model/chip.stet) and provide the `Registers` port (registers.stet), including each monitor's `background_off`. Reset the chip before you make its `Driver`. demo/main.stet plays some scenes on three 4K monitors and prints the queue for each. Build it with `stet build demo/main.stet -o tmp/demo`.
 
 ## Solid layers
 Mark a layer `is_solid` to promise that nothing shows through it. If the chip has `can_show_beneath`, as the sample chip does, a solid film needs no overlay but its own, since it can go beneath the background and all that's drawn there. It isn't tried if it's hidden. A monitor blends the overlays beneath, then its background, and then the overlays above.
@@ -115,8 +116,43 @@ film: 00000000
 caption: 80000000
 ```
 
+## Full-screen games
+A solid layer that has every pixel of a monitor fills it, even if it's scaled or overhangs. When such a layer is on an overlay, the driver switches that monitor's background off, on any chip. That frees its blocks and bandwidth, so the layer is lifted if it fits without them, and what's left goes to the layers that rank lower.
+
+So mark the game `is_solid`, give it a `motion`, and ask `plan.reads_background` of each new plan. Skip drawing a background that isn't read. When it's read again, draw all of it before you commit, since it has missed every change in between. The switch takes effect in the same frame as the rest of the commit, so the chip may go on reading the old background until `is_showing` is true.
+
+Don't assume that it's off just because the game has an overlay. It stays on, and saves nothing, if any layer over the game is neither lifted nor hidden, since that has to be drawn there. On a chip with `can_show_beneath`, a still window isn't lifted for the game's sake. The game then goes beneath the background if both fit, and is otherwise drawn in it.
+
+```stet
+import me/planes { Area, Arrangement, Driver, Image, Layer, Monitor }
+import me/planes/samples { sample_chip, ultra_hd_60 }
+
+fn main() {
+  left = Monitor { mode: ultra_hd_60, background: 0x1000_0000 }
+  middle = Monitor { ..left, background: 0x2000_0000, x: 3840 }
+  right = Monitor { ..left, background: 0x3000_0000, x: 7680 }
+  game = Layer {
+    image: Image { address: 0x4000_0000, width: 3840, height: 2160 },
+    area: left.area(),
+    motion: :moving(60),
+    is_solid: true,
+  }
+
+  wanted = Arrangement { monitors: [left, middle, right], layers: [game] }
+  plan = Driver(copy sample_chip).check(wanted)
+  for id in 0..3 {
+    if plan.reads_background(id) { Console.print("Draw monitor {id}'s background.") }
+  }
+}
+```
+The game's monitor needs no drawing:
+```text
+Draw monitor 1's background.
+Draw monitor 2's background.
+```
+
 ## Speed
-`check` doesn't allocate, and its time is linear in the number of layers. It takes less than a frame for up to 1,000 layers, and accepts more. On one x86-64 core, it takes about 2 µs for an ordinary desktop of 30 windows. The worst arrangement that we could devise takes 1.1 ms with 1,000 layers and 11 ms with 10,000, where a frame at 60 Hz lasts 16.7 ms (test/frame_time.stet). Moving the cursor within a monitor writes two registers, or a few more if it overhangs the left or right edge.
+`check` doesn't allocate, and its time is linear in the number of layers. It takes less than a frame for up to 1,000 layers, and accepts more. On one x86-64 core, it takes about 2 µs for an ordinary desktop of 30 windows. The worst arrangement that we could devise takes about 3 ms with 1,000 layers and 31 ms with 10,000, where a frame at 60 Hz lasts 16.7 ms (test/frame_time.stet). It takes a third of that if no solid layer fills a monitor. Moving the cursor within a monitor writes two registers, or a few more if it overhangs the left or right edge.
 
 ## What's proved
 These hold for every chip and arrangement. The claims are in planes.stet, proved.stet, model/arrangement.stet and driver/writer.stet.
@@ -124,10 +160,12 @@ These hold for every chip and arrangement. The claims are in planes.stet, proved
 **Testing an arrangement**
 - `check` refuses exactly when the backgrounds alone exceed the budget or the queue, or a mode has too little blanking, and it gives the right reason. It can't touch a register.
 - It always ends, and never panics. That leaves out running out of stack in the matching of overlays, which recurses at most nine deep.
-- A plan gives each monitor its mode, its background, and just the layers that `overlay_of` names, each with its own image and place, and on the side that `side_of` names.
-- If you draw the backgrounds as described above, and the chip blends as described there, each pixel shows the same layers in the same order as if all had been drawn in turn. That leaves out what's behind a solid layer, so it relies on your promise.
+- A plan gives each monitor its mode, its background unless that's off, and just the layers that `overlay_of` names, each with its own image and place, and on the side that `side_of` names.
+- If you draw the backgrounds as described above, and the chip blends as described there, leaving out a background that's off, each pixel shows the same layers in the same order as if all had been drawn in turn. That leaves out what's behind a solid layer, so it relies on your promise.
 - A lifted layer is above the background exactly when all that covers it is lifted and above. Only a solid layer is ever beneath, and only on a chip that can show it there.
 - `is_hidden` is true exactly when a layer has a part on the monitor, and one solid layer above it has every pixel of that part.
+- A monitor that's on has its background off exactly when a solid layer on an overlay has every pixel of it, and every other layer there is lifted or hidden. So a monitor that no solid layer fills always has its background read.
+- A background that's off isn't among its monitor's streams, and the plan gives a monitor no blocks or bandwidth but those of its streams.
 - A layer is offered every overlay that can show it, unless the plan has to avoid a trade between monitors. Then it's offered just those of them that are kept for its own monitor, so it doesn't get an overlay that's kept for another, or for none.
 - A plan fits the chip. No two streams have the same block or plane, no block is past the memory's end, and the budget is kept. Each overlay that's used exists, and passes `Overlay.can_show` for its layer.
 
@@ -138,15 +176,15 @@ These hold for every chip and arrangement. The claims are in planes.stet, proved
 **Committing**
 - `commit` succeeds exactly when the plan counted on this chip and on what the last commit holds, and none of that commit is still waiting to be written. If it fails, it changes nothing and writes no register.
 - A monitor's setup is only written if its blocks are inside the memory, no other monitor holds its blocks or planes, and the total stays within the budget. A monitor holds both its old and its new setup until the chip says that it has switched.
-- Every value of a setup reaches its register whole, including the order and the sides of the overlays, and the update is written last. Writing one monitor's setup doesn't disturb another's. The driver skips a write that would change nothing, so this assumes that the chip starts from a reset and that nothing else writes to it.
+- Every value of a setup reaches its register whole, including the order and the sides of the overlays and whether the background is off, and the update is written last. Writing one monitor's setup doesn't disturb another's. The driver skips a write that would change nothing, so this assumes that the chip starts from a reset and that nothing else writes to it.
 - Every monitor shows a commit after at most four calls of `advance`, if the chip has latched what it was given before each.
 - `commit` and `advance` never panic. That's proved with registers that only store what's written, so it says nothing of your own `Registers`.
 
 ## What's only tested
-- Which layers get overlays. That includes lifting a solid layer alone, not trying a hidden one, finding a match among the overlays that are offered, and telling when there's a trade and what to keep for each monitor. A driver that lifted none would meet every claim above. The tests also check that addresses make no difference to that, and that earlier commits make none by an arrangement's second commit.
+- Which layers get overlays. That includes lifting a solid layer alone, not trying a hidden one, counting what a background saves, finding a match among the overlays that are offered, and telling when there's a trade and what to keep for each monitor. A driver that lifted none would meet every claim above. The tests also check that addresses make no difference to that, and that earlier commits make none by an arrangement's second commit.
 - That `Overlay.can_show` applies an overlay's limits rightly, that each format has the right size of pixel, and that registers.stet has the right addresses. The claims take these as given.
 - That the simulated monitor keeps to the drain rate in each microsecond.
-- That the simulated chip latches at each frame and blends each side in order, and that what it then shows is always a picture that was committed.
+- That the simulated chip latches at each frame, blends each side in order and doesn't read a background that's off, and that what it then shows is always a picture that was committed.
 - That a fast monitor doesn't wait for a slow one that's changed only when it's showing, and that an unchanged monitor isn't written to.
 - The time that `check` takes.
 - That another program can import the package and run the examples above (test/readme.sh), and prove what it relies on. slow/import.sh tries the proof, and isn't run by `stet test`.

@@ -15,7 +15,7 @@ block() {
 
 stet new . tool empty
 stet add "$package" me/planes
-for n in 1 2; do
+for n in 1 2 3; do
   block stet $n > src/main.stet
   stet run src/main.stet > printed.txt
   block text $n | diff - printed.txt

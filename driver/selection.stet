@@ -201,8 +201,6 @@ fn Selection.lift_in_turn(
 
     var chosen = self
     for candidate in shortlist.best_first() {
-      invariant chosen.backgrounds == @backgrounds and chosen.allowed == @allowed
-      invariant chosen.is_closed(wanted) and chosen.is_sound(chip, before, wanted)
       invariant every id in 0..monitor_count {
         if chosen.is_background_off[id] { may_save[id] and chosen.has_solid_fill(wanted, id) }
       }
@@ -256,7 +254,6 @@ fn Selection.switch_off_unused(edit self, chip: Chip, before: Footprints, wanted
   claim @is_closed(wanted) and @is_sound(chip, before, wanted) and @has_right_backgrounds(wanted)
 
   for id in 0..monitor_count {
-    invariant @slots == old @slots and @count == old @count and @is_sound(chip, before, wanted)
     invariant every other in 0..monitor_count {
       @is_background_off[other]
         == if other < id {

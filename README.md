@@ -155,37 +155,38 @@ Draw monitor 2's background.
 `check` doesn't allocate, and its time is linear in the number of layers. It takes less than a frame for up to 1,000 layers, and accepts more. On one x86-64 core, it takes about 2 µs for an ordinary desktop of 30 windows. The worst arrangement that we could devise takes about 3 ms with 1,000 layers and 31 ms with 10,000, where a frame at 60 Hz lasts 16.7 ms (test/frame_time.stet). It takes a third of that if no solid layer fills a monitor. Moving the cursor within a monitor writes two registers, or a few more if it overhangs the left or right edge.
 
 ## What's proved
-These hold for every chip and arrangement. The claims are in planes.stet, proved.stet, model/arrangement.stet and driver/writer.stet.
+These hold for every chip and arrangement. They say that a plan is safe and looks right, but not that it lifts any layer, even a cursor or a full-screen game. The claims are in planes.stet, proved.stet, model/arrangement.stet and driver/writer.stet.
 
 **Testing an arrangement**
 - `check` refuses exactly when the backgrounds alone exceed the budget or the queue, or a mode has too little blanking, and it gives the right reason. It can't touch a register.
 - It always ends, and never panics. That leaves out running out of stack in the matching of overlays, which recurses at most nine deep.
 - A plan gives each monitor its mode, its background unless that's off, and just the layers that `overlay_of` names, each with its own image and place, and on the side that `side_of` names.
-- If you draw the backgrounds as described above, and the chip blends as described there, leaving out a background that's off, each pixel shows the same layers in the same order as if all had been drawn in turn. That leaves out what's behind a solid layer, so it relies on your promise.
+- Each pixel looks as if all the layers had been drawn in order. This assumes that you draw each background that's read as "Solid layers" says, that the chip blends as it says there, and that nothing shows through a solid layer. It's proved for a background that's drawn afresh for the plan, so it doesn't cover the advice on when you can skip a redraw.
 - A lifted layer is above the background exactly when all that covers it is lifted and above. Only a solid layer is ever beneath, and only on a chip that can show it there.
 - `is_hidden` is true exactly when a layer has a part on the monitor, and one solid layer above it has every pixel of that part.
 - A monitor that's on has its background off exactly when a solid layer on an overlay has every pixel of it, and every other layer there is lifted or hidden. So a monitor that no solid layer fills always has its background read.
 - A background that's off isn't among its monitor's streams, and the plan gives a monitor no blocks or bandwidth but those of its streams.
-- A layer is offered every overlay that can show it, unless the plan has to avoid a trade between monitors. Then it's offered just those of them that are kept for its own monitor, so it doesn't get an overlay that's kept for another, or for none.
+- When the driver tries to lift a layer, it considers every overlay that can show it. The exception is a trade, where two monitors would each need what the other holds. The driver then sets some overlays aside for each monitor, and considers only those.
 - A plan fits the chip. No two streams have the same block or plane, no block is past the memory's end, and the budget is kept. Each overlay that's used exists, and passes `Overlay.can_show` for its layer.
 
 **Pauses**
 - Each stream's drain rate brings in all the pixels that any line reads, within that line's time. Its threshold and share are the ones for that rate.
-- Such a stream's queue fills from empty during the blanking, and doesn't run dry for the rest of the frame, whenever the chip's pauses come. That's proved of the simulated queue (hardware/fifo.stet), for a monitor that never takes more than the drain rate in one microsecond, and memory that serves each stream fast enough between pauses to make up for them.
+- Such a stream's queue fills from empty during the blanking, and doesn't run dry for the rest of the frame, whenever the chip's pauses come. That's proved of one simulated queue at a time (hardware/fifo.stet), for a monitor that never takes more than the drain rate in one microsecond. It assumes that between pauses, memory serves each stream fast enough to make up for them. Neither the proofs nor the simulated chip model streams competing for memory, so give your chip a `budget` at which that holds for all of them at once.
 
 **Committing**
-- `commit` succeeds exactly when the plan counted on this chip and on what the last commit holds, and none of that commit is still waiting to be written. If it fails, it changes nothing and writes no register.
+- `commit` succeeds exactly when the plan was made for this chip, each monitor's committed blocks, planes and bandwidth are the same as when it was checked, and no earlier commit is waiting to be written. If it fails, it changes nothing and writes no register.
 - A monitor's setup is only written if its blocks are inside the memory, no other monitor holds its blocks or planes, and the total stays within the budget. A monitor holds both its old and its new setup until the chip says that it has switched.
 - Every value of a setup reaches its register whole, including the order and the sides of the overlays and whether the background is off, and the update is written last. Writing one monitor's setup doesn't disturb another's. The driver skips a write that would change nothing, so this assumes that the chip starts from a reset and that nothing else writes to it.
 - Every monitor shows a commit after at most four calls of `advance`, if the chip has latched what it was given before each.
 - `commit` and `advance` never panic. That's proved with registers that only store what's written, so it says nothing of your own `Registers`.
 
 ## What's only tested
-- Which layers get overlays. That includes lifting a solid layer alone, not trying a hidden one, counting what a background saves, finding a match among the overlays that are offered, and telling when there's a trade and what to keep for each monitor. A driver that lifted none would meet every claim above. The tests also check that addresses make no difference to that, and that earlier commits make none by an arrangement's second commit.
+- Which layers get overlays. That includes which are tried and in what order, lifting a solid layer alone, counting what a background saves, matching layers to the overlays that are considered, and telling when there's a trade and what to set aside. REVIEWS.md has cases where a game or a cursor is wrongly left out.
+- That addresses don't affect which layers get overlays, and that earlier commits don't either, once an arrangement has been checked and committed twice.
 - That `Overlay.can_show` applies an overlay's limits rightly, that each format has the right size of pixel, and that registers.stet has the right addresses. The claims take these as given.
 - That the simulated monitor keeps to the drain rate in each microsecond.
 - That the simulated chip latches at each frame, blends each side in order and doesn't read a background that's off, and that what it then shows is always a picture that was committed.
-- That a fast monitor doesn't wait for a slow one that's changed only when it's showing, and that an unchanged monitor isn't written to.
+- That a fast monitor doesn't wait for a slow one that's changed only when it's showing, and that an unchanged monitor isn't written to. REVIEWS.md has a rare case where it is.
 - The time that `check` takes.
 - That another program can import the package and run the examples above (test/readme.sh), and prove what it relies on. slow/import.sh tries the proof, and isn't run by `stet test`.
 

@@ -5,7 +5,7 @@ I found three bugs, all in which layers get which overlays. None gives a wrong p
 
 I tried these from a separate program that imports the package:
 - About 20 million random desktops with games and films, each committed after the one before. I compared each with a new driver's plan, and looked for lost overlays and needless writes. Every one had the new driver's layers by its second commit.
-- 16,000 commits at random moments to the simulated chip, with real modes, mixed refresh rates, mirrored monitors, and games that were scaled or overhung. It reported no fault.
+- About 13,000 commits at random moments to the simulated chip, with real modes, mixed refresh rates, mirrored monitors, and games that were scaled or overhung. It reported no fault.
 - Up to 100,000 layers, with and without ties. `check` took 0.3 ms for 1,000 and 11 ms for 100,000. The project's own worst case took 4 ms for 1,000.
 - The demo, and a release of README.md's first example. Both work.
 

@@ -64,3 +64,33 @@ These follow NOTES.md, but could hurt a user. I saw each one.
 - **The cursor can vanish as it crosses to another monitor.** With all four overlays in use, it was on neither monitor for 16.7 ms.
 - **Hidden layers use up the 64 tries.** With 64 videos behind one solid window, a smaller video in plain view gets none of the four idle overlays.
 - **Two mistakes of a caller's aren't caught.** A 33 MB image at address 0xffffffff is put on an overlay. A second `Driver` on a chip that wasn't reset gives out blocks that are in use.
+
+## 2027-01-08, at bf6c1e9
+I found one more bug, a needless wait between monitors. It gives no wrong picture, shared block, broken budget or dry queue. The code hasn't changed since the review above, so its three bugs are still open.
+
+I looked at other chips, at monitors that change, and at commits made during a changeover, from a separate program that imports the package:
+- About 32,000 commits to 1,000 random simulated chips, with up to eight overlays, tight queues and either setting of `can_show_beneath`. Monitors were switched off and on, swapped, mirrored and given other modes, often during a changeover. There was no fault. Whenever I let a changeover run, it finished within four rounds, and the sampled pixels blended the plan's images.
+- About 4 million small edits to desktops, on the sample chip and on random ones. The second commit always had a new driver's layers, a third wrote nothing, and moving the cursor down a pixel wrote two registers for each monitor that had it on an overlay.
+- 200,000 sets of junk values in the simulated chip's registers. It never panicked.
+- README.md's advice on mixed refresh rates, and on when to redraw.
+
+The cases below use the sample chip and the same conventions as above.
+
+### Bug 4. A fast monitor waits for a slow one, although all that it needs is idle
+Input: monitor 0 is `full_hd_60` at x = 0, monitor 1 is `quad_hd_144` at x = 1920, and monitor 2 is off. The cursor is on top, at (2500, 900).
+1. Commit the cursor and a video on monitor 0: 1280x720 yuyv at (100, 100), `moving(24)`. Advance until both monitors are showing, and run for 1 ms.
+2. Close the video, commit, run for 1 ms and advance. That's monitor 0's only change, and it was showing when it was made.
+3. Open a window on monitor 1: 800x600 at (2000, 100), `moving(144)`. Commit.
+4. Keep advancing. After 8 ms, move the cursor 10 pixels, and check and commit.
+
+**Right answer:** monitor 1 shows the window at its next frame, 4.9 ms after step 3, and step 4 succeeds. The window needs five blocks and overlay 1. That overlay and 43 blocks are idle, even counting the video's as taken, and so is over half of the budget. README.md says that "a fast monitor doesn't wait for a slow one that's changed only when it's showing", and NOTES.md only has a monitor wait if it needs what another holds. If steps 2 and 3 are one commit, it does take 4.9 ms.
+
+**What it did:** step 3 gave monitor 1 a block that monitor 0 was still using, and wrote nothing for 14.7 ms. Step 4 failed with `busy`, so the cursor froze too. The window showed after 18.8 ms, two frames late. If monitor 0 is a 24 Hz television (1920x1080, totals of 2750x1125, 74,250 kHz), nothing is written for 39.7 ms, and the window shows after 46.6 ms, six frames late.
+
+It happens with overlays too. If step 3 opens a 1280x720 yuyv video instead, that gets overlay 2, which monitor 0 is still using, although overlay 3 is idle.
+
+### For the owner to decide
+I saw each of these, on three `ultra_hd_60` monitors unless it says otherwise.
+- **Nothing tells a caller that a plan needs a second commit.** A plan that avoids a trade has no mark, and README.md doesn't say to commit again. Ordinary use gets there. Commit the cursor at (700, 400), then at (8400, 1400), and then add a solid full-screen game at `moving(60)` on monitor 1. Now open a 1920x1080 yuyv video at `moving(30)`, shrunk to 1280x720 at (7780, 100). It gets no overlay until the same arrangement is committed again. In other trades, a full-screen game on a monitor whose layers hadn't changed lost its overlay for one commit, so its whole background had to be drawn.
+- **The cursor can cost a film its overlay, and get none itself.** Give the chip a budget of 6,150, so that the three backgrounds only just fit. A solid 3840x2160 yuyv film at (0, 0) is lifted while the cursor is on another monitor. With the cursor at (700, 400), nothing is lifted, although both would drain only 5,155 in all. With `can_show_beneath` off, both are. This follows NOTES.md, and is like its open question, but here nothing over the film is still.
+- **README.md's list of what calls for a redraw leaves out restacking.** On one `full_hd_60` monitor, take a solid 1280x720 film at (100, 100), `moving(30)`, then a still, solid 400x300 window at (50, 50), and then a still 880x60 caption at (300, 700). Raise the film over the window. It's still beneath, nothing has moved, nothing was hidden, and the streams are the same. But the background's pixel at (200, 200) has to change from the window's color to transparent. A caller that redraws only for the reasons listed goes on showing the window on top.

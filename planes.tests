@@ -486,3 +486,36 @@ test "a background waits to come on until another monitor has given back its ban
   rig.run(17)
   expect rig.showing() == [true, true, true] and rig.simulator.images_at(0, 0, 0) == [1000]
 }
+
+fn at_rate(layer: Layer, rate: u16) -> Layer { Layer { ..layer, motion: :moving(rate) } }
+
+fn stretched_film() -> Layer {
+  image = Image { address: 5, width: 1920, height: 1080, format: :yuyv }
+  Layer { ..game(), image, motion: :moving(24) }
+}
+
+// The layers that have an overlay on any monitor.
+fn lifted_by(made: Plan, wanted: Arrangement) -> List<Int> {
+  var lifted = List<Int>()
+  for at in 0..wanted.layers.size {
+    if [0, 1, 2].any(id => made.overlay_of(id, at) is not none) { lifted.push(at) }
+  }
+
+  lifted
+}
+
+test "a change in a film's rate doesn't rewrite the next monitor" {
+  var wanted = desk_4k([
+    stretched_film(),
+    at_rate(pane(4040, 700, 200, 100), 24),
+    at_rate(pane(3840, 0, 3840, 2000), 60),
+    cursor(700, 400),
+  ])
+
+  var rig = started(wanted)
+  expect lifted_by(rig.driver.check(wanted), wanted) == [0, 1, 2, 3]
+  earlier = rig.simulator.writes
+  wanted.layers[0].motion = :moving(60)
+  rig.show(wanted)
+  expect rig.simulator.writes == earlier
+}

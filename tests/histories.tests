@@ -1,10 +1,11 @@
 // A plan follows on from the last commit. These test what that may change, and what it mustn't.
 
 import random
-import ../planes { Arrangement, Chip, Driver, Layer, Monitor, MonitorId, Plan, Side }
+import ../planes { Area, Arrangement, Chip, Driver, Image, Monitor, MonitorId, Plan, Side }
 import ../registers { Address, MonitorRegister, Registers }
 import ./worlds {
-  any_chip, any_contest, any_fussy_chip, any_real_chip, any_real_desktop, any_successor, with_games,
+  any_chip, any_contest, any_fussy_chip, any_motion, any_real_chip, any_real_desktop, any_successor,
+  with_games,
 }
 
 // A chip that latches at once, and notes which monitors it was told to update.
@@ -20,13 +21,17 @@ Updates is Registers {
   }
 }
 
+// All that the chip is told of a lifted layer.
+data Lifted { image: Image, area: Area, side: Side }
+
 // What a plan puts on one monitor, and the overlays that it uses there, in no particular pairing.
-data View { monitor: Monitor? = none, lifted: List<(Layer, Side)> = [], planes: List<Int> = [] }
+data View { monitor: Monitor? = none, lifted: List<Lifted> = [], planes: List<Int> = [] }
 
 fn view_of(plan: Plan, wanted: Arrangement, id: MonitorId) -> View {
-  var lifted = List<(Layer, Side)>()
+  var lifted = List<Lifted>()
   for at, layer in wanted.layers {
-    if plan.side_of(id, at) is some(side) { lifted.push((layer, side)) }
+    side = plan.side_of(id, at) else continue
+    lifted.push(Lifted { image: layer.image, area: layer.area, side })
   }
 
   planes = plan.streams(id).map(stream => Int(stream.plane)).sorted()
@@ -49,7 +54,7 @@ fn History.show(edit self, wanted: Arrangement) {
   @views = views
 }
 
-fn History.lifted(self) -> List<List<(Layer, Side)>> { @views.map(view => view.lifted) }
+fn History.lifted(self) -> List<List<Lifted>> { @views.map(view => view.lifted) }
 
 type World = tiny | fussy | real | games
 
@@ -97,6 +102,23 @@ test "a monitor is only updated if it gets other layers, sides or overlays" (
     (views, lifted) = (history.views, history.lifted())
     history.show(fewer)
     expect history.views == views or history.lifted() != lifted
+  }
+}
+
+test "a monitor isn't updated just because the layers' ranks have changed" (
+  world: World,
+  seed: u64,
+) {
+  (hardware, script) = any_script(world, seed)
+  var history = History { driver: Driver(hardware) }, rng = random.new(~seed)
+  for wanted in script {
+    history.show(wanted)
+    var reranked = copy wanted
+    for edit layer in reranked.layers {
+      if rng.chance(0.3) { layer.motion = any_motion(edit rng) }
+    }
+
+    history.show(reranked)
   }
 }
 

@@ -51,14 +51,17 @@ fn any_layer(edit rng: Rng, address: u32) -> Layer {
   is_scaled = rng.chance(0.25)
   width = if is_scaled { rng.between(1, 9) } else { area.width }
   height = if is_scaled { rng.between(1, 9) } else { area.height }
-  motion: Motion = match rng.below(6) {
+  motion = any_motion(edit rng)
+  image = Image { address, width, height, format: Format.all[rng.below(3)] }
+  Layer { image, area, motion, is_solid: rng.chance(0.4) }
+}
+
+pub fn any_motion(edit rng: Rng) -> Motion {
+  match rng.below(6) {
     0 => :cursor
     1 | 2 => :still
     else => :moving(u16(rng.below(4)))
   }
-
-  image = Image { address, width, height, format: Format.all[rng.below(3)] }
-  Layer { image, area, motion, is_solid: rng.chance(0.4) }
 }
 
 // Changes a few things or nearly everything. A layer's address is its position in the stack.

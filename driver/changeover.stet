@@ -23,8 +23,9 @@ pub const any_overlay: Allotment = [0xff; monitor_count]
 pub data Need { blocks: Int = 0, bandwidth: Int = 0 }
 pub type Needs = [Need; monitor_count]
 
-// A layer's request for an overlay. `able` has a bit for each that can show it.
-pub data Request { monitor: MonitorId, able: u8 }
+// A layer's request for an overlay. `able` has a bit for each that can show it, and `layer` is its
+// position in the stack.
+pub data Request { monitor: MonitorId, able: u8, layer: Size = 0 }
 
 // `overlays` answers the requests, in their order.
 pub data Changeover { order: Order, overlays: [OverlayId; max_overlays] }
@@ -108,13 +109,30 @@ fn match_overlays(
     }
   }
 
-  // A monitor's layers are paired with its overlays afresh, with no regard to where those came
-  // from. So the next check pairs them the same way, and the monitor isn't written to again.
-  allotment = allot(requests, [held, [idle; monitor_count], released])
-  var matching = Matching(), choices: Choices = [0; max_overlays]
-  for at, request in requests { choices[at] = request.able & allotment[request.monitor] }
+  pair(requests, allot(requests, [held, [idle; monitor_count], released]))
+}
 
-  if matching.extend(choices, requests.size) { matching.overlays } else { none }
+// Pairs each monitor's layers with its overlays from the top down, with no regard to the layers'
+// ranks or to where the overlays came from. So the next check pairs them the same way, and the
+// monitor isn't written to again.
+fn pair(requests: [Request], allotment: Allotment) -> [OverlayId; max_overlays]? {
+  require requests.size <= max_overlays
+
+  var depths = [0; max_overlays]
+  for at, request in requests {
+    depths[at] = requests.count(other => other.layer > request.layer)
+  }
+
+  var matching = Matching(), choices: Choices = [0; max_overlays], is_complete = true
+  for depth in 0..requests.size {
+    for at, request in requests {
+      if depths[at] == depth { choices[at] = request.able & allotment[request.monitor] }
+    }
+
+    is_complete = matching.extend(choices, requests.size)
+  }
+
+  if is_complete { matching.overlays } else { none }
 }
 
 // The overlays that each monitor would get if the monitors could trade.

@@ -485,7 +485,12 @@ fn Selection.add(
 
   prove @needs[monitor].blocks <= chip.blocks and @needs[monitor].bandwidth <= chip.budget
   @slots[@count] = Pick { monitor, layer: at, visible, demand, side }
-  @requests[@count] = Request { monitor, able: chip.overlays_for(layer) & @allowed[monitor] }
+  @requests[@count] = Request {
+    monitor,
+    able: chip.overlays_for(layer) & @allowed[monitor],
+    layer: at,
+  }
+
   @count += 1
   @needs[monitor].blocks += demand.blocks
   @needs[monitor].bandwidth += demand.drain

@@ -22,7 +22,7 @@ test "a cursor and a video get overlays, and the window beneath them doesn't" {
 
 test "a window that covers a video is lifted with it, and so is one that covers that window" {
   layers = [video(0, 0), window(399, 0), window(0, 400), window(798, 0)]
-  expect lifted(layers) == [(0, 0, 2), (0, 1, 1), (0, 3, 3)]
+  expect lifted(layers) == [(0, 0, 3), (0, 1, 2), (0, 3, 1)]
 }
 
 test "a video stays in the background if what covers it can't be lifted" {
@@ -51,5 +51,5 @@ test "a video is left out when it's one block or one byte too much" {
 test "a hidden layer isn't tried, but may be lifted for another's sake" {
   hidden = [video(300, 0), solid(window(300, 0))]
   expect lifted(hidden).is_empty()
-  expect lifted([window(0, 0, 400, :moving(1))] + hidden) == [(0, 0, 1), (0, 1, 2), (0, 2, 3)]
+  expect lifted([window(0, 0, 400, :moving(1))] + hidden) == [(0, 0, 3), (0, 1, 2), (0, 2, 1)]
 }

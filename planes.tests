@@ -519,3 +519,82 @@ test "a change in a film's rate doesn't rewrite the next monitor" {
   rig.show(wanted)
   expect rig.simulator.writes == earlier
 }
+
+fn clip(x: Int, y: Int, width: Int, height: Int, rate: u16) -> Layer {
+  var layer = at_rate(pane(x, y, width, height), rate)
+  layer.image.format = :yuyv
+  layer
+}
+
+// The layers that a new driver lifts, the monitors whose backgrounds are off, and the total drain.
+fn outcome(wanted: Arrangement, hardware: Chip = sample_chip) -> (List<Int>, List<Int>, Int) {
+  made = Driver(hardware).check(wanted)
+  (
+    lifted_by(made, wanted),
+    [0, 1, 2].filter(id => not made.reads_background(id)),
+    total_drain(made),
+  )
+}
+
+test "a film that fits doesn't lose its overlay to a video that gets none" {
+  motion = each<Motion>(:moving(60), :still)
+  wanted = desk_4k([
+    stretched_film(),
+    at_rate(pane(100, 700, 200, 100), 60),
+    at_rate(solid(pane(3840, 0, 2560, 2000)), 60),
+    Layer { ..clip(7680, 0, 1920, 1080, 60), motion },
+    cursor(700, 400),
+  ])
+
+  expect outcome(wanted) == ([0, 1, 2, 4], [0], 6116)
+}
+
+fn notice(y: Int) -> Layer { pane(3400, y, 400, 100) }
+
+test "a still notice is lifted for a game's sake, if the game doesn't fit otherwise" {
+  wanted = desk_4k([game(), notice(40), cursor(700, 400)])
+  expect outcome(wanted) == ([0, 1, 2], [0], 6393) and sides(wanted) == [:above, :above, :above]
+}
+
+test "nothing is lifted for a game's sake unless all that's over it fits" {
+  wanted = desk_4k([game(), notice(40), notice(160), notice(280), cursor(700, 400)])
+  expect outcome(wanted) == ([4], [], 6179)
+}
+
+test "a still notice isn't lifted if the game fits beneath it" {
+  wanted = desk([game(0, 0, 1920, 1080), pane(1500, 40, 400, 100), cursor(700, 400)])
+  expect outcome(wanted) == ([0, 2], [], 2094) and sides(wanted) == [:beneath, none, :above]
+}
+
+test "a counter over a game is lifted at the game's rank, ahead of a busier video" {
+  wanted = desk_4k([
+    game(),
+    at_rate(pane(100, 100, 200, 100), 1),
+    clip(3840, 0, 640, 360, 30),
+    clip(7680, 0, 640, 360, 30),
+    cursor(700, 400),
+  ])
+
+  expect outcome(wanted) == ([0, 1, 3, 4], [0], 6457)
+}
+
+test "of two games that each need what's over them, the higher-ranked is lifted" {
+  wanted = desk_4k([
+    at_rate(game(), 30),
+    at_rate(pane(0, 1900, 2560, 200), 30),
+    game(3840),
+    pane(4000, 100, 800, 600),
+  ])
+
+  expect outcome(wanted) == ([1, 2, 3], [1], 7937)
+}
+
+test "a film and a cursor that only fit together are both lifted" {
+  tight = Chip { ..sample_chip, budget: 6150 }
+  expect outcome(game_and_cursor(full_film()), tight) == ([0, 1], [0], 5155)
+}
+
+test "a window over a film fits, as lifting it switches the background off" {
+  wanted = desk_4k([full_film(), at_rate(pane(0, 0, 3840, 2000), 24)])
+  expect outcome(wanted) == ([0, 1], [0], 7168)
+}

@@ -4,8 +4,8 @@ import random
 import ../planes { Area, Arrangement, Chip, Driver, Image, Monitor, MonitorId, Plan, Side }
 import ../registers { Address, MonitorRegister, Registers }
 import ./worlds {
-  any_chip, any_contest, any_fussy_chip, any_motion, any_real_chip, any_real_desktop, any_successor,
-  with_games,
+  any_chip, any_contest, any_fussy_chip, any_motion, any_real_chip, any_real_desktop, any_squeeze,
+  any_successor, any_tight_chip, with_games,
 }
 
 // A chip that latches at once, and notes which monitors it was told to update.
@@ -56,7 +56,7 @@ fn History.show(edit self, wanted: Arrangement) {
 
 fn History.lifted(self) -> List<List<Lifted>> { @views.map(view => view.lifted) }
 
-type World = tiny | fussy | real | games
+type World = tiny | fussy | tight | real | games | real_games
 
 // A chip, and some arrangements to show on it in turn.
 fn any_script(world: World, seed: u64) -> (Chip, List<Arrangement>) {
@@ -66,16 +66,18 @@ fn any_script(world: World, seed: u64) -> (Chip, List<Arrangement>) {
     wanted = match world {
       :tiny | :games => any_successor(edit rng, wanted)
       :fussy => any_contest(edit rng)
-      :real => any_real_desktop(edit rng)
+      :tight => any_squeeze(edit rng)
+      :real | :real_games => any_real_desktop(edit rng)
     }
 
-    script.push(if world is :games { with_games(edit rng, wanted) } else { wanted })
+    script.push(if world is (:games | :real_games) { with_games(edit rng, wanted) } else { wanted })
   }
 
   hardware = match world {
     :tiny | :games => any_chip(edit rng)
     :fussy => any_fussy_chip(edit rng)
-    :real => any_real_chip(edit rng)
+    :tight => any_tight_chip(edit rng)
+    :real | :real_games => any_real_chip(edit rng)
   }
 
   (hardware, script)
@@ -174,5 +176,30 @@ test "addresses don't affect where layers go" (world: World, seed: u64) {
     }
 
     history.show(wanted)
+  }
+}
+
+test "with a new driver, a layer that gets no overlay takes nothing from the others" (
+  world: World,
+  seed: u64,
+) {
+  (hardware, script) = any_script(world, seed)
+  driver = Driver(hardware)
+  for drawn in script {
+    // Even if each is on three monitors, there are no more than 64 to try.
+    wanted = Arrangement { ..drawn, layers: drawn.layers.last_items(21) }
+    plan = driver.check(wanted) catch _ { continue }
+    for left_out in 0..wanted.layers.size {
+      if [0, 1, 2].any(id => plan.overlay_of(id, left_out) is not none) { continue }
+      var stilled = copy wanted
+      stilled.layers[left_out].motion = :still
+      again = driver.check(stilled)
+      for id in 0..3 {
+        expect again.streams(id) == plan.streams(id)
+        for at in 0..wanted.layers.size {
+          expect again.overlay_of(id, at) == plan.overlay_of(id, at)
+        }
+      }
+    }
   }
 }

@@ -8,7 +8,8 @@ import ../registers { Registers }
 import ../samples { sample_chip }
 import ../simulator { Simulator }
 import ./worlds {
-  any_chip, any_contest, any_fussy_chip, any_real_chip, any_real_desktop, any_successor, with_games,
+  any_chip, any_contest, any_fussy_chip, any_real_chip, any_real_desktop, any_squeeze,
+  any_successor, any_tight_chip, with_games,
 }
 
 data Use { blocks: Int = 0, bandwidth: Int = 0, overlays: List<Int> = [] }
@@ -229,23 +230,27 @@ fn Problem.expect_solved_by(self, plan: Plan, lifted: [Part]) {
   })
 }
 
-// `savers` lists the monitors on which a solid layer that fills one is tried without the
-// background.
-fn Problem.lift(self, candidates: [Part], savers: [Int] = [0, 1, 2]) -> List<Part> {
+fn Problem.lift(self, candidates: [Part], counts_savings: Bool = true) -> List<Part> {
   var lifted = List<Part>()
   for candidate in candidates {
-    var trial = copy lifted
-    for part in @needed_for(candidate) { trial.push_unique(part) }
-    if @fits(trial, @filled(trial).filter(id => savers.has(id))) { lifted = trial }
+    lifted = @trials(lifted, candidate).first_where(trial => {
+      @fits(trial, if counts_savings { @off(trial) } else { [] })
+    }) else continue
   }
 
-  for id in reverse @filled(lifted) {
-    if savers.has(id) and not @off(lifted).has(id) {
-      return @lift(candidates, savers.filter(other => other != id))
-    }
-  }
+  lifted
+}
 
-  @parts.filter(part => lifted.has(part))
+// What would be lifted by each try at a part, in the order of the tries.
+fn Problem.trials(self, lifted: [Part], tried: Part) -> List<List<Part>> {
+  alone = @with_needed(lifted, [tried])
+  if not @is_solid_fill(tried) { return [alone] }
+  [alone, @with_needed(alone, @parts.filter(part => part.covers(tried) and not @is_hidden(part)))]
+}
+
+fn Problem.with_needed(self, lifted: [Part], tried: [Part]) -> List<Part> {
+  needed = tried.flat_map(part => @needed_for(part))
+  @parts.filter(part => lifted.has(part) or needed.has(part))
 }
 
 // The parts that need overlays if one is to be lifted. The parts are listed from the bottom up.
@@ -415,17 +420,34 @@ test "the driver agrees with the plain planner where games fill real monitors" (
   }
 }
 
-test "the saving often decides which layers are lifted, and is often lost again" {
-  var rng = random.new(1), decided = 0, lost = 0
+test "the saving often decides which layers are lifted, and a filled monitor often has none" {
+  var rng = random.new(1), decided = 0, unsaved = 0
   for _ in 0..1000 {
     wanted = any_successor(edit rng, Arrangement { monitors: [none, none, none] })
     problem = Problem(any_chip(edit rng), with_games(edit rng, wanted), List.filled(3, Use {}))
     lifted = problem.goal()
-    decided += Int(lifted != problem.lift(problem.candidates(), savers: []))
-    lost += Int(problem.filled(lifted) != problem.off(lifted))
+    decided += Int(lifted != problem.lift(problem.candidates(), counts_savings: false))
+    unsaved += Int(problem.filled(lifted) != problem.off(lifted))
   }
 
-  expect decided > 100 and lost > 100
+  expect decided > 100 and unsaved > 100
+}
+
+test "the driver agrees with the plain planner where little fits without a saving" (seed: u64) {
+  var rng = random.new(seed), bench = Bench(any_tight_chip(edit rng))
+  for _ in 0..12 { _ = bench.show(any_squeeze(edit rng)) }
+}
+
+test "on tight chips, a still window is often lifted for a game's sake" {
+  var rng = random.new(1), helped = 0
+  for _ in 0..1000 {
+    problem = Problem(any_tight_chip(edit rng), any_squeeze(edit rng), List.filled(3, Use {}))
+    lifted = problem.goal()
+    moving = problem.candidates().filter(part => lifted.has(part))
+    helped += Int(lifted != problem.with_needed([], moving))
+  }
+
+  expect helped > 30
 }
 
 test "real desktops lift many layers, and the limit on tries often decides which" {

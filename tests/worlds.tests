@@ -2,7 +2,7 @@
 // for everything, and a frame takes a fraction of a millisecond. The rest are of real size.
 
 import random { Rng }
-import ../helpers { desk }
+import ../helpers { desk, solid, window }
 import ../planes { Area, Arrangement, Chip, Format, Image, Layer, Mode, Monitor, Motion, Overlay }
 import ../samples { full_hd_60, quad_hd_144, sample_chip, ultra_hd_60 }
 
@@ -152,6 +152,58 @@ pub fn any_contest(edit rng: Rng) -> Arrangement {
   }
 
   desk(layers, mode)
+}
+
+// The sample chip in miniature, with little to spare beyond three backgrounds of `any_squeeze`.
+pub fn any_tight_chip(edit rng: Rng) -> Chip {
+  var overlays: List<Overlay> = [
+    Overlay { max_width: 2, max_height: 2 },
+    Overlay { max_width: 16, max_height: 8 },
+    Overlay { max_width: 8, max_height: 8, reads_yuv: true },
+    Overlay { max_width: 16, max_height: 8, reads_yuv: true },
+  ]
+
+  for _ in 0..rng.below(3) { overlays.push(overlays[rng.below(4)]) }
+  Chip {
+    overlays,
+    blocks: rng.between(16, 32),
+    block_bytes: 8,
+    budget: u32(rng.between(48, 66)),
+    pause: 1,
+    recovery: 10,
+    can_show_beneath: rng.chance(0.8),
+  }
+}
+
+// Games and films that fill monitors, a few windows over them, and a cursor that may be on two.
+pub fn any_squeeze(edit rng: Rng) -> Arrangement {
+  mode = Mode { width: 16, height: 8, total_width: 16, total_height: 12, pixel_clock: 4000 }
+  var layers = List<Layer>()
+  for id in 0..3 {
+    if rng.chance(0.5) { continue }
+    layers.push(solid(any_unscaled(edit rng, Area { x: 16 * id, y: 0, width: 16, height: 8 })))
+  }
+
+  for _ in 0..rng.between(1, 4) {
+    width = [2, 4, 8, 15][rng.below(4)]
+    x = 16 * rng.below(3) + rng.between(0, 16 - width)
+    area = Area { x, y: rng.below(6), width, height: rng.between(1, 7) }
+    layers.push(any_unscaled(edit rng, area))
+  }
+
+  layers.push(window(rng.below(47), rng.below(7), 2, :cursor))
+  for at, edit layer in layers { layer.image.address = u32(at) }
+  desk(layers, mode)
+}
+
+fn any_unscaled(edit rng: Rng, area: Area) -> Layer {
+  format: Format = if rng.chance(0.5) { :yuyv } else { :argb8888 }
+  Layer {
+    image: Image { address: 0, width: area.width, height: area.height, format },
+    area,
+    motion: if rng.chance(0.2) { :still } else { :moving(u16(rng.between(1, 60))) },
+    is_solid: rng.chance(0.3),
+  }
 }
 
 // The pixels of the desktop that an area has on a monitor.

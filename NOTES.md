@@ -1,7 +1,7 @@
 # Notes
 
 ## Open questions
-- **Should a window that's over a full-screen game be lifted for the game's sake?** The owner asked that a background be off whenever a solid layer on an overlay fills its monitor. But a window over that layer is drawn in the background unless it has an overlay too, so it would vanish, against rule 1. There the background stays on and saves nothing. So on three 4K monitors, a still window over a game costs the game its overlay. A chip that can't show overlays beneath lifts both instead. The others could too, but the owner asked earlier that nothing be lifted for a solid layer's sake on them.
+None.
 
 ## Rules that must always hold
 1. Where two windows overlap, the upper one is always shown on top. If the caller draws the backgrounds as the plan says, leaving out hidden layers, every pixel looks as if all the layers had been drawn in order.
@@ -14,19 +14,21 @@
 8. Only a solid layer ever goes beneath the background, and only on a chip that can show it there.
 9. A background that's off takes no blocks and no bandwidth, and the chip doesn't read it.
 10. A monitor that's on, and that no solid layer fills, always has its background read.
+11. With a new driver and no more than 64 layers to try, a layer that gets no overlay takes nothing from the others: marking it still changes no plan.
 
 ## Other rules
 - The monitors share one desktop. A layer that spans two needs an overlay on each, and may get one on just one of them. Each monitor's part of a layer is judged separately.
 - Cursors get overlays first, and then the layers that change the most visible pixels a second. A tie goes to the upper layer, and then to the first monitor.
-- On a chip that can show overlays beneath the background, a solid layer that's tried needs only its own overlay, and nothing is lifted for its sake.
-- Any other layer that's tried needs overlays for all that covers it, all that covers those, and so on, even past a solid layer that was lifted earlier. If they don't all fit, nothing changes. That's the only way that a still window or a hidden layer gets one.
+- On a chip that can show overlays beneath the background, a solid layer that's tried needs only its own overlay. Nothing is lifted for its sake, unless it fills its monitor.
+- Any other layer that's tried needs overlays for all that covers it, all that covers those, and so on, even past a solid layer that was lifted earlier. If they don't all fit, nothing changes.
 - Once the layers are chosen, a lifted layer is above the background if everything that covers it is lifted and above, and otherwise it's beneath. A hidden layer counts as covering it. That goes for a plan that avoids a trade too.
 - An overlay costs the same blocks and bandwidth on either side, and has the same limits.
 - On any chip, a layer is hidden on a monitor if it has a part there, and all of that part lies within one solid layer higher in the stack. Several that only cover it together don't hide it.
 - A layer fills a monitor if it has every pixel of it, even if it's scaled or overhangs. Several that only fill it together don't count.
 - On any chip, a monitor's background is off exactly when a solid layer on an overlay fills the monitor, and every other layer there is lifted or hidden. It's then not among the monitor's streams.
-- A solid layer that fills a monitor is lifted if it fits without that background, and what's left over goes to the layers that are tried later.
-- If that leaves a layer to be drawn in a background that's off, the layers are chosen as if that monitor had no saving. Where there are several such monitors, the one whose filling layer ranks lowest loses its saving first.
+- Whenever a layer is tried, a background counts as off exactly if it would be off were that try to succeed, with no later layer lifted.
+- A solid layer that fills its monitor is tried first as any solid layer is. If it doesn't fit so, it's tried at the same rank together with every layer over it that isn't hidden, still or moving. Each of those brings along whatever it would if it were tried. If they don't all fit, nothing changes.
+- A still window or a hidden layer only gets an overlay as part of another layer's try.
 - A layer that's tried is offered every overlay that can show it. In a plan that avoids a trade, it's offered just those of them that are kept for its own monitor, and not those that no monitor keeps.
 - Only the 64 highest-ranked layers are tried, which keeps the test within a frame. A layer counts once for each monitor that it's on, and not at all if no overlay can show it. A hidden layer counts, but isn't tried. There's no limit on the number of layers.
 - A stream's threshold is what it drains in the longest pause and one more microsecond. Its share is that, rounded up to whole blocks, and one block more. Spare blocks stay idle, so that most changes needn't wait for another monitor.

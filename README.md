@@ -117,11 +117,11 @@ caption: 80000000
 ```
 
 ## Full-screen games
-A solid layer that has every pixel of a monitor fills it, even if it's scaled or overhangs. When such a layer is on an overlay, the driver switches that monitor's background off, on any chip. That frees its blocks and bandwidth, so the layer is lifted if it fits without them, and what's left goes to the layers that rank lower.
+A solid layer that has every pixel of a monitor fills it, even if it's scaled or overhangs. When such a layer is on an overlay, the driver switches that monitor's background off, on any chip. That frees its blocks and bandwidth for the game, and for the layers that are tried after it.
 
 So mark the game `is_solid`, give it a `motion`, and ask `plan.reads_background` of each new plan. Skip drawing a background that isn't read. When it's read again, draw all of it before you commit, since it has missed every change in between. The switch takes effect in the same frame as the rest of the commit, so the chip may go on reading the old background until `is_showing` is true.
 
-Don't assume that it's off just because the game has an overlay. It stays on, and saves nothing, if any layer over the game is neither lifted nor hidden, since that has to be drawn there. On a chip with `can_show_beneath`, a still window isn't lifted for the game's sake. The game then goes beneath the background if both fit, and is otherwise drawn in it.
+Don't assume that it's off just because the game has an overlay. It stays on, and saves nothing, if any layer over the game is neither lifted nor hidden, since that has to be drawn there. On a chip with `can_show_beneath`, the game goes beneath the background if both fit. If they don't, it's tried together with every layer over it that isn't hidden, even a still window. If those don't all fit, the game is drawn in the background.
 
 ```stet
 import me/planes { Area, Arrangement, Driver, Image, Layer, Monitor }
@@ -181,12 +181,12 @@ These hold for every chip and arrangement. They say that a plan is safe and look
 - `commit` and `advance` never panic. That's proved with registers that only store what's written, so it says nothing of your own `Registers`.
 
 ## What's only tested
-- Which layers get overlays. That includes which are tried and in what order, lifting a solid layer alone, counting what a background saves, matching layers to the overlays that are considered, and telling when there's a trade and what to set aside. REVIEWS.md has cases where a game or a cursor is wrongly left out.
+- Which layers get overlays. That includes which are tried and in what order, lifting a solid layer alone, counting what a background saves, matching layers to the overlays that are considered, and telling when there's a trade and what to set aside. It also includes that a layer with no overlay takes nothing from the others.
 - That addresses don't affect which layers get overlays, and that earlier commits don't either, once an arrangement has been checked and committed twice.
 - That `Overlay.can_show` applies an overlay's limits rightly, that each format has the right size of pixel, and that registers.stet has the right addresses. The claims take these as given.
 - That the simulated monitor keeps to the drain rate in each microsecond.
 - That the simulated chip latches at each frame, blends each side in order and doesn't read a background that's off, and that what it then shows is always a picture that was committed.
-- That a fast monitor doesn't wait for a slow one that's changed only when it's showing, and that an unchanged monitor isn't written to. REVIEWS.md has a rare case where it is.
+- That a fast monitor doesn't wait for a slow one that's changed only when it's showing, and that an unchanged monitor isn't written to.
 - The time that `check` takes.
 - That another program can import the package and run the examples above (test/readme.sh), and prove what it relies on. slow/import.sh tries the proof, and isn't run by `stet test`.
 

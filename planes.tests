@@ -445,31 +445,31 @@ test "a game keeps its saving if what covers it is lifted later" {
   expect backgrounds_read(wanted) == [false, true, true]
 }
 
-test "a still window over a game is never lost, whether or not it's lifted" {
+test "a still window over a game isn't lost, whether or not the chip can show overlays beneath" {
+  hardware = Chip { ..sample_chip, can_show_beneath: each(true, false) }
   wanted = desk_4k([game(), pane(600, 300), cursor(700, 400)])
-  expect sides(wanted) == [none, none, :above] and backgrounds_read(wanted) == [true, true, true]
-
-  only_above = Chip { ..sample_chip, can_show_beneath: false }
-  expect started(wanted, only_above).simulator.images_at(0, 700, 400) == [3, 6, 1]
+  expect sides(wanted, 0, hardware) == [:above, :above, :above]
+  expect backgrounds_read(wanted, hardware) == [false, true, true]
+  expect started(wanted, hardware).simulator.images_at(0, 700, 400) == [3, 6, 1]
 }
 
-test "a monitor that loses its saving doesn't cost another its own" {
+test "a game that can't be lifted doesn't cost another its saving" {
   wanted = desk_4k([game(), pane(600, 300), game(3840), video(4000, 100)])
   expect sides(wanted, 0).all(side => side is none)
   expect sides(wanted, 1) == [none, none, :above, :above]
   expect backgrounds_read(wanted) == [true, false, true]
 }
 
-// Both games fit at first, but then neither video has an overlay.
-test "of two games that can't both keep their savings, the higher-ranked does" {
+// Each game only fits together with the video that's over it.
+test "of two games that can't both have their savings, the higher-ranked does" {
   hardware = Chip { ..sample_chip, overlays: List.filled(2, sample_chip.overlays[3]) }
   slower = Layer { ..game(3840), motion: :moving(50) }
   wanted = desk_4k([game(), video(100, 100), slower, video(4000, 100, 200)])
   expect backgrounds_read(wanted, hardware) == [false, true, true]
 }
 
-// At first the film's saving goes to the other layer, which takes the video's overlay.
-test "a background that saved nothing is still off if nothing is left to draw in it" {
+// The other layer is tried while the video still has to be drawn.
+test "a background saves nothing until the last layer over its film is lifted" {
   hardware = Chip { ..sample_chip, overlays: List.filled(2, sample_chip.overlays[3]) }
   other = Layer { ..pane(3840, 0, 3840, 2000), motion: :moving(24) }
   wanted = desk_4k([full_film(), video(100, 100), other])

@@ -99,8 +99,9 @@ fn choose_layers(chip: Chip, before: Footprints, wanted: Arrangement, needs: Nee
   // No monitor keeps an overlay that the goal has for another. One may keep a background that the
   // goal switches off, but it never has blocks to give up while it waits for bandwidth. So nothing
   // is left to trade at the next check.
-  bare = Selection(chip, before, needs, changeover.allot_with_trades(before, requests))
-  bare.lift_in_turn(chip, before, wanted, shortlist, goal)
+  var chosen = Selection(chip, before, needs, changeover.allot_with_trades(before, requests))
+  chosen.lift_in_turn(chip, before, wanted, shortlist, goal)
+  chosen
 }
 
 // What's lifted if the chip is idle.
@@ -113,7 +114,9 @@ fn goal_for(chip: Chip, wanted: Arrangement, needs: Needs, shortlist: Shortlist)
   claim result.is_closed(wanted) and result.is_sound(chip, idle, wanted)
   claim result.has_right_backgrounds(wanted)
 
-  Selection(chip, idle, needs, any_overlay).lift_in_turn(chip, idle, wanted, shortlist, none)
+  var goal = Selection(chip, idle, needs, any_overlay)
+  goal.lift_in_turn(chip, idle, wanted, shortlist, none)
+  goal
 }
 
 // It has only the backgrounds.
@@ -174,99 +177,95 @@ pub fn Selection.lowest_from(self, monitor: MonitorId, from: Size) -> Size? {
   lowest
 }
 
-// Tries each candidate, or just those that a goal has. A solid layer that fills its monitor is
-// tried without the background, before it's known whether all that covers it will be lifted too. If
-// that was a mistake, this starts again with no saving on that monitor.
+// Tries each candidate, or just those that a goal has.
 fn Selection.lift_in_turn(
-  self,
+  edit self,
   chip: Chip,
   before: Footprints,
   wanted: Arrangement,
   shortlist: Shortlist,
   goal: read Selection?,
-) -> Selection {
+) {
   proved require is_safe(chip, before), are_backgrounds(chip, @backgrounds)
   proved require every candidate in shortlist.best_first() { candidate.is_visible(wanted) }
-  proved require @count == 0, @is_background_off == [false; monitor_count]
-  proved require @is_sound(chip, before, wanted)
+  proved require @is_closed(wanted), @is_sound(chip, before, wanted), @has_right_backgrounds(wanted)
   claim never panics except ["deep recursion"]
   claim terminates
-  claim result.backgrounds == @backgrounds and result.allowed == @allowed
-  claim result.is_closed(wanted) and result.is_sound(chip, before, wanted)
-  claim result.has_right_backgrounds(wanted)
-
-  var may_save = [true; monitor_count]
-  loop {
-    decreases Int(may_save[0]) + Int(may_save[1]) + Int(may_save[2])
-
-    var chosen = self
-    for candidate in shortlist.best_first() {
-      invariant every id in 0..monitor_count {
-        if chosen.is_background_off[id] { may_save[id] and chosen.has_solid_fill(wanted, id) }
-      }
-
-      if goal is some(limit) and limit.find(candidate.monitor, candidate.layer) is none { continue }
-      chosen.try_to_lift(chip, before, wanted, candidate, may_save[candidate.monitor])
-    }
-
-    if chosen.mistaken_saving(wanted) is some(monitor) {
-      may_save[monitor] = false
-      continue
-    }
-
-    chosen.switch_off_unused(chip, before, wanted)
-    return chosen
-  }
-}
-
-// A monitor whose background is off, although a layer has to be drawn there. Of several, it's the
-// one whose filling layer was tried last.
-fn Selection.mistaken_saving(self, wanted: Arrangement) -> MonitorId? {
-  proved require @is_closed(wanted)
-  claim never panics
-  claim if result is some(id) { @is_background_off[id] }
-  claim result is not none or every id in 0..monitor_count {
-    not (@is_background_off[id] and @has_solid_fill(wanted, id) and @leaves_layer(wanted, id))
-  }
-
-  for pick in reverse @picks() {
-    if @is_background_off[pick.monitor]
-        and is_solid_fill(wanted, pick.monitor, pick.layer)
-        and @has_layer_to_draw(wanted, pick.monitor) {
-      return pick.monitor
-    }
-  }
-
-  none
-}
-
-// A monitor that lost its saving may still end up filled, with nothing to draw.
-fn Selection.switch_off_unused(edit self, chip: Chip, before: Footprints, wanted: Arrangement) {
-  proved require @is_closed(wanted), @is_sound(chip, before, wanted)
-  proved require are_backgrounds(chip, @backgrounds)
-  proved require every id in 0..monitor_count {
-    if @is_background_off[id] {
-      @has_solid_fill(wanted, id) and not @leaves_layer(wanted, id)
-    }
-  }
-
-  claim never panics
   claim @is_closed(wanted) and @is_sound(chip, before, wanted) and @has_right_backgrounds(wanted)
 
-  for id in 0..monitor_count {
-    invariant every other in 0..monitor_count {
-      @is_background_off[other]
-        == if other < id {
-          (old self).has_solid_fill(wanted, other) and not (old self).leaves_layer(wanted, other)
-        } else {
-          old @is_background_off[other]
-        }
-    }
-
-    if @has_solid_fill(wanted, id) and not @has_layer_to_draw(wanted, id) {
-      @switch_off_background(chip, before, wanted, id)
-    }
+  for candidate in shortlist.best_first() {
+    if goal is some(limit) and limit.find(candidate.monitor, candidate.layer) is none { continue }
+    @try_to_lift(chip, before, wanted, candidate)
   }
+}
+
+// A trial that fails is thrown away, so what's been chosen so far is always fit to return, and a
+// layer that's left out takes nothing from the others.
+fn Selection.try_to_lift(
+  edit self,
+  chip: Chip,
+  before: Footprints,
+  wanted: Arrangement,
+  candidate: Candidate,
+) {
+  proved require is_safe(chip, before), candidate.is_visible(wanted)
+  proved require @is_closed(wanted), @is_sound(chip, before, wanted), @has_right_backgrounds(wanted)
+  proved require are_backgrounds(chip, @backgrounds)
+  claim never panics except ["deep recursion"]
+  claim terminates
+  claim @is_closed(wanted) and @is_sound(chip, before, wanted) and @has_right_backgrounds(wanted)
+
+  Candidate { monitor, layer, .. } = candidate
+  if @count == chip.overlays.size or @find(monitor, layer) is not none { return }
+  var trial = self
+  if not trial.bring(chip, wanted, monitor, layer) { return }
+  fits = trial.find_changeover(chip, before)
+  if not fits and not is_solid_fill(wanted, monitor, layer) { return }
+
+  // This looks at every layer above, so it's left until now. Few trials get this far.
+  if wanted.is_hidden(monitor, layer) { return }
+  if fits or trial.bring_rest(chip, wanted, monitor) and trial.find_changeover(chip, before) {
+    self = trial
+  }
+}
+
+// Returns whether the picks fit the chip, and the monitors can change over to them.
+fn Selection.find_changeover(edit self, chip: Chip, before: Footprints) -> Bool {
+  @changeover = changeover.find(chip, before, @needs, @requests[..@count]) else return false
+  true
+}
+
+// Picks a layer and those that it needs, and switches the background off if that's then unused. If
+// it returns false, they can't fit, and the selection is only good for throwing away.
+fn Selection.bring(
+  edit self,
+  chip: Chip,
+  wanted: Arrangement,
+  monitor: MonitorId,
+  layer: Size,
+) -> Bool {
+  has_room = if chip.can_show_beneath and wanted.layers[layer].is_solid {
+    @add(chip, wanted, monitor, layer, :beneath)
+  } else {
+    @lift(chip, wanted, monitor, layer)
+  }
+
+  if has_room and @has_solid_fill(wanted, monitor) and @highest_to_draw(wanted, monitor) is none {
+    @switch_off_background(monitor)
+  }
+
+  has_room
+}
+
+// The same for each layer on a monitor that's neither picked nor hidden.
+fn Selection.bring_rest(edit self, chip: Chip, wanted: Arrangement, monitor: MonitorId) -> Bool {
+  while @highest_to_draw(wanted, monitor) is some(layer) {
+    decreases max_overlays - @count
+
+    if not @bring(chip, wanted, monitor, layer) { return false }
+  }
+
+  true
 }
 
 // Whether a solid pick fills a monitor.
@@ -274,15 +273,15 @@ fn Selection.has_solid_fill(self, wanted: Arrangement, monitor: MonitorId) -> Bo
   @picks().any(pick => pick.monitor == monitor and is_solid_fill(wanted, monitor, pick.layer))
 }
 
-// Whether a layer on a monitor is neither picked nor hidden. Asking `is_hidden` of each would take
-// quadratic time. But all that's above the highest such layer is picked or hidden by a pick, so
-// it's enough to look among the picks for what hides one.
-fn Selection.has_layer_to_draw(self, wanted: Arrangement, monitor: MonitorId) -> Bool {
+// The highest layer on a monitor that's neither picked nor hidden. Asking `is_hidden` of each would
+// take quadratic time. But all that's above that layer is picked or hidden by a pick, so it's
+// enough to look among the picks for what hides one.
+fn Selection.highest_to_draw(self, wanted: Arrangement, monitor: MonitorId) -> Size? {
   proved require @is_closed(wanted)
   claim never panics
-  claim result == @leaves_layer(wanted, monitor)
+  claim (result is not none) == @leaves_layer(wanted, monitor)
 
-  screen = wanted.monitors[monitor] else return false
+  screen = try wanted.monitors[monitor]
   for at, layer in reverse wanted.layers {
     invariant every upper in at..wanted.layers.size {
       if shown_part(wanted, monitor, upper) is some(part) {
@@ -291,10 +290,10 @@ fn Selection.has_layer_to_draw(self, wanted: Arrangement, monitor: MonitorId) ->
     }
 
     visible = layer.area.intersection(screen.area()) else continue
-    if not @picks().any(pick => pick.stands_for(wanted, monitor, at, visible)) { return true }
+    if not @picks().any(pick => pick.stands_for(wanted, monitor, at, visible)) { return at }
   }
 
-  false
+  none
 }
 
 // Whether the pick is the layer with this position and part on a monitor, or hides it.
@@ -302,18 +301,7 @@ fn Pick.stands_for(self, wanted: Arrangement, monitor: MonitorId, layer: Size, p
   @monitor == monitor and (@layer == layer or @layer > layer and hides(wanted.layers[@layer], part))
 }
 
-fn Selection.switch_off_background(
-  edit self,
-  chip: Chip,
-  before: Footprints,
-  wanted: Arrangement,
-  monitor: MonitorId,
-) {
-  proved require @is_sound(chip, before, wanted), are_backgrounds(chip, @backgrounds)
-  claim never panics
-  claim @is_sound(chip, before, wanted) and @slots == old @slots and @count == old @count
-  claim @is_background_off == (old @is_background_off).with_item_at(monitor, true)
-
+fn Selection.switch_off_background(edit self, monitor: MonitorId) {
   proof lowest_is_next(self, monitor, 0)
   if @is_background_off[monitor] { return }
   @is_background_off[monitor] = true
@@ -321,61 +309,21 @@ fn Selection.switch_off_background(
   @needs[monitor].bandwidth -= @backgrounds[monitor].bandwidth
 }
 
-// A trial that fails is thrown away, so what's been chosen so far is always fit to return.
-fn Selection.try_to_lift(
-  edit self,
-  chip: Chip,
-  before: Footprints,
-  wanted: Arrangement,
-  candidate: Candidate,
-  may_save: Bool,
-) {
-  proved require is_safe(chip, before), candidate.is_visible(wanted)
-  proved require @is_closed(wanted), @is_sound(chip, before, wanted)
-  proved require are_backgrounds(chip, @backgrounds)
-  claim never panics except ["deep recursion"]
-  claim terminates
-  claim @is_closed(wanted) and @is_sound(chip, before, wanted)
-  claim @keeps_picks_of(old self)
-  claim every id in 0..monitor_count {
-    if @is_background_off[id] and not old @is_background_off[id] {
-      may_save and id == candidate.monitor and @has_solid_fill(wanted, id)
-    }
-  }
-
-  Candidate { monitor, layer, .. } = candidate
-  if @count == chip.overlays.size or @find(monitor, layer) is not none { return }
-  var trial = self
-  if may_save and is_solid_fill(wanted, monitor, layer) {
-    trial.switch_off_background(chip, before, wanted, monitor)
-  }
-
-  fits = if chip.can_show_beneath and wanted.layers[layer].is_solid {
-    trial.add(chip, before, wanted, monitor, layer, :beneath)
-  } else {
-    trial.lift(chip, before, wanted, monitor, layer)
-  }
-
-  // This looks at every layer above, so it's left until last. Few trials get that far.
-  if fits and not wanted.is_hidden(monitor, layer) { self = trial }
-}
-
-// Puts a layer above the background, with those that cover it, those that cover them, and so on. If
-// they don't all fit, it returns false, and the selection is only good for throwing away.
+// Puts a layer above the background, with those that cover it, those that cover them, and so on. It
+// returns false as soon as `add` does.
 fn Selection.lift(
   edit self,
   chip: Chip,
-  before: Footprints,
   wanted: Arrangement,
   monitor: MonitorId,
   bottom: Size,
 ) -> Bool {
-  proved require is_safe(chip, before), @is_sound(chip, before, wanted)
+  proved require @is_measured(chip, wanted)
   proved require @find(monitor, bottom) is none, shown_part(wanted, monitor, bottom) is not none
   proved require @is_closed(wanted)
-  claim never panics except ["deep recursion"]
+  claim never panics
   claim terminates
-  claim if result { @is_closed(wanted) and @is_sound(chip, before, wanted) }
+  claim if result { @is_closed(wanted) and @is_measured(chip, wanted) }
   claim if result {
     @keeps_picks_of(old self) and @has_pick(old @count, monitor, bottom)
   }
@@ -384,9 +332,9 @@ fn Selection.lift(
 
   // The picks before this one are either beneath, or already have all that covers them.
   var first_open: Size = @count
-  if not @add(chip, before, wanted, monitor, bottom, :above) { return false }
+  if not @add(chip, wanted, monitor, bottom, :above) { return false }
   for at in bottom + 1..wanted.layers.size {
-    invariant first_open <= @count and @is_sound(chip, before, wanted)
+    invariant first_open <= @count and @is_measured(chip, wanted)
     invariant @keeps_picks_of(old self) and @has_pick(old @count, monitor, bottom)
     invariant every i in 0..@count {
       is_open = i >= first_open and @slots[i].monitor == monitor
@@ -403,7 +351,7 @@ fn Selection.lift(
     if @find(monitor, at) is some(earlier) {
       if @slots[earlier].side is :beneath { first_open = min(first_open, earlier) }
       @slots[earlier].side = :above
-    } else if not @add(chip, before, wanted, monitor, at, :above) {
+    } else if not @add(chip, wanted, monitor, at, :above) {
       return false
     }
   }
@@ -446,20 +394,20 @@ fn Selection.can_raise(self, wanted: Arrangement, pick: Pick) -> Bool {
   true
 }
 
-// Adds one layer that's visible on the monitor, and returns whether the selection still fits.
+// Adds one layer that's visible on the monitor. It returns false if there aren't enough overlays,
+// or if the chip is too small for this monitor even without its background.
 fn Selection.add(
   edit self,
   chip: Chip,
-  before: Footprints,
   wanted: Arrangement,
   monitor: MonitorId,
   at: Size,
   side: Side,
 ) -> Bool {
-  proved require is_safe(chip, before), @is_sound(chip, before, wanted)
+  proved require @is_measured(chip, wanted)
   proved require @find(monitor, at) is none, shown_part(wanted, monitor, at) is not none
   proved require side is :above or chip.can_show_beneath and wanted.layers[at].is_solid
-  claim never panics except ["deep recursion"]
+  claim never panics
   claim terminates
   claim if result {
     @count == old @count + 1
@@ -470,7 +418,7 @@ fn Selection.add(
       and every i in 0..old @count { @slots[i] == old @slots[i] }
   }
 
-  claim if result { @is_sound(chip, before, wanted) }
+  claim if result { @is_measured(chip, wanted) }
 
   // A layer that turns out not to fit has had the same offer.
   claim if old @count < chip.overlays.size {
@@ -483,7 +431,6 @@ fn Selection.add(
   visible = layer.area.intersection(screen.area()) else panic("a lifted layer is visible")
   demand = queue.demand(chip, queue.drain_rate(screen.mode, layer.image, layer.area, visible))
 
-  prove @needs[monitor].blocks <= chip.blocks and @needs[monitor].bandwidth <= chip.budget
   @slots[@count] = Pick { monitor, layer: at, visible, demand, side }
   @requests[@count] = Request {
     monitor,
@@ -494,8 +441,12 @@ fn Selection.add(
   @count += 1
   @needs[monitor].blocks += demand.blocks
   @needs[monitor].bandwidth += demand.drain
-  @changeover = changeover.find(chip, before, @needs, @requests[..@count]) else return false
-  true
+  @may_fit(chip, monitor)
+}
+
+fn Selection.may_fit(self, chip: Chip, monitor: MonitorId) -> Bool {
+  @needs[monitor].blocks - @backgrounds[monitor].blocks <= chip.blocks
+    and @needs[monitor].bandwidth - @backgrounds[monitor].bandwidth <= chip.budget
 }
 
 // Every layer that covers a pick that's above the background has been picked, and is above it too.
@@ -560,20 +511,21 @@ pub spec fn meet_on(wanted: Arrangement, monitor: MonitorId, layer: Size, other:
   shown_part(wanted, monitor, layer) is some(visible) and visible.overlaps(other)
 }
 
-// Each pick has its layer's demand and request, and the changeover meets them all. A pick is only
-// beneath if it may be.
+// The picks are measured, and the changeover meets them all.
 pub spec fn Selection.is_sound(self, chip: Chip, before: Footprints, wanted: Arrangement) -> Bool {
-  @count <= chip.overlays.size
-    and are_in_range(@needs)
-    and @changeover.is_valid(chip, before, @needs, @requests[..@count])
-    and every i in 0..@count {
-      @slots[i].is_measured(chip, wanted)
-        and (@slots[i].side is :above
-          or chip.can_show_beneath and wanted.layers[@slots[i].layer].is_solid)
-        and @requests[i].monitor == @slots[i].monitor
-        and @requests[i].able
-          == chip.overlays_for(wanted.layers[@slots[i].layer]) & @allowed[@slots[i].monitor]
-    }
+  @is_measured(chip, wanted) and @changeover.is_valid(chip, before, @needs, @requests[..@count])
+}
+
+// Each pick has its layer's demand and request, and is only beneath if it may be.
+spec fn Selection.is_measured(self, chip: Chip, wanted: Arrangement) -> Bool {
+  @count <= chip.overlays.size and are_in_range(@needs) and every i in 0..@count {
+    @slots[i].is_measured(chip, wanted)
+      and (@slots[i].side is :above
+        or chip.can_show_beneath and wanted.layers[@slots[i].layer].is_solid)
+      and @requests[i].monitor == @slots[i].monitor
+      and @requests[i].able
+        == chip.overlays_for(wanted.layers[@slots[i].layer]) & @allowed[@slots[i].monitor]
+  }
 }
 
 // Each pick was offered all the overlays that can show its layer and that its monitor may ask for.

@@ -47,13 +47,22 @@ fn worst_solid(count: Size) -> Arrangement {
   wanted
 }
 
-// The same as `worst`, over a game that's tried after the 60 busiest parts. Each monitor in turn
-// loses its saving, so the layers are chosen four times.
+// The same as `worst`, over a game that's tried after the 60 busiest parts, and fits beneath them.
 fn worst_game(count: Size) -> Arrangement {
   var wanted = worst(count + 43)
   wanted.layers.remove_range(20, 64)
   wanted.layers.insert(0, Layer { ..layer(0, 0, 3840, 2160, :moving(1)), is_solid: true })
   wanted
+}
+
+// A game hides nearly everything, and is lifted after six cursors. At each later try, the driver
+// looks through all the layers for one that has to be drawn.
+fn worst_hidden(count: Size) -> Arrangement {
+  var layers = List.filled_by(64, at => layer(at * 50, 0, 40, 40, :moving(1)))
+  for at in 71..count { layers.push(layer(at * 7 % 3800, 100, 4, 4)) }
+  layers.push(Layer { ..layer(0, 0, 3840, 2160, :moving(60)), is_solid: true })
+  for at in 0..6 { layers.push(layer(at * 100, 500, 64, 64, :cursor)) }
+  Arrangement { monitors: monitors(3840), layers }
 }
 
 fn monitors(spacing: Int) -> [Monitor?; 3] {
@@ -87,6 +96,7 @@ fn main() -> u8 {
     ("worst", worst(3000)),
     ("worst with solid layers", worst_solid(1000)),
     ("worst with a game", worst_game(1000)),
+    ("worst with hidden layers", worst_hidden(1000)),
   ] {
     time = time_check(driver, wanted)
     Console.print("{name}, {wanted.layers.size} layers: {time}")

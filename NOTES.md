@@ -15,6 +15,7 @@ None.
 9. A background that's off takes no blocks and no bandwidth, and the chip doesn't read it.
 10. A monitor that's on, and that no solid layer fills, always has its background read.
 11. With a new driver and no more than 64 layers to try, a layer that gets no overlay takes nothing from the others: marking it still changes no plan.
+12. A caller who redraws only when README.md says always gets the right picture.
 
 ## Other rules
 - The monitors share one desktop. A layer that spans two needs an overlay on each, and may get one on just one of them. Each monitor's part of a layer is judged separately.

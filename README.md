@@ -57,24 +57,47 @@ For another chip, fill in a `Chip` (model/chip.stet) and provide the `Registers`
 ## Solid layers
 Mark a layer `is_solid` to promise that nothing shows through it. If the chip has `can_show_beneath`, as the sample chip does, a solid film needs no overlay but its own, since it can go beneath the background and all that's drawn there. It isn't tried if it's hidden. A monitor blends the overlays beneath, then its background, and then the overlays above.
 
-So draw a background from the bottom layer up. Leave out hidden layers, and on reaching a layer that's beneath, clear its area to transparent. Keep the alpha of what you draw after that, so that the film shows through it. A new image on an overlay calls for no redraw. But a change of side does, and so does moving a layer that's beneath, or uncovering one that you left out as hidden.
+So draw a background from the bottom layer up, starting from transparent. Leave out layers that are hidden or above, and on reaching a layer that's beneath, clear its area to transparent. Keep the alpha of what you draw after that, so that the film shows through it.
+
+## When to redraw
+Drawing a background is a list of steps, each of which draws an image in an area or clears an area. Keep the list that each background's buffer was last drawn from, along with its monitor's area.
+
+**Before you commit a plan that reads a background, redraw it unless the monitor's area is the same, the plan gives the same steps in the same order, and none of those steps' images has had its pixels changed since.**
+
+That's the whole rule. A layer that's above gives no step, and one that's beneath gives only its area. So a new image on an overlay calls for no redraw. Nor does moving a cursor that's above, unless that changes whether another layer is hidden, lifted or beneath.
 
 ```stet
 import me/planes { Area, Arrangement, Driver, Image, Layer, Monitor, MonitorId, Plan }
 import me/planes/samples { full_hd_60, sample_chip }
 
-// Here each layer is all one color. Colors are ARGB, with premultiplied alpha.
-fn draw_background(plan: Plan, wanted: Arrangement, id: MonitorId, colors: [u32]) -> List<u32> {
-  screen = (wanted.monitors[id] else return []).area()
-  var pixels = List.filled(screen.width * screen.height, u32(0))
+// With no image, it clears its area.
+data Step { area: Area, image: Image? }
+data Drawing { screen: Area, steps: List<Step> }
+
+fn drawing_for(plan: Plan, wanted: Arrangement, id: MonitorId) -> Drawing? {
+  screen = (try wanted.monitors[id]).area()
+  if not plan.reads_background(id) { return none }
+  var steps = List<Step>()
   for at, layer in wanted.layers {
     side = plan.side_of(id, at)
-    if side == :above or wanted.is_hidden(id, at) { continue }
-    part = layer.area.intersection(screen) else continue
+    if side == :above or wanted.is_hidden(id, at) or not layer.area.overlaps(screen) { continue }
+    steps.push(Step { area: layer.area, image: if side == :beneath { none } else { layer.image } })
+  }
+
+  Drawing { screen, steps }
+}
+
+// Here each image is all one color, which stands in for its address, so its pixels never change.
+// Colors are ARGB, with premultiplied alpha.
+fn draw(drawing: Drawing) -> List<u32> {
+  screen = drawing.screen
+  var pixels = List.filled(screen.width * screen.height, u32(0))
+  for step in drawing.steps {
+    part = step.area.intersection(screen) else continue
     for y in part.y..part.y + part.height {
       for x in part.x..part.x + part.width {
         edit pixel = pixels[(y - screen.y) * screen.width + x - screen.x]
-        pixel = if side == :beneath { 0 } else { over(colors[at], pixel) }
+        pixel = if step.image is some(image) { over(image.address, pixel) } else { 0 }
       }
     }
   }
@@ -91,35 +114,49 @@ fn over(upper: u32, lower: u32) -> u32 {
   blended
 }
 
-fn layer(x: Int, y: Int, width: Int, height: Int) -> Layer {
-  Layer { image: Image { address: 0, width, height }, area: Area { x, y, width, height } }
+fn layer(color: u32, x: Int, y: Int, width: Int, height: Int) -> Layer {
+  Layer { image: Image { address: color, width, height }, area: Area { x, y, width, height } }
 }
 
 fn main() {
-  wallpaper = Layer { ..layer(0, 0, 1920, 1080), is_solid: true }
-  film = Layer { ..layer(100, 100, 1280, 720), motion: :moving(30), is_solid: true }
-  caption = layer(300, 700, 880, 60)
+  film = Layer { ..layer(0xffff_ffff, 100, 100, 1280, 720), motion: :moving(30), is_solid: true }
+  next_frame = Layer { ..film, image: Image { ..film.image, address: 0xffee_eeee } }
+  window = Layer { ..layer(0xff20_4060, 50, 50, 400, 300), is_solid: true }
+  caption = layer(0x8000_0000, 300, 700, 880, 60)
   monitor = Monitor { mode: full_hd_60, background: 0x1000_0000 }
-  wanted = Arrangement { monitors: [monitor, none, none], layers: [wallpaper, film, caption] }
 
-  plan = Driver(copy sample_chip).check(wanted)
-  pixels = draw_background(plan, wanted, 0, [0xff20_4060, 0xffff_ffff, 0x8000_0000])
-  for (name, x, y) in [("wallpaper", 0, 0), ("film", 100, 100), ("caption", 300, 700)] {
-    Console.print("{name}: {pixels[y * 1920 + x].hex(8)}")
+  driver = Driver(copy sample_chip)
+  var drawn: Drawing? = none
+  for (name, layers) in [
+    ("start", [film, window, caption]),
+    ("raise the film", [window, film, caption]),
+    ("next frame", [window, next_frame, caption]),
+  ] {
+    wanted = Arrangement { monitors: [monitor, none, none], layers: copy layers[..] }
+    drawing = drawing_for(driver.check(wanted), wanted, 0) else continue
+    if drawing == drawn {
+      Console.print("{name}: no redraw")
+      continue
+    }
+
+    pixels = draw(drawing)
+    (overlap, on_caption) = (pixels[200 * 1920 + 200], pixels[700 * 1920 + 300])
+    Console.print("{name}: overlap {overlap.hex(8)}, caption {on_caption.hex(8)}")
+    drawn = drawing
   }
 }
 ```
-The background keeps the wallpaper, has a hole for the film, and is half transparent at the caption:
+The film is beneath throughout. Where it overlaps the window, the background goes from the window's color to a hole, and it's half transparent at the caption:
 ```text
-wallpaper: ff204060
-film: 00000000
-caption: 80000000
+start: overlap ff204060, caption 80000000
+raise the film: overlap 00000000, caption 80000000
+next frame: no redraw
 ```
 
 ## Full-screen games
 A solid layer that has every pixel of a monitor fills it, even if it's scaled or overhangs. When such a layer is on an overlay, the driver switches that monitor's background off, on any chip. That frees its blocks and bandwidth for the game, and for the layers that are tried after it.
 
-So mark the game `is_solid`, give it a `motion`, and ask `plan.reads_background` of each new plan. Skip drawing a background that isn't read. When it's read again, draw all of it before you commit, since it has missed every change in between. The switch takes effect in the same frame as the rest of the commit, so the chip may go on reading the old background until `is_showing` is true.
+So mark the game `is_solid`, give it a `motion`, and ask `plan.reads_background` of each new plan. Skip drawing a background that isn't read. When it's read again, the rule above compares with what was last drawn in it, so it covers every change in between. The switch takes effect in the same frame as the rest of the commit, so the chip may go on reading the old background until `is_showing` is true.
 
 Don't assume that it's off just because the game has an overlay. It stays on, and saves nothing, if any layer over the game is neither lifted nor hidden, since that has to be drawn there. On a chip with `can_show_beneath`, the game goes beneath the background if both fit. If they don't, it's tried together with every layer over it that isn't hidden, even a still window. If those don't all fit, the game is drawn in the background.
 
@@ -161,7 +198,7 @@ These hold for every chip and arrangement. They say that a plan is safe and look
 - `check` refuses exactly when the backgrounds alone exceed the budget or the queue, or a mode has too little blanking, and it gives the right reason. It can't touch a register.
 - It always ends, and never panics. That leaves out running out of stack in the matching of overlays, which recurses at most nine deep.
 - A plan gives each monitor its mode, its background unless that's off, and just the layers that `overlay_of` names, each with its own image and place, and on the side that `side_of` names.
-- Each pixel looks as if all the layers had been drawn in order. This assumes that you draw each background that's read as "Solid layers" says, that the chip blends as it says there, and that nothing shows through a solid layer. It's proved for a background that's drawn afresh for the plan, so it doesn't cover the advice on when you can skip a redraw.
+- Each pixel looks as if all the layers had been drawn in order. This assumes that you draw each background that's read as "Solid layers" says, that the chip blends as it says there, and that nothing shows through a solid layer. It's proved for a background that's drawn afresh for the plan, so it doesn't cover the rule on when to redraw.
 - A lifted layer is above the background exactly when all that covers it is lifted and above. Only a solid layer is ever beneath, and only on a chip that can show it there.
 - `is_hidden` is true exactly when a layer has a part on the monitor, and one solid layer above it has every pixel of that part.
 - A monitor that's on has its background off exactly when a solid layer on an overlay has every pixel of it, and every other layer there is lifted or hidden. So a monitor that no solid layer fills always has its background read.
@@ -183,6 +220,7 @@ These hold for every chip and arrangement. They say that a plan is safe and look
 ## What's only tested
 - Which layers get overlays. That includes which are tried and in what order, lifting a solid layer alone, counting what a background saves, matching layers to the overlays that are considered, and telling when there's a trade and what to set aside. It also includes that a layer with no overlay takes nothing from the others.
 - That addresses don't affect which layers get overlays, and that earlier commits don't either, once an arrangement has been checked and committed twice.
+- That a caller who only redraws as "When to redraw" says gets the right picture.
 - That `Overlay.can_show` applies an overlay's limits rightly, that each format has the right size of pixel, and that registers.stet has the right addresses. The claims take these as given.
 - That the simulated monitor keeps to the drain rate in each microsecond.
 - That the simulated chip latches at each frame, blends each side in order and doesn't read a background that's off, and that what it then shows is always a picture that was committed.

@@ -4,7 +4,7 @@ import random { Rng }
 import ../helpers { solid }
 import ../planes { Area, Arrangement, Driver, Image, Layer, Monitor, MonitorId, Plan, Side }
 import ../samples { full_hd_60, sample_chip }
-import ./worlds { any_chip, any_motion, any_successor, pixels, with_games }
+import ./worlds { any_chip, any_motion, any_successor, with_games }
 
 // An arrangement and its plan, on one monitor that's on.
 data Scene { wanted: Arrangement, plan: Plan, id: MonitorId }
@@ -16,13 +16,9 @@ fn Scene.screen(self) -> Area {
 // With no image, it clears its area.
 data Step { area: Area, image: Image? }
 
-// README.md's advice: redraw if what's drawn changes, or a layer changes sides or moves beneath.
+// README.md's rule. Here an image's pixels only change along with its address.
 fn Scene.needs_redraw(self, drawn: Scene) -> Bool {
-  (steps, earlier) = (@steps(), drawn.steps())
-  @screen() != drawn.screen()
-    or steps.filter(step => step.image is not none)
-      != earlier.filter(step => step.image is not none)
-    or steps.filter(step => step.image is none) != earlier.filter(step => step.image is none)
+  @screen() != drawn.screen() or @steps() != drawn.steps()
 }
 
 fn Scene.steps(self) -> List<Step> {

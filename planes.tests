@@ -98,7 +98,7 @@ fn slow_and_fast(slow_step: Int, fast_step: Int) -> Arrangement {
   wanted
 }
 
-test "a fast monitor doesn't wait for a slow one until that has two changes to catch up on" {
+test "a fast monitor doesn't wait for a slow one, even if that has two changes to catch up on" {
   var rig = started(slow_and_fast(0, 0))
   for step in 1..=2 {
     rig.show(slow_and_fast(step, step))
@@ -106,7 +106,13 @@ test "a fast monitor doesn't wait for a slow one until that has two changes to c
     expect rig.showing() == [false, true, true]
   }
 
-  expect rig.show(slow_and_fast(2, 3)) fails :busy
+  // Only a third change to the slow one has to wait.
+  expect rig.show(slow_and_fast(3, 3)) fails :busy
+  earlier = rig.simulator.writes
+  rig.show(slow_and_fast(2, 3))
+  expect rig.simulator.writes == earlier + 2
+  rig.run(2 * 17)
+  expect rig.showing() == [true, true, true]
 }
 
 test "a fast monitor changes at each of its frames, if a slow one is only changed once it's showing" {
@@ -597,4 +603,30 @@ test "a film and a cursor that only fit together are both lifted" {
 test "a window over a film fits, as lifting it switches the background off" {
   wanted = desk_4k([full_film(), at_rate(pane(0, 0, 3840, 2000), 24)])
   expect outcome(wanted) == ([0, 1], [0], 7168)
+}
+
+// A 60 Hz monitor, and a 144 Hz one that has the cursor.
+fn mixed_desk(layers: List<Layer>, cursor_x: Int = 2500) -> Arrangement {
+  var wanted = desk(layers + [cursor(cursor_x, 900)])
+  wanted.monitors[1] = Monitor { mode: quad_hd_144, background: 1001, x: 1920 }
+  wanted.monitors[2] = none
+  wanted
+}
+
+test "a window opens at a fast monitor's next frame, while a slow one is letting go of a video" {
+  (opened, overlay) =
+    each((at_rate(pane(2000, 100, 800, 600), 144), 1), (clip(2000, 100, 1280, 720, 144), 3))
+  var rig = started(mixed_desk([clip(100, 100, 1280, 720, 24)]))
+  rig.show(mixed_desk([]))
+  rig.run(1)
+  expect rig.showing() == [false, true, true]
+
+  made = rig.driver.check(mixed_desk([opened]))
+  earlier = rig.simulator.writes
+  rig.commit(made)
+  expect rig.simulator.writes > earlier and made.overlay_of(1, 0) == overlay
+  rig.run(7)
+  expect rig.showing() == [false, true, true] and rig.simulator.images_at(1, 80, 100) == [1001, 6]
+  rig.run(1)
+  expect rig.show(mixed_desk([opened], 2510)) succeeds
 }

@@ -1,12 +1,9 @@
 // A plan follows on from the last commit. These test what that may change, and what it mustn't.
 
 import random
-import ../planes { Area, Arrangement, Chip, Driver, Image, Monitor, MonitorId, Plan, Side }
+import ../planes { Area, Arrangement, Driver, Image, Monitor, MonitorId, Plan, Side }
 import ../registers { Address, MonitorRegister, Registers }
-import ./worlds {
-  any_chip, any_contest, any_fussy_chip, any_motion, any_real_chip, any_real_desktop, any_squeeze,
-  any_successor, any_tight_chip, with_games,
-}
+import ./worlds { World, any_motion, any_script }
 
 // A chip that latches at once, and notes which monitors it was told to update.
 type Updates { monitors: List<MonitorId> = [] }
@@ -55,33 +52,6 @@ fn History.show(edit self, wanted: Arrangement) {
 }
 
 fn History.lifted(self) -> List<List<Lifted>> { @views.map(view => view.lifted) }
-
-type World = tiny | fussy | tight | real | games | real_games
-
-// A chip, and some arrangements to show on it in turn.
-fn any_script(world: World, seed: u64) -> (Chip, List<Arrangement>) {
-  var rng = random.new(seed), script = List<Arrangement>()
-  var wanted = Arrangement { monitors: [none, none, none] }
-  for _ in 0..20 {
-    wanted = match world {
-      :tiny | :games => any_successor(edit rng, wanted)
-      :fussy => any_contest(edit rng)
-      :tight => any_squeeze(edit rng)
-      :real | :real_games => any_real_desktop(edit rng)
-    }
-
-    script.push(if world is (:games | :real_games) { with_games(edit rng, wanted) } else { wanted })
-  }
-
-  hardware = match world {
-    :tiny | :games => any_chip(edit rng)
-    :fussy => any_fussy_chip(edit rng)
-    :tight => any_tight_chip(edit rng)
-    :real | :real_games => any_real_chip(edit rng)
-  }
-
-  (hardware, script)
-}
 
 test "a monitor is only updated if it gets other layers, sides or overlays" (
   world: World,

@@ -292,3 +292,30 @@ fn any_real_layer(edit rng: Rng, left: Int, right: Int, top: Int, largest: Int) 
 }
 
 fn any_address(edit rng: Rng) -> u32 { u32(rng.below(1 << 32)) }
+
+pub type World = tiny | fussy | tight | real | games | real_games
+
+// A chip, and some arrangements to show on it in turn.
+pub fn any_script(world: World, seed: u64) -> (Chip, List<Arrangement>) {
+  var rng = random.new(seed), script = List<Arrangement>()
+  var wanted = Arrangement { monitors: [none, none, none] }
+  for _ in 0..20 {
+    wanted = match world {
+      :tiny | :games => any_successor(edit rng, wanted)
+      :fussy => any_contest(edit rng)
+      :tight => any_squeeze(edit rng)
+      :real | :real_games => any_real_desktop(edit rng)
+    }
+
+    script.push(if world is (:games | :real_games) { with_games(edit rng, wanted) } else { wanted })
+  }
+
+  hardware = match world {
+    :tiny | :games => any_chip(edit rng)
+    :fussy => any_fussy_chip(edit rng)
+    :tight => any_tight_chip(edit rng)
+    :real | :real_games => any_real_chip(edit rng)
+  }
+
+  (hardware, script)
+}

@@ -144,7 +144,7 @@ pub fn Driver.check(self, wanted: Arrangement) -> Plan fails Refusal uses nothin
   // No overlay is withheld from a layer, except in a trade.
   claim if succeeds { plan.offers_all(result, @chip, wanted) }
 
-  plan.make(@chip, footprints_of(@target), wanted)
+  plan.make(@chip, footprints_of(@target), wanted, @held[0].either(@held[1]).either(@held[2]))
 }
 
 // Starts the changeover to a plan. It doesn't wait, so call `advance` until `is_showing` is true.

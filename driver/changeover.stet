@@ -33,8 +33,15 @@ pub data Changeover { order: Order, overlays: [OverlayId; max_overlays] }
 const orders: [Order; 6] = [[0, 1, 2], [0, 2, 1], [1, 0, 2], [1, 2, 0], [2, 0, 1], [2, 1, 0]]
 
 // Returns none if no order works, even if the new setups would fit, as when two monitors would have
-// to trade overlays.
-pub fn find(chip: Chip, before: Footprints, needs: Needs, requests: [Request]) -> Changeover? {
+// to trade overlays. `in_use` has the overlays that a monitor may not have let go of yet. They
+// affect which overlays are chosen, but not whether there's a changeover.
+pub fn find(
+  chip: Chip,
+  before: Footprints,
+  needs: Needs,
+  requests: [Request],
+  in_use: u8 = 0,
+) -> Changeover? {
   require requests.size <= max_overlays
   proved require are_in_range(needs)
   claim never panics except ["deep recursion"]
@@ -52,7 +59,7 @@ pub fn find(chip: Chip, before: Footprints, needs: Needs, requests: [Request]) -
 
   for order in orders {
     if fits_at_each_step(chip, before, needs, order)
-        and match_overlays(before, requests, order) is some(overlays) {
+        and match_overlays(before, requests, order, in_use) is some(overlays) {
       return Changeover { order, overlays }
     }
   }
@@ -77,11 +84,13 @@ fn fits_at_each_step(chip: Chip, before: Footprints, needs: Needs, order: Order)
 }
 
 // To keep one monitor from waiting for another, a layer first tries its own monitor's overlays,
-// then the idle ones, and only then those of the monitors that go before it.
+// then the idle ones, then those that an earlier commit gave up but that may still be in use, and
+// only then those of the monitors that go before it.
 fn match_overlays(
   before: Footprints,
   requests: [Request],
   order: Order,
+  in_use: u8,
 ) -> [OverlayId; max_overlays]? {
   require requests.size <= max_overlays
   claim if is_order(order) and have_own_planes(before) and result is some(overlays) {
@@ -109,7 +118,8 @@ fn match_overlays(
     }
   }
 
-  pair(requests, allot(requests, [held, [idle; monitor_count], released]))
+  offers = [held, [idle & ~in_use; monitor_count], [idle; monitor_count], released]
+  pair(requests, allot(requests, offers))
 }
 
 // Pairs each monitor's layers with its overlays from the top down, with no regard to the layers'
@@ -135,12 +145,13 @@ fn pair(requests: [Request], allotment: Allotment) -> [OverlayId; max_overlays]?
   if is_complete { matching.overlays } else { none }
 }
 
-// The overlays that each monitor would get if the monitors could trade.
+// The overlays that each monitor would get if the monitors could trade. This decides which layers
+// are lifted, so it ignores what's still in use, which can change between two checks.
 pub fn allot_with_trades(before: Footprints, requests: [Request]) -> Allotment {
   require requests.size <= max_overlays
 
   (held, idle) = overlays_of(before)
-  allot(requests, [held, [idle; monitor_count], any_overlay])
+  allot(requests, [held, [idle; monitor_count], [idle; monitor_count], any_overlay])
 }
 
 // Those that each monitor holds, and those that are idle. They're the low eight planes.
@@ -152,11 +163,11 @@ fn overlays_of(footprints: Footprints) -> (Allotment, u8) {
 
 // Gives each monitor enough overlays for its requests, if the offers have them. It only turns to an
 // offer when the earlier ones fall short.
-fn allot(requests: [Request], offers: [Allotment; 3]) -> Allotment {
+fn allot(requests: [Request], offers: [Allotment; 4]) -> Allotment {
   spec offered = [
-    offers[0][0] | offers[1][0] | offers[2][0],
-    offers[0][1] | offers[1][1] | offers[2][1],
-    offers[0][2] | offers[1][2] | offers[2][2],
+    offers[0][0] | offers[1][0] | offers[2][0] | offers[3][0],
+    offers[0][1] | offers[1][1] | offers[2][1] | offers[3][1],
+    offers[0][2] | offers[1][2] | offers[2][2] | offers[3][2],
   ]
 
   require requests.size <= max_overlays
@@ -189,6 +200,7 @@ pub fn divide_blocks(
   before: Footprints,
   needs: Needs,
   order: Order,
+  in_use: u64 = 0,
 ) -> [u64; monitor_count] {
   proved require is_safe(chip, before), is_order(order), has_room(chip, before, needs, order)
   proved require every need in needs { need.blocks >= 0 }
@@ -201,12 +213,18 @@ pub fn divide_blocks(
     all_blocks(chip),
     (before[first].blocks, before[second].blocks, before[third].blocks),
     (needs[first].blocks, needs[second].blocks, needs[third].blocks),
+    in_use,
   )
   pools
 }
 
 // The same for three monitors that are listed by their turns. `all` has the memory's blocks.
-fn take_pools(all: u64, held: (u64, u64, u64), counts: (Size, Size, Size)) -> (u64, u64, u64) {
+fn take_pools(
+  all: u64,
+  held: (u64, u64, u64),
+  counts: (Size, Size, Size),
+  in_use: u64,
+) -> (u64, u64, u64) {
   proved require are_apart(held.0, held.1, held.2), (held.0 | held.1 | held.2) & ~all == 0
   proved require counts.0 + held.1.count_ones() + held.2.count_ones() <= all.count_ones()
   proved require counts.0 + counts.1 + max(held.2.count_ones(), counts.2) <= all.count_ones()
@@ -226,20 +244,20 @@ fn take_pools(all: u64, held: (u64, u64, u64), counts: (Size, Size, Size)) -> (u
   }
 
   spec spare = idle
-  first = take_pool(a, edit idle, edit released, counts.0)
+  first = take_pool(a, edit idle, edit released, counts.0, in_use)
   proof stays_apart(all, (a, spare, 0), (first, idle, released), b, c)
   spec for_second = (b, idle, released)
-  second = take_pool(b, edit idle, edit released, counts.1)
+  second = take_pool(b, edit idle, edit released, counts.1, in_use)
   proof stays_apart(all, for_second, (second, idle, released), c, first)
   spec for_third = (c, idle, released)
-  third = take_pool(c, edit idle, edit released, counts.2)
+  third = take_pool(c, edit idle, edit released, counts.2, in_use)
   proof stays_apart(all, for_third, (third, idle, released), first, second)
   (first, second, third)
 }
 
 // Takes a monitor's blocks from its own, the idle ones and the released ones, and releases the rest
 // of its own.
-fn take_pool(own: u64, edit idle: u64, edit released: u64, count: Size) -> u64 {
+fn take_pool(own: u64, edit idle: u64, edit released: u64, count: Size, in_use: u64) -> u64 {
   spec available = own.count_ones() + old idle.count_ones() + old released.count_ones()
   proved require are_apart(own, idle, released), count <= available
   claim are_apart(result, idle, released)
@@ -248,13 +266,22 @@ fn take_pool(own: u64, edit idle: u64, edit released: u64, count: Size) -> u64 {
     and idle.count_ones() + released.count_ones() == available - count
 
   kept = lowest_bits(own, count)
-  woken = lowest_bits(idle, count - kept.count_ones())
+  woken = unused_first(idle, count - kept.count_ones(), in_use)
   inherited = lowest_bits(released, count - kept.count_ones() - woken.count_ones())
   proof { counts_add(kept, woken, inherited) }
 
   idle &= ~woken
   released = (released & ~inherited) | (own & ~kept)
   kept | woken | inherited
+}
+
+// Takes `count` of some blocks, or all if there are fewer. Those that are in use come last.
+fn unused_first(blocks: u64, count: Size, in_use: u64) -> u64 {
+  claim result & ~blocks == 0
+  claim result.count_ones() == min(count, blocks.count_ones())
+
+  unused = lowest_bits(blocks & ~in_use, count)
+  unused | lowest_bits(blocks & in_use, count - unused.count_ones())
 }
 
 // The monitors fit the chip before the first turn, and after each one.

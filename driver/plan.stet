@@ -42,7 +42,13 @@ pub fn footprints_of(setups: Setups) -> Footprints {
   [setups[0].footprint, setups[1].footprint, setups[2].footprint]
 }
 
-pub fn make(chip: Frozen<Chip>, before: Footprints, wanted: Arrangement) -> Plan fails Refusal {
+// `before` is what the last commit takes, and `in_use` has all that the monitors may be using now.
+pub fn make(
+  chip: Frozen<Chip>,
+  before: Footprints,
+  wanted: Arrangement,
+  in_use: Footprint = Footprint {},
+) -> Plan fails Refusal {
   proved require is_settled(chip, before)
   claim never panics except ["deep recursion"]
   claim terminates
@@ -66,8 +72,10 @@ pub fn make(chip: Frozen<Chip>, before: Footprints, wanted: Arrangement) -> Plan
     every setup in result.setups { setup.is_provided_for(chip) }
   }
 
-  chosen = selection.select(chip, before, wanted, background_needs(chip, wanted))
-  pools = changeover.divide_blocks(chip, before, chosen.needs, chosen.changeover.order)
+  backgrounds = background_needs(chip, wanted)
+  chosen = selection.select(chip, before, wanted, backgrounds, u8.wrap(in_use.planes))
+  pools =
+    changeover.divide_blocks(chip, before, chosen.needs, chosen.changeover.order, in_use.blocks)
   setups = [
     build_setup(chip, wanted, chosen, 0, pools[0]),
     build_setup(chip, wanted, chosen, 1, pools[1]),

@@ -63,8 +63,14 @@ pub type Selection {
   }
 
 // Chooses the layers, and then their sides. `needs` are those of the backgrounds, which have to fit
-// the chip.
-pub fn select(chip: Chip, before: Footprints, wanted: Arrangement, needs: Needs) -> Selection {
+// the chip. `in_use` has the overlays that a monitor may not have let go of yet.
+pub fn select(
+  chip: Chip,
+  before: Footprints,
+  wanted: Arrangement,
+  needs: Needs,
+  in_use: u8 = 0,
+) -> Selection {
   proved require is_settled(chip, before), are_backgrounds(chip, needs)
   claim never panics except ["deep recursion"]
   claim terminates
@@ -74,6 +80,7 @@ pub fn select(chip: Chip, before: Footprints, wanted: Arrangement, needs: Needs)
   claim result.has_right_backgrounds(wanted)
 
   var chosen = choose_layers(chip, before, wanted, needs)
+  _ = chosen.find_changeover(chip, before, in_use)
   chosen.raise_uncovered(chip, before, wanted)
   chosen
 }
@@ -230,8 +237,8 @@ fn Selection.try_to_lift(
 }
 
 // Returns whether the picks fit the chip, and the monitors can change over to them.
-fn Selection.find_changeover(edit self, chip: Chip, before: Footprints) -> Bool {
-  @changeover = changeover.find(chip, before, @needs, @requests[..@count]) else return false
+fn Selection.find_changeover(edit self, chip: Chip, before: Footprints, in_use: u8 = 0) -> Bool {
+  @changeover = changeover.find(chip, before, @needs, @requests[..@count], in_use) else return false
   true
 }
 

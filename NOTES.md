@@ -16,6 +16,7 @@ None.
 10. A monitor that's on, and that no solid layer fills, always has its background read.
 11. With a new driver and no more than 64 layers to try, a layer that gets no overlay takes nothing from the others: marking it still changes no plan.
 12. A caller who redraws only when README.md says always gets the right picture.
+13. A commit that needs only what's idle, for monitors that are showing, never waits. It's written at once, even if an earlier commit is still waiting for another monitor.
 
 ## Other rules
 - The monitors share one desktop. A layer that spans two needs an overlay on each, and may get one on just one of them. Each monitor's part of a layer is judged separately.
@@ -37,6 +38,7 @@ None.
 - If only its overlays would exceed the budget, an arrangement is accepted with those layers in the background. The budget covers what the display chip reads, and not the caller's own drawing.
 - A refusal counts the background of every monitor that's on, even one that a plan would switch off.
 - If there are several reasons to refuse, the budget is given first, then the queue, and then the first monitor with too little blanking.
+- Blocks, overlays and bandwidth are idle if no monitor may still be using them, as far as the driver knows at the check, and no commit that's waiting has been promised them. A plan that avoids a trade needs the overlays that are kept for its monitors, even if others are idle.
 - A monitor that needs another's overlay, blocks or bandwidth switches after that one has. So a layer that takes its overlay to another monitor may be on neither for a frame or two.
 - Which layers get overlays doesn't depend on earlier commits, except that two monitors never trade in one changeover. If each would need what the other holds, the plan leaves some lower-ranked layers in the background and clears the way for them. They get their overlays when the arrangement is next checked and committed.
 - A monitor isn't written to unless its mode, its background, its lifted layers, their sides or its set of overlays changes. A change of side, or switching a background off or on, takes effect in the same frame as the rest of its commit.

@@ -44,13 +44,13 @@ The film is on overlay 2.
 | `arrangement.is_hidden(monitor, layer)` | Says whether all of a layer's part on a monitor lies within one solid layer above it, so that you needn't draw it. It looks at each layer above. |
 | `plan.reads_background(monitor)` | Says whether the chip reads that monitor's background. If it doesn't, you needn't draw it. It's false for a monitor that's off. |
 | `plan.streams(monitor)` | Lists the planes at work, with their drain rates, thresholds, shares and sides. A background that's off isn't among them. |
-| `driver.commit(plan)` | Starts the changeover, and doesn't wait. It fails with `busy` while the last commit is still waiting to be written, and with `stale` if another commit has changed what the plan counted on. |
+| `driver.commit(plan)` | Starts the changeover, and doesn't wait. It fails with `busy` if part of an earlier commit is still waiting to be written and this one can't be written at once, and with `stale` if another commit has changed what the plan counted on. |
 | `driver.advance()` | Carries the changeover on. Call it whenever a monitor starts a frame or switches off. |
 | `driver.is_showing(monitor)` | Says whether the monitor shows the last commit. An older image may be reused once that's true of every monitor that it was on. |
 
 Addresses don't affect where layers go. So if a plan calls for a background to be redrawn, draw it in a spare buffer, and check again with that address.
 
-If the monitors have different refresh rates, only change a monitor's layers once `is_showing` is true for it. A monitor that's two changes behind makes `commit` busy for all three.
+A commit is written at once if it changes only monitors that are showing, and the blocks, overlays and bandwidth that they need are their own or idle. Idle means that no monitor may still be using them, as far as the driver knows at the check, or is waiting for them. So if the monitors have different refresh rates, only change a monitor's layers once `is_showing` is true for it. Any other commit may have to wait for a slow monitor, and only one can wait at a time.
 
 For another chip, fill in a `Chip` (model/chip.stet) and provide the `Registers` port (registers.stet), including each monitor's `background_off`. Reset the chip before you make its `Driver`. demo/main.stet plays some scenes on three 4K monitors and prints the queue for each. Build it with `stet build demo/main.stet -o tmp/demo`.
 
@@ -211,7 +211,7 @@ These hold for every chip and arrangement. They say that a plan is safe and look
 - Such a stream's queue fills from empty during the blanking, and doesn't run dry for the rest of the frame, whenever the chip's pauses come. That's proved of one simulated queue at a time (hardware/fifo.stet), for a monitor that never takes more than the drain rate in one microsecond. It assumes that between pauses, memory serves each stream fast enough to make up for them. Neither the proofs nor the simulated chip model streams competing for memory, so give your chip a `budget` at which that holds for all of them at once.
 
 **Committing**
-- `commit` succeeds exactly when the plan was made for this chip, each monitor's committed blocks, planes and bandwidth are the same as when it was checked, and no earlier commit is waiting to be written. If it fails, it changes nothing and writes no register.
+- `commit` succeeds exactly when the plan was made for this chip, each monitor's committed blocks, planes and bandwidth are the same as when it was checked, and either no earlier commit is waiting to be written, or this one can go ahead of it. It can if the monitors that it changes are showing, can hold their new setups beside all that's held now, and leave the waiting ones an order in which to go. If it fails, it changes nothing and writes no register.
 - A monitor's setup is only written if its blocks are inside the memory, no other monitor holds its blocks or planes, and the total stays within the budget. A monitor holds both its old and its new setup until the chip says that it has switched.
 - Every value of a setup reaches its register whole, including the order and the sides of the overlays and whether the background is off, and the update is written last. Writing one monitor's setup doesn't disturb another's. The driver skips a write that would change nothing, so this assumes that the chip starts from a reset and that nothing else writes to it.
 - Every monitor shows a commit after at most four calls of `advance`, if the chip has latched what it was given before each.
@@ -224,7 +224,7 @@ These hold for every chip and arrangement. They say that a plan is safe and look
 - That `Overlay.can_show` applies an overlay's limits rightly, that each format has the right size of pixel, and that registers.stet has the right addresses. The claims take these as given.
 - That the simulated monitor keeps to the drain rate in each microsecond.
 - That the simulated chip latches at each frame, blends each side in order and doesn't read a background that's off, and that what it then shows is always a picture that was committed.
-- That a fast monitor doesn't wait for a slow one that's changed only when it's showing, and that an unchanged monitor isn't written to.
+- That a commit which needs only what's idle, for monitors that are showing, is written at once, and that an unchanged monitor isn't written to.
 - The time that `check` takes.
 - That another program can import the package and run the examples above (test/readme.sh), and prove what it relies on. slow/import.sh tries the proof, and isn't run by `stet test`.
 

@@ -46,7 +46,8 @@ pub type Stream = setup.Stream
 pub type PlaneId = setup.PlaneId
 
 pub type CommitError =
-  | busy   // Part of the last commit is still waiting to be written. Try again after `advance`.
+  // An earlier commit is still waiting, and this one would have to. Try again after `advance`.
+  | busy
   | stale  // The plan was made for another chip, or another commit has changed what's free.
 
 CommitError is Shown {
@@ -155,12 +156,22 @@ pub fn Driver.commit(edit self, next: Plan) fails CommitError uses Registers {
   claim never uses Registers.write except [Driver.write_if_free]
 
   if not plan.starts_from(next, @chip, footprints_of(@target)) { fail :stale }
-  if @is_unwritten.has(true) { fail :busy }
   setups = plan.setups_of(next)
-  prove @written == footprints_of(@target)
-  @is_unwritten = [setups[0] != @target[0], setups[1] != @target[1], setups[2] != @target[2]]
+  is_changed = [setups[0] != @target[0], setups[1] != @target[1], setups[2] != @target[2]]
+  if @is_unwritten.has(true) {
+    @order = @order_ahead(footprints_of(setups), is_changed) else fail :busy
+  } else {
+    prove @written == footprints_of(@target)
+    @order = plan.order_of(next)
+  }
+
+  @is_unwritten = [
+    @is_unwritten[0] or is_changed[0],
+    @is_unwritten[1] or is_changed[1],
+    @is_unwritten[2] or is_changed[2],
+  ]
+
   @target = setups
-  @order = plan.order_of(next)
   @advance()
 }
 
@@ -187,6 +198,22 @@ pub fn Driver.is_showing(self, monitor: MonitorId) -> Bool {
   }
 
   not @is_unwritten[monitor] and not @is_unlatched[monitor]
+}
+
+// A commit may go ahead of one that's waiting, if all that it changes can be written at once.
+fn Driver.order_ahead(self, next: Footprints, is_changed: [Bool; monitor_count]) -> Order? {
+  var held = @held
+  for monitor in 0..monitor_count {
+    if not is_changed[monitor] { continue }
+    if not @is_showing(monitor) { return none }
+    held[monitor] = held[monitor].either(next[monitor])
+  }
+
+  if can_coexist(@chip, held) {
+    changeover.order_ahead(@chip, @written, next, is_changed)
+  } else {
+    none
+  }
 }
 
 fn Driver.release_latched(edit self) {
@@ -336,9 +363,26 @@ spec fn Driver.has_loaded_once_at_most(self, earlier: Driver) -> Bool {
   }
 }
 
-// The plan follows the last commit, which has all been written.
+// The plan follows the last commit, which has all been written or else can be overtaken.
 spec fn Driver.accepts(self, next: Plan) -> Bool {
-  plan.starts_from(next, @chip, footprints_of(@target)) and @waiting() == 0
+  setups = plan.setups_of(next)
+  is_changed = [setups[0] != @target[0], setups[1] != @target[1], setups[2] != @target[2]]
+  plan.starts_from(next, @chip, footprints_of(@target))
+    and (@waiting() == 0
+      or @has_room_now(footprints_of(setups), is_changed)
+        and changeover.has_route_ahead(@chip, @written, footprints_of(setups), is_changed))
+}
+
+// The monitors that change are showing, and can hold both their old and their new setups.
+spec fn Driver.has_room_now(self, next: Footprints, is_changed: [Bool; monitor_count]) -> Bool {
+  both = [
+    if is_changed[0] { @held[0].either(next[0]) } else { @held[0] },
+    if is_changed[1] { @held[1].either(next[1]) } else { @held[1] },
+    if is_changed[2] { @held[2].either(next[2]) } else { @held[2] },
+  ]
+
+  can_coexist(@chip, both)
+    and every id in 0..monitor_count { not is_changed[id] or @is_showing(id) }
 }
 
 // Each time that the chip was asked, it had no update left to latch.

@@ -194,6 +194,34 @@ fn allot(requests: [Request], offers: [Allotment; 4]) -> Allotment {
   allotment
 }
 
+// Fits a new commit into a changeover that's under way. The monitors that it changes go first, and
+// mustn't leave the others without a way on.
+pub fn order_ahead(
+  chip: Chip,
+  from: Footprints,
+  to: Footprints,
+  is_changed: [Bool; monitor_count],
+) -> Order? {
+  claim never panics
+  claim (result is not none) == has_route_ahead(chip, from, to, is_changed)
+  claim if result is some(order) {
+    is_route(chip, from, to, order) and starts_with(order, is_changed)
+  }
+
+  for order in orders {
+    [a, b, c] = order
+    if is_changed[a] < is_changed[b] or is_changed[b] < is_changed[c] { continue }
+    if can_coexist(chip, [from[a], from[b], from[c]])
+        and can_coexist(chip, [to[a], from[b], from[c]])
+        and can_coexist(chip, [to[a], to[b], from[c]])
+        and can_coexist(chip, [to[a], to[b], to[c]]) {
+      return order
+    }
+  }
+
+  none
+}
+
 // Chooses each monitor's blocks, with the same preferences, for an order that `find` returned.
 pub fn divide_blocks(
   chip: Chip,
@@ -292,6 +320,22 @@ pub spec fn is_route(chip: Chip, from: Footprints, to: Footprints, order: Order)
     and can_coexist(chip, [to[a], from[b], from[c]])
     and can_coexist(chip, [to[a], to[b], from[c]])
     and can_coexist(chip, [to[a], to[b], to[c]])
+}
+
+pub spec fn has_route_ahead(
+  chip: Chip,
+  from: Footprints,
+  to: Footprints,
+  is_changed: [Bool; monitor_count],
+) -> Bool {
+  any order in orders {
+    is_route(chip, from, to, order) and starts_with(order, is_changed)
+  }
+}
+
+// The monitors that are marked go before the others.
+pub spec fn starts_with(order: Order, is_marked: [Bool; monitor_count]) -> Bool {
+  every turn in 1..monitor_count { is_marked[order[turn - 1]] or not is_marked[order[turn]] }
 }
 
 // Monitors that use these can be given any backgrounds that fit the chip.

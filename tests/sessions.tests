@@ -205,6 +205,12 @@ fn play(seed: u64) -> (Int, Int, Int) {
     accepted += Int(session.offer(wanted))
     session.run(session.rng.below(100))
 
+    // A layer that moves leaves most monitors as they were, so it may overtake a waiting commit.
+    while not wanted.layers.is_empty() and session.rng.chance(0.5) {
+      wanted.layers[session.rng.below(wanted.layers.size)].area.x += 1
+      _ = session.offer(wanted)
+    }
+
     // A window that opens and closes above everything sends solid layers beneath and back.
     if session.rng.chance(0.3) {
       for next in [with_still_window(edit session.rng, wanted), wanted] {

@@ -157,6 +157,11 @@ fn Desk.offer(edit self, wanted: Arrangement) -> Bool {
   is_due and not changed.is_empty() and was_waiting.has(true)
 }
 
+fn Desk.pictures_for(self, wanted: Arrangement) -> List<Picture> {
+  plan = @driver.check(wanted) catch _ { return [] }
+  [0, 1, 2].map(id => picture_of(plan, wanted, id))
+}
+
 // Takes some monitors and their layers from the next arrangement, and keeps the others.
 fn mixed(edit rng: Rng, last: Arrangement, next: Arrangement) -> Arrangement {
   var monitors = last.monitors, kept = List<Monitor>()
@@ -183,7 +188,11 @@ fn play(world: World, seed: u64) -> Int {
   var desk = Desk { hardware, driver: Driver(hardware) }, rng = random.new(~seed), overtook = 0
   for next in script {
     overtook += Int(desk.offer(mixed(edit rng, desk.wanted, next)))
+
+    // A caller that checks again after drawing relies on getting the same layers.
+    pictures = desk.pictures_for(next)
     desk.latch([0, 1, 2].filter(_ => rng.chance(0.5)))
+    expect desk.pictures_for(next) == pictures
   }
 
   // None of that has left a monitor waiting for good.

@@ -630,3 +630,22 @@ test "a window opens at a fast monitor's next frame, while a slow one is letting
   rig.run(1)
   expect rig.show(mixed_desk([opened], 2510)) succeeds
 }
+
+// The window's new monitor needs overlay 1 from the cursor's, which would need overlay 0 in return.
+test "a plan that avoids a trade keeps the cursor, and the next lifts everything" {
+  (film, small) = (full_film(), clip(7680, 0, 640, 360, 30))
+  var rig =
+    started(desk_4k([film, at_rate(pane(3840, 0, 3840, 2000), 24), small, cursor(700, 400)]))
+  wanted = desk_4k([film, at_rate(pane(0, 0, 3840, 2000), 24), small, cursor(4540, 400)])
+  first = rig.driver.check(wanted)
+  expect lifted_by(first, wanted) == [0, 2, 3]
+  rig.commit(first)
+  rig.run(3 * 17)
+  expect rig.showing() == [true, true, true]
+
+  second = rig.driver.check(wanted)
+  expect lifted_by(second, wanted) == [0, 1, 2, 3] and total_drain(second) == 7374
+  rig.commit(second)
+  rig.run(3 * 17)
+  expect rig.showing() == [true, true, true]
+}

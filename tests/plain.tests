@@ -8,8 +8,8 @@ import ../registers { Registers }
 import ../samples { sample_chip }
 import ../simulator { Simulator }
 import ./worlds {
-  any_chip, any_contest, any_fussy_chip, any_real_chip, any_real_desktop, any_squeeze,
-  any_successor, any_tight_chip, with_games,
+  any_chip, any_contest, any_fussy_chip, any_real_chip, any_real_desktop, any_shuffle, any_squeeze,
+  any_successor, any_tight_chip, with_cursors, with_games,
 }
 
 data Use { blocks: Int = 0, bandwidth: Int = 0, overlays: List<Int> = [] }
@@ -222,12 +222,64 @@ fn Problem.expect_solved_by(self, plan: Plan, lifted: [Part]) {
     return
   }
 
+  expect not @wrongs_cursor(goal, lifted)
   candidates = @candidates().filter(part => goal.has(part))
   expect @divisions(goal).any(owners => {
     lifted.all(
       part => plan.overlay_of(part.monitor, part.layer) is some(id) and owners[id] == part.monitor
     ) and Problem { ..self, owners }.lift(candidates) == lifted
   })
+}
+
+fn Problem.is_cursor(self, part: Part) -> Bool { @wanted.layers[part.layer].motion is :cursor }
+
+// Whether a cursor is left out, although some plan that leads to the goal could lift it too.
+fn Problem.wrongs_cursor(self, goal: [Part], lifted: [Part]) -> Bool {
+  cursors = lifted.filter(part => @is_cursor(part))
+  goal.any(
+    cursor => @is_cursor(cursor) and not lifted.has(cursor) and subsets(goal).any(parts => {
+      parts.has(cursor)
+        and cursors.all(other => parts.has(other))
+        and parts == @with_needed([], parts)
+        and @can_hold(goal, parts, cursor)
+    })
+  )
+}
+
+fn subsets(parts: [Part]) -> List<List<Part>> {
+  last = parts.last() else return [[]]
+  without = subsets(parts[..parts.size - 1])
+  without + without.map(subset => subset + [last])
+}
+
+// Whether these parts fit and lead to the goal, with the cursor on an overlay that its monitor
+// holds.
+fn Problem.can_hold(self, goal: [Part], parts: [Part], cursor: Part) -> Bool {
+  for way in @divisions(parts.filter(part => part != cursor)) {
+    for id, overlay in @hardware.overlays {
+      if way[id] is not none or not @before[cursor.monitor].overlays.has(id) { continue }
+      if not is_able(overlay, @wanted.layers[cursor.layer]) { continue }
+      var owners = copy way
+      owners[id] = cursor.monitor
+      if @fits_on(owners, parts) and @leads_to(goal, owners, parts) { return true }
+    }
+  }
+
+  false
+}
+
+fn Problem.fits_on(self, owners: Owners, parts: [Part]) -> Bool {
+  Problem { ..self, owners }.fits(parts, @off(parts))
+}
+
+// Whether a changeover leads to the goal, once these parts are showing on these overlays.
+fn Problem.leads_to(self, goal: [Part], owners: Owners, parts: [Part]) -> Bool {
+  var before = @usage(parts, @off(parts))
+  for id, owner in owners {
+    if owner is some(monitor) { before[monitor].overlays.push(id) }
+  }
+
+  Problem { ..self, before, owners: none }.fits(goal, @off(goal))
 }
 
 fn Problem.lift(self, candidates: [Part], counts_savings: Bool = true) -> List<Part> {
@@ -436,6 +488,39 @@ test "the saving often decides which layers are lifted, and a filled monitor oft
 test "the driver agrees with the plain planner where little fits without a saving" (seed: u64) {
   var rng = random.new(seed), bench = Bench(any_tight_chip(edit rng))
   for _ in 0..12 { _ = bench.show(any_squeeze(edit rng)) }
+}
+
+// Returns how many of the plans avoided a trade.
+fn shuffle_windows(seed: u64) -> Int {
+  var rng = random.new(seed), bench = Bench(any_tight_chip(edit rng))
+  var wanted = any_squeeze(edit rng), trades = 0
+  for _ in 0..40 {
+    wanted = any_shuffle(edit rng, wanted)
+    goal = Problem(bench.hardware, wanted, bench.before).goal()
+    trades += Int(bench.show(wanted) != goal)
+  }
+
+  trades
+}
+
+test "the driver keeps the cursor where windows move between tight monitors" (seed: u64) {
+  _ = shuffle_windows(seed)
+}
+
+// These include the rare ones in which the cursor needs an overlay that isn't kept for it.
+test "such moves often call for a trade" {
+  set_time_limit(120s)
+  var trades = 0
+  for seed in 0..400 { trades += shuffle_windows(u64(seed)) }
+  expect trades > 200
+}
+
+test "the driver keeps the cursors where monitors compete for overlays" (seed: u64) {
+  var rng = random.new(seed), bench = Bench(any_fussy_chip(edit rng))
+  for _ in 0..12 {
+    wanted = any_contest(edit rng)
+    _ = bench.show(with_cursors(edit rng, wanted))
+  }
 }
 
 test "on tight chips, a still window is often lifted for a game's sake" {

@@ -154,6 +154,16 @@ pub fn any_contest(edit rng: Rng) -> Arrangement {
   desk(layers, mode)
 }
 
+// The same, where about a quarter of the layers are cursors.
+pub fn with_cursors(edit rng: Rng, last: Arrangement) -> Arrangement {
+  var next = copy last
+  for edit layer in next.layers {
+    if rng.chance(0.25) { layer.motion = :cursor }
+  }
+
+  next
+}
+
 // The sample chip in miniature, with little to spare beyond three backgrounds of `any_squeeze`.
 pub fn any_tight_chip(edit rng: Rng) -> Chip {
   var overlays: List<Overlay> = [
@@ -194,6 +204,21 @@ pub fn any_squeeze(edit rng: Rng) -> Arrangement {
   layers.push(window(rng.below(47), rng.below(7), 2, :cursor))
   for at, edit layer in layers { layer.image.address = u32(at) }
   desk(layers, mode)
+}
+
+// Moves some of the layers of `any_squeeze` to other monitors, and the cursor anywhere. It's often
+// on two monitors.
+pub fn any_shuffle(edit rng: Rng, last: Arrangement) -> Arrangement {
+  var next = copy last
+  for edit layer in next.layers {
+    if layer.motion is :cursor {
+      layer.area.x = if rng.chance(0.3) { 16 * rng.between(1, 2) - 1 } else { rng.below(47) }
+    } else if rng.chance(0.5) {
+      layer.area.x = layer.area.x % 16 + 16 * rng.below(3)
+    }
+  }
+
+  next
 }
 
 fn any_unscaled(edit rng: Rng, area: Area) -> Layer {

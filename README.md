@@ -52,6 +52,8 @@ Addresses don't affect where layers go. So if a plan calls for a background to b
 
 A commit is written at once if it changes only monitors that are showing, and the blocks, overlays and bandwidth that they need are their own or idle. Idle means that no monitor may still be using them, as far as the driver knows at the check, or is waiting for them. So if the monitors have different refresh rates, only change a monitor's layers once `is_showing` is true for it. Any other commit may have to wait for a slow monitor, and only one can wait at a time.
 
+Two monitors can't trade in one changeover. If each would need what the other holds, the plan leaves some layers in the background, and they get their overlays when you next check and commit. The plan has no mark that says so. It keeps a cursor that a new driver would lift, if that fits on an overlay that its monitor holds. The limit is that the next commit comes first, so the cursor is left out if keeping it would force another trade. For example, a film may be waiting for that very overlay, while the cursor's monitor needs the bandwidth that the film would save. A cursor also doesn't fit if it needs the saving of a film that has to wait.
+
 For another chip, fill in a `Chip` (model/chip.stet) and provide the `Registers` port (registers.stet), including each monitor's `background_off`. Reset the chip before you make its `Driver`. demo/main.stet plays some scenes on three 4K monitors and prints the queue for each. Build it with `stet build demo/main.stet -o tmp/demo`.
 
 ## Solid layers
@@ -203,7 +205,7 @@ These hold for every chip and arrangement. They say that a plan is safe and look
 - `is_hidden` is true exactly when a layer has a part on the monitor, and one solid layer above it has every pixel of that part.
 - A monitor that's on has its background off exactly when a solid layer on an overlay has every pixel of it, and every other layer there is lifted or hidden. So a monitor that no solid layer fills always has its background read.
 - A background that's off isn't among its monitor's streams, and the plan gives a monitor no blocks or bandwidth but those of its streams.
-- When the driver tries to lift a layer, it considers every overlay that can show it. The exception is a trade, where two monitors would each need what the other holds. The driver then sets some overlays aside for each monitor, and considers only those.
+- When the driver tries to lift a layer, it considers every overlay that can show it. The exception is a trade, where two monitors would each need what the other holds. The driver then sets some overlays aside for each monitor, and considers only those, though a cursor may be offered more.
 - A plan fits the chip. No two streams have the same block or plane, no block is past the memory's end, and the budget is kept. Each overlay that's used exists, and passes `Overlay.can_show` for its layer.
 
 **Pauses**
@@ -218,7 +220,7 @@ These hold for every chip and arrangement. They say that a plan is safe and look
 - `commit` and `advance` never panic. That's proved with registers that only store what's written, so it says nothing of your own `Registers`.
 
 ## What's only tested
-- Which layers get overlays. That includes which are tried and in what order, lifting a solid layer alone, counting what a background saves, matching layers to the overlays that are considered, and telling when there's a trade and what to set aside. It also includes that a layer with no overlay takes nothing from the others.
+- Which layers get overlays. That includes which are tried and in what order, lifting a solid layer alone, counting what a background saves, matching layers to the overlays that are considered, telling when there's a trade and what to set aside, and keeping the cursor through one. It also includes that a layer with no overlay takes nothing from the others.
 - That addresses don't affect which layers get overlays, and that earlier commits don't either, once an arrangement has been checked and committed twice.
 - That a caller who only redraws as "When to redraw" says gets the right picture.
 - That `Overlay.can_show` applies an overlay's limits rightly, that each format has the right size of pixel, and that registers.stet has the right addresses. The claims take these as given.

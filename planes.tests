@@ -649,3 +649,21 @@ test "a plan that avoids a trade keeps the cursor, and the next lifts everything
   rig.run(3 * 17)
   expect rig.showing() == [true, true, true]
 }
+
+// The cursor's monitor only holds overlay 3. If the cursor had it, the film couldn't switch until
+// that monitor had, which needs the bandwidth that the film saves.
+test "a plan that avoids a trade leaves out a cursor that would keep the next from lifting everything" {
+  large = at_rate(pane(3840, 0, 3840, 2000), 1)
+  var stretched = stretched_film()
+  stretched.area.x = 7680
+  var rig = started(desk_4k([stretched, at_rate(pane(8000, 100), 144), large, cursor(8400, 400)]))
+  wanted = desk_4k([full_film(), large, cursor(4540, 400)])
+  steps: List<List<Int>> = [[0], [0, 1, 2]]
+  for lifted in steps {
+    made = rig.driver.check(wanted)
+    expect lifted_by(made, wanted) == lifted
+    rig.commit(made)
+    rig.run(3 * 17)
+    expect rig.showing() == [true, true, true]
+  }
+}

@@ -23,9 +23,9 @@ pub const any_overlay: Allotment = [0xff; monitor_count]
 pub data Need { blocks: Int = 0, bandwidth: Int = 0 }
 pub type Needs = [Need; monitor_count]
 
-// A layer's request for an overlay. `able` has a bit for each that can show it, and `layer` is its
-// position in the stack.
-pub data Request { monitor: MonitorId, able: u8, layer: Size = 0 }
+// A layer's request for an overlay. `able` has a bit for each that can show it, and `offered` for
+// each that its monitor may be given for its sake. `layer` is its position in the stack.
+pub data Request { monitor: MonitorId, able: u8, offered: u8 = 0xff, layer: Size = 0 }
 
 // `overlays` answers the requests, in their order.
 pub data Changeover { order: Order, overlays: [OverlayId; max_overlays] }
@@ -178,7 +178,7 @@ fn allot(requests: [Request], offers: [Allotment; 4]) -> Allotment {
     for at, request in requests {
       invariant every i, each in requests { choices[i] & ~offered[each.monitor] == 0 }
 
-      choices[at] |= request.able & offer[request.monitor]
+      choices[at] |= request.able & request.offered & offer[request.monitor]
     }
 
     if matching.extend(choices, requests.size) { break }

@@ -6,7 +6,7 @@
 part proofs/selection
 
 import ../model/arrangement {
-  Area, Arrangement, MonitorId, hides, is_solid_fill, monitor_count, shown_part,
+  Area, Arrangement, Layer, MonitorId, hides, is_solid_fill, monitor_count, shown_part,
 }
 import ../model/chip { Chip, OverlayId, max_overlays }
 import ./changeover {
@@ -14,7 +14,7 @@ import ./changeover {
   are_in_range, is_settled,
 }
 import ./queue { Demand }
-import ./setup { Footprint, is_safe }
+import ./setup { Footprint, is_safe, lowest_bits, plane_bit }
 import ./shortlist { Candidate, Shortlist }
 
 // Where an overlay is blended, compared with its monitor's background.
@@ -79,15 +79,20 @@ pub fn select(
   claim result.is_raised(wanted) and result.has_full_offers(chip, before, wanted)
   claim result.has_right_backgrounds(wanted)
 
-  var chosen = choose_layers(chip, before, wanted, needs)
-  _ = chosen.find_changeover(chip, before, in_use)
+  var chosen = choose_layers(chip, before, wanted, needs, in_use)
   chosen.raise_uncovered(chip, before, wanted)
   chosen
 }
 
 // Goes down the shortlist, and lifts each layer that still fits the chip. If no changeover leads
 // there, it settles for some of those layers, so that the next one does.
-fn choose_layers(chip: Chip, before: Footprints, wanted: Arrangement, needs: Needs) -> Selection {
+fn choose_layers(
+  chip: Chip,
+  before: Footprints,
+  wanted: Arrangement,
+  needs: Needs,
+  in_use: u8,
+) -> Selection {
   proved require is_settled(chip, before), are_backgrounds(chip, needs)
   claim never panics except ["deep recursion"]
   claim terminates
@@ -99,16 +104,21 @@ fn choose_layers(chip: Chip, before: Footprints, wanted: Arrangement, needs: Nee
   shortlist = Shortlist(chip, wanted)
   goal = goal_for(chip, wanted, needs, shortlist)
   requests = goal.requests[..goal.count]
-  if changeover.find(chip, before, goal.needs, requests) is some(direct) {
-    return Selection { ..goal, changeover: direct }
+  chosen = if changeover.find(chip, before, goal.needs, requests) is some(direct) {
+    Selection { ..goal, changeover: direct }
+  } else {
+    var step = Selection(chip, before, needs, changeover.allot_with_trades(before, requests))
+    step.approach(chip, before, wanted, shortlist, goal)
+    step
   }
 
-  // No monitor keeps an overlay that the goal has for another. One may keep a background that the
-  // goal switches off, but it never has blocks to give up while it waits for bandwidth. So nothing
-  // is left to trade at the next check.
-  var chosen = Selection(chip, before, needs, changeover.allot_with_trades(before, requests))
-  chosen.lift_in_turn(chip, before, wanted, shortlist, goal)
-  chosen
+  // What's in use can change between two checks, so it only counts once the layers are chosen.
+  var sooner = chosen
+  if sooner.find_changeover(chip, before, in_use) and sooner.leads_to(chip, goal) {
+    sooner
+  } else {
+    chosen
+  }
 }
 
 // What's lifted if the chip is idle.
@@ -122,7 +132,7 @@ fn goal_for(chip: Chip, wanted: Arrangement, needs: Needs, shortlist: Shortlist)
   claim result.has_right_backgrounds(wanted)
 
   var goal = Selection(chip, idle, needs, any_overlay)
-  goal.lift_in_turn(chip, idle, wanted, shortlist, none)
+  for candidate in shortlist.best_first() { goal.try_to_lift(chip, idle, wanted, candidate) }
   goal
 }
 
@@ -184,15 +194,18 @@ pub fn Selection.lowest_from(self, monitor: MonitorId, from: Size) -> Size? {
   lowest
 }
 
-// Tries each candidate, or just those that a goal has.
-fn Selection.lift_in_turn(
+// Lifts as much of a goal as it can without a trade, starting with the cursors, and leaves nothing
+// to trade at the next check. The backgrounds alone leave none: a monitor may keep one that the
+// goal switches off, but it never has blocks to give up while it waits for bandwidth.
+fn Selection.approach(
   edit self,
   chip: Chip,
   before: Footprints,
   wanted: Arrangement,
   shortlist: Shortlist,
-  goal: read Selection?,
+  goal: Selection,
 ) {
+  proved require goal.is_closed(wanted), are_in_range(goal.needs)
   proved require is_safe(chip, before), are_backgrounds(chip, @backgrounds)
   proved require every candidate in shortlist.best_first() { candidate.is_visible(wanted) }
   proved require @is_closed(wanted), @is_sound(chip, before, wanted), @has_right_backgrounds(wanted)
@@ -200,10 +213,106 @@ fn Selection.lift_in_turn(
   claim terminates
   claim @is_closed(wanted) and @is_sound(chip, before, wanted) and @has_right_backgrounds(wanted)
 
+  @keep_cursors(chip, before, wanted, goal)
   for candidate in shortlist.best_first() {
-    if goal is some(limit) and limit.find(candidate.monitor, candidate.layer) is none { continue }
-    @try_to_lift(chip, before, wanted, candidate)
+    if goal.find(candidate.monitor, candidate.layer) is none { continue }
+    var trial = self
+    trial.try_to_lift(chip, before, wanted, candidate)
+    if trial.leads_to(chip, goal) { self = trial }
   }
+}
+
+// Lifts each of a goal's cursors that can be, together with those before it. The ones whose
+// monitors hold an overlay that can show them go first.
+fn Selection.keep_cursors(
+  edit self,
+  chip: Chip,
+  before: Footprints,
+  wanted: Arrangement,
+  goal: Selection,
+) {
+  var cursors = self
+  for wants_held in [true, false] {
+    for at, pick in goal.picks() {
+      is_held = u8.wrap(before[pick.monitor].planes) & goal.requests[at].able != 0
+      if wanted.layers[pick.layer].motion is not :cursor or is_held != wants_held { continue }
+      if cursors.find(pick.monitor, pick.layer) is not none { continue }
+      var more = cursors
+      if not more.bring(chip, wanted, pick.monitor, pick.layer) { continue }
+      self = more.made_to_fit(chip, before, wanted, goal) else continue
+      cursors = more
+    }
+  }
+}
+
+// Some cursors may only fit once a background is off. So this tries them with all of the goal's
+// layers on each set of the monitors that would save one, starting with none.
+fn Selection.made_to_fit(
+  self,
+  chip: Chip,
+  before: Footprints,
+  wanted: Arrangement,
+  goal: Selection,
+) -> Selection? {
+  for savers in 0..1 << monitor_count {
+    var trial = self, has_room = true
+    for id in 0..monitor_count {
+      if has_room and (savers >> id) & 1 == 1 {
+        has_room = goal.is_background_off[id] and trial.bring_rest(chip, wanted, id)
+      }
+    }
+
+    if has_room and trial.find_loan(chip, before, wanted, goal) { return trial }
+  }
+
+  none
+}
+
+// Finds a changeover that leads to the goal, for which the cursors may borrow overlays that their
+// monitors hold. A loan can block the next changeover, so this tries each, starting with none.
+fn Selection.find_loan(
+  edit self,
+  chip: Chip,
+  before: Footprints,
+  wanted: Arrangement,
+  goal: Selection,
+) -> Bool {
+  var spares = [u8(0); max_overlays], all_spares: u8 = 0
+  for at, pick in @picks() {
+    if wanted.layers[pick.layer].motion is not :cursor { continue }
+    spares[at] = u8.wrap(before[pick.monitor].planes) & @requests[at].able & ~@allowed[pick.monitor]
+    all_spares |= spares[at]
+  }
+
+  borrowers = spares.count(spare => spare != 0)
+  for mask in 0..1 << max_overlays {
+    loan = u8(mask)
+    if loan & ~all_spares != 0 or loan.count_ones() > borrowers { continue }
+    for at in 0..@count {
+      @requests[at].offered = @allowed[@slots[at].monitor] | (spares[at] & loan)
+    }
+
+    if @find_changeover(chip, before) and @leads_to(chip, goal) { return true }
+  }
+
+  false
+}
+
+// Whether a goal has all of these picks, and a changeover leads there once they're showing.
+fn Selection.leads_to(self, chip: Chip, goal: Selection) -> Bool {
+  var after = idle
+  for id, need in @needs {
+    // It only matters how many blocks there are.
+    after[id].blocks = lowest_bits(u64.max_value(), need.blocks)
+    after[id].bandwidth = u32(need.bandwidth)
+  }
+
+  for at, pick in @picks() {
+    if goal.find(pick.monitor, pick.layer) is none { return false }
+    after[pick.monitor].planes |= plane_bit(@changeover.overlays[at])
+  }
+
+  changeover.find(chip, after, goal.needs, goal.requests[..goal.count]) is not none
 }
 
 // A trial that fails is thrown away, so what's been chosen so far is always fit to return, and a
@@ -429,7 +538,8 @@ fn Selection.add(
 
   // A layer that turns out not to fit has had the same offer.
   claim if old @count < chip.overlays.size {
-    @requests[old @count].able == chip.overlays_for(wanted.layers[at]) & @allowed[monitor]
+    @requests[old @count].able == chip.overlays_for(wanted.layers[at])
+      and @requests[old @count].offered == @allowed[monitor]
   }
 
   if @count == chip.overlays.size { return false }
@@ -441,7 +551,8 @@ fn Selection.add(
   @slots[@count] = Pick { monitor, layer: at, visible, demand, side }
   @requests[@count] = Request {
     monitor,
-    able: chip.overlays_for(layer) & @allowed[monitor],
+    able: chip.overlays_for(layer),
+    offered: @allowed[monitor],
     layer: at,
   }
 
@@ -530,8 +641,7 @@ spec fn Selection.is_measured(self, chip: Chip, wanted: Arrangement) -> Bool {
       and (@slots[i].side is :above
         or chip.can_show_beneath and wanted.layers[@slots[i].layer].is_solid)
       and @requests[i].monitor == @slots[i].monitor
-      and @requests[i].able
-        == chip.overlays_for(wanted.layers[@slots[i].layer]) & @allowed[@slots[i].monitor]
+      and is_offer(@requests[i], chip, wanted.layers[@slots[i].layer], @allowed[@slots[i].monitor])
   }
 }
 
@@ -544,9 +654,19 @@ pub spec fn Selection.has_full_offers(
 ) -> Bool {
   are_backgrounds(chip, @backgrounds) and every i, pick in @picks() {
     wanted.layers.get(pick.layer) is some(layer)
-      and @requests[i].able
-        == chip.overlays_for(layer) & allowed_for(chip, before, wanted, @backgrounds)[pick.monitor]
+      and is_offer(
+        @requests[i],
+        chip,
+        layer,
+        allowed_for(chip, before, wanted, @backgrounds)[pick.monitor],
+      )
   }
+}
+
+// Only a cursor is ever offered more than its monitor may ask for.
+spec fn is_offer(request: Request, chip: Chip, layer: Layer, allowed: u8) -> Bool {
+  request.able == chip.overlays_for(layer)
+    and (request.offered == allowed or layer.motion is :cursor and allowed & ~request.offered == 0)
 }
 
 // A monitor may ask for any overlay, unless no changeover leads to the goal. Then it may ask for

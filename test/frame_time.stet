@@ -1,7 +1,9 @@
 // Times the test of an arrangement, and fails if one takes longer than a frame at 60 Hz.
 
-import ../planes { Area, Arrangement, Chip, Driver, Image, Layer, Monitor, Motion, Overlay }
+import ../planes { Area, Arrangement, Chip, Driver, Image, Layer, Mode, Monitor, Motion, Overlay }
+import ../registers { Registers }
 import ../samples { sample_chip, ultra_hd_60 }
+import ../simulator { Simulator }
 
 const frame = 16_667us
 
@@ -65,8 +67,46 @@ fn worst_hidden(count: Size) -> Arrangement {
   Arrangement { monitors: monitors(3840), layers }
 }
 
-fn monitors(spacing: Int) -> [Monitor?; 3] {
-  first = Monitor { mode: ultra_hd_60, background: 0 }
+// A search found this trade among three games and five cursors, on overlays that each take only
+// some shapes. The cursors try many loans, with each set of the games, which hide all the other
+// layers.
+fn worst_trade(count: Size) -> (Driver, Arrangement) {
+  overlays = [(8, 2), (8, 7), (3, 4), (6, 4), (4, 8), (8, 5), (2, 6), (6, 7)].map(
+    ((max_width, max_height)) => Overlay { max_width, max_height, max_scale: 2000 }
+  )
+
+  chip = Chip { ..sample_chip, overlays, blocks: 50, block_bytes: 8, budget: 85, pause: 1 }
+  before = [tiny_game(0, 5, 3), Layer { ..tiny_cursor(34, 5, 5), motion: :moving(5) }]
+    + [(33, 2, 2), (3, 6, 2), (4, 7, 3), (5, 2, 3), (38, 1, 5), (7, 6, 2)].map(
+      ((x, w, h)) => tiny_cursor(x, w, h)
+    )
+  after = List.filled(count - 8, layer(0, 0, 48, 1))
+    + [tiny_game(0, 2, 8), tiny_game(16, 2, 7), tiny_game(32, 6, 4)]
+    + [(3, 8, 7), (36, 5, 1), (37, 6, 3), (6, 2, 2), (39, 1, 1)].map(
+      ((x, w, h)) => tiny_cursor(x, w, h)
+    )
+
+  mode = Mode { width: 16, height: 8, total_width: 16, total_height: 12, pixel_clock: 4000 }
+  var driver = Driver(chip), simulator = Simulator(chip)
+  plan = driver.check(Arrangement { monitors: monitors(16, mode), layers: before })
+  with Registers = edit simulator { driver.commit(plan) }
+  (driver, Arrangement { monitors: monitors(16, mode), layers: after })
+}
+
+fn tiny_game(x: Int, width: Int, height: Int) -> Layer {
+  Layer {
+    ..layer(x, 0, 16, 8, :moving(5)),
+    image: Image { address: 0, width, height },
+    is_solid: true,
+  }
+}
+
+fn tiny_cursor(x: Int, width: Int, height: Int) -> Layer {
+  Layer { ..layer(x, 0, width, height, :cursor), is_solid: true }
+}
+
+fn monitors(spacing: Int, mode: Mode = ultra_hd_60) -> [Monitor?; 3] {
+  first = Monitor { mode, background: 0 }
   [first, Monitor { ..first, x: spacing }, Monitor { ..first, x: 2 * spacing }]
 }
 
@@ -103,5 +143,8 @@ fn main() -> u8 {
     slowest = max(slowest, time)
   }
 
-  if slowest < frame { 0 } else { 1 }
+  (trader, traded) = worst_trade(1000)
+  trade_time = time_check(trader, traded)
+  Console.print("worst trade, {traded.layers.size} layers: {trade_time}")
+  if max(slowest, trade_time) < frame { 0 } else { 1 }
 }

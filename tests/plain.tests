@@ -193,14 +193,16 @@ fn Problem.goal(self, tries: Size = 64) -> List<Part> {
   Problem { ..self, before: List.filled(3, Use {}) }.lift(@candidates(tries))
 }
 
-// Every way in which the monitors could divide the overlays, so that each part has one.
-fn Problem.divisions(self, parts: [Part]) -> List<Owners> {
+// Every way in which the monitors could divide the overlays, so that each part has one that it's
+// offered.
+fn Problem.divisions(self, parts: [Part], is_offered: fn(Part, Int) -> Bool) -> List<Owners> {
   var ways: List<Owners> = [List.filled(@hardware.overlays.size, none)]
   for part in parts {
     var longer = Set<Owners>()
     for way in ways {
       for id, overlay in @hardware.overlays {
         if way[id] is not none or not is_able(overlay, @wanted.layers[part.layer]) { continue }
+        if not is_offered(part, id) { continue }
         var next = copy way
         next[id] = part.monitor
         longer.add(next)
@@ -214,7 +216,8 @@ fn Problem.divisions(self, parts: [Part]) -> List<Owners> {
 }
 
 // A plan lifts the goal if a changeover leads there. If not, it divides the overlays in some way
-// that suits the goal, and lifts as much of the goal as it can with those.
+// that suits the goal, and lifts as much of the goal as it can with those. Cursors go first, and
+// may also have the overlays that their monitors hold.
 fn Problem.expect_solved_by(self, plan: Plan, lifted: [Part]) {
   goal = @goal()
   if @fits(goal, @off(goal)) {
@@ -222,50 +225,83 @@ fn Problem.expect_solved_by(self, plan: Plan, lifted: [Part]) {
     return
   }
 
-  expect not @wrongs_cursor(goal, lifted)
+  var used: Owners = List.filled(@hardware.overlays.size, none)
+  for part in lifted {
+    used[plan.overlay_of(part.monitor, part.layer) else panic("it's lifted")] = part.monitor
+  }
+
+  expect lifted.all(part => goal.has(part)) and @leads_to(goal, used, lifted)
+
   candidates = @candidates().filter(part => goal.has(part))
-  expect @divisions(goal).any(owners => {
-    lifted.all(
-      part => plan.overlay_of(part.monitor, part.layer) is some(id) and owners[id] == part.monitor
-    ) and Problem { ..self, owners }.lift(candidates) == lifted
+  cursors = @with_needed([], goal.filter(part => @is_cursor(part)))
+  expect @divisions(goal, (_, _) => true).any(kept => {
+    if not @divisions(lifted, (part, id) => @is_offered(kept, part, id)).has(used) { return false }
+    strict = Problem { ..self, owners: kept }
+    if strict.fits(cursors, []) {
+      lifted.all(
+        part => plan.overlay_of(part.monitor, part.layer) is some(id) and kept[id] == part.monitor
+      ) and strict.lift(candidates, from: cursors) == lifted
+    } else {
+      not @wrongs_cursor(goal, kept, lifted) and not @wastes_overlay(goal, kept, used, lifted)
+    }
   })
 }
 
 fn Problem.is_cursor(self, part: Part) -> Bool { @wanted.layers[part.layer].motion is :cursor }
+fn Problem.holds(self, part: Part, id: Int) -> Bool { @before[part.monitor].overlays.has(id) }
 
-// Whether a cursor is left out, although some plan that leads to the goal could lift it too.
-fn Problem.wrongs_cursor(self, goal: [Part], lifted: [Part]) -> Bool {
-  cursors = lifted.filter(part => @is_cursor(part))
-  goal.any(
-    cursor => @is_cursor(cursor) and not lifted.has(cursor) and subsets(goal).any(parts => {
-      parts.has(cursor)
-        and cursors.all(other => parts.has(other))
-        and parts == @with_needed([], parts)
-        and @can_hold(goal, parts, cursor)
-    })
+fn Problem.is_offered(self, kept: Owners, part: Part, id: Int) -> Bool {
+  kept[id] == part.monitor or @is_cursor(part) and @holds(part, id)
+}
+
+// Whether a cursor is left out, although a plan that leads to the goal could have it on an overlay
+// that its monitor holds. That plan may leave out any layer but another such cursor.
+fn Problem.wrongs_cursor(self, goal: [Part], kept: Owners, lifted: [Part]) -> Bool {
+  owed = goal.filter(
+    part => @is_cursor(part) and not @divisions([part], (_, id) => @holds(part, id)).is_empty()
   )
+  for cursor in owed.filter(part => not lifted.has(part)) {
+    for parts in subsets(goal) {
+      if owed.any(part => (part == cursor or lifted.has(part)) and not parts.has(part)) { continue }
+      if parts != @with_needed([], parts) { continue }
+      ways = @divisions(parts, (part, id) => if part == cursor {
+        @holds(part, id)
+      } else {
+        @is_offered(kept, part, id)
+      })
+
+      if ways.any(way => @fits_on(way, parts) and @leads_to(goal, way, parts)) { return true }
+    }
+  }
+
+  false
+}
+
+// Whether a layer is left out that could just as well have an unused overlay that's kept for it. If
+// a background can be off, a layer may not have fitted yet at its turn.
+fn Problem.wastes_overlay(self, goal: [Part], kept: Owners, used: Owners, lifted: [Part]) -> Bool {
+  if not @off(goal).is_empty() { return false }
+  for part in @candidates().filter(part => goal.has(part) and not lifted.has(part)) {
+    parts = @with_needed(lifted, [part])
+    for id, owner in kept {
+      if parts.size > lifted.size + 1 or owner != part.monitor or used[id] is not none { continue }
+      var way = copy used
+      way[id] = owner
+      if is_able(@hardware.overlays[id], @wanted.layers[part.layer])
+          and @fits_on(way, parts)
+          and @leads_to(goal, way, parts) {
+        return true
+      }
+    }
+  }
+
+  false
 }
 
 fn subsets(parts: [Part]) -> List<List<Part>> {
   last = parts.last() else return [[]]
   without = subsets(parts[..parts.size - 1])
   without + without.map(subset => subset + [last])
-}
-
-// Whether these parts fit and lead to the goal, with the cursor on an overlay that its monitor
-// holds.
-fn Problem.can_hold(self, goal: [Part], parts: [Part], cursor: Part) -> Bool {
-  for way in @divisions(parts.filter(part => part != cursor)) {
-    for id, overlay in @hardware.overlays {
-      if way[id] is not none or not @before[cursor.monitor].overlays.has(id) { continue }
-      if not is_able(overlay, @wanted.layers[cursor.layer]) { continue }
-      var owners = copy way
-      owners[id] = cursor.monitor
-      if @fits_on(owners, parts) and @leads_to(goal, owners, parts) { return true }
-    }
-  }
-
-  false
 }
 
 fn Problem.fits_on(self, owners: Owners, parts: [Part]) -> Bool {
@@ -282,8 +318,13 @@ fn Problem.leads_to(self, goal: [Part], owners: Owners, parts: [Part]) -> Bool {
   Problem { ..self, before, owners: none }.fits(goal, @off(goal))
 }
 
-fn Problem.lift(self, candidates: [Part], counts_savings: Bool = true) -> List<Part> {
-  var lifted = List<Part>()
+fn Problem.lift(
+  self,
+  candidates: [Part],
+  counts_savings: Bool = true,
+  from: [Part] = [],
+) -> List<Part> {
+  var lifted = copy from
   for candidate in candidates {
     lifted = @trials(lifted, candidate).first_where(trial => {
       @fits(trial, if counts_savings { @off(trial) } else { [] })

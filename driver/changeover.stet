@@ -127,22 +127,37 @@ fn match_overlays(
 // monitor isn't written to again.
 fn pair(requests: [Request], allotment: Allotment) -> [OverlayId; max_overlays]? {
   require requests.size <= max_overlays
+  claim if requests.size == 0 { result is not none }
+  claim if result is some(overlays) {
+    every at, request in requests {
+      has(request.able & allotment[request.monitor], overlays[at])
+        and every earlier in 0..at { overlays[earlier] != overlays[at] }
+    }
+  }
 
   var depths = [0; max_overlays]
   for at, request in requests {
     depths[at] = requests.count(other => other.layer > request.layer)
   }
 
-  var matching = Matching(), choices: Choices = [0; max_overlays], is_complete = true
+  var matching = Matching(), choices: Choices = [0; max_overlays]
   for depth in 0..requests.size {
+    invariant matching.keeps_to(choices, requests.size)
+    invariant every i, each in requests { choices[i] & ~(each.able & allotment[each.monitor]) == 0 }
+
     for at, request in requests {
-      if depths[at] == depth { choices[at] = request.able & allotment[request.monitor] }
+      invariant matching.keeps_to(choices, requests.size)
+      invariant every i, each in requests {
+        choices[i] & ~(each.able & allotment[each.monitor]) == 0
+      }
+
+      if depths[at] == depth { choices[at] |= request.able & allotment[request.monitor] }
     }
 
-    is_complete = matching.extend(choices, requests.size)
+    if matching.extend(choices, requests.size) { return matching.overlays }
   }
 
-  if is_complete { matching.overlays } else { none }
+  if requests.is_empty() { matching.overlays } else { none }
 }
 
 // The overlays that each monitor would get if the monitors could trade. This decides which layers
@@ -309,7 +324,14 @@ fn unused_first(blocks: u64, count: Size, in_use: u64) -> u64 {
   claim result.count_ones() == min(count, blocks.count_ones())
 
   unused = lowest_bits(blocks & ~in_use, count)
-  unused | lowest_bits(blocks & in_use, count - unused.count_ones())
+  used = lowest_bits(blocks & in_use, count - unused.count_ones())
+  proof {
+    counts_add(unused, used, 0)
+    counts_add(blocks & ~in_use, blocks & in_use, 0)
+    prove (blocks & ~in_use) | (blocks & in_use) | 0 == blocks
+  }
+
+  unused | used
 }
 
 // The monitors fit the chip before the first turn, and after each one.

@@ -84,6 +84,7 @@ pub fn make(
 
   proof forms_route(chip, before, wanted, chosen, pools, footprints_of(setups))
   made = Plan { chip, before, selection: chosen, setups }
+  proof sound_fits(made, chip, wanted)
   proof closed_keeps_order(made, wanted)
   proof raised_prefers_above(made, wanted)
   proof setups_read_right_backgrounds(made, wanted)

@@ -205,13 +205,12 @@ fn Selection.approach(
   shortlist: Shortlist,
   goal: Selection,
 ) {
-  proved require goal.is_closed(wanted), are_in_range(goal.needs)
-  proved require is_safe(chip, before), are_backgrounds(chip, @backgrounds)
+  proved require is_safe(chip, before), goal.is_gathered(chip, wanted)
   proved require every candidate in shortlist.best_first() { candidate.is_visible(wanted) }
-  proved require @is_closed(wanted), @is_sound(chip, before, wanted), @has_right_backgrounds(wanted)
+  proved require @is_gathered(chip, wanted), @is_sound(chip, before, wanted)
   claim never panics except ["deep recursion"]
   claim terminates
-  claim @is_closed(wanted) and @is_sound(chip, before, wanted) and @has_right_backgrounds(wanted)
+  claim @is_gathered(chip, wanted) and @is_sound(chip, before, wanted)
 
   @keep_cursors(chip, before, wanted, goal)
   for candidate in shortlist.best_first() {
@@ -231,6 +230,12 @@ fn Selection.keep_cursors(
   wanted: Arrangement,
   goal: Selection,
 ) {
+  proved require is_safe(chip, before), goal.is_gathered(chip, wanted)
+  proved require @is_gathered(chip, wanted), @is_sound(chip, before, wanted)
+  claim never panics except ["deep recursion"]
+  claim terminates
+  claim @is_gathered(chip, wanted) and @is_sound(chip, before, wanted)
+
   var cursors = self
   for wants_held in [true, false] {
     for at, pick in goal.picks() {
@@ -254,6 +259,16 @@ fn Selection.made_to_fit(
   wanted: Arrangement,
   goal: Selection,
 ) -> Selection? {
+  proved require is_safe(chip, before), are_in_range(goal.needs), @is_gathered(chip, wanted)
+  claim never panics except ["deep recursion"]
+  claim terminates
+  claim if result is some(made) {
+    made.is_gathered(chip, wanted)
+      and made.is_sound(chip, before, wanted)
+      and made.backgrounds == @backgrounds
+      and made.allowed == @allowed
+  }
+
   for savers in 0..1 << monitor_count {
     var trial = self, has_room = true
     for id in 0..monitor_count {
@@ -277,6 +292,13 @@ fn Selection.find_loan(
   wanted: Arrangement,
   goal: Selection,
 ) -> Bool {
+  proved require is_safe(chip, before), are_in_range(goal.needs), @is_gathered(chip, wanted)
+  claim never panics except ["deep recursion"]
+  claim terminates
+  claim if result {
+    @is_gathered(chip, wanted) and @is_sound(chip, before, wanted)
+  }
+
   var spares = [u8(0); max_overlays], all_spares: u8 = 0
   for at, pick in @picks() {
     if wanted.layers[pick.layer].motion is not :cursor { continue }
@@ -300,6 +322,14 @@ fn Selection.find_loan(
 
 // Whether a goal has all of these picks, and a changeover leads there once they're showing.
 fn Selection.leads_to(self, chip: Chip, goal: Selection) -> Bool {
+  proved require are_in_range(goal.needs)
+  proved require every need in @needs {
+    0 <= need.blocks <= chip.blocks and 0 <= need.bandwidth <= chip.budget
+  }
+
+  claim never panics except ["deep recursion"]
+  claim terminates
+
   var after = idle
   for id, need in @needs {
     // It only matters how many blocks there are.
@@ -325,11 +355,12 @@ fn Selection.try_to_lift(
   candidate: Candidate,
 ) {
   proved require is_safe(chip, before), candidate.is_visible(wanted)
-  proved require @is_closed(wanted), @is_sound(chip, before, wanted), @has_right_backgrounds(wanted)
-  proved require are_backgrounds(chip, @backgrounds)
+  proved require @is_gathered(chip, wanted), @is_sound(chip, before, wanted)
   claim never panics except ["deep recursion"]
   claim terminates
-  claim @is_closed(wanted) and @is_sound(chip, before, wanted) and @has_right_backgrounds(wanted)
+  claim @is_gathered(chip, wanted) and @is_sound(chip, before, wanted)
+  claim @keeps_picks_of(old self)
+  claim identical(self, old self) or @has_pick(old @count, candidate.monitor, candidate.layer)
 
   Candidate { monitor, layer, .. } = candidate
   if @count == chip.overlays.size or @find(monitor, layer) is not none { return }
@@ -347,6 +378,14 @@ fn Selection.try_to_lift(
 
 // Returns whether the picks fit the chip, and the monitors can change over to them.
 fn Selection.find_changeover(edit self, chip: Chip, before: Footprints, in_use: u8 = 0) -> Bool {
+  proved require is_safe(chip, before), are_in_range(@needs)
+  claim never panics except ["deep recursion"]
+  claim terminates
+  claim identical(self, Selection { ..old self, changeover: @changeover })
+  claim if result {
+    @changeover.is_valid(chip, before, @needs, @requests[..@count])
+  }
+
   @changeover = changeover.find(chip, before, @needs, @requests[..@count], in_use) else return false
   true
 }
@@ -360,21 +399,37 @@ fn Selection.bring(
   monitor: MonitorId,
   layer: Size,
 ) -> Bool {
+  proved require @is_gathered(chip, wanted)
+  proved require @find(monitor, layer) is none, shown_part(wanted, monitor, layer) is not none
+  claim never panics
+  claim terminates
+  claim if result { @is_gathered(chip, wanted) }
+  claim if result {
+    @keeps_picks_of(old self) and @has_pick(old @count, monitor, layer)
+  }
+
   has_room = if chip.can_show_beneath and wanted.layers[layer].is_solid {
     @add(chip, wanted, monitor, layer, :beneath)
   } else {
     @lift(chip, wanted, monitor, layer)
   }
 
-  if has_room and @has_solid_fill(wanted, monitor) and @highest_to_draw(wanted, monitor) is none {
-    @switch_off_background(monitor)
+  if not has_room { return false }
+  proof more_picks(old self, self, wanted, monitor)
+  if @has_solid_fill(wanted, monitor) and @highest_to_draw(wanted, monitor) is none {
+    @switch_off_background(chip, wanted, monitor)
   }
 
-  has_room
+  true
 }
 
 // The same for each layer on a monitor that's neither picked nor hidden.
 fn Selection.bring_rest(edit self, chip: Chip, wanted: Arrangement, monitor: MonitorId) -> Bool {
+  proved require @is_gathered(chip, wanted)
+  claim never panics
+  claim terminates
+  claim if result { @is_gathered(chip, wanted) and @keeps_picks_of(old self) }
+
   while @highest_to_draw(wanted, monitor) is some(layer) {
     decreases max_overlays - @count
 
@@ -396,6 +451,9 @@ fn Selection.highest_to_draw(self, wanted: Arrangement, monitor: MonitorId) -> S
   proved require @is_closed(wanted)
   claim never panics
   claim (result is not none) == @leaves_layer(wanted, monitor)
+  claim if result is some(at) {
+    @find(monitor, at) is none and shown_part(wanted, monitor, at) is not none
+  }
 
   screen = try wanted.monitors[monitor]
   for at, layer in reverse wanted.layers {
@@ -417,7 +475,12 @@ fn Pick.stands_for(self, wanted: Arrangement, monitor: MonitorId, layer: Size, p
   @monitor == monitor and (@layer == layer or @layer > layer and hides(wanted.layers[@layer], part))
 }
 
-fn Selection.switch_off_background(edit self, monitor: MonitorId) {
+fn Selection.switch_off_background(edit self, chip: Chip, wanted: Arrangement, monitor: MonitorId) {
+  proved require @is_measured(chip, wanted)
+  claim never panics
+  claim @is_measured(chip, wanted) and @slots == old @slots and @count == old @count
+  claim @is_background_off == (old @is_background_off).with_item_at(monitor, true)
+
   proof lowest_is_next(self, monitor, 0)
   if @is_background_off[monitor] { return }
   @is_background_off[monitor] = true
@@ -444,6 +507,7 @@ fn Selection.lift(
     @keeps_picks_of(old self) and @has_pick(old @count, monitor, bottom)
   }
 
+  claim if result { @has_only_added_to(old self, monitor) }
   claim @is_background_off == old @is_background_off
 
   // The picks before this one are either beneath, or already have all that covers them.
@@ -452,6 +516,7 @@ fn Selection.lift(
   for at in bottom + 1..wanted.layers.size {
     invariant first_open <= @count and @is_measured(chip, wanted)
     invariant @keeps_picks_of(old self) and @has_pick(old @count, monitor, bottom)
+    invariant @has_only_added_to(old self, monitor)
     invariant every i in 0..@count {
       is_open = i >= first_open and @slots[i].monitor == monitor
       @has_covers(wanted, @slots[i], if is_open { at } else { wanted.layers.size })
@@ -609,6 +674,10 @@ spec fn Selection.keeps_picks_of(self, earlier: Selection) -> Bool {
   }
 }
 
+spec fn Selection.has_only_added_to(self, earlier: Selection, monitor: MonitorId) -> Bool {
+  every i in earlier.count..@count { @slots[i].monitor == monitor }
+}
+
 spec fn Selection.has_pick(self, at: Size, monitor: MonitorId, layer: Size) -> Bool {
   at < @count and @slots[at].monitor == monitor and @slots[at].layer == layer
 }
@@ -629,6 +698,11 @@ pub spec fn meet_on(wanted: Arrangement, monitor: MonitorId, layer: Size, other:
   shown_part(wanted, monitor, layer) is some(visible) and visible.overlaps(other)
 }
 
+// It lacks nothing but a changeover, and may not have one.
+spec fn Selection.is_gathered(self, chip: Chip, wanted: Arrangement) -> Bool {
+  @is_closed(wanted) and @is_measured(chip, wanted) and @has_right_backgrounds(wanted)
+}
+
 // The picks are measured, and the changeover meets them all.
 pub spec fn Selection.is_sound(self, chip: Chip, before: Footprints, wanted: Arrangement) -> Bool {
   @is_measured(chip, wanted) and @changeover.is_valid(chip, before, @needs, @requests[..@count])
@@ -636,13 +710,22 @@ pub spec fn Selection.is_sound(self, chip: Chip, before: Footprints, wanted: Arr
 
 // Each pick has its layer's demand and request, and is only beneath if it may be.
 spec fn Selection.is_measured(self, chip: Chip, wanted: Arrangement) -> Bool {
-  @count <= chip.overlays.size and are_in_range(@needs) and every i in 0..@count {
-    @slots[i].is_measured(chip, wanted)
-      and (@slots[i].side is :above
-        or chip.can_show_beneath and wanted.layers[@slots[i].layer].is_solid)
-      and @requests[i].monitor == @slots[i].monitor
-      and is_offer(@requests[i], chip, wanted.layers[@slots[i].layer], @allowed[@slots[i].monitor])
-  }
+  @count <= chip.overlays.size
+    and are_backgrounds(chip, @backgrounds)
+    and are_in_range(@needs)
+    and every id in 0..monitor_count { @may_fit(chip, id) }
+    and every i in 0..@count {
+      @slots[i].is_measured(chip, wanted)
+        and (@slots[i].side is :above
+          or chip.can_show_beneath and wanted.layers[@slots[i].layer].is_solid)
+        and @requests[i].monitor == @slots[i].monitor
+        and is_offer(
+          @requests[i],
+          chip,
+          wanted.layers[@slots[i].layer],
+          @allowed[@slots[i].monitor],
+        )
+    }
 }
 
 // Each pick was offered all the overlays that can show its layer and that its monitor may ask for.

@@ -12,6 +12,17 @@ proof fn raised_prefers_above(plan: Plan, wanted: Arrangement) {
   claim prefers_above(plan, wanted)
 }
 
+proof fn sound_fits(plan: Plan, chip: Chip, wanted: Arrangement) {
+  require plan.selection.is_sound(chip, plan.before, wanted)
+  require is_safe(chip, footprints_of(plan.setups))
+  claim fits(plan, chip, wanted)
+
+  prove every at, pick in plan.selection.picks() {
+    overlay = plan.selection.changeover.overlays[at]
+    chip.overlays_for(wanted.layers[pick.layer]) & (1 << overlay) != 0
+  }
+}
+
 proof fn setups_read_right_backgrounds(plan: Plan, wanted: Arrangement) {
   require plan.selection.has_right_backgrounds(wanted)
   require every id in 0..monitor_count { shows(plan, wanted, id) }

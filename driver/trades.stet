@@ -1,0 +1,155 @@
+// If two monitors would have to trade, no changeover leads to the goal. This chooses a step on the
+// way.
+
+part of selection
+
+// Lifts as much of a goal as it can without a trade, starting with the cursors, and leaves nothing
+// to trade at the next check. The backgrounds alone leave none: a monitor may keep one that the
+// goal switches off, but it never has blocks to give up while it waits for bandwidth.
+fn Selection.approach(
+  edit self,
+  chip: Chip,
+  before: Footprints,
+  wanted: Arrangement,
+  shortlist: Shortlist,
+  goal: Selection,
+) {
+  proved require is_safe(chip, before), goal.is_gathered(chip, wanted)
+  proved require every candidate in shortlist.best_first() { candidate.is_visible(wanted) }
+  proved require @is_gathered(chip, wanted), @is_sound(chip, before, wanted)
+  claim never panics except ["deep recursion"]
+  claim terminates
+  claim @is_gathered(chip, wanted) and @is_sound(chip, before, wanted)
+
+  @keep_cursors(chip, before, wanted, goal)
+  for candidate in shortlist.best_first() {
+    if goal.find(candidate.monitor, candidate.layer) is none { continue }
+    var trial = self
+    trial.try_to_lift(chip, before, wanted, candidate)
+    if trial.leads_to(chip, goal) { self = trial }
+  }
+}
+
+// Lifts each of a goal's cursors that can be, together with those before it. The ones whose
+// monitors hold an overlay that can show them go first.
+fn Selection.keep_cursors(
+  edit self,
+  chip: Chip,
+  before: Footprints,
+  wanted: Arrangement,
+  goal: Selection,
+) {
+  proved require is_safe(chip, before), goal.is_gathered(chip, wanted)
+  proved require @is_gathered(chip, wanted), @is_sound(chip, before, wanted)
+  claim never panics except ["deep recursion"]
+  claim terminates
+  claim @is_gathered(chip, wanted) and @is_sound(chip, before, wanted)
+
+  var cursors = self
+  for wants_held in [true, false] {
+    for at, pick in goal.picks() {
+      is_held = u8.wrap(before[pick.monitor].planes) & goal.requests[at].able != 0
+      if wanted.layers[pick.layer].motion is not :cursor or is_held != wants_held { continue }
+      if cursors.find(pick.monitor, pick.layer) is not none { continue }
+      var more = cursors
+      if not more.bring(chip, wanted, pick.monitor, pick.layer) { continue }
+      self = more.made_to_fit(chip, before, wanted, goal) else continue
+      cursors = more
+    }
+  }
+}
+
+// Some cursors may only fit once a background is off. So this tries them with all of the goal's
+// layers on each set of the monitors that would save one, starting with none.
+fn Selection.made_to_fit(
+  self,
+  chip: Chip,
+  before: Footprints,
+  wanted: Arrangement,
+  goal: Selection,
+) -> Selection? {
+  proved require is_safe(chip, before), are_in_range(goal.needs), @is_gathered(chip, wanted)
+  claim never panics except ["deep recursion"]
+  claim terminates
+  claim if result is some(made) {
+    made.is_gathered(chip, wanted)
+      and made.is_sound(chip, before, wanted)
+      and made.backgrounds == @backgrounds
+      and made.allowed == @allowed
+  }
+
+  for savers in 0..1 << monitor_count {
+    var trial = self, has_room = true
+    for id in 0..monitor_count {
+      if has_room and (savers >> id) & 1 == 1 {
+        has_room = goal.is_background_off[id] and trial.bring_rest(chip, wanted, id)
+      }
+    }
+
+    if has_room and trial.find_loan(chip, before, wanted, goal) { return trial }
+  }
+
+  none
+}
+
+// Finds a changeover that leads to the goal, for which the cursors may borrow overlays that their
+// monitors hold. A loan can block the next changeover, so this tries each, starting with none.
+fn Selection.find_loan(
+  edit self,
+  chip: Chip,
+  before: Footprints,
+  wanted: Arrangement,
+  goal: Selection,
+) -> Bool {
+  proved require is_safe(chip, before), are_in_range(goal.needs), @is_gathered(chip, wanted)
+  claim never panics except ["deep recursion"]
+  claim terminates
+  claim if result {
+    @is_gathered(chip, wanted) and @is_sound(chip, before, wanted)
+  }
+
+  var spares = [u8(0); max_overlays], all_spares: u8 = 0
+  for at, pick in @picks() {
+    if wanted.layers[pick.layer].motion is not :cursor { continue }
+    spares[at] = u8.wrap(before[pick.monitor].planes) & @requests[at].able & ~@allowed[pick.monitor]
+    all_spares |= spares[at]
+  }
+
+  borrowers = spares.count(spare => spare != 0)
+  for mask in 0..1 << max_overlays {
+    loan = u8(mask)
+    if loan & ~all_spares != 0 or loan.count_ones() > borrowers { continue }
+    for at in 0..@count {
+      @requests[at].offered = @allowed[@slots[at].monitor] | (spares[at] & loan)
+    }
+
+    if @find_changeover(chip, before) and @leads_to(chip, goal) { return true }
+  }
+
+  false
+}
+
+// Whether a goal has all of these picks, and a changeover leads there once they're showing.
+fn Selection.leads_to(self, chip: Chip, goal: Selection) -> Bool {
+  proved require are_in_range(goal.needs)
+  proved require every need in @needs {
+    0 <= need.blocks <= chip.blocks and 0 <= need.bandwidth <= chip.budget
+  }
+
+  claim never panics except ["deep recursion"]
+  claim terminates
+
+  var after = idle
+  for id, need in @needs {
+    // It only matters how many blocks there are.
+    after[id].blocks = lowest_bits(u64.max_value(), need.blocks)
+    after[id].bandwidth = u32(need.bandwidth)
+  }
+
+  for at, pick in @picks() {
+    if goal.find(pick.monitor, pick.layer) is none { return false }
+    after[pick.monitor].planes |= plane_bit(@changeover.overlays[at])
+  }
+
+  changeover.find(chip, after, goal.needs, goal.requests[..goal.count]) is not none
+}

@@ -200,7 +200,8 @@ These hold for every chip and arrangement. They say that a plan is safe and look
 - `check` refuses exactly when the backgrounds alone exceed the budget or the queue, or a mode has too little blanking, and it gives the right reason. It can't touch a register.
 - It always ends, and never panics. That leaves out running out of stack in the matching of overlays, which recurses at most nine deep.
 - A plan gives each monitor its mode, its background unless that's off, and just the layers that `overlay_of` names, each with its own image and place, and on the side that `side_of` names.
-- Each pixel looks as if all the layers had been drawn in order. This assumes that you draw each background that's read as "Solid layers" says, that the chip blends as it says there, and that nothing shows through a solid layer. It's proved for a background that's drawn afresh for the plan, so it doesn't cover the rule on when to redraw.
+- Each pixel looks as if all the layers had been drawn in order. This assumes that you draw each background that's read as "Solid layers" says, that the chip blends as it says there, and that nothing shows through a solid layer.
+- Two plans that give a background the same steps draw the same images in the same places there, so one that "When to redraw" lets you keep is as good as a new one.
 - A lifted layer is above the background exactly when all that covers it is lifted and above. Only a solid layer is ever beneath, and only on a chip that can show it there.
 - `is_hidden` is true exactly when a layer has a part on the monitor, and one solid layer above it has every pixel of that part.
 - A monitor that's on has its background off exactly when a solid layer on an overlay has every pixel of it, and every other layer there is lifted or hidden. So a monitor that no solid layer fills always has its background read.
@@ -222,7 +223,7 @@ These hold for every chip and arrangement. They say that a plan is safe and look
 ## What's only tested
 - Which layers get overlays. That includes which are tried and in what order, lifting a solid layer alone, counting what a background saves, matching layers to the overlays that are considered, telling when there's a trade and what to set aside, and keeping the cursor through one. It also includes that a layer with no overlay takes nothing from the others.
 - That addresses don't affect which layers get overlays, and that earlier commits don't either, once an arrangement has been checked and committed twice.
-- That a caller who only redraws as "When to redraw" says gets the right picture.
+- That neither a new image on an overlay nor moving a cursor that's above calls for a redraw.
 - That `Overlay.can_show` applies an overlay's limits rightly, that each format has the right size of pixel, and that registers.stet has the right addresses. The claims take these as given.
 - That the simulated monitor keeps to the drain rate in each microsecond.
 - That the simulated chip latches at each frame, blends each side in order and doesn't read a background that's off, and that what it then shows is always a picture that was committed.

@@ -36,3 +36,20 @@ proof fn none_is_above(made: Plan, wanted: Arrangement, pixel: Pixel, upper: Siz
     }
   }
 }
+
+// A pixel of a background can be worked out from the steps alone.
+proof fn steps_decide(made: Plan, wanted: Arrangement, pixel: Pixel, end: Size) {
+  require is_shown(wanted, pixel), end <= wanted.layers.size
+  claim images(wanted, in_background(made, wanted, pixel, end))
+    == left_at(steps(made, wanted, pixel.monitor, end), pixel)
+
+  if end > 0 { steps_decide(made, wanted, pixel, end - 1) }
+}
+
+// The steps that draw at a pixel, after the last that clears it.
+spec fn left_at(list: [Step], pixel: Pixel) -> [Step] {
+  step = list.last() else return []
+  lower = left_at(list[..list.size - 1], pixel)
+  if not step.area.has(pixel.x, pixel.y) { return lower }
+  if step.image is none { [] } else { lower + [step] }
+}

@@ -170,7 +170,7 @@ pub fn allot_with_trades(before: Footprints, requests: [Request]) -> Allotment {
 }
 
 // Those that each monitor holds, and those that are idle. They're the low eight planes.
-fn overlays_of(footprints: Footprints) -> (Allotment, u8) {
+pub fn overlays_of(footprints: Footprints) -> (Allotment, u8) {
   [a, b, c] = footprints
   held = [u8.wrap(a.planes), u8.wrap(b.planes), u8.wrap(c.planes)]
   (held, ~(held[0] | held[1] | held[2]))

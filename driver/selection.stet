@@ -113,6 +113,8 @@ fn choose_layers(
   }
 
   // What's in use can change between two checks, so it only counts once the layers are chosen.
+  (_, given_up) = changeover.overlays_of(before)
+  if in_use & given_up == 0 { return chosen }
   var sooner = chosen
   if sooner.find_changeover(chip, before, in_use) and sooner.leads_to(chip, goal) {
     sooner

@@ -30,7 +30,7 @@ None.
 - On any chip, a monitor's background is off exactly when a solid layer on an overlay fills the monitor, and every other layer there is lifted or hidden. It's then not among the monitor's streams.
 - Whenever a layer is tried, a background counts as off exactly if it would be off were that try to succeed, with no later layer lifted.
 - A solid layer that fills its monitor is tried first as any solid layer is. If it doesn't fit so, it's tried at the same rank together with every layer over it that isn't hidden, still or moving. Each of those brings along whatever it would if it were tried. If they don't all fit, nothing changes.
-- A still window or a hidden layer only gets an overlay as part of another layer's try.
+- A still window or a hidden layer only gets an overlay as part of another layer's try, unless it's a cursor that's kept through a trade.
 - A layer that's tried is offered every overlay that can show it. In a plan that avoids a trade, it's offered just those of them that are kept for its own monitor, and not those that no monitor keeps. A cursor is also offered those that its monitor holds, if it needs one.
 - In a plan that avoids a trade, a cursor that a new driver would lift is lifted too, if it fits on an overlay that its monitor holds, unless that would keep something from getting its overlay at the next check and commit. Of several cursors, those whose monitors hold such an overlay go first.
 - Only the 64 highest-ranked layers are tried, which keeps the test within a frame. A layer counts once for each monitor that it's on, and not at all if no overlay can show it. A hidden layer counts, but isn't tried. There's no limit on the number of layers.

@@ -191,7 +191,7 @@ Draw monitor 2's background.
 ```
 
 ## Speed
-`check` doesn't allocate, and its time is linear in the number of layers. It takes less than a frame for up to 1,000 layers, and accepts more. On one x86-64 core, it takes about 2 µs for an ordinary desktop of 30 windows. The worst arrangement that we could devise takes about 3 ms with 1,000 layers and 31 ms with 10,000, where a frame at 60 Hz lasts 16.7 ms (test/frame_time.stet). It takes a third of that if no solid layer fills a monitor. Moving the cursor within a monitor writes two registers, or a few more if it overhangs the left or right edge.
+`check` doesn't allocate, and its time is linear in the number of layers. It takes less than a frame for up to 1,000 layers, and accepts more. On one x86-64 core, it takes about 2 µs for an ordinary desktop of 30 windows. The worst arrangements that we could devise take about 2.5 ms with 1,000 layers and 9 ms with 10,000, where a frame at 60 Hz lasts 16.7 ms (test/frame_time.stet). With 1,000 layers it's a third of that, unless several cursors are caught in a trade. Moving the cursor within a monitor writes two registers, or a few more if it overhangs the left or right edge.
 
 ## What's proved
 These hold for every chip and arrangement. They say that a plan is safe and looks right, but not that it lifts any layer, even a cursor or a full-screen game. The claims are in planes.stet, proved.stet, model/arrangement.stet and driver/writer.stet.
@@ -201,7 +201,7 @@ These hold for every chip and arrangement. They say that a plan is safe and look
 - It always ends, and never panics. That leaves out running out of stack in the matching of overlays, which recurses at most nine deep.
 - A plan gives each monitor its mode, its background unless that's off, and just the layers that `overlay_of` names, each with its own image and place, and on the side that `side_of` names.
 - Each pixel looks as if all the layers had been drawn in order. This assumes that you draw each background that's read as "Solid layers" says, that the chip blends as it says there, and that nothing shows through a solid layer.
-- Two plans that give a background the same steps draw the same images in the same places there, so one that "When to redraw" lets you keep is as good as a new one.
+- Two plans that give a monitor the same area and the same steps draw the same images in the same places in its background, so one that "When to redraw" lets you keep is as good as a new one.
 - A lifted layer is above the background exactly when all that covers it is lifted and above. Only a solid layer is ever beneath, and only on a chip that can show it there.
 - `is_hidden` is true exactly when a layer has a part on the monitor, and one solid layer above it has every pixel of that part.
 - A monitor that's on has its background off exactly when a solid layer on an overlay has every pixel of it, and every other layer there is lifted or hidden. So a monitor that no solid layer fills always has its background read.
@@ -222,8 +222,8 @@ These hold for every chip and arrangement. They say that a plan is safe and look
 
 ## What's only tested
 - Which layers get overlays. That includes which are tried and in what order, lifting a solid layer alone, counting what a background saves, matching layers to the overlays that are considered, telling when there's a trade and what to set aside, and keeping the cursor through one. It also includes that a layer with no overlay takes nothing from the others.
-- That addresses don't affect which layers get overlays, and that earlier commits don't either, once an arrangement has been checked and committed twice.
-- That neither a new image on an overlay nor moving a cursor that's above calls for a redraw.
+- That neither addresses nor a call of `advance` between two checks affect which layers get overlays, and that earlier commits don't either, once an arrangement has been checked and committed twice.
+- That a new image on an overlay calls for no redraw, and nor does a cursor's move that leaves the other layers where they were.
 - That `Overlay.can_show` applies an overlay's limits rightly, that each format has the right size of pixel, and that registers.stet has the right addresses. The claims take these as given.
 - That the simulated monitor keeps to the drain rate in each microsecond.
 - That the simulated chip latches at each frame, blends each side in order and doesn't read a background that's off, and that what it then shows is always a picture that was committed.
@@ -231,6 +231,6 @@ These hold for every chip and arrangement. They say that a plan is safe and look
 - The time that `check` takes.
 - That another program can import the package and run the examples above (test/readme.sh), and prove what it relies on. slow/import.sh tries the proof, and isn't run by `stet test`.
 
-The tests commit random arrangements to a simulated chip whose memory pauses at random, and which keeps running while it's written to. They draw each background, and compare every pixel with drawing all the layers in order. They also compare the plans with those of a slow, plain planner, both on tiny desktops and on real modes with over a hundred layers.
+The tests commit random arrangements to a simulated chip whose memory pauses at random, and which keeps running while it's written to. They draw each background, and compare every pixel with drawing all the layers in order. Another plays a caller that only redraws when the rule says to. They also compare the plans with those of a slow, plain planner, both on tiny desktops and on real modes with over a hundred layers.
 
 Sizes and rates are checked for range at run time, as you build each value.

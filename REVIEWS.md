@@ -1,4 +1,5 @@
 # Reviews
+Bugs 1 to 4 have since been fixed, and the owner has settled the other points. README.md and NOTES.md say what holds now.
 
 ## 2027-01-08, at 3fd46d9
 I found three bugs, all in which layers get which overlays. None gives a wrong picture, a shared block, a broken budget or a dry queue.

@@ -27,8 +27,9 @@ fn ordinary(count: Size) -> Arrangement {
   Arrangement { monitors: monitors(3840), layers }
 }
 
-// As slow as we know how to make it. The monitors mirror each other, and each layer outranks those
-// above it. Each of the busiest takes seven more with it, and fails only at the very top.
+// As slow as we know how to make it without a trade. The monitors mirror each other, and each layer
+// outranks those above it. Each of the busiest takes seven more with it, and fails only at the very
+// top.
 fn worst(count: Size) -> Arrangement {
   var layers = List.filled_by(64, at => layer(at * 50, 0, 40, 40, :moving(60_000)))
   for at in 0..7 { layers.push(layer(0, at * 2, 3840, 1)) }

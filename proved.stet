@@ -158,6 +158,8 @@ pub proof fn same_steps_need_no_redraw(
     == images(wanted, in_background(made, wanted, pixel, wanted.layers.size))
 
   steps_decide(earlier, was, pixel, was.layers.size)
+
+  // The same goes for the later plan.
   steps_decide(made, wanted, pixel, wanted.layers.size)
 }
 

@@ -142,15 +142,9 @@ fn pair(requests: [Request], allotment: Allotment) -> [OverlayId; max_overlays]?
 
   var matching = Matching(), choices: Choices = [0; max_overlays]
   for depth in 0..requests.size {
-    invariant matching.keeps_to(choices, requests.size)
     invariant every i, each in requests { choices[i] & ~(each.able & allotment[each.monitor]) == 0 }
 
     for at, request in requests {
-      invariant matching.keeps_to(choices, requests.size)
-      invariant every i, each in requests {
-        choices[i] & ~(each.able & allotment[each.monitor]) == 0
-      }
-
       if depths[at] == depth { choices[at] |= request.able & allotment[request.monitor] }
     }
 

@@ -1,4 +1,5 @@
 import ./helpers { cursor, desk, solid, video, window }
+import ./registers { MonitorRegister, PlaneRegister }
 import ./samples { quad_hd_144, sample_chip, ultra_hd_60 }
 import ./simulator { Simulator }
 
@@ -666,4 +667,86 @@ test "a plan that avoids a trade leaves out a cursor that would keep the next fr
     rig.run(3 * 17)
     expect rig.showing() == [true, true, true]
   }
+}
+
+test "of several reasons to refuse, the budget comes first, then the queue, and then the blanking" {
+  var wanted = desk([])
+  for id in [1, 2] {
+    if edit wanted.monitors[id] is some(monitor) { monitor.mode.total_height = 1082 }
+  }
+
+  expect Driver(Chip { ..sample_chip, budget: 1556, blocks: 11 }).check(wanted) fails :over_budget(
+    1557
+  )
+  expect Driver(Chip { ..sample_chip, budget: 1557, blocks: 11 })
+    .check(wanted) fails :queue_too_small(12)
+  expect Driver(Chip { ..sample_chip, budget: 1557, blocks: 12 })
+    .check(wanted) fails :blanking_too_short(1)
+}
+
+test "on monitors that mirror each other, a tie goes to the first" {
+  var wanted = desk([clip(100, 100, 1280, 720, 30), cursor(700, 400)])
+  for edit slot in wanted.monitors {
+    if edit slot is some(monitor) { monitor.x = 0 }
+  }
+
+  made = Driver(sample_chip).check(wanted)
+  expect [0, 1, 2].map(id => made.overlay_of(id, 1)) == [0, 1, 2]
+  expect [0, 1, 2].map(id => made.overlay_of(id, 0)) == [3, none, none]
+  expect total_drain(made) == 1784
+}
+
+test "a hidden window over a game gets no overlay, and holds the game beneath" {
+  wanted = desk_4k([game(), pane(3450, 60, 200, 50), solid(notice(40)), cursor(700, 400)])
+  expect wanted.is_hidden(0, 1) and sides(wanted) == [:beneath, none, :above, :above]
+  expect outcome(wanted) == ([0, 2, 3], [0], 6393)
+}
+
+test "a cursor that moves over the edge also gets a new drain and threshold" {
+  var rig = started(desk([cursor(0, 400)]))
+  expect rig.driver.check(desk([cursor(0, 400)])).streams(0)[1].drain == 18
+  earlier = Registers.write.calls.size
+  rig.show(desk([cursor(-32, 400)]))
+  expect Registers.write.calls[earlier..].map(call => (call.args.address, call.args.value)) == [
+    (PlaneRegister.position.of(0), 400 * 0x1_0000 + 0xffe0),
+    (PlaneRegister.drain.of(0), 9),
+    (PlaneRegister.threshold.of(0), 189),
+    (MonitorRegister.update.of(0), 1),
+  ]
+}
+
+test "a plan isn't stale after a commit that leaves what each monitor holds as it was" {
+  var rig = started(desk([cursor(700, 400)]))
+  plans = [rig.driver.check(desk([cursor(710, 400)])), rig.driver.check(desk([cursor(720, 400)]))]
+  for made in plans {
+    earlier = rig.simulator.writes
+    expect rig.commit(made) succeeds
+    rig.run(17)
+    expect rig.simulator.writes == earlier + 2 and rig.showing() == [true, true, true]
+  }
+}
+
+test "a commit only overtakes one that's waiting if it can be written at once" {
+  var rig = started(desk([video(2000, 0, 1000)]))
+  expect rig.driver.check(desk([video(2000, 0, 1000)])).overlay_of(1, 0) == 3
+  expect rig.monitors_written_for(desk([video(0, 0, 1000)])) == [1]
+
+  earlier = rig.simulator.writes
+  expect rig.show(desk([video(4000, 0, 1000)])) fails :busy
+  expect rig.simulator.writes == earlier
+
+  expect rig.monitors_written_for(desk([video(0, 0, 1000), cursor(4000, 400)])) == [2]
+  rig.run(2 * 17)
+  expect rig.showing() == [true, true, true]
+  expect rig.simulator.images_at(0, 0, 0) == [1000, 2]
+  expect rig.simulator.images_at(1, 80, 0) == [1001]
+  expect rig.simulator.images_at(2, 160, 400) == [1002, 1]
+}
+
+// Shows an arrangement, and lists the monitors that were told to update by the commit itself.
+fn Rig.monitors_written_for(edit self, wanted: Arrangement) -> List<Int> {
+  earlier = Registers.write.calls.size
+  @show(wanted)
+  addresses = Registers.write.calls[earlier..].map(call => call.args.address)
+  [0, 1, 2].filter(id => addresses.has(MonitorRegister.update.of(id)))
 }

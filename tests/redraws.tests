@@ -1,7 +1,7 @@
 // A caller that only redraws a background when README.md says to has to get the right picture.
 
 import random { Rng }
-import ../helpers { solid }
+import ../helpers { cursor, desk, solid }
 import ../planes { Area, Arrangement, Driver, Image, Layer, Monitor, MonitorId, Plan, Side }
 import ../samples { full_hd_60, sample_chip }
 import ./worlds { any_chip, any_motion, any_successor, with_games }
@@ -201,4 +201,15 @@ test "raising a film that's beneath over a window calls for a redraw, and its ne
 
   video.image.address = 5
   expect not on_one_monitor([window, video, caption]).needs_redraw(after)
+}
+
+test "moving a solid cursor off an icon calls for a redraw, and moving it further doesn't" {
+  [over, off, further] = [700, 800, 810].map(x => {
+    wanted = desk([layer_of(2, 710, 410, 32, 32), solid(cursor(x, 400))])
+    Scene { plan: Driver(sample_chip).check(wanted), wanted, id: 0 }
+  }) else panic("there are three")
+
+  expect over.places() == [(none, true), (:above, false)]
+  expect off.places() == [(none, false), (:above, false)]
+  expect off.needs_redraw(over) and not further.needs_redraw(off)
 }

@@ -19,7 +19,7 @@ import ./shortlist { Candidate, Shortlist }
 // Where an overlay is blended, compared with its monitor's background.
 pub type Side = above | beneath
 
-// A layer that has an overlay on one monitor, and the part of the desktop where that shows it.
+// A layer that's lifted on one monitor, and the part of the desktop where its overlay shows it.
 pub data Pick { monitor: MonitorId, layer: Size, visible: Area, demand: Demand, side: Side }
 
 const unused = Pick {
@@ -133,7 +133,7 @@ fn goal_for(chip: Chip, wanted: Arrangement, needs: Needs, shortlist: Shortlist)
   claim result.has_right_backgrounds(wanted)
 
   var goal = Selection(chip, idle, needs, any_overlay)
-  for candidate in shortlist.best_first() { goal.try_to_lift(chip, idle, wanted, candidate) }
+  for candidate in shortlist.best_first() { goal.try_candidate(chip, idle, wanted, candidate) }
   goal
 }
 

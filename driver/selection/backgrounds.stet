@@ -2,8 +2,14 @@
 
 part of selection
 
-// The same for each layer on a monitor that's neither picked nor hidden.
-fn Selection.bring_rest(edit self, chip: Chip, wanted: Arrangement, monitor: MonitorId) -> Bool {
+// Lifts each layer that's still to be drawn in a monitor's background. It returns false as soon as
+// `lift` does.
+fn Selection.empty_background(
+  edit self,
+  chip: Chip,
+  wanted: Arrangement,
+  monitor: MonitorId,
+) -> Bool {
   proved require @is_gathered(chip, wanted)
   claim never panics
   claim terminates
@@ -12,7 +18,7 @@ fn Selection.bring_rest(edit self, chip: Chip, wanted: Arrangement, monitor: Mon
   while @highest_to_draw(wanted, monitor) is some(layer) {
     decreases max_overlays - @count
 
-    if not @bring(chip, wanted, monitor, layer) { return false }
+    if not @lift(chip, wanted, monitor, layer) { return false }
   }
 
   true

@@ -4,8 +4,8 @@
 part of selection
 
 // Puts a layer above the background, with those that cover it, those that cover them, and so on. It
-// returns false as soon as `add` does.
-fn Selection.lift(
+// returns false as soon as `record_pick` does.
+fn Selection.put_above(
   edit self,
   chip: Chip,
   wanted: Arrangement,
@@ -27,7 +27,7 @@ fn Selection.lift(
 
   // The picks before this one are either beneath, or already have all that covers them.
   var first_open: Size = @count
-  if not @add(chip, wanted, monitor, bottom, :above) { return false }
+  if not @record_pick(chip, wanted, monitor, bottom, :above) { return false }
   for at in bottom + 1..wanted.layers.size {
     invariant first_open <= @count and @is_measured(chip, wanted)
     invariant @keeps_picks_of(old self) and @has_pick(old @count, monitor, bottom)
@@ -47,7 +47,7 @@ fn Selection.lift(
     if @find(monitor, at) is some(earlier) {
       if @slots[earlier].side is :beneath { first_open = min(first_open, earlier) }
       @slots[earlier].side = :above
-    } else if not @add(chip, wanted, monitor, at, :above) {
+    } else if not @record_pick(chip, wanted, monitor, at, :above) {
       return false
     }
   }

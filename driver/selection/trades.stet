@@ -21,18 +21,18 @@ fn Selection.approach(
   claim terminates
   claim @is_gathered(chip, wanted) and @is_sound(chip, before, wanted)
 
-  @keep_cursors(chip, before, wanted, goal)
+  @lift_cursors(chip, before, wanted, goal)
   for candidate in shortlist.best_first() {
     if goal.find(candidate.monitor, candidate.layer) is none { continue }
     var trial = self
-    trial.try_to_lift(chip, before, wanted, candidate)
+    trial.try_candidate(chip, before, wanted, candidate)
     if trial.leads_to(chip, goal) { self = trial }
   }
 }
 
 // Lifts each of a goal's cursors that can be, together with those before it. The ones whose
 // monitors hold an overlay that can show them go first.
-fn Selection.keep_cursors(
+fn Selection.lift_cursors(
   edit self,
   chip: Chip,
   before: Footprints,
@@ -52,7 +52,7 @@ fn Selection.keep_cursors(
       if wanted.layers[pick.layer].motion is not :cursor or is_held != wants_held { continue }
       if cursors.find(pick.monitor, pick.layer) is not none { continue }
       var more = cursors
-      if not more.bring(chip, wanted, pick.monitor, pick.layer) { continue }
+      if not more.lift(chip, wanted, pick.monitor, pick.layer) { continue }
       self = more.made_to_fit(chip, before, wanted, goal) else continue
       cursors = more
     }
@@ -82,7 +82,7 @@ fn Selection.made_to_fit(
     var trial = self, has_room = true
     for id in 0..monitor_count {
       if has_room and (savers >> id) & 1 == 1 {
-        has_room = goal.is_background_off[id] and trial.bring_rest(chip, wanted, id)
+        has_room = goal.is_background_off[id] and trial.empty_background(chip, wanted, id)
       }
     }
 

@@ -1,11 +1,10 @@
-// Tries one layer: lifts it with the layers that it needs, and keeps the result if it fits the
-// chip.
+// Tries one layer, by lifting it with those that it needs, and seeing whether they fit the chip.
 
 part of selection
 
 // A trial that fails is thrown away, so what's been chosen so far is always fit to return, and a
 // layer that's left out takes nothing from the others.
-fn Selection.try_to_lift(
+fn Selection.try_candidate(
   edit self,
   chip: Chip,
   before: Footprints,
@@ -23,20 +22,22 @@ fn Selection.try_to_lift(
   Candidate { monitor, layer, .. } = candidate
   if @count == chip.overlays.size or @find(monitor, layer) is not none { return }
   var trial = self
-  if not trial.bring(chip, wanted, monitor, layer) { return }
+  if not trial.lift(chip, wanted, monitor, layer) { return }
   fits = trial.find_changeover(chip, before)
   if not fits and not is_solid_fill(wanted, monitor, layer) { return }
 
   // This looks at every layer above, so it's left until now. Few trials get this far.
   if wanted.is_hidden(monitor, layer) { return }
-  if fits or trial.bring_rest(chip, wanted, monitor) and trial.find_changeover(chip, before) {
+
+  // A game that doesn't fit alone gets a second try, with all that's over it.
+  if fits or trial.empty_background(chip, wanted, monitor) and trial.find_changeover(chip, before) {
     self = trial
   }
 }
 
-// Picks a layer and those that it needs, and switches the background off if that's then unused. If
+// Lifts a layer and those that it needs, and switches the background off if that's then unused. If
 // it returns false, they can't fit, and the selection is only good for throwing away.
-fn Selection.bring(
+fn Selection.lift(
   edit self,
   chip: Chip,
   wanted: Arrangement,
@@ -53,9 +54,9 @@ fn Selection.bring(
   }
 
   has_room = if chip.can_show_beneath and wanted.layers[layer].is_solid {
-    @add(chip, wanted, monitor, layer, :beneath)
+    @record_pick(chip, wanted, monitor, layer, :beneath)
   } else {
-    @lift(chip, wanted, monitor, layer)
+    @put_above(chip, wanted, monitor, layer)
   }
 
   if not has_room { return false }
@@ -67,9 +68,9 @@ fn Selection.bring(
   true
 }
 
-// Adds one layer that's visible on the monitor. It returns false if there aren't enough overlays,
+// Records one layer's pick, request and demand. It returns false if there aren't enough overlays,
 // or if the chip is too small for this monitor even without its background.
-fn Selection.add(
+fn Selection.record_pick(
   edit self,
   chip: Chip,
   wanted: Arrangement,

@@ -52,7 +52,7 @@ pub fn find(
 
   for order in orders {
     if fits_at_each_step(chip, before, needs, order)
-        and match_overlays(before, requests, order, in_use) is some(overlays) {
+        and hand_out_overlays(before, requests, order, in_use) is some(overlays) {
       return Changeover { order, overlays }
     }
   }

@@ -88,6 +88,15 @@ spec fn answers(
   }
 }
 
+// Some source has each of these overlays for the monitor.
+spec fn is_drawn_from(overlays: u8, sources: [OverlaySets], monitor: MonitorId) -> Bool {
+  every overlay in 0..max_overlays {
+    if has(overlays, overlay) {
+      any source in sources { has(source[monitor], overlay) }
+    }
+  }
+}
+
 // No monitor with a later turn has the overlay.
 pub spec fn is_free_for(
   monitor: MonitorId,

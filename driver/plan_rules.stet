@@ -50,7 +50,7 @@ pub spec fn reads_right_backgrounds(plan: Plan, wanted: Arrangement) -> Bool {
 }
 
 // A layer is offered every overlay that can show it. In a trade, that's only those that are kept
-// for its own monitor.
+// for its own monitor, and for a cursor, any that it borrows as well.
 pub spec fn offers_all(plan: Plan, chip: Chip, wanted: Arrangement) -> Bool {
   plan.selection.has_full_offers(chip, plan.before, wanted)
 }

@@ -9,7 +9,7 @@ import ../model/arrangement {
 }
 import ../model/chip { Chip, OverlayId, max_overlays }
 import ./changeover {
-  Allotment, Changeover, Footprints, Need, Needs, Request, any_overlay, are_backgrounds,
+  Changeover, Footprints, Need, Needs, OverlaySets, Request, any_overlay, are_backgrounds,
   are_in_range, is_settled,
 }
 import ./queue { Demand }
@@ -37,7 +37,7 @@ pub type Selection {
   slots: [Pick; max_overlays] = [unused; max_overlays],
   requests: [Request; max_overlays] = [Request { monitor: 0, able: 0 }; max_overlays],
   count: Size = 0,
-  allowed: Allotment,  // The overlays that each monitor may ask for.
+  kept: OverlaySets,  // The overlays that are kept for each monitor. Outside a trade, that's all.
   pub readonly needs: Needs,
   pub readonly changeover: Changeover,
   pub readonly backgrounds: Needs,  // What each needs, unless it's off.
@@ -57,9 +57,7 @@ pub type Selection {
       and @needs[id].bandwidth == background.bandwidth + bandwidth_from(@slots[..@count], id, 0)
   }
 
-  claim every method {
-    @backgrounds == old @backgrounds and @allowed == old @allowed
-  }
+  claim every method { @backgrounds == old @backgrounds and @kept == old @kept }
 
 // Chooses the layers, and then their sides. `needs` are those of the backgrounds, which have to fit
 // the chip. `in_use` has the overlays that a monitor may not have let go of yet.
@@ -97,7 +95,7 @@ fn choose_layers(
   claim terminates
   claim result.backgrounds == needs
   claim result.is_closed(wanted) and result.is_sound(chip, before, wanted)
-  claim result.allowed == allowed_for(chip, before, wanted, needs)
+  claim result.kept == kept_for(chip, before, wanted, needs)
   claim result.has_right_backgrounds(wanted)
 
   shortlist = Shortlist(chip, wanted)
@@ -106,7 +104,7 @@ fn choose_layers(
   chosen = if changeover.find(chip, before, goal.needs, requests) is some(direct) {
     Selection { ..goal, changeover: direct }
   } else {
-    var step = Selection(chip, before, needs, changeover.allot_with_trades(before, requests))
+    var step = Selection(chip, before, needs, changeover.kept_in_trade(before, requests))
     step.approach(chip, before, wanted, shortlist, goal)
     step
   }
@@ -128,7 +126,7 @@ fn goal_for(chip: Chip, wanted: Arrangement, needs: Needs, shortlist: Shortlist)
   proved require every candidate in shortlist.best_first() { candidate.is_visible(wanted) }
   claim never panics except ["deep recursion"]
   claim terminates
-  claim result.backgrounds == needs and result.allowed == any_overlay
+  claim result.backgrounds == needs and result.kept == any_overlay
   claim result.is_closed(wanted) and result.is_sound(chip, idle, wanted)
   claim result.has_right_backgrounds(wanted)
 
@@ -138,17 +136,17 @@ fn goal_for(chip: Chip, wanted: Arrangement, needs: Needs, shortlist: Shortlist)
 }
 
 // It has only the backgrounds.
-fn Selection.new(chip: Chip, before: Footprints, needs: Needs, allowed: Allotment) -> Selection {
+fn Selection.new(chip: Chip, before: Footprints, needs: Needs, kept: OverlaySets) -> Selection {
   proved require is_settled(chip, before), are_backgrounds(chip, needs)
   claim never panics except ["deep recursion"]
   claim result.count == 0 and result.backgrounds == needs and are_in_range(result.needs)
-  claim result.allowed == allowed and result.is_background_off == [false; monitor_count]
+  claim result.kept == kept and result.is_background_off == [false; monitor_count]
   claim result.changeover.is_valid(chip, before, result.needs, result.requests[..0])
 
   // `backgrounds_have_order` shows why there's always one.
   bare = changeover.find(chip, before, needs, []) else panic("the backgrounds have no changeover")
 
-  Selection { allowed, needs, changeover: bare, backgrounds: needs }
+  Selection { kept, needs, changeover: bare, backgrounds: needs }
 }
 
 pub fn Selection.picks(self) -> [Pick] { @slots[..@count] }

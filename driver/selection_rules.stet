@@ -89,16 +89,11 @@ spec fn Selection.is_measured(self, chip: Chip, wanted: Arrangement) -> Bool {
         and (@slots[i].side is :above
           or chip.can_show_beneath and wanted.layers[@slots[i].layer].is_solid)
         and @requests[i].monitor == @slots[i].monitor
-        and is_offer(
-          @requests[i],
-          chip,
-          wanted.layers[@slots[i].layer],
-          @allowed[@slots[i].monitor],
-        )
+        and is_offer(@requests[i], chip, wanted.layers[@slots[i].layer], @kept[@slots[i].monitor])
     }
 }
 
-// Each pick was offered all the overlays that can show its layer and that its monitor may ask for.
+// Each pick was offered all the overlays that can show its layer and are kept for its monitor.
 pub spec fn Selection.has_full_offers(
   self,
   chip: Chip,
@@ -111,31 +106,27 @@ pub spec fn Selection.has_full_offers(
         @requests[i],
         chip,
         layer,
-        allowed_for(chip, before, wanted, @backgrounds)[pick.monitor],
+        kept_for(chip, before, wanted, @backgrounds)[pick.monitor],
       )
   }
 }
 
-// Only a cursor is ever offered more than its monitor may ask for.
-spec fn is_offer(request: Request, chip: Chip, layer: Layer, allowed: u8) -> Bool {
+// Only a cursor ever borrows an overlay that isn't kept for its monitor.
+spec fn is_offer(request: Request, chip: Chip, layer: Layer, kept: u8) -> Bool {
   request.able == chip.overlays_for(layer)
-    and (request.offered == allowed or layer.motion is :cursor and allowed & ~request.offered == 0)
+    and request.kept == kept
+    and (request.loan == 0 or layer.motion is :cursor)
 }
 
-// A monitor may ask for any overlay, unless no changeover leads to the goal. Then it may ask for
-// those that it would have after a trade.
-spec fn allowed_for(
-  chip: Chip,
-  before: Footprints,
-  wanted: Arrangement,
-  needs: Needs,
-) -> Allotment {
+// Every overlay is kept for every monitor, unless no changeover leads to the goal. Then each has
+// those that it would have after the trade.
+spec fn kept_for(chip: Chip, before: Footprints, wanted: Arrangement, needs: Needs) -> OverlaySets {
   require are_backgrounds(chip, needs)
 
   goal = goal_for(chip, wanted, needs, Shortlist(chip, wanted))
   requests = goal.requests[..goal.count]
   is_trade = changeover.find(chip, before, goal.needs, requests) is none
-  if is_trade { changeover.allot_with_trades(before, requests) } else { any_overlay }
+  if is_trade { changeover.kept_in_trade(before, requests) } else { any_overlay }
 }
 
 pub spec fn Selection.has_own_overlays(self) -> Bool {

@@ -73,14 +73,14 @@ fn take_pool(own: u64, edit idle: u64, edit released: u64, count: Size, in_use: 
   claim result.count_ones() == count
     and idle.count_ones() + released.count_ones() == available - count
 
-  kept = lowest_bits(own, count)
-  woken = unused_first(idle, count - kept.count_ones(), in_use)
-  inherited = lowest_bits(released, count - kept.count_ones() - woken.count_ones())
-  proof { counts_add(kept, woken, inherited) }
+  reused = lowest_bits(own, count)
+  woken = unused_first(idle, count - reused.count_ones(), in_use)
+  inherited = lowest_bits(released, count - reused.count_ones() - woken.count_ones())
+  proof { counts_add(reused, woken, inherited) }
 
   idle &= ~woken
-  released = (released & ~inherited) | (own & ~kept)
-  kept | woken | inherited
+  released = (released & ~inherited) | (own & ~reused)
+  reused | woken | inherited
 }
 
 // Takes `count` of some blocks, or all if there are fewer. Those that are in use come last.

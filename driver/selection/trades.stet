@@ -75,7 +75,7 @@ fn Selection.made_to_fit(
     made.is_gathered(chip, wanted)
       and made.is_sound(chip, before, wanted)
       and made.backgrounds == @backgrounds
-      and made.allowed == @allowed
+      and made.kept == @kept
   }
 
   for savers in 0..1 << monitor_count {
@@ -111,7 +111,7 @@ fn Selection.find_loan(
   var spares = [u8(0); max_overlays], all_spares: u8 = 0
   for at, pick in @picks() {
     if wanted.layers[pick.layer].motion is not :cursor { continue }
-    spares[at] = u8.wrap(before[pick.monitor].planes) & @requests[at].able & ~@allowed[pick.monitor]
+    spares[at] = u8.wrap(before[pick.monitor].planes) & @requests[at].able & ~@kept[pick.monitor]
     all_spares |= spares[at]
   }
 
@@ -119,9 +119,7 @@ fn Selection.find_loan(
   for mask in 0..1 << max_overlays {
     loan = u8(mask)
     if loan & ~all_spares != 0 or loan.count_ones() > borrowers { continue }
-    for at in 0..@count {
-      @requests[at].offered = @allowed[@slots[at].monitor] | (spares[at] & loan)
-    }
+    for at in 0..@count { @requests[at].loan = spares[at] & loan }
 
     if @find_changeover(chip, before) and @leads_to(chip, goal) { return true }
   }

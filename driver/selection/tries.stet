@@ -97,7 +97,8 @@ fn Selection.record_pick(
   // A layer that turns out not to fit has had the same offer.
   claim if old @count < chip.overlays.size {
     @requests[old @count].able == chip.overlays_for(wanted.layers[at])
-      and @requests[old @count].offered == @allowed[monitor]
+      and @requests[old @count].kept == @kept[monitor]
+      and @requests[old @count].loan == 0
   }
 
   if @count == chip.overlays.size { return false }
@@ -110,7 +111,7 @@ fn Selection.record_pick(
   @requests[@count] = Request {
     monitor,
     able: chip.overlays_for(layer),
-    offered: @allowed[monitor],
+    kept: @kept[monitor],
     layer: at,
   }
 

@@ -53,3 +53,13 @@ test "a hidden layer isn't tried, but may be lifted for another's sake" {
   expect lifted(hidden).is_empty()
   expect lifted([window(0, 0, 400, :moving(1))] + hidden) == [(0, 0, 3), (0, 1, 2), (0, 2, 1)]
 }
+
+test "loans start with the lowest overlay, and have no more overlays than there are borrowers" {
+  var loans = List<u8>()
+  while next_loan(loans.last() else 0, [0b1010, 0, 0b1000_0000, 0, 0, 0, 0, 0]) is some(loan) {
+    loans.push(loan)
+  }
+
+  expect loans == [0b10, 0b1000, 0b1010, 0b1000_0000, 0b1000_0010, 0b1000_1000]
+  expect next_loan(0, [0; 8]) is none
+}

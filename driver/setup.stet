@@ -151,6 +151,9 @@ pub fn all_blocks(chip: Chip) -> u64 {
   if chip.blocks == 64 { u64.max_value() } else { (1 << chip.blocks) - 1 }
 }
 
+// Its overlays, with a bit for each. They're the low eight planes.
+pub fn Footprint.overlays(self) -> u8 { u8.wrap(@planes) }
+
 // What a monitor needs set aside while it could be showing either of two setups.
 pub fn Footprint.either(self, other: Footprint) -> Footprint {
   Footprint {

@@ -1,7 +1,10 @@
-// If two monitors would have to trade, no changeover leads to the goal. This chooses a step on the
-// way.
+// If two monitors would each need what the other holds, that's a trade, and no changeover leads to
+// the goal. This chooses a step on the way, in which each monitor has the overlays kept for it.
 
 part of selection
+
+// Every set of monitors, starting with none.
+const monitor_sets: [List<MonitorId>; 8] = [[], [0], [1], [0, 1], [2], [0, 2], [1, 2], [0, 1, 2]]
 
 // Lifts as much of a goal as it can without a trade, starting with the cursors, and leaves nothing
 // to trade at the next check. The backgrounds alone leave none: a monitor may keep one that the
@@ -48,20 +51,20 @@ fn Selection.lift_cursors(
   var cursors = self
   for wants_held in [true, false] {
     for at, pick in goal.picks() {
-      is_held = u8.wrap(before[pick.monitor].planes) & goal.requests[at].able != 0
+      is_held = before[pick.monitor].overlays() & goal.requests[at].able != 0
       if wanted.layers[pick.layer].motion is not :cursor or is_held != wants_held { continue }
       if cursors.find(pick.monitor, pick.layer) is not none { continue }
       var more = cursors
       if not more.lift(chip, wanted, pick.monitor, pick.layer) { continue }
-      self = more.made_to_fit(chip, before, wanted, goal) else continue
+      self = more.search_savings(chip, before, wanted, goal) else continue
       cursors = more
     }
   }
 }
 
-// Some cursors may only fit once a background is off. So this tries them with all of the goal's
-// layers on each set of the monitors that would save one, starting with none.
-fn Selection.made_to_fit(
+// Some cursors may only fit once a background is off. So this tries them with each set of the
+// backgrounds that the goal switches off, and returns the first selection that fits.
+fn Selection.search_savings(
   self,
   chip: Chip,
   before: Footprints,
@@ -78,15 +81,14 @@ fn Selection.made_to_fit(
       and made.kept == @kept
   }
 
-  for savers in 0..1 << monitor_count {
+  for savers in monitor_sets {
+    if not savers.all(id => goal.is_background_off[id]) { continue }
     var trial = self, has_room = true
-    for id in 0..monitor_count {
-      if has_room and (savers >> id) & 1 == 1 {
-        has_room = goal.is_background_off[id] and trial.empty_background(chip, wanted, id)
-      }
+    for id in savers {
+      has_room = has_room and trial.empty_background(chip, wanted, id)
     }
 
-    if has_room and trial.find_loan(chip, before, wanted, goal) { return trial }
+    if has_room and trial.search_loans(chip, before, wanted, goal) { return trial }
   }
 
   none
@@ -94,7 +96,7 @@ fn Selection.made_to_fit(
 
 // Finds a changeover that leads to the goal, for which the cursors may borrow overlays that their
 // monitors hold. A loan can block the next changeover, so this tries each, starting with none.
-fn Selection.find_loan(
+fn Selection.search_loans(
   edit self,
   chip: Chip,
   before: Footprints,
@@ -108,23 +110,45 @@ fn Selection.find_loan(
     @is_gathered(chip, wanted) and @is_sound(chip, before, wanted)
   }
 
-  var spares = [u8(0); max_overlays], all_spares: u8 = 0
+  borrowable = @borrowable(before, wanted)
+  var loan: u8 = 0
+  loop {
+    decreases 255 - loan
+
+    for at in 0..@count { @requests[at].loan = borrowable[at] & loan }
+    if @find_changeover(chip, before) and @leads_to(chip, goal) { return true }
+    loan = next_loan(loan, borrowable) else return false
+  }
+}
+
+// For each pick that's a cursor, the overlays that can show it, and that its monitor holds although
+// they aren't kept for it.
+fn Selection.borrowable(self, before: Footprints, wanted: Arrangement) -> [u8; max_overlays] {
+  proved require every pick in @picks() { pick.layer < wanted.layers.size }
+
+  var overlays = [u8(0); max_overlays]
   for at, pick in @picks() {
     if wanted.layers[pick.layer].motion is not :cursor { continue }
-    spares[at] = u8.wrap(before[pick.monitor].planes) & @requests[at].able & ~@kept[pick.monitor]
-    all_spares |= spares[at]
+    overlays[at] = before[pick.monitor].overlays() & @requests[at].able & ~@kept[pick.monitor]
   }
 
-  borrowers = spares.count(spare => spare != 0)
-  for mask in 0..1 << max_overlays {
+  overlays
+}
+
+// A loan is a set of borrowable overlays, with no more of them than there are cursors that could
+// borrow. This returns the one whose mask is next after `last`.
+fn next_loan(last: u8, borrowable: [u8; max_overlays]) -> u8? {
+  claim if result is some(next) { next > last }
+
+  var all: u8 = 0
+  for overlays in borrowable { all |= overlays }
+  borrowers = borrowable.count(overlays => overlays != 0)
+  for mask in Int(last) + 1..=all {
     loan = u8(mask)
-    if loan & ~all_spares != 0 or loan.count_ones() > borrowers { continue }
-    for at in 0..@count { @requests[at].loan = spares[at] & loan }
-
-    if @find_changeover(chip, before) and @leads_to(chip, goal) { return true }
+    if loan & ~all == 0 and loan.count_ones() <= borrowers { return loan }
   }
 
-  false
+  none
 }
 
 // Whether a goal has all of these picks, and a changeover leads there once they're showing.

@@ -4,7 +4,7 @@
 
 pub module
 
-import ./driver/changeover { Footprints, Order, is_route, is_settled }
+import ./driver/changeover { Footprints, Lingering, Order, is_route, is_settled }
 import ./driver/plan { Setups, footprints_of }
 import ./driver/selection
 import ./driver/setup { Footprint, Setup, can_coexist }
@@ -145,7 +145,8 @@ pub fn Driver.check(self, wanted: Arrangement) -> Plan fails Refusal uses nothin
   // No overlay is withheld from a layer, except in a trade.
   claim if succeeds { plan.offers_all(result, @chip, wanted) }
 
-  plan.make(@chip, footprints_of(@target), wanted, @held[0].either(@held[1]).either(@held[2]))
+  committed = footprints_of(@target)
+  plan.make(@chip, committed, wanted, Lingering(committed, @held))
 }
 
 // Starts the changeover to a plan. It doesn't wait, so call `advance` until `is_showing` is true.

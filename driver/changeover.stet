@@ -1,6 +1,9 @@
 // Finds an order in which the monitors can change over. Each latches at its own moment, so the chip
-// runs on a mix of old and new setups for a while, and every such mix has to fit. A monitor may
-// only take the blocks, overlays and bandwidth that are idle, or that one before it has given up.
+// runs on a mix of old and new setups for a while, and every such mix has to fit.
+//
+// What the last commit gives to no monitor is unassigned. Of that, some may linger on a monitor
+// that has yet to latch, and the rest is idle. A monitor may only take what's its own, what's
+// unassigned, or what one before it has released.
 
 part changeover/overlays, changeover/blocks
 part changeover_rules, proofs/changeover
@@ -23,18 +26,29 @@ pub type Needs = [Need; monitor_count]
 // `overlays` answers the requests, in their order.
 pub data Changeover { order: Order, overlays: [OverlayId; max_overlays] }
 
+// The unassigned overlays and blocks that a monitor may still be using, with a bit for each.
+pub data Lingering { overlays: u8, blocks: u64 }
+
+pub const nothing_lingers = Lingering { overlays: 0, blocks: 0 }
+
+// `committed` is what the last commit gives each monitor, and `held` is all that each may be using.
+pub fn Lingering.new(committed: Footprints, held: Footprints) -> Lingering {
+  (assigned, used) = (all_of(committed), all_of(held))
+  Lingering {
+    overlays: used.overlays() & ~assigned.overlays(),
+    blocks: used.blocks & ~assigned.blocks,
+  }
+}
+
+fn all_of(footprints: Footprints) -> Footprint {
+  footprints[0].either(footprints[1]).either(footprints[2])
+}
+
 const orders: [Order; 6] = [[0, 1, 2], [0, 2, 1], [1, 0, 2], [1, 2, 0], [2, 0, 1], [2, 1, 0]]
 
 // Returns none if no order works, even if the new setups would fit, as when two monitors would have
-// to trade overlays. `in_use` has the overlays that a monitor may not have let go of yet. They
-// affect which overlays are chosen, but not whether there's a changeover.
-pub fn find(
-  chip: Chip,
-  before: Footprints,
-  needs: Needs,
-  requests: [Request],
-  in_use: u8 = 0,
-) -> Changeover? {
+// to trade overlays. What lingers can be waited for, so it has no bearing on whether one works.
+pub fn find(chip: Chip, before: Footprints, needs: Needs, requests: [Request]) -> Changeover? {
   require requests.size <= max_overlays
   proved require are_in_range(needs)
   claim never panics except ["deep recursion"]
@@ -52,7 +66,7 @@ pub fn find(
 
   for order in orders {
     if fits_at_each_step(chip, before, needs, order)
-        and hand_out_overlays(before, requests, order, in_use) is some(overlays) {
+        and hand_out_overlays(before, requests, order, nothing_lingers) is some(overlays) {
       return Changeover { order, overlays }
     }
   }

@@ -18,13 +18,14 @@ fn needs_of(blocks: [Int; 3], bandwidth: [Int; 3] = [100; 3]) -> Needs {
 test "a monitor that grows goes after the one that shrinks" {
   needs = needs_of([6, 4, 2])
   expect find(small, thirds, needs, [])?.order == [1, 2, 0]
-  expect divide_blocks(small, thirds, needs, [1, 2, 0]) == [0xc0f, 0x0f0, 0x300]
+  expect divide_blocks(small, thirds, needs, [1, 2, 0], nothing_lingers) == [0xc0f, 0x0f0, 0x300]
   expect find(small, thirds, needs_of([4, 4, 4], [101, 99, 100]), [])?.order == [1, 0, 2]
 }
 
 test "idle blocks are used before another monitor's" {
   roomy = Chip { ..small, blocks: 13 }
-  expect divide_blocks(roomy, thirds, needs_of([2, 5, 5]), [0, 1, 2]) == [0x003, 0x10f0, 0xf04]
+  expect divide_blocks(roomy, thirds, needs_of([2, 5, 5]), [0, 1, 2], nothing_lingers)
+    == [0x003, 0x10f0, 0xf04]
 }
 
 test "there's no order if each of two monitors needs what the other has" {
@@ -43,4 +44,19 @@ test "a layer prefers its monitor's overlay, then an idle one, and waits for ano
 test "a monitor that takes an overlay goes after the one that had it" {
   requests = [Request { monitor: 0, able: 0b10 }]
   expect find(small, thirds, needs_of([4, 4, 4]), requests)?.order == [1, 0, 2]
+}
+
+test "what lingers is only handed out after what's idle" {
+  var held = thirds
+  held[2] = held[2].either(Footprint { blocks: 0x1000, planes: 0b100 })
+  lingering = Lingering(thirds, held)
+  expect lingering == Lingering { overlays: 0b100, blocks: 0x1000 }
+
+  (able, overlay) = each((u8(0b1100), 3), (u8(0b0101), 2))
+  requests = [Request { monitor: 1, able }]
+  expect hand_out_overlays(thirds, requests, [0, 1, 2], lingering).map(all => all[0]) == overlay
+
+  roomy = Chip { ..small, blocks: 14 }
+  expect divide_blocks(roomy, thirds, needs_of([2, 5, 5]), [0, 1, 2], lingering)
+    == [0x003, 0x20f0, 0x1f00]
 }

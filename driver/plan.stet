@@ -6,7 +6,7 @@ import ../model/arrangement {
   Area, Arrangement, Image, Layer, Mode, Monitor, MonitorId, monitor_count,
 }
 import ../model/chip { Chip, OverlayId, max_overlays }
-import ./changeover { Footprints, Need, Needs, Order, is_route, is_settled }
+import ./changeover { Footprints, Lingering, Need, Needs, Order, is_route, is_settled }
 import ./queue { Demand }
 import ./selection { Selection, Side, bandwidth_from, blocks_from }
 import ./setup { Footprint, Setup, Stream, background_plane, is_safe, plane_bit }
@@ -42,12 +42,12 @@ pub fn footprints_of(setups: Setups) -> Footprints {
   [setups[0].footprint, setups[1].footprint, setups[2].footprint]
 }
 
-// `before` is what the last commit takes, and `in_use` has all that the monitors may be using now.
+// `before` is what the last commit takes.
 pub fn make(
   chip: Frozen<Chip>,
   before: Footprints,
   wanted: Arrangement,
-  in_use: Footprint = Footprint {},
+  lingering: Lingering,
 ) -> Plan fails Refusal {
   proved require is_settled(chip, before)
   claim never panics except ["deep recursion"]
@@ -73,9 +73,8 @@ pub fn make(
   }
 
   backgrounds = background_needs(chip, wanted)
-  chosen = selection.select(chip, before, wanted, backgrounds, u8.wrap(in_use.planes))
-  pools =
-    changeover.divide_blocks(chip, before, chosen.needs, chosen.changeover.order, in_use.blocks)
+  chosen = selection.select(chip, before, wanted, backgrounds, lingering)
+  pools = changeover.divide_blocks(chip, before, chosen.needs, chosen.changeover.order, lingering)
   setups = [
     build_setup(chip, wanted, chosen, 0, pools[0]),
     build_setup(chip, wanted, chosen, 1, pools[1]),

@@ -4,7 +4,7 @@ import ../samples { full_hd_60, sample_chip }
 import ./setup { Footprint }
 
 fn from_idle(wanted: Arrangement, hardware: Chip = sample_chip) -> Plan {
-  make(Frozen.of(hardware), [Footprint {}; 3], wanted)
+  make(Frozen.of(hardware), [Footprint {}; 3], wanted, changeover.nothing_lingers)
 }
 
 test "overlays are stacked in the order of their layers, and not of their rank" {

@@ -9,8 +9,8 @@ import ../model/arrangement {
 }
 import ../model/chip { Chip, OverlayId, max_overlays }
 import ./changeover {
-  Changeover, Footprints, Need, Needs, OverlaySets, Request, any_overlay, are_backgrounds,
-  are_in_range, is_settled,
+  Changeover, Footprints, Lingering, Need, Needs, OverlaySets, Request, any_overlay,
+  are_backgrounds, are_in_range, is_settled,
 }
 import ./queue { Demand }
 import ./setup { Footprint, is_safe, lowest_bits, plane_bit }
@@ -30,7 +30,8 @@ const unused = Pick {
   side: :above,
 }
 
-const idle: Footprints = [Footprint {}; monitor_count]
+// What the monitors hold on a new driver.
+const nothing_held: Footprints = [Footprint {}; monitor_count]
 
 // The picks, the requests and the changeover's overlays are all in the same order.
 pub type Selection {
@@ -59,14 +60,14 @@ pub type Selection {
 
   claim every method { @backgrounds == old @backgrounds and @kept == old @kept }
 
-// Chooses the layers, and then their sides. `needs` are those of the backgrounds, which have to fit
-// the chip. `in_use` has the overlays that a monitor may not have let go of yet.
+// Chooses the layers, then their overlays, and then their sides. `before` is what the last commit
+// takes, and `needs` are those of the backgrounds, which have to fit the chip.
 pub fn select(
   chip: Chip,
   before: Footprints,
   wanted: Arrangement,
   needs: Needs,
-  in_use: u8 = 0,
+  lingering: Lingering,
 ) -> Selection {
   proved require is_settled(chip, before), are_backgrounds(chip, needs)
   claim never panics except ["deep recursion"]
@@ -76,63 +77,86 @@ pub fn select(
   claim result.is_raised(wanted) and result.has_full_offers(chip, before, wanted)
   claim result.has_right_backgrounds(wanted)
 
-  var chosen = choose_layers(chip, before, wanted, needs, in_use)
+  shortlist = Shortlist(chip, wanted)
+  goal = goal_for(chip, wanted, needs, shortlist)
+  var chosen = choose_layers(chip, before, wanted, shortlist, goal)
+  chosen.prefer_idle_overlays(chip, before, wanted, goal, lingering)
   chosen.raise_uncovered(chip, before, wanted)
   chosen
 }
 
-// Goes down the shortlist, and lifts each layer that still fits the chip. If no changeover leads
-// there, it settles for some of those layers, so that the next one does.
-fn choose_layers(
-  chip: Chip,
-  before: Footprints,
-  wanted: Arrangement,
-  needs: Needs,
-  in_use: u8,
-) -> Selection {
-  proved require is_settled(chip, before), are_backgrounds(chip, needs)
-  claim never panics except ["deep recursion"]
-  claim terminates
-  claim result.backgrounds == needs
-  claim result.is_closed(wanted) and result.is_sound(chip, before, wanted)
-  claim result.kept == kept_for(chip, before, wanted, needs)
-  claim result.has_right_backgrounds(wanted)
-
-  shortlist = Shortlist(chip, wanted)
-  goal = goal_for(chip, wanted, needs, shortlist)
-  requests = goal.requests[..goal.count]
-  chosen = if changeover.find(chip, before, goal.needs, requests) is some(direct) {
-    Selection { ..goal, changeover: direct }
-  } else {
-    var step = Selection(chip, before, needs, changeover.kept_in_trade(before, requests))
-    step.approach(chip, before, wanted, shortlist, goal)
-    step
-  }
-
-  // What's in use can change between two checks, so it only counts once the layers are chosen.
-  (_, given_up) = changeover.overlays_of(before)
-  if in_use & given_up == 0 { return chosen }
-  var sooner = chosen
-  if sooner.find_changeover(chip, before, in_use) and sooner.leads_to(chip, goal) {
-    sooner
-  } else {
-    chosen
-  }
-}
-
-// What's lifted if the chip is idle.
+// What a new driver would lift. It goes down the shortlist, and lifts each layer that still fits.
 fn goal_for(chip: Chip, wanted: Arrangement, needs: Needs, shortlist: Shortlist) -> Selection {
   proved require are_backgrounds(chip, needs)
   proved require every candidate in shortlist.best_first() { candidate.is_visible(wanted) }
   claim never panics except ["deep recursion"]
   claim terminates
   claim result.backgrounds == needs and result.kept == any_overlay
-  claim result.is_closed(wanted) and result.is_sound(chip, idle, wanted)
+  claim result.is_closed(wanted) and result.is_sound(chip, nothing_held, wanted)
   claim result.has_right_backgrounds(wanted)
 
-  var goal = Selection(chip, idle, needs, any_overlay)
-  for candidate in shortlist.best_first() { goal.try_candidate(chip, idle, wanted, candidate) }
+  var goal = Selection(chip, nothing_held, needs, any_overlay)
+  for candidate in shortlist.best_first() {
+    goal.try_candidate(chip, nothing_held, wanted, candidate)
+  }
+
   goal
+}
+
+// Chooses the goal if a changeover leads there. If not, there's a trade, and it settles for some of
+// the goal's layers, so that the next changeover does.
+fn choose_layers(
+  chip: Chip,
+  before: Footprints,
+  wanted: Arrangement,
+  shortlist: Shortlist,
+  goal: Selection,
+) -> Selection {
+  proved require is_settled(chip, before), goal.is_gathered(chip, wanted), goal.kept == any_overlay
+  proved require every candidate in shortlist.best_first() { candidate.is_visible(wanted) }
+  claim never panics except ["deep recursion"]
+  claim terminates
+  claim result.backgrounds == goal.backgrounds
+  claim result.is_closed(wanted) and result.is_sound(chip, before, wanted)
+  claim result.kept == kept_for(chip, before, goal)
+  claim result.has_right_backgrounds(wanted)
+
+  requests = goal.requests[..goal.count]
+  if changeover.find(chip, before, goal.needs, requests) is some(direct) {
+    return Selection { ..goal, changeover: direct }
+  }
+
+  var step = Selection(chip, before, goal.backgrounds, changeover.kept_in_trade(before, requests))
+  step.approach(chip, before, wanted, shortlist, goal)
+  step
+}
+
+// Hands the overlays out again, with those that linger last, so that the commit needn't wait. What
+// lingers can change between two checks, so it only counts once the layers are chosen.
+fn Selection.prefer_idle_overlays(
+  edit self,
+  chip: Chip,
+  before: Footprints,
+  wanted: Arrangement,
+  goal: Selection,
+  lingering: Lingering,
+) {
+  proved require is_safe(chip, before), are_in_range(goal.needs)
+  proved require @is_gathered(chip, wanted), @is_sound(chip, before, wanted)
+  claim never panics except ["deep recursion"]
+  claim terminates
+  claim identical(self, Selection { ..old self, changeover: @changeover })
+  claim @is_gathered(chip, wanted) and @is_sound(chip, before, wanted)
+
+  if lingering.overlays == 0 { return }
+  var sooner = self
+  (requests, order) = (@requests[..@count], @changeover.order)
+  sooner.changeover.overlays =
+    changeover.hand_out_overlays(before, requests, order, lingering) else return
+
+  // In a trade, it was only the first choice of overlays that was found to lead to the goal. With
+  // these, a monitor might hold one that forces another trade.
+  if sooner.leads_to(chip, goal) { self = sooner }
 }
 
 // It has only the backgrounds.

@@ -7,7 +7,8 @@ import ./setup { Footprint }
 // Lists the monitor, the layer and the overlay of each pick, on a chip that starts idle.
 fn lifted(layers: List<Layer>, hardware: Chip = sample_chip) -> List<(Int, Int, Int)> {
   background = Need { blocks: 4, bandwidth: 519 }
-  selection = select(hardware, [Footprint {}; 3], desk(layers), [background; 3])
+  selection =
+    select(hardware, [Footprint {}; 3], desk(layers), [background; 3], changeover.nothing_lingers)
   var found = List<(Int, Int, Int)>()
   for at, pick in selection.picks() {
     found.push((pick.monitor, pick.layer, selection.changeover.overlays[at]))

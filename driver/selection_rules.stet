@@ -100,14 +100,11 @@ pub spec fn Selection.has_full_offers(
   before: Footprints,
   wanted: Arrangement,
 ) -> Bool {
-  are_backgrounds(chip, @backgrounds) and every i, pick in @picks() {
+  if not are_backgrounds(chip, @backgrounds) { return false }
+  kept = kept_for(chip, before, goal_for(chip, wanted, @backgrounds, Shortlist(chip, wanted)))
+  every i, pick in @picks() {
     wanted.layers.get(pick.layer) is some(layer)
-      and is_offer(
-        @requests[i],
-        chip,
-        layer,
-        kept_for(chip, before, wanted, @backgrounds)[pick.monitor],
-      )
+      and is_offer(@requests[i], chip, layer, kept[pick.monitor])
   }
 }
 
@@ -120,10 +117,9 @@ spec fn is_offer(request: Request, chip: Chip, layer: Layer, kept: u8) -> Bool {
 
 // Every overlay is kept for every monitor, unless no changeover leads to the goal. Then each has
 // those that it would have after the trade.
-spec fn kept_for(chip: Chip, before: Footprints, wanted: Arrangement, needs: Needs) -> OverlaySets {
-  require are_backgrounds(chip, needs)
+spec fn kept_for(chip: Chip, before: Footprints, goal: Selection) -> OverlaySets {
+  require are_in_range(goal.needs)
 
-  goal = goal_for(chip, wanted, needs, Shortlist(chip, wanted))
   requests = goal.requests[..goal.count]
   is_trade = changeover.find(chip, before, goal.needs, requests) is none
   if is_trade { changeover.kept_in_trade(before, requests) } else { any_overlay }

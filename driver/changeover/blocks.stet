@@ -2,13 +2,14 @@
 
 part of changeover
 
-// Chooses each monitor's blocks, with the same preferences, for an order that `find` returned.
+// Chooses each monitor's blocks, for an order that `find` returned. It prefers its own, then the
+// idle ones, then those that linger, and only then those of the monitors that go before it.
 pub fn divide_blocks(
   chip: Chip,
   before: Footprints,
   needs: Needs,
   order: Order,
-  in_use: u64 = 0,
+  lingering: Lingering,
 ) -> [u64; monitor_count] {
   proved require is_safe(chip, before), is_order(order), has_room(chip, before, needs, order)
   proved require every need in needs { need.blocks >= 0 }
@@ -21,7 +22,7 @@ pub fn divide_blocks(
     all_blocks(chip),
     (before[first].blocks, before[second].blocks, before[third].blocks),
     (needs[first].blocks, needs[second].blocks, needs[third].blocks),
-    in_use,
+    lingering,
   )
   pools
 }
@@ -31,7 +32,7 @@ fn take_pools(
   all: u64,
   held: (u64, u64, u64),
   counts: (Size, Size, Size),
-  in_use: u64,
+  lingering: Lingering,
 ) -> (u64, u64, u64) {
   proved require are_apart(held.0, held.1, held.2), (held.0 | held.1 | held.2) & ~all == 0
   proved require counts.0 + held.1.count_ones() + held.2.count_ones() <= all.count_ones()
@@ -44,57 +45,63 @@ fn take_pools(
   claim (result.0.count_ones(), result.1.count_ones(), result.2.count_ones()) == counts
 
   (a, b, c) = held
-  var idle = all & ~(a | b | c), released: u64 = 0
+  var unassigned = all & ~(a | b | c), released: u64 = 0
   proof {
     counts_add(a, b, c)
-    counts_add(idle, a | b | c, 0)
-    prove idle | (a | b | c) | 0 == all
+    counts_add(unassigned, a | b | c, 0)
+    prove unassigned | (a | b | c) | 0 == all
   }
 
-  spec spare = idle
-  first = take_pool(a, edit idle, edit released, counts.0, in_use)
-  proof stays_apart(all, (a, spare, 0), (first, idle, released), b, c)
-  spec for_second = (b, idle, released)
-  second = take_pool(b, edit idle, edit released, counts.1, in_use)
-  proof stays_apart(all, for_second, (second, idle, released), c, first)
-  spec for_third = (c, idle, released)
-  third = take_pool(c, edit idle, edit released, counts.2, in_use)
-  proof stays_apart(all, for_third, (third, idle, released), first, second)
+  spec for_first = (a, unassigned, released)
+  first = take_pool(a, edit unassigned, edit released, counts.0, lingering)
+  proof stays_apart(all, for_first, (first, unassigned, released), b, c)
+  spec for_second = (b, unassigned, released)
+  second = take_pool(b, edit unassigned, edit released, counts.1, lingering)
+  proof stays_apart(all, for_second, (second, unassigned, released), c, first)
+  spec for_third = (c, unassigned, released)
+  third = take_pool(c, edit unassigned, edit released, counts.2, lingering)
+  proof stays_apart(all, for_third, (third, unassigned, released), first, second)
   (first, second, third)
 }
 
-// Takes a monitor's blocks from its own, the idle ones and the released ones, and releases the rest
-// of its own.
-fn take_pool(own: u64, edit idle: u64, edit released: u64, count: Size, in_use: u64) -> u64 {
-  spec available = own.count_ones() + old idle.count_ones() + old released.count_ones()
-  proved require are_apart(own, idle, released), count <= available
-  claim are_apart(result, idle, released)
-    and result | idle | released == own | old idle | old released
+// Takes a monitor's blocks from its own, the unassigned ones and the released ones, and releases
+// the rest of its own.
+fn take_pool(
+  own: u64,
+  edit unassigned: u64,
+  edit released: u64,
+  count: Size,
+  lingering: Lingering,
+) -> u64 {
+  spec available = own.count_ones() + old unassigned.count_ones() + old released.count_ones()
+  proved require are_apart(own, unassigned, released), count <= available
+  claim are_apart(result, unassigned, released)
+    and result | unassigned | released == own | old unassigned | old released
   claim result.count_ones() == count
-    and idle.count_ones() + released.count_ones() == available - count
+    and unassigned.count_ones() + released.count_ones() == available - count
 
   reused = lowest_bits(own, count)
-  woken = unused_first(idle, count - reused.count_ones(), in_use)
-  inherited = lowest_bits(released, count - reused.count_ones() - woken.count_ones())
-  proof { counts_add(reused, woken, inherited) }
+  taken = idle_first(unassigned, count - reused.count_ones(), lingering)
+  inherited = lowest_bits(released, count - reused.count_ones() - taken.count_ones())
+  proof { counts_add(reused, taken, inherited) }
 
-  idle &= ~woken
+  unassigned &= ~taken
   released = (released & ~inherited) | (own & ~reused)
-  reused | woken | inherited
+  reused | taken | inherited
 }
 
-// Takes `count` of some blocks, or all if there are fewer. Those that are in use come last.
-fn unused_first(blocks: u64, count: Size, in_use: u64) -> u64 {
-  claim result & ~blocks == 0
-  claim result.count_ones() == min(count, blocks.count_ones())
+// Takes `count` of the unassigned blocks, or all if there are fewer. Those that linger come last.
+fn idle_first(unassigned: u64, count: Size, lingering: Lingering) -> u64 {
+  claim result & ~unassigned == 0
+  claim result.count_ones() == min(count, unassigned.count_ones())
 
-  unused = lowest_bits(blocks & ~in_use, count)
-  used = lowest_bits(blocks & in_use, count - unused.count_ones())
+  idle = lowest_bits(unassigned & ~lingering.blocks, count)
+  awaited = lowest_bits(unassigned & lingering.blocks, count - idle.count_ones())
   proof {
-    counts_add(unused, used, 0)
-    counts_add(blocks & ~in_use, blocks & in_use, 0)
-    prove (blocks & ~in_use) | (blocks & in_use) | 0 == blocks
+    counts_add(idle, awaited, 0)
+    counts_add(unassigned & ~lingering.blocks, unassigned & lingering.blocks, 0)
+    prove (unassigned & ~lingering.blocks) | (unassigned & lingering.blocks) | 0 == unassigned
   }
 
-  unused | used
+  idle | awaited
 }

@@ -20,13 +20,13 @@ pub data Request {
 fn Request.offer(self) -> u8 { @able & (@kept | @loan) }
 
 // To keep one monitor from waiting for another, a layer first tries its own monitor's overlays,
-// then the idle ones, then those that an earlier commit gave up but that may still be in use, and
-// only then those of the monitors that go before it.
-fn hand_out_overlays(
+// then the idle ones, then those that linger, and only then those of the monitors that go before
+// it.
+pub fn hand_out_overlays(
   before: Footprints,
   requests: [Request],
   order: Order,
-  in_use: u8,
+  lingering: Lingering,
 ) -> [OverlayId; max_overlays]? {
   require requests.size <= max_overlays
   claim if is_order(order) and have_own_planes(before) and result is some(overlays) {
@@ -36,15 +36,15 @@ fn hand_out_overlays(
   claim if requests.size == 0 { result is not none }
 
   [first, second, third] = order
-  (held, idle) = overlays_of(before)
+  (held, unassigned) = overlays_of(before)
   var released = [u8(0); monitor_count]
   released[second] = held[first]
   released[third] = held[first] | held[second]
 
   spec free = [
-    held[0] | idle | released[0],
-    held[1] | idle | released[1],
-    held[2] | idle | released[2],
+    held[0] | unassigned | released[0],
+    held[1] | unassigned | released[1],
+    held[2] | unassigned | released[2],
   ]
   prove every monitor in 0..monitor_count {
     every overlay in 0..max_overlays {
@@ -54,24 +54,25 @@ fn hand_out_overlays(
     }
   }
 
-  sources = [held, [idle & ~in_use; monitor_count], [idle; monitor_count], released]
+  idle = unassigned & ~lingering.overlays
+  sources = [held, [idle; monitor_count], [unassigned; monitor_count], released]
   pair(requests, divide_overlays(requests, sources))
 }
 
 // The overlays that a trade keeps for each monitor, which are those that it would get if the
-// monitors could trade. This decides which layers are lifted, so it ignores what's still in use,
-// which can change between two checks.
+// monitors could trade. This decides which layers are lifted, so it ignores what lingers, which can
+// change between two checks.
 pub fn kept_in_trade(before: Footprints, requests: [Request]) -> OverlaySets {
   require requests.size <= max_overlays
 
-  (held, idle) = overlays_of(before)
-  divide_overlays(requests, [held, [idle; monitor_count], any_overlay])
+  (held, unassigned) = overlays_of(before)
+  divide_overlays(requests, [held, [unassigned; monitor_count], any_overlay])
 }
 
-// Those that each monitor holds, and those that are idle. They're the low eight planes.
-pub fn overlays_of(footprints: Footprints) -> (OverlaySets, u8) {
+// Those that each monitor holds, and those that are unassigned.
+fn overlays_of(footprints: Footprints) -> (OverlaySets, u8) {
   [a, b, c] = footprints
-  held = [u8.wrap(a.planes), u8.wrap(b.planes), u8.wrap(c.planes)]
+  held = [a.overlays(), b.overlays(), c.overlays()]
   (held, ~(held[0] | held[1] | held[2]))
 }
 

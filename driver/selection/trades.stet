@@ -161,7 +161,7 @@ fn Selection.leads_to(self, chip: Chip, goal: Selection) -> Bool {
   claim never panics except ["deep recursion"]
   claim terminates
 
-  var after = idle
+  var after = nothing_held
   for id, need in @needs {
     // It only matters how many blocks there are.
     after[id].blocks = lowest_bits(u64.max_value(), need.blocks)

@@ -127,7 +127,7 @@ fn Selection.may_fit(self, chip: Chip, monitor: MonitorId) -> Bool {
 }
 
 // Returns whether the picks fit the chip, and the monitors can change over to them.
-fn Selection.find_changeover(edit self, chip: Chip, before: Footprints, in_use: u8 = 0) -> Bool {
+fn Selection.find_changeover(edit self, chip: Chip, before: Footprints) -> Bool {
   proved require is_safe(chip, before), are_in_range(@needs)
   claim never panics except ["deep recursion"]
   claim terminates
@@ -136,6 +136,6 @@ fn Selection.find_changeover(edit self, chip: Chip, before: Footprints, in_use: 
     @changeover.is_valid(chip, before, @needs, @requests[..@count])
   }
 
-  @changeover = changeover.find(chip, before, @needs, @requests[..@count], in_use) else return false
+  @changeover = changeover.find(chip, before, @needs, @requests[..@count]) else return false
   true
 }

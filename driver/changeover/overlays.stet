@@ -5,6 +5,7 @@ part of changeover
 // A set of overlays for each monitor, with a bit for each overlay.
 pub type OverlaySets = [u8; monitor_count]
 pub const any_overlay: OverlaySets = [0xff; monitor_count]
+const no_overlays: OverlaySets = [0; monitor_count]
 
 // A layer's request for an overlay. `layer` is its position in the stack, and the masks have a bit
 // for each overlay.
@@ -37,7 +38,7 @@ pub fn hand_out_overlays(
 
   [first, second, third] = order
   (held, unassigned) = overlays_of(before)
-  var released = [u8(0); monitor_count]
+  var released = no_overlays
   released[second] = held[first]
   released[third] = held[first] | held[second]
 
@@ -54,8 +55,8 @@ pub fn hand_out_overlays(
     }
   }
 
-  idle = unassigned & ~lingering.overlays
-  sources = [held, [idle; monitor_count], [unassigned; monitor_count], released]
+  (idle, awaited) = (unassigned & ~lingering.overlays, unassigned & lingering.overlays)
+  sources = [held, [idle; monitor_count], [awaited; monitor_count], released]
   pair(requests, divide_overlays(requests, sources))
 }
 
@@ -84,6 +85,7 @@ fn divide_overlays(requests: [Request], sources: [OverlaySets]) -> OverlaySets {
 
   var matching = Matching(), choices: Choices = [0; max_overlays]
   for source in sources {
+    if source == no_overlays { continue }
     for at, request in requests {
       invariant every i, each in requests { is_drawn_from(choices[i], sources, each.monitor) }
 
@@ -93,7 +95,7 @@ fn divide_overlays(requests: [Request], sources: [OverlaySets]) -> OverlaySets {
     if matching.extend(choices, requests.size) { break }
   }
 
-  var divided: OverlaySets = [0; monitor_count]
+  var divided = no_overlays
   for at, request in requests {
     invariant every id in 0..monitor_count { is_drawn_from(divided[id], sources, id) }
 

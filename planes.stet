@@ -211,7 +211,7 @@ fn Driver.order_ahead(self, next: Footprints, is_changed: [Bool; monitor_count])
   }
 
   if can_coexist(@chip, held) {
-    changeover.order_ahead(@chip, @written, next, is_changed)
+    changeover.find_route_ahead(@chip, @written, next, is_changed)
   } else {
     none
   }

@@ -92,7 +92,7 @@ fn fits_at_each_step(chip: Chip, before: Footprints, needs: Needs, order: Order)
 
 // Fits a new commit into a changeover that's under way. The monitors that it changes go first, and
 // mustn't leave the others without a way on.
-pub fn order_ahead(
+pub fn find_route_ahead(
   chip: Chip,
   from: Footprints,
   to: Footprints,
@@ -106,7 +106,8 @@ pub fn order_ahead(
 
   for order in orders {
     [a, b, c] = order
-    if is_changed[a] < is_changed[b] or is_changed[b] < is_changed[c] { continue }
+    changed_go_first = (is_changed[a] or not is_changed[b]) and (is_changed[b] or not is_changed[c])
+    if not changed_go_first { continue }
     if can_coexist(chip, [from[a], from[b], from[c]])
         and can_coexist(chip, [to[a], from[b], from[c]])
         and can_coexist(chip, [to[a], to[b], from[c]])

@@ -80,7 +80,8 @@ fn show(
     return
   }
 
-  // A real caller would draw here, in each background whose layers have changed.
+  // A real caller would draw here, in each background that the plan reads, unless the monitor's
+  // area, the steps and their images' pixels are all as they were (README.md, "When to redraw").
   print_placement(plan, wanted, windows)
   print_queue(plan)
 

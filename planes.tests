@@ -1,6 +1,9 @@
-import ./helpers { cursor, desk, solid, video, window }
+import ./helpers {
+  at_rate, cursor, desk, desk_4k, film, full_film, game, mixed_desk, scaled, solid, stretched_film,
+  video, window,
+}
 import ./registers { MonitorRegister, PlaneRegister }
-import ./samples { quad_hd_144, sample_chip, ultra_hd_60 }
+import ./samples { sample_chip, ultra_hd_60 }
 import ./simulator { Simulator }
 
 type Rig { driver: Driver, simulator: Simulator }
@@ -49,7 +52,7 @@ test "moving the cursor writes its position and one update, and standing still w
 
 test "moving the cursor leaves the other layers alone, whichever overlays the monitor had before" {
   var rig = started(desk([video(0, 0)]))
-  game = window(0, 0, 400, :moving(60))
+  game = window(0, 0, 400, 400, :moving(60))
   rig.show(desk([game, cursor(0, 0)]))
   rig.run(17)
   earlier = rig.simulator.writes
@@ -81,46 +84,40 @@ test "an overlay only moves to another monitor once the first has let go of it" 
 test "a video that's left out to avoid a trade gets its overlay at the next check" {
   film = video(4000, 0)
   var rig = started(desk([film, video(2000, 0)]))
-  clip = Layer { ..video(3000, 0, 300), image: Image { address: 3, width: 50, height: 50 } }
-  wanted = desk([film, window(2000, 0, 400, :moving(60)), clip])
+  clip = scaled(window(3000, 0, 50, 50, :moving(30), address: 3), 300, 300)
+  wanted = desk([film, window(2000, 0, 400, 400, :moving(60)), clip])
   for _ in 0..2 {
     rig.show(wanted)
     rig.run(3 * 17)
-    expect rig.simulator.images_at(1, 80, 0) == [1001, 1]
+    expect rig.simulator.images_at(1, 80, 0) == [1001, 6]
     expect rig.simulator.images_at(2, 160, 0) == [1002, 2]
   }
 
   expect rig.simulator.images_at(1, 1080, 0) == [1001, 3]
 }
 
-fn slow_and_fast(slow_step: Int, fast_step: Int) -> Arrangement {
-  var wanted = desk([video(slow_step, 0), cursor(4000 + fast_step, 0)])
-  wanted.monitors[2] = Monitor { mode: quad_hd_144, background: 1002, x: 3840 }
-  wanted
-}
-
 test "a fast monitor doesn't wait for a slow one, even if that has two changes to catch up on" {
-  var rig = started(slow_and_fast(0, 0))
+  var rig = started(mixed_desk(2, [video(0, 0), cursor(4000, 0)]))
   for step in 1..=2 {
-    rig.show(slow_and_fast(step, step))
+    rig.show(mixed_desk(2, [video(step, 0), cursor(4000 + step, 0)]))
     rig.run(7)
     expect rig.showing() == [false, true, true]
   }
 
   // Only a third change to the slow one has to wait.
-  expect rig.show(slow_and_fast(3, 3)) fails :busy
+  expect rig.show(mixed_desk(2, [video(3, 0), cursor(4003, 0)])) fails :busy
   earlier = rig.simulator.writes
-  rig.show(slow_and_fast(2, 3))
+  rig.show(mixed_desk(2, [video(2, 0), cursor(4003, 0)]))
   expect rig.simulator.writes == earlier + 2
   rig.run(2 * 17)
   expect rig.showing() == [true, true, true]
 }
 
 test "a fast monitor changes at each of its frames, if a slow one is only changed once it's showing" {
-  var rig = started(slow_and_fast(0, 0)), slow_step = 0
+  var rig = started(mixed_desk(2, [video(0, 0), cursor(4000, 0)])), slow_step = 0
   for step in 1..=24 {
     if rig.driver.is_showing(0) { slow_step += 1 }
-    rig.show(slow_and_fast(slow_step, step))
+    rig.show(mixed_desk(2, [video(slow_step, 0), cursor(4000 + step, 0)]))
     rig.run(7)
     expect rig.driver.is_showing(2)
   }
@@ -132,18 +129,18 @@ test "a fast monitor changes at each of its frames, if a slow one is only change
 // The second monitor can't free its bandwidth until the first gives it an overlay. If the third
 // took the spare bandwidth while the first was still latching, all would wait for good.
 test "a monitor doesn't take the bandwidth that an earlier one is counting on" {
-  large = window(2000, 0, 1000, :moving(60))
+  large = window(2000, 0, 1000, 1000, :moving(60))
   var rig = started(desk([video(0, 0, 1000), large]), Chip { ..sample_chip, budget: 1935 })
   rig.show(desk([video(1, 0, 1000), large]))
   rig.show(desk([
-    window(0, 0, 400, :moving(60)),
+    window(0, 0, 400, 400, :moving(60)),
     video(2000, 0, 1000),
-    window(4000, 0, 256, :moving(60)),
+    window(4000, 0, 256, 256, :moving(60)),
   ]))
   rig.run(4 * 17)
   expect rig.showing() == [true, true, true]
   expect rig.simulator.images_at(1, 80, 0) == [1001, 2]
-    and rig.simulator.images_at(2, 160, 0) == [1002, 1]
+    and rig.simulator.images_at(2, 160, 0) == [1002, 6]
 }
 
 test "a plan is refused after a commit that it didn't know of, or on another chip" {
@@ -171,10 +168,7 @@ test "the largest monitors and layers work at the far corner of the desktop" {
 
   layers = List.filled_by(8, at => {
     corner = if at == 0 { far - side + 1 } else { far }
-    Layer {
-      ..window(corner, corner, side, :moving(65_535)),
-      image: Image { address: u32(at), width: side, height: side },
-    }
+    window(corner, corner, side, side, :moving(65_535), address: u32(at))
   })
 
   var rig = started(
@@ -205,22 +199,13 @@ test "a monitor that's switched off leaves its blocks and bandwidth to the other
   expect [0, 1, 2].map(monitor => rig.simulator.images_at(monitor, 0, 0)) == [[7], [], []]
 }
 
-fn solid_film(x: Int = 100, y: Int = 100, address: u32 = 5) -> Layer {
-  image = Image { address, width: 1280, height: 720, format: :yuyv }
-  Layer {
-    image,
-    area: Area { x, y, width: 1280, height: 720 },
-    motion: :moving(30),
-    is_solid: true,
-  }
+fn three_windows() -> List<Layer> {
+  [window(0, 0, 400, 300), window(600, 300, 400, 300), window(1200, 700, 400, 300)]
 }
 
-fn pane(x: Int, y: Int, width: Int = 400, height: Int = 300) -> Layer {
-  Layer { image: Image { address: 6, width, height }, area: Area { x, y, width, height } }
+fn under_windows(layer: Layer) -> Arrangement {
+  desk([layer] + three_windows() + [cursor(700, 400)])
 }
-
-fn three_panes() -> List<Layer> { [pane(0, 0), pane(600, 300), pane(1200, 700)] }
-fn under_panes(film: Layer) -> Arrangement { desk([film] + three_panes() + [cursor(700, 400)]) }
 
 fn sides(wanted: Arrangement, monitor: MonitorId = 0, hardware: Chip = sample_chip) -> List<Side?> {
   made = Driver(hardware).check(wanted)
@@ -228,7 +213,7 @@ fn sides(wanted: Arrangement, monitor: MonitorId = 0, hardware: Chip = sample_ch
 }
 
 test "a solid film plays beneath the windows that cover it" {
-  wanted = under_panes(solid_film())
+  wanted = under_windows(film())
   expect sides(wanted) == [:beneath, none, none, none, :above]
 
   var rig = started(wanted)
@@ -236,22 +221,22 @@ test "a solid film plays beneath the windows that cover it" {
   expect rig.simulator.images_at(0, 700, 400) == [5, 1000, 1]
 
   earlier = rig.simulator.writes
-  rig.show(under_panes(solid_film(address: 7)))
+  rig.show(under_windows(film(address: 7)))
   expect rig.simulator.writes == earlier + 2
 }
 
 test "a covered film stays in the background unless it's solid and the chip can show it beneath" {
   only_cursor: List<Side?> = [none, none, none, none, :above]
-  expect sides(under_panes(Layer { ..solid_film(), is_solid: false })) == only_cursor
+  expect sides(under_windows(Layer { ..film(), is_solid: false })) == only_cursor
 
   Chip { overlays, blocks, block_bytes, budget, pause, recovery, .. } = sample_chip
   by_default = Chip { overlays, blocks, block_bytes, budget, pause, recovery }
-  expect sides(under_panes(solid_film()), hardware: by_default) == only_cursor
+  expect sides(under_windows(film()), hardware: by_default) == only_cursor
 }
 
 test "a film changes sides at its monitor's next frame, and the others aren't written to" {
-  bare = desk([solid_film(), cursor(700, 400)])
-  covered = desk([solid_film(), pane(600, 300), cursor(700, 400)])
+  bare = desk([film(), cursor(700, 400)])
+  covered = desk([film(), window(600, 300, 400, 300), cursor(700, 400)])
   expect sides(bare) == [:above, :above] and sides(covered) == [:beneath, none, :above]
 
   var rig = started(bare)
@@ -266,42 +251,42 @@ test "a film changes sides at its monitor's next frame, and the others aren't wr
 }
 
 test "a film goes beneath if one that covers it does" {
-  wanted = desk([solid_film(), solid_film(500, 300, address: 7), pane(1500, 700)])
+  wanted = desk([film(), film(500, 300, address: 7), window(1500, 700, 400, 300)])
   expect sides(wanted) == [:beneath, :beneath, none]
   expect started(wanted).simulator.images_at(0, 600, 400) == [5, 7, 1000]
 }
 
 test "a layer that isn't solid needs overlays for what covers a film that covers it" {
-  lowest = [window(50, 50, 200, :moving(10)), solid_film()]
-  expect sides(desk(lowest + [pane(1200, 700)])) == [:above, :above, :above]
-  expect sides(desk(lowest + three_panes())) == [none, :beneath, none, none, none]
+  lowest = [window(50, 50, 200, 200, :moving(10)), film()]
+  expect sides(desk(lowest + [window(1200, 700, 400, 300)])) == [:above, :above, :above]
+  expect sides(desk(lowest + three_windows())) == [none, :beneath, none, none, none]
 }
 
 test "a film is hidden by one solid window that covers all of it, and by nothing less" {
-  hidden = desk([solid_film(), solid(pane(100, 100, 1280, 720))])
+  hidden = desk([film(), solid(window(100, 100, 1280, 720))])
   expect hidden.is_hidden(0, 0) and sides(hidden) == [none, none]
 
   covers: List<List<Layer>> = [
-    [solid(pane(100, 100, 1279, 720))],
-    [pane(100, 100, 1280, 720)],
-    [solid(pane(100, 100, 640, 720)), solid(pane(740, 100, 640, 720))],
+    [solid(window(100, 100, 1279, 720))],
+    [window(100, 100, 1280, 720)],
+    [solid(window(100, 100, 640, 720)), solid(window(740, 100, 640, 720))],
   ]
   for cover in covers {
-    wanted = desk([solid_film()] + cover)
+    wanted = desk([film()] + cover)
     expect not wanted.is_hidden(0, 0)
     expect sides(wanted)[0] == :beneath and sides(wanted)[1..].all(side => side is none)
   }
 }
 
 test "a film may be hidden on one monitor and above on the next" {
-  wanted = desk([solid_film(1280, 100), solid(pane(0, 0, 1920, 1080))])
+  wanted = desk([film(1280, 100), solid(window(0, 0, 1920, 1080))])
   expect [0, 1, 2].map(id => wanted.is_hidden(id, 0)) == [true, false, false]
   expect [0, 1, 2].map(id => sides(wanted, id)) == [[none, none], [:above, none], [none, none]]
 }
 
 test "an overlay beneath counts toward the budget" {
-  film = Layer { ..solid(pane(0, 0, 3840, 2160)), motion: :moving(30) }
-  var wanted = desk([film, pane(0, 1800, 3840, 120), pane(0, 2040, 3840, 120)], ultra_hd_60)
+  film = at_rate(game(), 30)
+  var wanted = desk([film, window(0, 1800, 3840, 120), window(0, 2040, 3840, 120)], ultra_hd_60)
   expect [0, 1, 2].all(id => sides(wanted, id) == [none, none, none])
 
   wanted.layers[0].image.format = :yuyv
@@ -317,27 +302,15 @@ test "an overlay beneath counts toward the budget" {
 test "a solid layer goes beneath while the one that covers it is left out to avoid a trade" {
   film = video(4000, 0)
   var rig = started(desk([film, video(2000, 0)]))
-  clip = Layer { ..video(2300, 0, 300), image: Image { address: 3, width: 50, height: 50 } }
-  wanted = desk([film, solid(window(2000, 0, 400, :moving(60))), clip])
+  clip = scaled(window(2300, 0, 50, 50, :moving(30), address: 3), 300, 300)
+  wanted = desk([film, solid(window(2000, 0, 400, 400, :moving(60))), clip])
   rig.show(wanted)
   rig.run(3 * 17)
-  expect rig.simulator.images_at(1, 400, 0) == [1, 1001]
+  expect rig.simulator.images_at(1, 400, 0) == [6, 1001]
   rig.show(wanted)
   rig.run(3 * 17)
-  expect rig.simulator.images_at(1, 400, 0) == [1001, 1, 3]
+  expect rig.simulator.images_at(1, 400, 0) == [1001, 6, 3]
 }
-
-fn game(x: Int = 0, y: Int = 0, width: Int = 3840, height: Int = 2160) -> Layer {
-  image = Image { address: 3, width, height }
-  Layer { image, area: Area { x, y, width, height }, motion: :moving(60), is_solid: true }
-}
-
-fn full_film() -> Layer {
-  image = Image { address: 5, width: 3840, height: 2160, format: :yuyv }
-  Layer { ..game(), image, motion: :moving(30) }
-}
-
-fn desk_4k(take layers: List<Layer>) -> Arrangement { desk(layers, ultra_hd_60) }
 
 fn backgrounds_read(wanted: Arrangement, hardware: Chip = sample_chip) -> List<Bool> {
   made = Driver(hardware).check(wanted)
@@ -349,11 +322,10 @@ fn total_drain(made: Plan) -> Int {
 }
 
 test "a stretched film that fills its monitor is its only stream" {
-  var film = full_film()
-  (film.image.width, film.image.height) = (1920, 1080)
-  made = Driver(sample_chip).check(desk_4k([film]))
+  wanted = desk_4k([at_rate(stretched_film(), 30)])
+  made = Driver(sample_chip).check(wanted)
   expect made.streams(0).map(stream => (stream.drain, stream.share.count_ones())) == [(512, 4)]
-  expect started(desk_4k([film])).simulator.images_at(0, 3839, 2159) == [5]
+  expect started(wanted).simulator.images_at(0, 3839, 2159) == [5]
 }
 
 test "a game that overhangs only switches off the background of the monitor that it fills" {
@@ -368,14 +340,14 @@ test "games that only fill a monitor together leave its background on" {
 }
 
 test "a background stays on while a window over the film is drawn in it" {
-  wanted = desk_4k([full_film(), pane(600, 300)])
+  wanted = desk_4k([full_film(), window(600, 300, 400, 300)])
   expect sides(wanted) == [:beneath, none] and backgrounds_read(wanted) == [true, true, true]
   expect started(wanted).simulator.images_at(0, 700, 400) == [5, 1000]
 }
 
 test "a hidden window over the film doesn't keep the background on, unless a column of it shows" {
   x = each(100, 99)
-  wanted = desk_4k([full_film(), pane(x, 100), solid_film(address: 7)])
+  wanted = desk_4k([full_film(), window(x, 100, 400, 300), film(address: 7)])
   expect sides(wanted) == [:beneath, none, :above]
   expect backgrounds_read(wanted) == [x == 99, true, true]
   expect started(wanted).simulator.images_at(0, 100, 100)
@@ -434,7 +406,7 @@ test "a background comes on and goes off at its monitor's next frame, and the ot
 
 test "what a background saves goes to the layers that are tried later, and not to earlier ones" {
   (rate, side, drain) = each<(u16, Side?, Int)>((24, :above, 7168), (60, none, 5120))
-  other = Layer { ..pane(3840, 0, 3840, 2000), motion: :moving(rate) }
+  other = window(3840, 0, 3840, 2000, :moving(rate))
   wanted = desk_4k([full_film(), other])
   expect sides(wanted, 0) == [:above, none] and sides(wanted, 1) == [none, side]
   expect backgrounds_read(wanted) == [false, true, true]
@@ -454,14 +426,14 @@ test "a game keeps its saving if what covers it is lifted later" {
 
 test "a still window over a game isn't lost, whether or not the chip can show overlays beneath" {
   hardware = Chip { ..sample_chip, can_show_beneath: each(true, false) }
-  wanted = desk_4k([game(), pane(600, 300), cursor(700, 400)])
+  wanted = desk_4k([game(), window(600, 300, 400, 300), cursor(700, 400)])
   expect sides(wanted, 0, hardware) == [:above, :above, :above]
   expect backgrounds_read(wanted, hardware) == [false, true, true]
   expect started(wanted, hardware).simulator.images_at(0, 700, 400) == [3, 6, 1]
 }
 
 test "a game that can't be lifted doesn't cost another its saving" {
-  wanted = desk_4k([game(), pane(600, 300), game(3840), video(4000, 100)])
+  wanted = desk_4k([game(), window(600, 300, 400, 300), game(3840), video(4000, 100)])
   expect sides(wanted, 0).all(side => side is none)
   expect sides(wanted, 1) == [none, none, :above, :above]
   expect backgrounds_read(wanted) == [true, false, true]
@@ -470,7 +442,7 @@ test "a game that can't be lifted doesn't cost another its saving" {
 // Each game only fits together with the video that's over it.
 test "of two games that can't both have their savings, the higher-ranked does" {
   hardware = Chip { ..sample_chip, overlays: List.filled(2, sample_chip.overlays[3]) }
-  slower = Layer { ..game(3840), motion: :moving(50) }
+  slower = at_rate(game(3840), 50)
   wanted = desk_4k([game(), video(100, 100), slower, video(4000, 100, 200)])
   expect backgrounds_read(wanted, hardware) == [false, true, true]
 }
@@ -478,27 +450,20 @@ test "of two games that can't both have their savings, the higher-ranked does" {
 // The other layer is tried while the video still has to be drawn.
 test "a background saves nothing until the last layer over its film is lifted" {
   hardware = Chip { ..sample_chip, overlays: List.filled(2, sample_chip.overlays[3]) }
-  other = Layer { ..pane(3840, 0, 3840, 2000), motion: :moving(24) }
+  other = window(3840, 0, 3840, 2000, :moving(24))
   wanted = desk_4k([full_film(), video(100, 100), other])
   expect sides(wanted, 0, hardware) == [:above, :above, none]
   expect backgrounds_read(wanted, hardware) == [false, true, true]
 }
 
 test "a background waits to come on until another monitor has given back its bandwidth" {
-  other = Layer { ..pane(3840, 0, 3840, 2000), motion: :moving(24) }
+  other = window(3840, 0, 3840, 2000, :moving(24))
   var rig = started(desk_4k([full_film(), other]))
   rig.show(desk_4k([]))
   rig.run(17)
   expect rig.showing() == [false, true, true] and rig.simulator.images_at(0, 0, 0) == [5]
   rig.run(17)
   expect rig.showing() == [true, true, true] and rig.simulator.images_at(0, 0, 0) == [1000]
-}
-
-fn at_rate(layer: Layer, rate: u16) -> Layer { Layer { ..layer, motion: :moving(rate) } }
-
-fn stretched_film() -> Layer {
-  image = Image { address: 5, width: 1920, height: 1080, format: :yuyv }
-  Layer { ..game(), image, motion: :moving(24) }
 }
 
 // The layers that have an overlay on any monitor.
@@ -514,8 +479,8 @@ fn lifted_by(made: Plan, wanted: Arrangement) -> List<Int> {
 test "a change in a film's rate doesn't rewrite the next monitor" {
   var wanted = desk_4k([
     stretched_film(),
-    at_rate(pane(4040, 700, 200, 100), 24),
-    at_rate(pane(3840, 0, 3840, 2000), 60),
+    window(4040, 700, 200, 100, :moving(24)),
+    window(3840, 0, 3840, 2000, :moving(60)),
     cursor(700, 400),
   ])
 
@@ -525,12 +490,6 @@ test "a change in a film's rate doesn't rewrite the next monitor" {
   wanted.layers[0].motion = :moving(60)
   rig.show(wanted)
   expect rig.simulator.writes == earlier
-}
-
-fn clip(x: Int, y: Int, width: Int, height: Int, rate: u16) -> Layer {
-  var layer = at_rate(pane(x, y, width, height), rate)
-  layer.image.format = :yuyv
-  layer
 }
 
 // The layers that a new driver lifts, the monitors whose backgrounds are off, and the total drain.
@@ -547,16 +506,16 @@ test "a film that fits doesn't lose its overlay to a video that gets none" {
   motion = each<Motion>(:moving(60), :still)
   wanted = desk_4k([
     stretched_film(),
-    at_rate(pane(100, 700, 200, 100), 60),
-    at_rate(solid(pane(3840, 0, 2560, 2000)), 60),
-    Layer { ..clip(7680, 0, 1920, 1080, 60), motion },
+    window(100, 700, 200, 100, :moving(60)),
+    solid(window(3840, 0, 2560, 2000, :moving(60))),
+    window(7680, 0, 1920, 1080, motion, :yuyv),
     cursor(700, 400),
   ])
 
   expect outcome(wanted) == ([0, 1, 2, 4], [0], 6116)
 }
 
-fn notice(y: Int) -> Layer { pane(3400, y, 400, 100) }
+fn notice(y: Int) -> Layer { window(3400, y, 400, 100) }
 
 test "a still notice is lifted for a game's sake, if the game doesn't fit otherwise" {
   wanted = desk_4k([game(), notice(40), cursor(700, 400)])
@@ -569,16 +528,16 @@ test "nothing is lifted for a game's sake unless all that's over it fits" {
 }
 
 test "a still notice isn't lifted if the game fits beneath it" {
-  wanted = desk([game(0, 0, 1920, 1080), pane(1500, 40, 400, 100), cursor(700, 400)])
+  wanted = desk([game(0, 0, 1920, 1080), window(1500, 40, 400, 100), cursor(700, 400)])
   expect outcome(wanted) == ([0, 2], [], 2094) and sides(wanted) == [:beneath, none, :above]
 }
 
 test "a counter over a game is lifted at the game's rank, ahead of a busier video" {
   wanted = desk_4k([
     game(),
-    at_rate(pane(100, 100, 200, 100), 1),
-    clip(3840, 0, 640, 360, 30),
-    clip(7680, 0, 640, 360, 30),
+    window(100, 100, 200, 100, :moving(1)),
+    window(3840, 0, 640, 360, :moving(30), :yuyv),
+    window(7680, 0, 640, 360, :moving(30), :yuyv),
     cursor(700, 400),
   ])
 
@@ -588,9 +547,9 @@ test "a counter over a game is lifted at the game's rank, ahead of a busier vide
 test "of two games that each need what's over them, the higher-ranked is lifted" {
   wanted = desk_4k([
     at_rate(game(), 30),
-    at_rate(pane(0, 1900, 2560, 200), 30),
+    window(0, 1900, 2560, 200, :moving(30)),
     game(3840),
-    pane(4000, 100, 800, 600),
+    window(4000, 100, 800, 600),
   ])
 
   expect outcome(wanted) == ([1, 2, 3], [1], 7937)
@@ -602,42 +561,37 @@ test "a film and a cursor that only fit together are both lifted" {
 }
 
 test "a window over a film fits, as lifting it switches the background off" {
-  wanted = desk_4k([full_film(), at_rate(pane(0, 0, 3840, 2000), 24)])
+  wanted = desk_4k([full_film(), window(0, 0, 3840, 2000, :moving(24))])
   expect outcome(wanted) == ([0, 1], [0], 7168)
 }
 
-// A 60 Hz monitor, and a 144 Hz one that has the cursor.
-fn mixed_desk(layers: List<Layer>, cursor_x: Int = 2500) -> Arrangement {
-  var wanted = desk(layers + [cursor(cursor_x, 900)])
-  wanted.monitors[1] = Monitor { mode: quad_hd_144, background: 1001, x: 1920 }
-  wanted.monitors[2] = none
-  wanted
-}
-
 test "a window opens at a fast monitor's next frame, while a slow one is letting go of a video" {
-  (opened, overlay) =
-    each((at_rate(pane(2000, 100, 800, 600), 144), 1), (clip(2000, 100, 1280, 720, 144), 3))
-  var rig = started(mixed_desk([clip(100, 100, 1280, 720, 24)]))
-  rig.show(mixed_desk([]))
+  (opened, overlay) = each(
+    (window(2000, 100, 800, 600, :moving(144)), 1),
+    (window(2000, 100, 1280, 720, :moving(144), :yuyv), 3),
+  )
+  var rig =
+    started(mixed_desk(1, [window(100, 100, 1280, 720, :moving(24), :yuyv), cursor(2500, 900)]))
+  rig.show(mixed_desk(1, [cursor(2500, 900)]))
   rig.run(1)
   expect rig.showing() == [false, true, true]
 
-  made = rig.driver.check(mixed_desk([opened]))
+  made = rig.driver.check(mixed_desk(1, [opened, cursor(2500, 900)]))
   earlier = rig.simulator.writes
   rig.commit(made)
   expect rig.simulator.writes > earlier and made.overlay_of(1, 0) == overlay
   rig.run(7)
   expect rig.showing() == [false, true, true] and rig.simulator.images_at(1, 80, 100) == [1001, 6]
   rig.run(1)
-  expect rig.show(mixed_desk([opened], 2510)) succeeds
+  expect rig.show(mixed_desk(1, [opened, cursor(2510, 900)])) succeeds
 }
 
 // The window's new monitor needs overlay 1 from the cursor's, which would need overlay 0 in return.
 test "a plan that avoids a trade keeps the cursor, and the next lifts everything" {
-  (film, small) = (full_film(), clip(7680, 0, 640, 360, 30))
+  (film, small) = (full_film(), window(7680, 0, 640, 360, :moving(30), :yuyv))
   var rig =
-    started(desk_4k([film, at_rate(pane(3840, 0, 3840, 2000), 24), small, cursor(700, 400)]))
-  wanted = desk_4k([film, at_rate(pane(0, 0, 3840, 2000), 24), small, cursor(4540, 400)])
+    started(desk_4k([film, window(3840, 0, 3840, 2000, :moving(24)), small, cursor(700, 400)]))
+  wanted = desk_4k([film, window(0, 0, 3840, 2000, :moving(24)), small, cursor(4540, 400)])
   first = rig.driver.check(wanted)
   expect lifted_by(first, wanted) == [0, 2, 3]
   rig.commit(first)
@@ -654,10 +608,15 @@ test "a plan that avoids a trade keeps the cursor, and the next lifts everything
 // The cursor's monitor only holds overlay 3. If the cursor had it, the film couldn't switch until
 // that monitor had, which needs the bandwidth that the film saves.
 test "a plan that avoids a trade leaves out a cursor that would keep the next from lifting everything" {
-  large = at_rate(pane(3840, 0, 3840, 2000), 1)
+  large = window(3840, 0, 3840, 2000, :moving(1))
   var stretched = stretched_film()
   stretched.area.x = 7680
-  var rig = started(desk_4k([stretched, at_rate(pane(8000, 100), 144), large, cursor(8400, 400)]))
+  var rig = started(desk_4k([
+    stretched,
+    window(8000, 100, 400, 300, :moving(144)),
+    large,
+    cursor(8400, 400),
+  ]))
   wanted = desk_4k([full_film(), large, cursor(4540, 400)])
   steps: List<List<Int>> = [[0], [0, 1, 2]]
   for lifted in steps {
@@ -685,7 +644,7 @@ test "of several reasons to refuse, the budget comes first, then the queue, and 
 }
 
 test "on monitors that mirror each other, a tie goes to the first" {
-  var wanted = desk([clip(100, 100, 1280, 720, 30), cursor(700, 400)])
+  var wanted = desk([window(100, 100, 1280, 720, :moving(30), :yuyv), cursor(700, 400)])
   for edit slot in wanted.monitors {
     if edit slot is some(monitor) { monitor.x = 0 }
   }
@@ -697,7 +656,7 @@ test "on monitors that mirror each other, a tie goes to the first" {
 }
 
 test "a hidden window over a game gets no overlay, and holds the game beneath" {
-  wanted = desk_4k([game(), pane(3450, 60, 200, 50), solid(notice(40)), cursor(700, 400)])
+  wanted = desk_4k([game(), window(3450, 60, 200, 50), solid(notice(40)), cursor(700, 400)])
   expect wanted.is_hidden(0, 1) and sides(wanted) == [:beneath, none, :above, :above]
   expect outcome(wanted) == ([0, 2, 3], [0], 6393)
 }

@@ -27,17 +27,17 @@ test "a window that covers a video is lifted with it, and so is one that covers 
 }
 
 test "a video stays in the background if what covers it can't be lifted" {
-  expect lifted([video(0, 0), window(100, 100, 5000), video(2000, 0, 200)]) == [(1, 2, 2)]
-  expect lifted([video(0, 0)] + List.filled(4, window(0, 0, 10))).is_empty()
+  expect lifted([video(0, 0), window(100, 100, 5000, 5000), video(2000, 0, 200)]) == [(1, 2, 2)]
+  expect lifted([video(0, 0)] + List.filled(4, window(0, 0, 10, 10))).is_empty()
 }
 
 test "a window only holds a video back on the monitor where they overlap" {
-  expect lifted([video(1720, 0), window(1920, 0, 5000)]) == [(0, 0, 2)]
+  expect lifted([video(1720, 0), window(1920, 0, 5000, 5000)]) == [(0, 0, 2)]
 }
 
 test "a layer gives up the overlay that scales to one that needs it" {
   scaler_first = Chip { ..sample_chip, overlays: sample_chip.overlays.reversed()[..3] }
-  layers = [video(0, 0, 100), window(2000, 0, 400, :moving(60)), video(4000, 0)]
+  layers = [video(0, 0, 100), window(2000, 0, 400, 400, :moving(60)), video(4000, 0)]
   expect lifted(layers, scaler_first) == [(1, 1, 2), (2, 2, 1), (0, 0, 0)]
 }
 
@@ -52,7 +52,7 @@ test "a video is left out when it's one block or one byte too much" {
 test "a hidden layer isn't tried, but may be lifted for another's sake" {
   hidden = [video(300, 0), solid(window(300, 0))]
   expect lifted(hidden).is_empty()
-  expect lifted([window(0, 0, 400, :moving(1))] + hidden) == [(0, 0, 3), (0, 1, 2), (0, 2, 1)]
+  expect lifted([window(0, 0, 400, 400, :moving(1))] + hidden) == [(0, 0, 3), (0, 1, 2), (0, 2, 1)]
 }
 
 test "loans start with the lowest overlay, and have no more overlays than there are borrowers" {

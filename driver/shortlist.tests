@@ -7,7 +7,7 @@ fn ranking(layers: List<Layer>) -> List<(MonitorId, Size)> {
 }
 
 test "a cursor comes first, then the busiest layer, and the upper one wins a tie" {
-  layers = [cursor(0, 0), video(0, 0), window(0, 0, 300, :moving(60)), video(2000, 0)]
+  layers = [cursor(0, 0), video(0, 0), window(0, 0, 300, 300, :moving(60)), video(2000, 0)]
   expect ranking(layers) == [(0, 0), (0, 2), (1, 3), (0, 1)]
 }
 
@@ -16,11 +16,12 @@ test "a layer that spans two monitors is ranked on each by its part there" {
 }
 
 test "layers that are still, out of sight or beyond every overlay aren't ranked" {
-  layers = [window(0, 0), window(0, 0, 9, :moving(0)), cursor(0, 1080), video(0, 0, 99)]
+  layers = [window(0, 0), window(0, 0, 9, 9, :moving(0)), cursor(0, 1080), video(0, 0, 99)]
   expect ranking(layers).is_empty()
 }
 
 test "the 64 busiest are kept, wherever they are in the stack" {
-  layers = List.filled_by(200, at => window(0, 0, 1 + at * 37 % 200, :moving(60)))
+  sides = List.filled_by(200, at => 1 + at * 37 % 200)
+  layers = sides.map(side => window(0, 0, side, side, :moving(60)))
   expect ranking(layers).map(((_, at)) => layers[at].area.width) == List.filled_by(64, i => 200 - i)
 }

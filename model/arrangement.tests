@@ -18,12 +18,12 @@ test "a layer is hidden by a solid one of its own size, but not if a row or a co
 }
 
 test "a layer isn't hidden by itself, by a lower one, or by one that isn't marked solid" {
-  wanted = desk([solid(window(0, 0)), solid(window(0, 0, 10)), window(0, 0)])
+  wanted = desk([solid(window(0, 0)), solid(window(0, 0, 10, 10)), window(0, 0)])
   expect not wanted.is_hidden(0, each(0..3))
 }
 
 test "a layer is only hidden where it has a part" {
-  var wanted = desk([window(-200, 0), solid(window(0, 0, 5000))])
+  var wanted = desk([window(-200, 0), solid(window(0, 0, 5000, 5000))])
   expect [0, 1, 2].map(monitor => wanted.is_hidden(monitor, 0)) == [true, false, false]
   expect not wanted.is_hidden(0, 2)
   wanted.monitors[0] = none

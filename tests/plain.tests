@@ -592,7 +592,7 @@ test "real desktops lift many layers, and the limit on tries often decides which
 test "the 64th layer in rank is tried, and the 65th isn't" {
   // The window above the videos is too large for any overlay.
   blocked = each(63, 64)
-  layers = List.filled(blocked, video(0, 0)) + [window(-4000, 0, 5000), video(2000, 0, 200)]
+  layers = List.filled(blocked, video(0, 0)) + [window(-4000, 0, 5000, 5000), video(2000, 0, 200)]
   var bench = Bench(sample_chip)
   expect bench.show(desk(layers)).map(part => part.layer) == if blocked == 63 { [64] } else { [] }
 }

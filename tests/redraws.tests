@@ -1,7 +1,7 @@
 // A caller that only redraws a background when README.md says to has to get the right picture.
 
 import random { Rng }
-import ../helpers { cursor, desk, solid }
+import ../helpers { cursor, desk, film, solid, window }
 import ../planes { Area, Arrangement, Driver, Image, Layer, Monitor, MonitorId, Plan, Side }
 import ../samples { full_hd_60, sample_chip }
 import ./worlds { any_chip, any_motion, any_successor, with_games }
@@ -178,10 +178,6 @@ fn Scene.places(self) -> List<(Side?, Bool)> {
   List.filled_by(@wanted.layers.size, at => (@plan.side_of(@id, at), @wanted.is_hidden(@id, at)))
 }
 
-fn layer_of(address: u32, x: Int, y: Int, width: Int, height: Int) -> Layer {
-  Layer { image: Image { address, width, height }, area: Area { x, y, width, height } }
-}
-
 fn on_one_monitor(take layers: List<Layer>) -> Scene {
   monitor = Monitor { mode: full_hd_60, background: 1000 }
   wanted = Arrangement { monitors: [monitor, none, none], layers }
@@ -189,23 +185,20 @@ fn on_one_monitor(take layers: List<Layer>) -> Scene {
 }
 
 test "raising a film that's beneath over a window calls for a redraw, and its next image doesn't" {
-  var video = Layer { ..solid(layer_of(1, 100, 100, 1280, 720)), motion: :moving(30) }
-  video.image.format = :yuyv
-  (window, caption) = (solid(layer_of(3, 50, 50, 400, 300)), layer_of(4, 300, 700, 880, 60))
-  before = on_one_monitor([video, window, caption])
-  after = on_one_monitor([window, video, caption])
+  editor = solid(window(50, 50, 400, 300, address: 3))
+  caption = window(300, 700, 880, 60, address: 4)
+  before = on_one_monitor([film(address: 1), editor, caption])
+  after = on_one_monitor([editor, film(address: 1), caption])
   expect before.plan.side_of(0, 0) == :beneath and after.plan.side_of(0, 1) == :beneath
-  expect before.background_at(200, 200) == [(window.image, window.area)]
+  expect before.background_at(200, 200) == [(editor.image, editor.area)]
   expect after.background_at(200, 200) == []
   expect after.needs_redraw(before)
-
-  video.image.address = 5
-  expect not on_one_monitor([window, video, caption]).needs_redraw(after)
+  expect not on_one_monitor([editor, film(address: 5), caption]).needs_redraw(after)
 }
 
 test "moving a solid cursor off an icon calls for a redraw, and moving it further doesn't" {
   [over, off, further] = [700, 800, 810].map(x => {
-    wanted = desk([layer_of(2, 710, 410, 32, 32), solid(cursor(x, 400))])
+    wanted = desk([window(710, 410, 32, 32, address: 2), solid(cursor(x, 400))])
     Scene { plan: Driver(sample_chip).check(wanted), wanted, id: 0 }
   }) else panic("there are three")
 

@@ -201,7 +201,7 @@ pub fn any_squeeze(edit rng: Rng) -> Arrangement {
     layers.push(any_unscaled(edit rng, area))
   }
 
-  layers.push(window(rng.below(47), rng.below(7), 2, :cursor))
+  layers.push(window(rng.below(47), rng.below(7), 2, 2, :cursor))
   for at, edit layer in layers { layer.image.address = u32(at) }
   desk(layers, mode)
 }

@@ -1,57 +1,31 @@
 // A plan follows on from the last commit. These test what that may change, and what it mustn't.
 
 import random
-import ../planes { Area, Arrangement, Driver, Image, Monitor, MonitorId, Plan, Side }
-import ../registers { Address, MonitorRegister, Registers }
-import ./worlds { World, any_motion, any_script }
+import ../planes { Arrangement, Driver }
+import ../registers { Registers }
+import ./support/latches { Latches }
+import ./support/views { Lifted, View, view_of }
+import ./support/worlds { World, any_motion, any_script }
 
-// A chip that latches at once, and notes which monitors it was told to update.
-type Updates { monitors: List<MonitorId> = [] }
-
-Updates is Registers {
-  fn read(self, _address: Address) -> u32 { 0 }
-
-  fn write(edit self, address: Address, _value: u32) {
-    for id in 0..3 {
-      if address == MonitorRegister.update.of(id) { @monitors.push(id) }
-    }
-  }
-}
-
-// All that the chip is told of a lifted layer.
-data Lifted { image: Image, area: Area, side: Side }
-
-// What a plan puts on one monitor, and the overlays that it uses there, in no particular pairing.
-data View { monitor: Monitor? = none, lifted: List<Lifted> = [], planes: List<Int> = [] }
-
-fn view_of(plan: Plan, wanted: Arrangement, id: MonitorId) -> View {
-  var lifted = List<Lifted>()
-  for at, layer in wanted.layers {
-    side = plan.side_of(id, at) else continue
-    lifted.push(Lifted { image: layer.image, area: layer.area, side })
-  }
-
-  planes = plan.streams(id).map(stream => Int(stream.plane)).sorted()
-  View { monitor: wanted.monitors[id], lifted, planes }
-}
-
-type History { driver: Driver, views: List<View> = List.filled(3, View {}) }
+// For each monitor, the last commit's view, and the planes that it uses in no particular pairing.
+type History { driver: Driver, views: List<(View, List<Int>)> = List.filled(3, (View {}, [])) }
 
 // Shows an arrangement unless it's refused, and expects no monitor to be updated for nothing.
 fn History.show(edit self, wanted: Arrangement) {
   plan = @driver.check(wanted) catch _ { return }
-  var updates = Updates {}
-  with Registers = edit updates {
-    @driver.commit(plan)
-    for _ in 0..4 { @driver.advance() }
-  }
+  var latches = Latches {}
+  with Registers = edit latches { @driver.commit(plan) }
+  for _ in 0..4 { latches.latch(edit @driver, [0, 1, 2]) }
 
-  views = [0, 1, 2].map(id => view_of(plan, wanted, id))
-  for id in updates.monitors { expect views[id] != @views[id] }
+  views = [0, 1, 2].map(id => {
+    (view_of(plan, wanted, id), plan.streams(id).map(stream => Int(stream.plane)).sorted())
+  })
+
+  for id in latches.updated { expect views[id] != @views[id] }
   @views = views
 }
 
-fn History.lifted(self) -> List<List<Lifted>> { @views.map(view => view.lifted) }
+fn History.lifted(self) -> List<List<Lifted>> { @views.map(((view, _)) => view.lifted) }
 
 test "a monitor is only updated if it gets other layers, sides or overlays" (
   world: World,

@@ -7,7 +7,7 @@ import ../planes { Area, Arrangement, Chip, Driver, Image, Layer, Monitor, Overl
 import ../registers { Registers }
 import ../samples { sample_chip }
 import ../simulator { Simulator }
-import ./worlds {
+import ./support/worlds {
   any_chip, any_contest, any_fussy_chip, any_real_chip, any_real_desktop, any_shuffle, any_squeeze,
   any_successor, any_tight_chip, with_cursors, with_games,
 }

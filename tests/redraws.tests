@@ -4,7 +4,7 @@ import random { Rng }
 import ../helpers { cursor, desk, film, solid, window }
 import ../planes { Area, Arrangement, Driver, Image, Layer, Monitor, MonitorId, Plan, Side }
 import ../samples { full_hd_60, sample_chip }
-import ./worlds { any_chip, any_motion, any_successor, with_games }
+import ./support/worlds { any_chip, any_motion, any_successor, with_games }
 
 // An arrangement and its plan, on one monitor that's on.
 data Scene { wanted: Arrangement, plan: Plan, id: MonitorId }

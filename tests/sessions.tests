@@ -4,7 +4,7 @@ import random { Rng }
 import ../planes { Area, Arrangement, Chip, Driver, Layer, MonitorId, Plan, Side }
 import ../registers { Address, Registers }
 import ../simulator { Simulator }
-import ./worlds { any_chip, any_successor, pixels, with_games, with_still_window }
+import ./support/worlds { any_chip, any_successor, pixels, with_games, with_still_window }
 
 // The images that are blended at each pixel of a monitor, from the bottom up.
 type Picture = List<List<u32>>

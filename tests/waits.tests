@@ -2,45 +2,16 @@
 // are showing, has to be written at once.
 
 import random { Rng }
-import ../planes { Arrangement, Chip, Driver, Layer, Monitor, MonitorId, Plan, Side, Stream }
-import ../registers { Address, MonitorRegister, Registers }
-import ./worlds { World, any_script }
-
-// A chip whose monitors only latch when the test says.
-type Latches { is_waiting: [Bool; 3] = [false; 3] }
-
-Latches is Registers {
-  fn read(self, address: Address) -> u32 {
-    u32(Int([0, 1, 2].any(id => address == MonitorRegister.update.of(id) and @is_waiting[id])))
-  }
-
-  fn write(edit self, address: Address, _value: u32) {
-    for id in 0..3 {
-      if address == MonitorRegister.update.of(id) { @is_waiting[id] = true }
-    }
-  }
-}
-
-// What a plan shows on a monitor, whichever blocks and overlays it uses.
-data Picture {
-  monitor: Monitor? = none,
-  lifted: List<(Layer, Side)> = [],
-  has_background: Bool = false,
-}
-
-fn picture_of(plan: Plan, wanted: Arrangement, id: MonitorId) -> Picture {
-  var lifted = List<(Layer, Side)>()
-  for at, layer in wanted.layers {
-    if plan.side_of(id, at) is some(side) { lifted.push((layer, side)) }
-  }
-
-  Picture { monitor: wanted.monitors[id], lifted, has_background: plan.reads_background(id) }
-}
+import ../planes { Arrangement, Chip, Driver, Layer, Monitor, MonitorId, Plan, Stream }
+import ../registers { Registers }
+import ./support/latches { Latches }
+import ./support/views { Lifted, View, view_of }
+import ./support/worlds { World, any_script }
 
 // A monitor may be using the streams that it last latched, those that it has been given since, and
 // soon those of the last commit.
 data Track {
-  picture: Picture = Picture {},
+  view: View = View {},
   latched: List<Stream> = [],
   written: List<Stream> = [],
   committed: List<Stream> = [],
@@ -68,22 +39,15 @@ type Desk {
   tracks: List<Track> = List.filled(3, Track {}),
 }
 
-// Lets some monitors latch, and tells the driver.
 fn Desk.latch(edit self, ids: [Int]) {
-  for id in ids {
-    @latches.is_waiting[id] = false
-    @tracks[id].latched = @tracks[id].written
-  }
-
-  was_waiting = @latches.is_waiting
-  with Registers = edit @latches { @driver.advance() }
-  @note_writes(was_waiting)
+  for id in ids { @tracks[id].latched = @tracks[id].written }
+  @latches.latch(edit @driver, ids)
+  @note_writes()
 }
 
-fn Desk.note_writes(edit self, was_waiting: [Bool; 3]) {
-  for id, edit track in @tracks {
-    if @latches.is_waiting[id] and not was_waiting[id] { track.written = track.committed }
-  }
+fn Desk.note_writes(edit self) {
+  for id in @latches.updated { @tracks[id].written = @tracks[id].committed }
+  @latches.updated.clear()
 }
 
 fn Desk.is_own_or_idle(self, id: MonitorId, plane: Int) -> Bool {
@@ -92,8 +56,9 @@ fn Desk.is_own_or_idle(self, id: MonitorId, plane: Int) -> Bool {
   )
 }
 
-fn Desk.can_assign(self, layers: [(Int, Layer)], taken: [Int]) -> Bool {
-  (id, layer) = layers.first() else return true
+fn Desk.can_assign(self, layers: [(Int, Lifted)], taken: [Int]) -> Bool {
+  (id, lifted) = layers.first() else return true
+  layer = Layer { image: lifted.image, area: lifted.area }
   for plane, overlay in @hardware.overlays {
     if taken.has(plane) or not overlay.can_show(layer) or not @is_own_or_idle(id, plane) {
       continue
@@ -105,7 +70,7 @@ fn Desk.can_assign(self, layers: [(Int, Layer)], taken: [Int]) -> Bool {
   false
 }
 
-// Whether some monitors could show a plan's pictures with just what's their own or idle.
+// Whether some monitors could show a plan's views with just what's their own or idle.
 fn Desk.has_enough(self, plan: Plan, wanted: Arrangement, ids: [Int]) -> Bool {
   idle_blocks = @hardware.blocks - blocks_of(@tracks.flat_map(track => track.streams()))
   idle_drain = max(@hardware.budget - @tracks.sum(track => track.drain()), 0)
@@ -115,7 +80,7 @@ fn Desk.has_enough(self, plan: Plan, wanted: Arrangement, ids: [Int]) -> Bool {
 
   // A plan that avoids a trade needs the very overlays that clear the way.
   fresh = Driver(@hardware).check(wanted)
-  if [0, 1, 2].any(id => picture_of(plan, wanted, id) != picture_of(fresh, wanted, id)) {
+  if [0, 1, 2].any(id => view_of(plan, wanted, id) != view_of(fresh, wanted, id)) {
     return [0, 1, 2].all(id => plan.streams(id).all(stream => {
       if ids.has(id) {
         @is_own_or_idle(id, stream.plane)
@@ -125,16 +90,13 @@ fn Desk.has_enough(self, plan: Plan, wanted: Arrangement, ids: [Int]) -> Bool {
     }))
   }
 
-  @can_assign(
-    ids.flat_map(id => picture_of(plan, wanted, id).lifted.map(((layer, _)) => (id, layer))),
-    [],
-  )
+  @can_assign(ids.flat_map(id => view_of(plan, wanted, id).lifted.map(lifted => (id, lifted))), [])
 }
 
 // Returns whether the commit had to be written at once, although another monitor wasn't showing.
 fn Desk.offer(edit self, wanted: Arrangement) -> Bool {
   plan = @driver.check(wanted) catch _ { return false }
-  changed = [0, 1, 2].filter(id => picture_of(plan, wanted, id) != @tracks[id].picture)
+  changed = [0, 1, 2].filter(id => view_of(plan, wanted, id) != @tracks[id].view)
   is_due = changed.all(id => @driver.is_showing(id)) and @has_enough(plan, wanted, changed)
   was_waiting = @latches.is_waiting
   with Registers = edit @latches {
@@ -146,10 +108,10 @@ fn Desk.offer(edit self, wanted: Arrangement) -> Bool {
 
   @wanted = wanted
   for id, edit track in @tracks {
-    (track.picture, track.committed) = (picture_of(plan, wanted, id), copy plan.streams(id))
+    (track.view, track.committed) = (view_of(plan, wanted, id), copy plan.streams(id))
   }
 
-  @note_writes(was_waiting)
+  @note_writes()
   if is_due {
     for id in changed { expect @latches.is_waiting[id] or @driver.is_showing(id) }
   }
@@ -157,9 +119,9 @@ fn Desk.offer(edit self, wanted: Arrangement) -> Bool {
   is_due and not changed.is_empty() and was_waiting.has(true)
 }
 
-fn Desk.pictures_for(self, wanted: Arrangement) -> List<Picture> {
+fn Desk.views_for(self, wanted: Arrangement) -> List<View> {
   plan = @driver.check(wanted) catch _ { return [] }
-  [0, 1, 2].map(id => picture_of(plan, wanted, id))
+  [0, 1, 2].map(id => view_of(plan, wanted, id))
 }
 
 // Takes some monitors and their layers from the next arrangement, and keeps the others.
@@ -190,9 +152,9 @@ fn play(world: World, seed: u64) -> Int {
     overtook += Int(desk.offer(mixed(edit rng, desk.wanted, next)))
 
     // A caller that checks again after drawing relies on getting the same layers.
-    pictures = desk.pictures_for(next)
+    views = desk.views_for(next)
     desk.latch([0, 1, 2].filter(_ => rng.chance(0.5)))
-    expect desk.pictures_for(next) == pictures
+    expect desk.views_for(next) == views
   }
 
   // None of that has left a monitor waiting for good.

@@ -2,9 +2,11 @@
 // for everything, and a frame takes a fraction of a millisecond. The rest are of real size.
 
 import random { Rng }
-import ../helpers { desk, solid, window }
-import ../planes { Area, Arrangement, Chip, Format, Image, Layer, Mode, Monitor, Motion, Overlay }
-import ../samples { full_hd_60, quad_hd_144, sample_chip, ultra_hd_60 }
+import ../../helpers { desk, solid, window }
+import ../../planes {
+  Area, Arrangement, Chip, Format, Image, Layer, Mode, Monitor, Motion, Overlay,
+}
+import ../../samples { full_hd_60, quad_hd_144, sample_chip, ultra_hd_60 }
 
 pub fn any_chip(edit rng: Rng) -> Chip {
   var overlays = List<Overlay>()

@@ -1,9 +1,10 @@
 // Commits random arrangements at random moments to a simulated chip whose memory pauses at random.
 
 import random { Rng }
-import ../planes { Area, Arrangement, Chip, Driver, Layer, MonitorId, Plan, Side }
+import ../planes { Arrangement, Chip, Driver, Layer, MonitorId, Plan, Side }
 import ../registers { Address, Registers }
 import ../simulator { Simulator }
+import ./support/scenes { Scene }
 import ./support/worlds { any_chip, any_successor, pixels, with_games, with_still_window }
 
 // The images that are blended at each pixel of a monitor, from the bottom up.
@@ -57,83 +58,43 @@ type Session {
   backgrounds_off: Size = 0,
 }
 
-// What a monitor has to show. On the way, it checks that only a solid layer goes beneath, that no
-// layer goes beneath or in the background while one that it covers is above, and that the
-// background is only off if a solid layer fills the monitor.
-fn picture_for(wanted: Arrangement, plan: Plan, id: MonitorId) -> Picture {
-  var picture: Picture = List.filled(widest * tallest, [])
-  monitor = wanted.monitors[id] else return picture
-  for (x, y) in pixels(monitor, Area {
-    x: monitor.x,
-    y: monitor.y,
-    width: widest,
-    height: tallest,
-  }) {
-    picture[(y - monitor.y) * widest + x - monitor.x].push(monitor.background)
-  }
-
-  for at, layer in wanted.layers {
-    for (x, y) in pixels(monitor, layer.area) {
-      edit stack = picture[(y - monitor.y) * widest + x - monitor.x]
-      side = plan.side_of(id, at)
-      expect side == :above or stack.last() == monitor.background
-      expect side != :beneath or layer.is_solid
-      if side == :above { stack.push(layer.image.address) }
-      if side == :beneath { stack.insert(stack.size - 1, layer.image.address) }
+// What a monitor that's on has to show.
+fn picture_for(scene: Scene) -> Picture {
+  var picture = dark()
+  monitor = scene.monitor()
+  for y in 0..monitor.mode.height {
+    for x in 0..monitor.mode.width {
+      picture[y * widest + x] =
+        scene.blended_at(x, y).map(layer => layer?.image.address else monitor.background)
     }
-  }
-
-  if not plan.reads_background(id) {
-    expect wanted.layers.any(
-      layer => layer.is_solid and pixels(monitor, layer.area) == pixels(monitor, monitor.area())
-    )
-    for edit stack in picture { stack.retain(address => address != monitor.background) }
   }
 
   picture
 }
 
-// The layers that can be seen at a pixel, from the bottom up. If two pixels have the same ones,
-// they look alike whatever the images hold.
-type Look = List<Layer>
+fn dark() -> Picture { List.filled(widest * tallest, []) }
 
-fn draw(edit look: Look, layer: Layer) {
-  if layer.is_solid { look.clear() }
-  look.push(layer)
-}
-
-// Draws a monitor's background as the plan says, blends the picture's images with it, and expects
-// each pixel to look as if all the layers had been drawn in order.
-fn expect_right_looks(wanted: Arrangement, plan: Plan, id: MonitorId, picture: Picture) {
-  monitor = wanted.monitors[id] else return
-  var in_order = List.filled(picture.size, Look()), background = List.filled(picture.size, Look())
-  for at, layer in wanted.layers {
-    for (x, y) in pixels(monitor, layer.area) {
-      pixel = (y - monitor.y) * widest + x - monitor.x
-      draw(edit in_order[pixel], layer)
-      if wanted.is_hidden(id, at) { continue }
-      match plan.side_of(id, at) {
-        none => draw(edit background[pixel], layer)
-        some(:beneath) => background[pixel].clear()
-        some(:above) => {}
+// Only a solid layer goes beneath, no layer goes beneath or in the background while one that it
+// covers is above, and the background is only off if a solid layer fills the monitor.
+fn expect_sound_sides(scene: Scene) {
+  Scene { wanted, plan, id } = scene
+  monitor = scene.monitor()
+  for y in 0..monitor.mode.height {
+    for x in 0..monitor.mode.width {
+      var covers_one_above = false
+      for at in scene.layers_at(x, y) {
+        side = plan.side_of(id, at)
+        expect side == :above or not covers_one_above
+        expect side != :beneath or wanted.layers[at].is_solid
+        covers_one_above = side == :above
       }
     }
   }
 
-  for pixel, images in picture {
-    var blended = Look()
-    for address in images {
-      layers = if address == monitor.background {
-        background[pixel]
-      } else {
-        [wanted.layers[address]]
-      }
-
-      for layer in layers { draw(edit blended, layer) }
-    }
-
-    expect blended == in_order[pixel]
-  }
+  expect plan.reads_background(id)
+    or wanted.layers.any(
+      layer => layer.is_solid and pixels(monitor, layer.area) == pixels(monitor, monitor.area())
+    )
 }
 
 fn Session.shown(self, id: MonitorId) -> Picture {
@@ -171,10 +132,16 @@ fn Session.offer(edit self, wanted: Arrangement) -> Bool {
 
   var sides = List<(Layer, MonitorId, Side)>()
   for id in 0..3 {
-    picture = picture_for(wanted, plan, id)
-    expect_right_looks(wanted, plan, id, picture)
-    @pictures[id].push(picture)
-    @backgrounds_off += Int(wanted.monitors[id] is not none and not plan.reads_background(id))
+    if wanted.monitors[id] is none {
+      @pictures[id].push(dark())
+      continue
+    }
+
+    scene = Scene { wanted, plan, id }
+    expect_sound_sides(scene)
+    scene.expect_right_looks(scene, layer => layer.is_solid)
+    @pictures[id].push(picture_for(scene))
+    @backgrounds_off += Int(not plan.reads_background(id))
     for at, layer in wanted.layers {
       side = plan.side_of(id, at) else continue
       sides.push((layer, id, side))
@@ -191,12 +158,11 @@ fn Session.offer(edit self, wanted: Arrangement) -> Bool {
 fn play(seed: u64) -> (Int, Int, Int) {
   var rng = random.new(seed)
   hardware = any_chip(edit rng)
-  dark: Picture = List.filled(widest * tallest, [])
   var session = Session {
     rng,
     driver: Driver(hardware),
     machine: Machine { hardware, rng: random.new(~seed), simulator: Simulator(hardware) },
-    pictures: [[dark], [dark], [dark]],
+    pictures: [[dark()], [dark()], [dark()]],
   }
 
   var wanted = Arrangement { monitors: [none, none, none] }, accepted = 0

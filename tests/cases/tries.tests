@@ -5,6 +5,7 @@ import ../../helpers {
 }
 import ../../planes { Chip, Driver, Motion, Side }
 import ../../samples { sample_chip }
+import ../support/bench { Bench }
 import ../support/outcomes { backgrounds_read, outcome, sides, total_drain }
 import ../support/rig { started }
 
@@ -72,4 +73,19 @@ test "a background saves nothing until the last layer over its film is lifted" {
 test "a window over a film fits, as lifting it switches the background off" {
   wanted = desk_4k([full_film(), window(0, 0, 3840, 2000, :moving(24))])
   expect outcome(wanted) == ([0, 1], [0], 7168)
+}
+
+test "the 64th layer in rank is tried, and the 65th isn't" {
+  // The window above the videos is too large for any overlay.
+  blocked = each(63, 64)
+  layers = List.filled(blocked, video(0, 0)) + [window(-4000, 0, 5000, 5000), video(2000, 0, 200)]
+  var bench = Bench(sample_chip)
+  expect bench.show(desk(layers)).map(part => part.layer) == if blocked == 63 { [64] } else { [] }
+}
+
+test "hidden layers count among the 64" {
+  hidden = each(63, 64)
+  layers = List.filled(hidden, video(0, 0)) + [solid(window(0, 0)), video(2000, 0, 200)]
+  var bench = Bench(sample_chip)
+  expect bench.show(desk(layers)).map(part => part.layer) == if hidden == 63 { [64] } else { [] }
 }

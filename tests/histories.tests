@@ -27,11 +27,8 @@ fn History.show(edit self, wanted: Arrangement) {
 
 fn History.lifted(self) -> List<List<Lifted>> { @views.map(((view, _)) => view.lifted) }
 
-test "a monitor is only updated if it gets other layers, sides or overlays" (
-  world: World,
-  seed: u64,
-) {
-  (hardware, script) = any_script(world, seed)
+test "a monitor is only updated if it gets other layers, sides or overlays" (seed: u64) {
+  (hardware, script) = any_script(each(World.all), seed)
   var history = History { driver: Driver(hardware) }
   for wanted in script {
     history.show(wanted)
@@ -51,11 +48,8 @@ test "a monitor is only updated if it gets other layers, sides or overlays" (
   }
 }
 
-test "a monitor isn't updated just because the layers' ranks have changed" (
-  world: World,
-  seed: u64,
-) {
-  (hardware, script) = any_script(world, seed)
+test "a monitor isn't updated just because the layers' ranks have changed" (seed: u64) {
+  (hardware, script) = any_script(each(World.all), seed)
   var history = History { driver: Driver(hardware) }, rng = random.new(~seed)
   for wanted in script {
     history.show(wanted)
@@ -87,10 +81,9 @@ fn catch_up(world: World, seed: u64) -> Int {
 }
 
 test "by its second commit, an arrangement has the layers lifted that a new driver would lift" (
-  world: World,
   seed: u64,
 ) {
-  _ = catch_up(world, seed)
+  _ = catch_up(each(World.all), seed)
 }
 
 test "many arrangements on fussy chips need that second commit" {
@@ -100,8 +93,8 @@ test "many arrangements on fussy chips need that second commit" {
 }
 
 // A caller relies on this when it draws a background in a spare buffer, and then checks again.
-test "addresses don't affect where layers go" (world: World, seed: u64) {
-  (hardware, script) = any_script(world, seed)
+test "addresses don't affect where layers go" (seed: u64) {
+  (hardware, script) = any_script(each(World.all), seed)
   var history = History { driver: Driver(hardware) }
   for wanted in script {
     plan = history.driver.check(wanted) catch _ { continue }
@@ -123,11 +116,8 @@ test "addresses don't affect where layers go" (world: World, seed: u64) {
   }
 }
 
-test "with a new driver, a layer that gets no overlay takes nothing from the others" (
-  world: World,
-  seed: u64,
-) {
-  (hardware, script) = any_script(world, seed)
+test "with a new driver, a layer that gets no overlay takes nothing from the others" (seed: u64) {
+  (hardware, script) = any_script(each(World.all), seed)
   driver = Driver(hardware)
   for drawn in script {
     // Even if each is on three monitors, there are no more than 64 to try.

@@ -164,10 +164,9 @@ fn play(world: World, seed: u64) -> Int {
 }
 
 test "a commit that needs only what's idle, for monitors that are showing, never waits" (
-  world: World,
   seed: u64,
 ) {
-  _ = play(world, seed)
+  _ = play(each(World.all), seed)
 }
 
 test "many of those commits come while another monitor has yet to latch" {

@@ -120,7 +120,7 @@ fn any_overhang(edit rng: Rng) -> Int {
 }
 
 // It has queue and bandwidth to spare, but each overlay only takes some shapes.
-pub fn any_fussy_chip(edit rng: Rng) -> Chip {
+fn any_fussy_chip(edit rng: Rng) -> Chip {
   var overlays = List<Overlay>()
   for _ in 0..rng.between(4, 8) {
     max_width = rng.between(2, 6)
@@ -139,7 +139,7 @@ pub fn any_fussy_chip(edit rng: Rng) -> Chip {
 }
 
 // As many moving layers as such a chip may have overlays. Each is on one of three monitors.
-pub fn any_contest(edit rng: Rng) -> Arrangement {
+fn any_contest(edit rng: Rng) -> Arrangement {
   mode = Mode { width: 10, height: 8, total_width: 10, total_height: 12, pixel_clock: 4000 }
   var layers = List<Layer>()
   for at in 0..rng.between(4, 8) {
@@ -157,7 +157,7 @@ pub fn any_contest(edit rng: Rng) -> Arrangement {
 }
 
 // The same, where about a quarter of the layers are cursors.
-pub fn with_cursors(edit rng: Rng, last: Arrangement) -> Arrangement {
+fn with_cursors(edit rng: Rng, last: Arrangement) -> Arrangement {
   var next = copy last
   for edit layer in next.layers {
     if rng.chance(0.25) { layer.motion = :cursor }
@@ -167,7 +167,7 @@ pub fn with_cursors(edit rng: Rng, last: Arrangement) -> Arrangement {
 }
 
 // The sample chip in miniature, with little to spare beyond three backgrounds of `any_squeeze`.
-pub fn any_tight_chip(edit rng: Rng) -> Chip {
+fn any_tight_chip(edit rng: Rng) -> Chip {
   var overlays: List<Overlay> = [
     Overlay { max_width: 2, max_height: 2 },
     Overlay { max_width: 16, max_height: 8 },
@@ -188,7 +188,7 @@ pub fn any_tight_chip(edit rng: Rng) -> Chip {
 }
 
 // Games and films that fill monitors, a few windows over them, and a cursor that may be on two.
-pub fn any_squeeze(edit rng: Rng) -> Arrangement {
+fn any_squeeze(edit rng: Rng) -> Arrangement {
   mode = Mode { width: 16, height: 8, total_width: 16, total_height: 12, pixel_clock: 4000 }
   var layers = List<Layer>()
   for id in 0..3 {
@@ -210,7 +210,7 @@ pub fn any_squeeze(edit rng: Rng) -> Arrangement {
 
 // Moves some of the layers of `any_squeeze` to other monitors, and the cursor anywhere. It's often
 // on two monitors.
-pub fn any_shuffle(edit rng: Rng, last: Arrangement) -> Arrangement {
+fn any_shuffle(edit rng: Rng, last: Arrangement) -> Arrangement {
   var next = copy last
   for edit layer in next.layers {
     if layer.motion is :cursor {
@@ -247,7 +247,7 @@ pub fn pixels(monitor: Monitor, area: Area) -> List<(Int, Int)> {
   found
 }
 
-pub fn any_real_chip(edit rng: Rng) -> Chip {
+fn any_real_chip(edit rng: Rng) -> Chip {
   overlays = sample_chip.overlays + sample_chip.overlays[..rng.between(0, 4)]
   Chip {
     ..sample_chip,
@@ -261,7 +261,7 @@ pub fn any_real_chip(edit rng: Rng) -> Chip {
 
 // Three monitors in a row, which may be left of the origin and above it. Half of these desktops are
 // crowded with more moving layers than the driver tries.
-pub fn any_real_desktop(edit rng: Rng) -> Arrangement {
+fn any_real_desktop(edit rng: Rng) -> Arrangement {
   var monitors: [Monitor?; 3] = [none, none, none], layers = List<Layer>()
   (left, top) = (rng.between(-5000, 0), rng.between(-3000, 0))
   var right = left
@@ -320,28 +320,48 @@ fn any_real_layer(edit rng: Rng, left: Int, right: Int, top: Int, largest: Int) 
 
 fn any_address(edit rng: Rng) -> u32 { u32(rng.below(1 << 32)) }
 
-pub type World = tiny | fussy | tight | real | games | real_games
+pub type World = tiny | games | fussy | cursors | tight | real | real_games
 
 // A chip, and some arrangements to show on it in turn.
-pub fn any_script(world: World, seed: u64) -> (Chip, List<Arrangement>) {
+pub type Script = (Chip, List<Arrangement>)
+
+pub fn any_script(world: World, seed: u64, length: Size = 20) -> Script {
   var rng = random.new(seed), script = List<Arrangement>()
   var wanted = Arrangement { monitors: [none, none, none] }
-  for _ in 0..20 {
+  for _ in 0..length {
     wanted = match world {
       :tiny | :games => any_successor(edit rng, wanted)
-      :fussy => any_contest(edit rng)
+      :fussy | :cursors => any_contest(edit rng)
       :tight => any_squeeze(edit rng)
       :real | :real_games => any_real_desktop(edit rng)
     }
 
-    script.push(if world is (:games | :real_games) { with_games(edit rng, wanted) } else { wanted })
+    script.push(match world {
+      :games | :real_games => with_games(edit rng, wanted)
+      :cursors => with_cursors(edit rng, wanted)
+      :tiny | :fussy | :tight | :real => wanted
+    })
   }
 
   hardware = match world {
     :tiny | :games => any_chip(edit rng)
-    :fussy => any_fussy_chip(edit rng)
+    :fussy | :cursors => any_fussy_chip(edit rng)
     :tight => any_tight_chip(edit rng)
     :real | :real_games => any_real_chip(edit rng)
+  }
+
+  (hardware, script)
+}
+
+// The same few layers move between tight monitors. A test relies on the rare trades that the first
+// 400 seeds give, and would lose them if the draws came in another order.
+pub fn any_shuffled_script(seed: u64) -> Script {
+  var rng = random.new(seed), script = List<Arrangement>()
+  hardware = any_tight_chip(edit rng)
+  var wanted = any_squeeze(edit rng)
+  for _ in 0..40 {
+    wanted = any_shuffle(edit rng, wanted)
+    script.push(wanted)
   }
 
   (hardware, script)

@@ -48,6 +48,10 @@ test "the driver keeps the cursor where windows move between tight monitors" (se
   _ = compare(any_shuffled_script(seed))
 }
 
+test "the driver keeps a cursor that only fits in a trade once a background is off" {
+  _ = compare(any_shuffled_script(1362))
+}
+
 // These include the rare ones in which the cursor needs an overlay that isn't kept for it.
 test "such moves often call for a trade" {
   set_time_limit(120s)

@@ -353,8 +353,8 @@ pub fn any_script(world: World, seed: u64, length: Size = 20) -> Script {
   (hardware, script)
 }
 
-// The same few layers move between tight monitors. A test relies on the rare trades that the first
-// 400 seeds give, and would lose them if the draws came in another order.
+// The same few layers move between tight monitors. Tests rely on the rare trades that certain seeds
+// give, and would lose them if the draws came in another order.
 pub fn any_shuffled_script(seed: u64) -> Script {
   var rng = random.new(seed), script = List<Arrangement>()
   hardware = any_tight_chip(edit rng)

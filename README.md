@@ -1,60 +1,124 @@
 # planes
-A display driver for three monitors, with a simulated chip to run it on. It puts video and the cursor on the chip's few overlay planes, so that they move without a redraw, and leaves the other windows to each monitor's background. It also divides the chip's pixel queue and sets each stream's refill threshold, so that a pause in memory service never shows.
+This package is a display driver for up to three monitors, with a simulated chip to run it on. It lets a video play and the cursor move without anything being redrawn. It also divides the chip's small pixel queue, so that the picture never breaks up while memory pauses.
 
-Add it to a program with `stet add PATH me/planes`, where PATH is this folder.
+You give the driver an **arrangement**, which has the monitors, placed on one desktop, and a stack of **layers**. A layer is a window, a video or a cursor. The rest of this page uses these words:
 
+- A **plane** reads one image from memory, and the chip blends a monitor's planes into its picture.
+- An **overlay** is a plane that shows one layer. The chip has only a few, which the monitors share, and they differ in what they can read and scale. A layer that gets one is **lifted**.
+- A monitor's **background** is a plane whose image you draw yourself. It has the layers that aren't lifted.
+- A **stream** is the flow of pixels for one plane that's at work. Its **drain** is the rate at which the monitor takes them, in bytes a microsecond. The drains have to fit in the chip's bandwidth **budget**.
+- The chip fetches pixels ahead of time into its **queue**, which is made of equal **blocks**. A stream's **share** is the blocks that it's given, and the chip refills them when they hold less than its **threshold**.
+- A **plan** is the driver's answer to an arrangement. It says which layers are lifted, and what each stream gets.
+- A monitor **latches** when it takes up the registers that were written for it, which it does at the start of a frame.
+- A **changeover** is the move from one plan to the next. The monitors latch at different moments, and one may have to wait for what another is giving up.
+
+## Showing a picture
+Each picture takes four steps, in this order.
+
+1. **Check** the arrangement, which gives you a plan and changes nothing.
+2. **Draw** the layers that aren't lifted in each monitor's background.
+3. **Commit** the plan, which starts the changeover and doesn't wait for it.
+4. **Advance** the driver as the monitors start new frames, until they're all showing the plan.
+
+To try that, set the shell variable `PLANES` to this package's folder, and run these commands in an empty folder:
+```sh
+stet new . tool empty
+stet add "$PLANES" me/planes
+```
+Then put this in src/main.stet:
 ```stet
-import me/planes { Area, Arrangement, Driver, Image, Layer, Monitor }
+import me/planes { Area, Arrangement, Driver, Image, Layer, Monitor, Motion }
 import me/planes/registers { Registers }
 import me/planes/samples { full_hd_60, sample_chip }
 import me/planes/simulator { Simulator }
 
+// The simulated chip knows images only by their addresses. So here each layer's image is all one
+// letter, which stands in for its address, and we look at a grid of 32 by 9 pixels.
+fn layer(letter: u8, area: Area, motion: Motion) -> Layer {
+  Layer { image: Image { address: letter, width: area.width, height: area.height }, area, motion }
+}
+
+fn pixel(at: Int) -> Area { Area { x: at % 32 * 60, y: at / 32 * 120, width: 1, height: 1 } }
+
 fn main() {
   var driver = Driver(copy sample_chip), chip = Simulator(sample_chip)
-  film = Layer {
-    image: Image { address: 0x2000_0000, width: 640, height: 360, format: :yuyv },
-    area: Area { x: 100, y: 100, width: 1280, height: 720 },
-    motion: :moving(24),
-  }
-
   monitor = Monitor { mode: full_hd_60, background: 0x1000_0000 }
-  plan = driver.check(Arrangement { monitors: [monitor, none, none], layers: [film] })
-  match plan.overlay_of(0, 0) {
-    some(overlay) => Console.print("The film is on overlay {overlay}.")
-    none => Console.print("Draw the film in the background.")
+  editor = layer('e', Area { x: 120, y: 120, width: 960, height: 600 }, :still)
+  film = layer('f', Area { x: 720, y: 360, width: 1080, height: 600 }, :moving(24))
+  cursor = layer('c', Area { x: 1200, y: 600, width: 48, height: 48 }, :cursor)
+  wanted = Arrangement { monitors: [monitor, none, none], layers: [editor, film, cursor] }
+
+  // 1. Check.
+  plan = driver.check(wanted)
+
+  // 2. Draw, from the bottom layer up.
+  var background = List.filled(32 * 9, u8('.'))
+  for at, each_layer in wanted.layers {
+    letter = u8(each_layer.image.address)
+    if plan.overlay_of(0, at) is some(overlay) {
+      Console.print("Layer {Char(letter)} is on overlay {overlay}.")
+      continue
+    }
+
+    for place, edit drawn in background {
+      if each_layer.area.overlaps(pixel(place)) { drawn = letter }
+    }
   }
 
+  // 3. Commit.
   with Registers = edit chip { driver.commit(plan) }
+
+  // 4. Advance. Here the simulated chip runs for a millisecond each time.
   while not driver.is_showing(0) {
     chip.run(1000)
     with Registers = edit chip { driver.advance() }
   }
+
+  // Ask the chip which image is on top at each pixel.
+  picture = List.filled_by(32 * 9, at => {
+    top = chip.images_at(0, pixel(at).x, pixel(at).y).last() else panic("the monitor is on")
+    if top == monitor.background { background[at] } else { u8(top) }
+  })
+
+  for row in picture.chunks(32) { Console.print(row.utf8_lossy()) }
 }
 ```
-It prints:
-```text
-The film is on overlay 2.
+Run it:
+```sh
+stet run src/main.stet
 ```
+The film and the cursor are lifted, and only the editor had to be drawn:
+```text
+Layer f is on overlay 1.
+Layer c is on overlay 0.
+................................
+..eeeeeeeeeeeeeeee..............
+..eeeeeeeeeeeeeeee..............
+..eeeeeeeeeeffffffffffffffffff..
+..eeeeeeeeeeffffffffffffffffff..
+..eeeeeeeeeeffffffffcfffffffff..
+............ffffffffffffffffff..
+............ffffffffffffffffff..
+................................
+```
+To change the picture, take the four steps again with a new arrangement. You can often skip the drawing, and "When to redraw" says when. If you mark any layer solid, draw as "Solid layers" says.
 
+Addresses don't affect where layers go. So if a plan calls for a background to be redrawn, draw it in a spare buffer, and check again with that address.
+
+For a longer example, demo/main.stet plays some scenes on three 4K monitors, and prints the queue for each. Run `stet run demo/main.stet` in this package's folder.
+
+## The calls
 | Call | What it does |
 |-|-|
 | `driver.check(arrangement)` | Tests all three monitors together, and returns a plan. It refuses if the backgrounds alone exceed the budget or the queue, or if a mode has too little blanking. That counts the background of every monitor that's on, even one that a plan would switch off. |
 | `plan.overlay_of(monitor, layer)` | Says which overlay shows a layer. If none does, draw it in that monitor's background before you commit. |
 | `plan.side_of(monitor, layer)` | Says whether that overlay is `above` the background or `beneath` it, or none if the layer has no overlay. |
-| `arrangement.is_hidden(monitor, layer)` | Says whether all of a layer's part on a monitor lies within one solid layer above it, so that you needn't draw it. It looks at each layer above. |
+| `arrangement.is_hidden(monitor, layer)` | Says whether all of a layer's part on a monitor lies within one solid layer above it, so that you needn't draw it. Several that only cover it together don't hide it. It looks at each layer above. |
 | `plan.reads_background(monitor)` | Says whether the chip reads that monitor's background. If it doesn't, you needn't draw it. It's false for a monitor that's off. |
 | `plan.streams(monitor)` | Lists the planes at work, with their drain rates, thresholds, shares and sides. A background that's off isn't among them. |
 | `driver.commit(plan)` | Starts the changeover, and doesn't wait. It fails with `busy` if part of an earlier commit is still waiting to be written and this one can't be written at once, and with `stale` if another commit has changed what the plan counted on. |
 | `driver.advance()` | Carries the changeover on. Call it whenever a monitor starts a frame or switches off. |
 | `driver.is_showing(monitor)` | Says whether the monitor shows the last commit. An older image may be reused once that's true of every monitor that it was on. |
-
-Addresses don't affect where layers go. So if a plan calls for a background to be redrawn, draw it in a spare buffer, and check again with that address.
-
-A commit is written at once if it changes only monitors that are showing, and the blocks, overlays and bandwidth that they need are their own or idle. Idle means that no monitor may still be using them, as far as the driver knows at the check, or is waiting for them. So if the monitors have different refresh rates, only change a monitor's layers once `is_showing` is true for it. Any other commit may have to wait for a slow monitor, and only one can wait at a time.
-
-Two monitors can't trade in one changeover. If each would need what the other holds, the plan leaves some layers in the background, and they get their overlays when you next check and commit. The plan has no mark that says so. It keeps a cursor that a new driver would lift, if that fits on an overlay that its monitor holds. The limit is that the next commit comes first, so the cursor is left out if keeping it would force another trade. For example, a film may be waiting for that very overlay, while the cursor's monitor needs the bandwidth that the film would save. A cursor also doesn't fit if it needs the saving of a film that has to wait.
-
-For another chip, fill in a `Chip` (model/chip.stet) and provide the `Registers` port (registers.stet), including each monitor's `background_off`. Reset the chip before you make its `Driver`. demo/main.stet plays some scenes on three 4K monitors and prints the queue for each. Build it with `stet build demo/main.stet -o tmp/demo`.
 
 ## Solid layers
 Mark a layer `is_solid` to promise that nothing shows through it. If the chip has `can_show_beneath`, as the sample chip does, a solid film needs no overlay but its own, since it can go beneath the background and all that's drawn there. It isn't tried if it's hidden. A monitor blends the overlays beneath, then its background, and then the overlays above.
@@ -156,7 +220,7 @@ next frame: no redraw
 ```
 
 ## Full-screen games
-A solid layer that has every pixel of a monitor fills it, even if it's scaled or overhangs. When such a layer is on an overlay, the driver switches that monitor's background off, on any chip. That frees its blocks and bandwidth for the game, and for the layers that are tried after it.
+A solid layer that has every pixel of a monitor fills it, even if it's scaled or overhangs. Several that only fill it together don't count. When such a layer is on an overlay, the driver switches that monitor's background off, on any chip. That frees its blocks and bandwidth for the game, and for the layers that are tried after it.
 
 So mark the game `is_solid`, give it a `motion`, and ask `plan.reads_background` of each new plan. Skip drawing a background that isn't read. When it's read again, the rule above compares with what was last drawn in it, so it covers every change in between. The switch takes effect in the same frame as the rest of the commit, so the chip may go on reading the old background until `is_showing` is true.
 
@@ -190,11 +254,29 @@ Draw monitor 1's background.
 Draw monitor 2's background.
 ```
 
-## Speed
-`check` doesn't allocate, and its time is linear in the number of layers. It takes less than a frame for up to 1,000 layers, and accepts more. On one x86-64 core, it takes about 2 µs for an ordinary desktop of 30 windows. The worst arrangements that we could devise take about 2.5 ms with 1,000 layers and 9 ms with 10,000, where a frame at 60 Hz lasts 16.7 ms (test/frame_time.stet). With 1,000 layers it's a third of that, unless several cursors are caught in a trade. Moving the cursor within a monitor writes two registers, or a few more if it overhangs the left or right edge.
+## When a commit waits
+A commit is written at once if it changes only monitors that are showing, and the blocks, overlays and bandwidth that they need are their own or idle. Idle means that no monitor may still be using them, as far as the driver knows at the check, or is waiting for them. So if the monitors have different refresh rates, only change a monitor's layers once `is_showing` is true for it. Any other commit may have to wait for a slow monitor, and only one can wait at a time.
 
-## What's proved
-These hold for every chip and arrangement. They say that a plan is safe and looks right, but not that it lifts any layer, even a cursor or a full-screen game. The claims are in planes.stet, proved.stet, model/arrangement.stet and driver/writer.stet.
+## Trades
+Two monitors trade if each needs what the other holds, and they can't do that in one changeover. So the plan leaves some layers in the background, and they get their overlays when you next check and commit. The plan has no mark that says so.
+
+Such a plan keeps a cursor that a new driver would lift, if that fits on an overlay that its monitor holds. The limit is that the next commit comes first, so the cursor is left out if keeping it would force another trade. For example, a film may be waiting for that very overlay, while the cursor's monitor needs the bandwidth that the film would save. A cursor also doesn't fit if it needs the saving of a film that has to wait.
+
+## Another chip
+To drive another chip, fill in a `Chip` (model/chip.stet) and provide the `Registers` port (registers.stet), including each monitor's `background_off`. Reset the chip before you make its `Driver`.
+
+## Speed
+`check` doesn't allocate, and its time is linear in the number of layers. It takes less than a frame for up to 1,000 layers, and accepts more. On one x86-64 core, it takes about 2 µs for an ordinary desktop of 30 windows. The worst arrangements that we could devise take about 2 ms with 1,000 layers and 9 ms with 10,000, where a frame at 60 Hz lasts 16.7 ms (test/frame_time.stet). With 1,000 layers it's under half of that, unless several cursors are caught in a trade. Moving the cursor within a monitor writes two registers, or a few more if it overhangs the left or right edge.
+
+## What's proved and what's only tested
+It's proved that every plan is safe, and looks right if you draw the backgrounds as this page says. Layers keep their order, shares never overlap or go past the memory, and the budget is kept, even during a changeover. It's also proved that a changeover finishes, and that each stream's queue outlasts the chip's pauses, as long as memory makes up for them in between.
+
+It's only tested that the driver chooses well. No proof says that it lifts any layer, even a cursor or a full-screen game, or that it's fast, or that a commit which needs only what's idle doesn't wait. The simulated chip as a whole is only tested too.
+
+The lists below give the details, and what each proof assumes.
+
+### What's proved
+These hold for every chip and arrangement. The claims are in planes.stet, laws/, model/arrangement.stet and driver/writer.stet.
 
 **Testing an arrangement**
 - `check` refuses exactly when the backgrounds alone exceed the budget or the queue, or a mode has too little blanking, and it gives the right reason. It can't touch a register.
@@ -206,7 +288,7 @@ These hold for every chip and arrangement. They say that a plan is safe and look
 - `is_hidden` is true exactly when a layer has a part on the monitor, and one solid layer above it has every pixel of that part.
 - A monitor that's on has its background off exactly when a solid layer on an overlay has every pixel of it, and every other layer there is lifted or hidden. So a monitor that no solid layer fills always has its background read.
 - A background that's off isn't among its monitor's streams, and the plan gives a monitor no blocks or bandwidth but those of its streams.
-- When the driver tries to lift a layer, it considers every overlay that can show it. The exception is a trade, where two monitors would each need what the other holds. The driver then sets some overlays aside for each monitor, and considers only those, though a cursor may be offered more.
+- When the driver tries to lift a layer, it considers every overlay that can show it. The exception is a trade, where two monitors would each need what the other holds. The driver then keeps some overlays for each monitor, and considers only those, though a cursor may borrow others.
 - A plan fits the chip. No two streams have the same block or plane, no block is past the memory's end, and the budget is kept. Each overlay that's used exists, and passes `Overlay.can_show` for its layer.
 
 **Pauses**
@@ -220,8 +302,8 @@ These hold for every chip and arrangement. They say that a plan is safe and look
 - Every monitor shows a commit after at most four calls of `advance`, if the chip has latched what it was given before each.
 - `commit` and `advance` never panic. That's proved with registers that only store what's written, so it says nothing of your own `Registers`.
 
-## What's only tested
-- Which layers get overlays. That includes which are tried and in what order, lifting a solid layer alone, counting what a background saves, matching layers to the overlays that are considered, telling when there's a trade and what to set aside, and keeping the cursor through one. It also includes that a layer with no overlay takes nothing from the others.
+### What's only tested
+- Which layers get overlays. That includes which are tried and in what order, lifting a solid layer alone, counting what a background saves, matching layers to the overlays that are considered, telling when there's a trade and which overlays to keep, and keeping the cursor through one. It also includes that a layer with no overlay takes nothing from the others.
 - That neither addresses nor a call of `advance` between two checks affect which layers get overlays, and that earlier commits don't either, once an arrangement has been checked and committed twice.
 - That a new image on an overlay calls for no redraw, and nor does a cursor's move that leaves the other layers where they were.
 - That `Overlay.can_show` applies an overlay's limits rightly, that each format has the right size of pixel, and that registers.stet has the right addresses. The claims take these as given.
@@ -229,8 +311,11 @@ These hold for every chip and arrangement. They say that a plan is safe and look
 - That the simulated chip latches at each frame, blends each side in order and doesn't read a background that's off, and that what it then shows is always a picture that was committed.
 - That a commit which needs only what's idle, for monitors that are showing, is written at once, and that an unchanged monitor isn't written to.
 - The time that `check` takes.
-- That another program can import the package and run the examples above (test/readme.sh), and prove what it relies on. slow/import.sh tries the proof, and isn't run by `stet test`.
+- That another program can import the package and run the commands and examples above (test/readme.sh), and prove what it relies on. slow/import.sh tries the proof, and isn't run by `stet test`.
 
-The tests commit random arrangements to a simulated chip whose memory pauses at random, and which keeps running while it's written to. They draw each background, and compare every pixel with drawing all the layers in order. Another plays a caller that only redraws when the rule says to. They also compare the plans with those of a slow, plain planner, both on tiny desktops and on real modes with over a hundred layers.
+The tests commit random arrangements to a simulated chip whose memory pauses at random, and which keeps running while it's written to. They draw each background, and compare every pixel with drawing all the layers in order. Another plays a caller that only redraws when the rule says to. They also compare the plans with those of a slow, plain planner, both on tiny desktops and on real modes with over a hundred layers. In a trade the driver has a choice of overlays to keep, so there the comparison is looser.
 
 Sizes and rates are checked for range at run time, as you build each value.
+
+## Working on this package
+`stet prove` proves the claims, and `stet test --scripts` runs all the tests. Both test/ and tests/ are needed, because Stet gives them different jobs. It runs each file in test/ as a script, outside the tests' sandbox, so that's where the timing and this page's examples are checked. The ordinary tests that span several modules are in tests/, with each rule's hand-made cases in tests/cases/. AGENTS.md says where everything else is.

@@ -1,6 +1,6 @@
 #!/bin/sh
-# Adds this package to a new program, runs each example in README.md there, and expects the output
-# that follows it. With --prove, it proves each one too.
+# Runs README.md's commands in an empty folder, with each of its examples, and expects the output
+# that follows the example. With --prove, it proves each one too.
 set -e
 package=$(cd "$(dirname "$0")/.." && pwd)
 program=$(mktemp -d)
@@ -13,11 +13,10 @@ block() {
     '/^```/ { inside = ($0 == fence && ++seen == n); next } inside' "$package/README.md"
 }
 
-stet new . tool empty
-stet add "$package" me/planes
+PLANES=$package sh -ec "$(block sh 1)"
 for n in 1 2 3; do
   block stet $n > src/main.stet
-  stet run src/main.stet > printed.txt
+  sh -ec "$(block sh 2)" > printed.txt
   block text $n | diff - printed.txt
 
   # A release searches longer than this, so a proof that's near its limit fails here first.

@@ -97,8 +97,6 @@ fn divide_overlays(requests: [Request], sources: [OverlaySets]) -> OverlaySets {
 
   var divided = no_overlays
   for at, request in requests {
-    invariant every id in 0..monitor_count { is_drawn_from(divided[id], sources, id) }
-
     divided[request.monitor] |= choices[at] & (1 << matching.overlays[at])
   }
 

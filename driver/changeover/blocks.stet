@@ -96,12 +96,12 @@ fn idle_first(unassigned: u64, count: Size, lingering: Lingering) -> u64 {
   claim result.count_ones() == min(count, unassigned.count_ones())
 
   idle = lowest_bits(unassigned & ~lingering.blocks, count)
-  awaited = lowest_bits(unassigned & lingering.blocks, count - idle.count_ones())
+  lingers = lowest_bits(unassigned & lingering.blocks, count - idle.count_ones())
   proof {
-    counts_add(idle, awaited, 0)
+    counts_add(idle, lingers, 0)
     counts_add(unassigned & ~lingering.blocks, unassigned & lingering.blocks, 0)
     prove (unassigned & ~lingering.blocks) | (unassigned & lingering.blocks) | 0 == unassigned
   }
 
-  idle | awaited
+  idle | lingers
 }

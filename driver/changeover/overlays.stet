@@ -55,8 +55,8 @@ pub fn hand_out_overlays(
     }
   }
 
-  (idle, awaited) = (unassigned & ~lingering.overlays, unassigned & lingering.overlays)
-  sources = [held, [idle; monitor_count], [awaited; monitor_count], released]
+  (idle, lingers) = (unassigned & ~lingering.overlays, unassigned & lingering.overlays)
+  sources = [held, [idle; monitor_count], [lingers; monitor_count], released]
   pair(requests, divide_overlays(requests, sources))
 }
 

@@ -62,10 +62,10 @@ fn Pick.is_under(self, monitor: MonitorId, layer: Size, area: Area) -> Bool {
 
 // A solid layer that was lifted alone only stays beneath if something that covers it isn't above.
 fn Selection.raise_uncovered(edit self, chip: Chip, before: Footprints, wanted: Arrangement) {
-  proved require @is_closed(wanted), @is_sound(chip, before, wanted)
+  proved require @is_gathered(chip, wanted), @is_sound(chip, before, wanted)
   claim never panics
   claim terminates
-  claim @is_closed(wanted) and @is_sound(chip, before, wanted)
+  claim @is_gathered(chip, wanted) and @is_sound(chip, before, wanted)
   claim @is_raised(wanted)
   claim @count == old @count and @keeps_picks_of(old self)
 
